@@ -1,0 +1,34 @@
+// The shape of a formatted disk.
+
+pub const max_sectors = 64
+
+pub type Cylinders = Int where 1 <= it <= 255
+pub type Heads = Int where 1 <= it <= 2
+pub type SectorSize = Int where 1 <= it <= 8192
+pub type Skew = Int where 0 <= it < max_sectors
+
+// The number in a sector's header.
+pub type Sector = Int where 0 <= it <= 255
+
+// A track's sectors, in the order in which they pass under the head.
+pub type Layout = List<Sector> where 1 <= it.size <= max_sectors and is_consecutive(it)
+
+// Returns true if the numbers could be put in an order with no gap and no repeat.
+fn is_consecutive(sectors: [Sector]) -> Bool {
+  lowest = sectors.min() else return true
+  every number in lowest..lowest + sectors.size { sectors.any(sector => sector == number) }
+}
+
+pub data Format {
+  cylinders: Cylinders,
+  heads: Heads,
+  sector_size: SectorSize,
+  layout: Layout,       // on cylinder 0, head 0
+  skew: Skew = 0,       // how many places later the layout starts on each further cylinder
+  side_skew: Skew = 0,  // how many places later it starts under head 1
+}
+
+// The size of the disk's contents, in bytes.
+pub fn Format.capacity(self) -> Int { @cylinders * @heads * @layout.size * @sector_size }
+
+expect Format { cylinders: 40, heads: 2, sector_size: 512, layout: [1, 3, 2] }.capacity() == 122_880

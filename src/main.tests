@@ -1,0 +1,44 @@
+// These tests run the real main on a simulated network and clock.
+import server/scenarios { checkpoint, send_sigterm, write_bytes }
+
+with scenarios
+
+const request = "DISK cylinders=1 heads=1 size=4 sectors=1,2,3 buffers=2 image=tiny.img\n"
+
+fn with_server(scenario: fn()) {
+  scenarios.run(main, settings: ["--listen", "127.0.0.1:8090"], scenario)
+}
+
+// Sends text on the named connection, and returns what arrives within a second.
+fn send(connection: Str, text: Str) -> Text {
+  write_bytes(connection, text, 1s).bytes().utf8_lossy()
+}
+
+fn expect_refusal(connection: Str, text: Str, reason: Str) {
+  reply = write_bytes(connection, text, 1s)
+  expect reply.bytes().utf8_lossy() == "ERROR {reason}\n"
+  expect reply.is_closed()
+}
+
+test "a caller describes its disk" {
+  with_server(() => { expect send("a", request) == "READY 12\n" })
+}
+
+test "a bad request is refused, and the connection is closed" {
+  with_server(() => {
+    expect_refusal("a", "hello\n", "expected DISK")
+    expect_refusal("b", request.replace("buffers=2", "buffers=0"), "invalid buffers")
+    expect_refusal("c", "DISK {"x".repeat(2000)}\n", "line too long")
+  })
+}
+
+test "a shutdown doesn't wait for a silent caller" {
+  with_server(() => {
+    expect send("a", "") == ""
+    since = checkpoint()
+    send_sigterm()
+    expect since.exit_codes() == [0]
+    expect checkpoint().at - since.at < 1000
+    expect send("a", "") == "ERROR server stopping\n"
+  })
+}
