@@ -16,7 +16,9 @@ pub type Layout = List<Sector> where 1 <= it.size <= max_sectors and is_consecut
 // Returns true if the numbers could be put in an order with no gap and no repeat.
 fn is_consecutive(sectors: [Sector]) -> Bool {
   lowest = sectors.min() else return true
-  every number in lowest..lowest + sectors.size { sectors.any(sector => sector == number) }
+  sectors.all(sector => {
+    sector - lowest < sectors.size and sectors.count(other => other == sector) == 1
+  })
 }
 
 pub data Format {
@@ -26,6 +28,17 @@ pub data Format {
   layout: Layout,       // on cylinder 0, head 0
   skew: Skew = 0,       // how many places later the layout starts on each further cylinder
   side_skew: Skew = 0,  // how many places later it starts under head 1
+}
+
+pub data Track { cylinder: Int, head: Int }
+pub data Address { track: Track, sector: Sector }
+
+pub fn Format.has_track(self, track: Track) -> Bool {
+  0 <= track.cylinder < @cylinders and 0 <= track.head < @heads
+}
+
+pub fn Format.has(self, address: Address) -> Bool {
+  @has_track(address.track) and @layout.has(address.sector)
 }
 
 // The size of the disk's contents, in bytes.

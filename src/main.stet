@@ -1,4 +1,4 @@
-// sectors --listen HOST:PORT
+// sectors --listen HOST:PORT --images FOLDER
 //
 // Feeds floppy disk images to old computers, in the order in which the sectors pass under the head.
 
@@ -10,17 +10,18 @@ import ./talk
 
 data Options is cli.Cli {
   listen: net.Address,  // where callers connect
+  images: cli.File,     // the folder of disk images
 }
 
 // The exit code is 2 for a bad option, and 1 for any other failure.
 fn main() {
-  Options { listen: address } = cli.read<Options>("sectors")
+  Options { listen: address, images } = cli.read<Options>("sectors")
   has_listened = listener.serve(
     address.host,
     address.port,
     talk.options,
     port => Console.line("listening on {address.line_with_port(port)}"),
-    connection => talk.handle_connection(edit connection),
+    connection => talk.handle_connection(edit connection, images.path()),
     talk.send_goodbye,
   )
   if not has_listened { tasks.quit(1) }

@@ -6,7 +6,12 @@ with scenarios
 const request = "DISK cylinders=1 heads=1 size=4 sectors=1,2,3 buffers=2 image=tiny.img\n"
 
 fn with_server(scenario: fn()) {
-  scenarios.run(main, settings: ["--listen", "127.0.0.1:8090"], scenario)
+  scenarios.run(
+    main,
+    settings: ["--listen", "127.0.0.1:8090", "--images", "images"],
+    files: [("images/tiny.img", "one two six "), ("private.img", "twelve bytes")],
+    scenario,
+  )
 }
 
 // Sends text on the named connection, and returns what arrives within a second.
@@ -30,6 +35,23 @@ test "a bad request is refused, and the connection is closed" {
     expect_refusal("b", request.replace("buffers=2", "buffers=0"), "invalid buffers")
     expect_refusal("c", "DISK {"x".repeat(2000)}\n", "line too long")
   })
+}
+
+test "only a file inside the folder of images is served" {
+  name = each("other.img", "../private.img", "/private.img", "tiny.img/x", "")
+  with_server(() => expect_refusal("a", request.replace("tiny.img", name), "no such image"))
+}
+
+test "an image has to fill the disk exactly" {
+  size = each("size=3", "size=5")
+  with_server(() => {
+    expect_refusal("a", request.replace("size=4", size), "image is not the size of the disk")
+  })
+}
+
+test "a disk that's larger than any floppy is refused" {
+  huge = request.replace("cylinders=1 heads=1 size=4", "cylinders=255 heads=2 size=8192")
+  with_server(() => expect_refusal("a", huge, "disk too large"))
 }
 
 test "a shutdown doesn't wait for a silent caller" {

@@ -1,20 +1,62 @@
 // Handles one connection, which writes one disk.
+import io
 import net
 import tasks
 import server/listener
-import ./protocol
+import ./image { Image }
+import ./protocol { Request }
+
+const max_image_size = 4 << 20  // The largest common floppy holds 2.88 MB.
+const memory_per_connection = max_image_size + (1 << 20)
 
 pub const options: listener.Options = listener.Options {
   shutdown_timeout: 4s,
-  limits: tasks.Limits { cpu: :per_slice(10s), memory: 1 << 20 },
+  memory_per_connection,
+  limits: tasks.Limits { cpu: :per_slice(10s), memory: 4 * memory_per_connection },
 }
 
-pub fn handle_connection(edit connection: listener.Connection) {
-  request = protocol.parse_request(next_line(edit connection)) catch protocol.BadLine(reason) {
-    return connection.send(protocol.error_line("{reason}"))
+type BadImage = too_large | missing | unreadable | wrong_size
+
+BadImage is Shown {
+  fn text(self) -> Text {
+    match self {
+      :too_large => "disk too large"
+      :missing => "no such image"
+      :unreadable => "image unreadable"
+      :wrong_size => "image is not the size of the disk"
+    }
+  }
+}
+
+pub fn handle_connection(edit connection: listener.Connection, images: Path) {
+  write_disk(edit connection, images) catch e {
+    match e {
+      protocol.BadLine(reason) => connection.send(protocol.error_line("{reason}"))
+      BadImage(reason) => connection.send(protocol.error_line("{reason}"))
+      listener.EndReason(reason) => fail reason
+    }
+  }
+}
+
+fn write_disk(edit connection: listener.Connection, images: Path) {
+  request = protocol.parse_request(next_line(edit connection))
+  loaded = load_image(images, request)
+  connection.send("READY {loaded.format.capacity()}\n")
+}
+
+// Reads the whole file at once, so that replacing it later can't put parts of two images on a disk.
+fn load_image(images: Path, request: Request) -> Image fails BadImage {
+  size = request.format.capacity()
+  if size > max_image_size { fail :too_large }
+  path = images.inside(request.image) else fail :missing
+  bytes = io.read(path, max_bytes: size) catch e {
+    if e.reason is :missing | :not_folder { fail BadImage.missing }
+    if e.reason is :too_large { fail BadImage.wrong_size }
+    Log.line("couldn't read an image: {e}")
+    fail BadImage.unreadable
   }
 
-  connection.send("READY {request.format.capacity()}\n")
+  Image.of(request.format, bytes) else fail :wrong_size
 }
 
 fn next_line(edit connection: listener.Connection) -> List<u8> {
