@@ -41,6 +41,13 @@ pub fn Format.has(self, address: Address) -> Bool {
   @has_track(address.track) and @layout.has(address.sector)
 }
 
+// Tracks are written in an image's order, so the head only ever has to move on by one cylinder.
+pub fn Format.track_after(self, track: Track) -> Track? {
+  if track.head + 1 < @heads { return Track { ..track, head: track.head + 1 } }
+  if track.cylinder + 1 < @cylinders { return Track { cylinder: track.cylinder + 1, head: 0 } }
+  none
+}
+
 // The size of the disk's contents, in bytes.
 pub fn Format.capacity(self) -> Int { @cylinders * @heads * @layout.size * @sector_size }
 

@@ -1,10 +1,8 @@
 // The lines that a caller and the server exchange. README.md describes them.
 import ./format { Cylinders, Format, Heads, Layout, Sector, SectorSize, Skew }
+import ./pass { Buffers }
 
 pub const max_line_size = 1024
-
-// How many sectors the caller can hold at once.
-pub type Buffers = Int where 1 <= it <= 65_535
 
 pub data Request { image: Text, format: Format, buffers: Buffers }
 
