@@ -1,5 +1,5 @@
 // These tests run the real main on a simulated network and clock.
-import server/scenarios { checkpoint, send_sigterm, write_bytes }
+import server/scenarios { checkpoint, send_sigterm, wait, write_bytes }
 
 with scenarios
 
@@ -25,8 +25,39 @@ fn expect_refusal(connection: Str, text: Str, reason: Str) {
   expect reply.is_closed()
 }
 
-test "a caller describes its disk" {
-  with_server(() => { expect send("a", request) == "READY 12\n" })
+const spun = "SPUN 0 60000 190000 200000\n"
+
+test "a disk is written two sectors at a time" {
+  with_server(() => {
+    expect send("a", request) == "SPIN\n"
+    expect send("a", spun) == "WRITE 0 0 1\none WRITE 0 0 2\ntwo "
+    expect send("a", "WROTE 0 0 1 201000 202000 460000\n") == "WRITE 0 0 3\nsix "
+    expect send("a", "WROTE 0 0 2 202000 461000 525000\n") == ""
+    reply = write_bytes("a", "WROTE 0 0 3 462000 526000 590000\n", 1s)
+    expect reply.bytes().utf8_lossy() == "DONE\n" and reply.is_closed()
+  })
+}
+
+test "a report that can't be true ends the session" {
+  (report, reason) = each(
+    ("WROTE 0 0 3 201000 202000 460000\n", "unexpected report"),
+    ("WROTE 0 0 1 201000 202000 100\n", "impossible times"),
+    (spun, "expected a report"),
+  )
+  with_server(() => {
+    _ = send("a", request + spun)
+    expect_refusal("a", report, reason)
+  })
+}
+
+test "a caller may be slow, but not silent for five minutes" {
+  with_server(() => {
+    _ = send("a", request + spun)
+    wait(290s)
+    expect send("a", "") == ""
+    wait(10s)
+    expect_refusal("a", "", "timed out")
+  })
 }
 
 test "a bad request is refused, and the connection is closed" {
@@ -56,7 +87,7 @@ test "a disk that's larger than any floppy is refused" {
 
 test "a shutdown doesn't wait for a silent caller" {
   with_server(() => {
-    expect send("a", "") == ""
+    _ = send("a", request + spun)
     since = checkpoint()
     send_sigterm()
     expect since.exit_codes() == [0]

@@ -1,6 +1,8 @@
 // The lines that a caller and the server exchange. README.md describes them.
-import ./format { Cylinders, Format, Heads, Layout, Sector, SectorSize, Skew }
-import ./pass { Buffers }
+import ./caller_clock { CallerClock, ImpossibleTimes, Spin }
+import ./format { Address, Cylinders, Format, Heads, Layout, Sector, SectorSize, Skew, Track }
+import ./pass { Buffers, Outcome, Report }
+import ./session { Ending, Job }
 
 pub const max_line_size = 1024
 
@@ -76,6 +78,62 @@ fn parse_layout(list: Str) -> Layout? {
   for item in list.split(',') { sectors.push(try Sector.of(try item.to_int())) }
 
   Layout.of(sectors)
+}
+
+pub const spin_line = "SPIN\n"
+
+pub fn parse_spin(line: [u8]) -> (CallerClock, Spin) fails BadLine | ImpossibleTimes {
+  [name, began, first_ended, last_ended, began_again] =
+    line.words().list()[..] else fail BadLine.expected("SPUN")
+  if name != "SPUN".bytes { fail BadLine.expected("SPUN") }
+  CallerClock.start([
+    reading(began),
+    reading(first_ended),
+    reading(last_ended),
+    reading(began_again),
+  ])
+}
+
+pub fn parse_report(line: [u8], edit clock: CallerClock) -> Report fails BadLine | ImpossibleTimes {
+  words = (line.utf8() else fail BadLine.expected("a report")).words().list()
+  outcome: Outcome = match words {
+    ["WROTE", _, _, _, _, _, _] => :written
+    ["MISSED", _, _, _, _, _, _] => :failed
+    else => fail BadLine.expected("a report")
+  }
+
+  address = parse_address(words[1], words[2], words[3]) else fail BadLine.invalid("address")
+  times = clock.job_times([reading(words[4]), reading(words[5]), reading(words[6])])
+  Report { address, outcome, times }
+}
+
+fn parse_address(cylinder: Str, head: Str, sector: Str) -> Address? {
+  track = Track { cylinder: try cylinder.to_int(), head: try head.to_int() }
+  Address { track, sector: try Sector.of(try sector.to_int()) }
+}
+
+fn reading(word: [u8]) -> u32 fails BadLine { parse_u32(word, 10) else fail :invalid("time") }
+
+fn parse_u32(word: [u8], radix: Int) -> u32? { u32.of(try word.parse_digits(radix)) }
+
+pub fn encode_job(job: Job) -> List<u8> {
+  claim if job is :write(address, bytes) {
+    result == "WRITE {address.track.cylinder} {address.track.head} {address.sector}\n".bytes + bytes
+  }
+
+  match job {
+    :write(address, bytes) => concat([job_line("WRITE", address), bytes])
+  }
+}
+
+fn job_line(verb: Str, address: Address) -> Text {
+  "{verb} {address.track.cylinder} {address.track.head} {address.sector}\n"
+}
+
+pub fn ending_line(ending: Ending) -> Text {
+  match ending {
+    :done => "DONE\n"
+  }
 }
 
 pub fn error_line(reason: Str) -> Text { "ERROR {reason}\n" }

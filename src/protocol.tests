@@ -1,3 +1,5 @@
+import ./pass { Times }
+
 const fields = "cylinders=40 heads=2 size=512 sectors=1,3,2 buffers=2"
 
 // Parses a good request in which some text has been replaced.
@@ -50,4 +52,31 @@ expect parse_with("buffers=2", "buffers=0") fails :invalid("buffers")
 test "no line makes the request's parser panic" (line: List<u8>) {
   _ = parse_request(line) catch _ {}
   _ = parse_request(concat(["DISK {fields} ", line])) catch _ {}
+}
+
+fn parse_first_report(line: [u8]) -> Report {
+  var clock = parse_spin("SPUN 1000 19000 191000 201000").0
+  parse_report(line, edit clock)
+}
+
+test "a report names its sector, and gives three times" {
+  report = parse_first_report("WROTE 39 1 9 202000 203000 204000")
+  expect report.address == Address { track: Track { cylinder: 39, head: 1 }, sector: 9 }
+  expect report.outcome == :written
+  expect report.times == Times { arrived: 201_000, ready: 202_000, finished: 203_000 }
+}
+
+expect parse_first_report("MISSED 0 0 1 202000 203000 204000").outcome == :failed
+expect parse_first_report("WROTE 0 0 1 202000 203000") fails BadLine.expected("a report")
+expect parse_first_report("WROTE 0 0 256 202000 203000 204000") fails BadLine.invalid("address")
+expect parse_first_report("WROTE 0 0 1 202000 203000 4294967296") fails BadLine.invalid("time")
+expect parse_first_report("WROTE 0 0 1 202000 203000 5") fails ImpossibleTimes {}
+expect parse_spin("SPIN 0 18000 190000 200000") fails BadLine.expected("SPUN")
+
+test "no line makes the other parsers panic" (line: List<u8>, numbers: [Int; 6]) {
+  _ = parse_spin(line) catch _ {}
+  _ = parse_first_report(line) catch _ {}
+  words = numbers.map(number => "{number}")
+  _ = parse_spin("SPUN {words[..4].join(" ")}") catch _ {}
+  _ = parse_first_report("WROTE {words.join(" ")}") catch _ {}
 }

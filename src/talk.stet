@@ -3,13 +3,17 @@ import io
 import net
 import tasks
 import server/listener
+import ./caller_clock { CallerClock, ImpossibleTimes }
 import ./image { Image }
-import ./protocol { Request }
+import ./pass { Report, UnexpectedReport }
+import ./protocol { BadLine, Request }
+import ./session { Ending, Job, Session }
 
 const max_image_size = 4 << 20  // The largest common floppy holds 2.88 MB.
 const memory_per_connection = max_image_size + (1 << 20)
 
 pub const options: listener.Options = listener.Options {
+  idle_timeout: 5m,  // A sector can take minutes to cross a slow serial line.
   shutdown_timeout: 4s,
   memory_per_connection,
   limits: tasks.Limits { cpu: :per_slice(10s), memory: 4 * memory_per_connection },
@@ -29,19 +33,63 @@ BadImage is Shown {
 }
 
 pub fn handle_connection(edit connection: listener.Connection, images: Path) {
-  write_disk(edit connection, images) catch e {
-    match e {
-      protocol.BadLine(reason) => connection.send(protocol.error_line("{reason}"))
-      BadImage(reason) => connection.send(protocol.error_line("{reason}"))
+  ending = write_disk(edit connection, images) catch e {
+    message = match e {
+      BadLine(reason) => "{reason}"
+      BadImage(reason) => "{reason}"
+      ImpossibleTimes(_) => "impossible times"
+      UnexpectedReport(_) => "unexpected report"
       listener.EndReason(reason) => fail reason
+    }
+
+    return connection.send(protocol.error_line(message))
+  }
+
+  connection.send(protocol.ending_line(ending))
+}
+
+fn write_disk(edit connection: listener.Connection, images: Path) -> Ending {
+  request = protocol.parse_request(next_line(edit connection))
+  loaded = load_image(images, request)
+  connection.send(protocol.spin_line)
+  var clock = protocol.parse_spin(next_line(edit connection)).0
+  run_jobs(edit connection, Session(loaded, request.buffers), edit clock)
+}
+
+fn run_jobs(
+  edit connection: listener.Connection,
+  take session: Session,
+  edit clock: CallerClock,
+) -> Ending {
+  proved require session.pass.outstanding() == 0
+
+  // The caller is never sent more than it can hold, nor the wrong bytes for a sector.
+  claim before send_job(_, _) {
+    send_job.calls.size - read_report.calls.size < (old session).pass.buffers
+  }
+
+  claim before send_job(_, job) {
+    if job is :write(address, bytes) { (old session).image.holds(address, bytes) }
+  }
+
+  loop {
+    invariant session.pass.outstanding() == send_job.calls.size - read_report.calls.size
+    invariant session.pass.buffers == (old session).pass.buffers
+
+    if session.next_job() is some(job) {
+      send_job(edit connection, job)
+    } else if session.accept(read_report(edit connection, edit clock)) is some(ending) {
+      return ending
     }
   }
 }
 
-fn write_disk(edit connection: listener.Connection, images: Path) {
-  request = protocol.parse_request(next_line(edit connection))
-  loaded = load_image(images, request)
-  connection.send("READY {loaded.format.capacity()}\n")
+fn send_job(edit connection: listener.Connection, job: Job) {
+  connection.send(protocol.encode_job(job))
+}
+
+fn read_report(edit connection: listener.Connection, edit clock: CallerClock) -> Report {
+  protocol.parse_report(next_line(edit connection), edit clock)
 }
 
 // Reads the whole file at once, so that replacing it later can't put parts of two images on a disk.

@@ -1,0 +1,41 @@
+// Turns readings of the caller's clock, a 32-bit count of microseconds that wraps every 71 minutes,
+// into times that only go forward. Time 0 is the start of the revolution that the caller timed.
+import ./pass { Times }
+
+// Floppy drives take 100 to 200 ms.
+pub type Rotation = Int where 10_000 <= it <= 10_000_000
+
+// One revolution of the first track, from when its first sector begins until it begins again.
+pub data Spin { first_ended: Int, last_ended: Int, rotation: Rotation }
+  where 0 < first_ended <= last_ended <= rotation
+
+pub data ImpossibleTimes {}
+
+pub type CallerClock { zero: u32, latest: Times }
+
+pub fn CallerClock.start(readings: [u32; 4]) -> (CallerClock, Spin) fails ImpossibleTimes {
+  zero = readings[0]
+  first_ended = Int(readings[1] -% zero)
+  last_ended = Int(readings[2] -% zero)
+  rotation = Rotation.of(Int(readings[3] -% zero)) else fail ImpossibleTimes {}
+  if not (0 < first_ended <= last_ended <= rotation) { fail ImpossibleTimes {} }
+
+  latest = Times { arrived: rotation, ready: rotation, finished: rotation }
+  (CallerClock { zero, latest }, Spin { first_ended, last_ended, rotation })
+}
+
+// Jobs arrive in order and are done in order, but one may arrive while another is being done.
+pub fn CallerClock.job_times(edit self, readings: [u32; 3]) -> Times fails ImpossibleTimes {
+  arrived = @time_after(@latest.arrived, readings[0])
+  ready = @time_after(max(arrived, @latest.finished), readings[1])
+  finished = @time_after(ready, readings[2])
+  @latest = Times { arrived, ready, finished }
+  @latest
+}
+
+// A step of over half the clock's range is taken to be a step backward.
+fn CallerClock.time_after(self, earlier: Int, reading: u32) -> Int fails ImpossibleTimes {
+  step = reading -% @zero -% u32.wrap(earlier)
+  if step >= 1 << 31 { fail ImpossibleTimes {} }
+  earlier + Int(step)
+}
