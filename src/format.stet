@@ -41,8 +41,17 @@ pub fn Format.has(self, address: Address) -> Bool {
   @has_track(address.track) and @layout.has(address.sector)
 }
 
+pub spec fn Format.track_number(self, track: Track) -> Int { track.cylinder * @heads + track.head }
+
 // Tracks are written in an image's order, so the head only ever has to move on by one cylinder.
 pub fn Format.track_after(self, track: Track) -> Track? {
+  claim if @has_track(track) {
+    match result {
+      some(next) => @has_track(next) and @track_number(next) == @track_number(track) + 1
+      none => @track_number(track) == @cylinders * @heads - 1
+    }
+  }
+
   if track.head + 1 < @heads { return Track { ..track, head: track.head + 1 } }
   if track.cylinder + 1 < @cylinders { return Track { cylinder: track.cylinder + 1, head: 0 } }
   none

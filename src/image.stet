@@ -16,8 +16,9 @@ pub fn Image.of(take format: Format, take bytes: List<u8>) -> Image? {
 // How many sectors come before this one in an image: those of the earlier cylinders, those under
 // the earlier heads, and those with lower numbers. Where they lie on the track plays no part.
 pub spec fn position(format: Format, address: Address) -> Int {
-  earlier_tracks = address.track.cylinder * format.heads + address.track.head
-  earlier_tracks * format.layout.size + address.sector - (format.layout.min() else 0)
+  format.track_number(address.track) * format.layout.size
+    + address.sector
+    - (format.layout.min() else 0)
 }
 
 // True if `bytes` are just those that the image has for the sector at `address`.

@@ -5,7 +5,16 @@ import ./format { Address, Sector, Track }
 // How many sectors the caller can hold at once.
 pub type Buffers = Int where 1 <= it <= 65_535
 
-pub type Outcome = written | failed
+pub type Kind = write | verify
+
+pub type Outcome = written | read_back(checksum: u32) | failed
+
+table can_end_in(kind: Kind, outcome: Outcome) -> Bool {
+  _       | :failed       => true
+  :write  | :written      => true
+  :verify | :read_back(_) => true
+  _       | _             => false
+}
 
 // When a job's stages ended, in microseconds by the caller's clock.
 pub data Times {
@@ -20,6 +29,7 @@ pub data UnexpectedReport {}
 
 // A job holds one of the caller's buffers from when it's sent until it's reported.
 pub type Pass {
+  pub readonly kind: Kind,
   pub readonly track: Track,
   pub readonly order: List<Sector>,
   pub readonly buffers: Buffers,
@@ -32,8 +42,8 @@ pub type Pass {
     report.address == Address { track: @track, sector: @order[i] }
   }
 
-pub fn Pass.new(track: Track, take order: List<Sector>, buffers: Buffers) -> Pass {
-  Pass { track, order, buffers }
+pub fn Pass.new(kind: Kind, track: Track, take order: List<Sector>, buffers: Buffers) -> Pass {
+  Pass { kind, track, order, buffers }
 }
 
 // How many jobs the caller has been sent and hasn't yet reported.
@@ -60,6 +70,9 @@ pub fn Pass.accept(edit self, report: Report) fails UnexpectedReport {
 
   if @outstanding() == 0 { fail UnexpectedReport {} }
   expected = Address { track: @track, sector: @order[@reports.size] }
-  if report.address != expected { fail UnexpectedReport {} }
+  if report.address != expected or not can_end_in(@kind, report.outcome) {
+    fail UnexpectedReport {}
+  }
+
   @reports.push(report)
 }

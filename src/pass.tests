@@ -7,7 +7,7 @@ fn written(address: Address) -> Report {
 }
 
 test "each report makes room for one more sector" {
-  var pass = Pass(track, [3, 1, 2], 2)
+  var pass = Pass(:write, track, [3, 1, 2], 2)
   expect pass.next() == at(3) and pass.next() == at(1) and pass.next() is none
   pass.accept(written(at(3)))
   expect pass.next() == at(2) and pass.next() is none
@@ -18,11 +18,18 @@ test "each report makes room for one more sector" {
 }
 
 test "a report of anything but the oldest job is refused, and makes no room" {
-  var pass = Pass(track, [3, 1, 2], 2)
+  var pass = Pass(:write, track, [3, 1, 2], 2)
   expect pass.accept(written(at(3))) fails UnexpectedReport {}
   _ = pass.next()
   _ = pass.next()
   other = each(at(1), at(2), Address { track: Track { cylinder: 3, head: 0 }, sector: 3 })
   expect pass.accept(written(other)) fails UnexpectedReport {}
   expect pass.next() is none
+}
+
+test "a report of the wrong kind of job is refused" {
+  (kind, outcome) = each((Kind.write, Outcome.read_back(0)), (Kind.verify, Outcome.written))
+  var pass = Pass(kind, track, [1], 1)
+  _ = pass.next()
+  expect pass.accept(Report { ..written(at(1)), outcome }) fails UnexpectedReport {}
 }

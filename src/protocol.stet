@@ -98,6 +98,8 @@ pub fn parse_report(line: [u8], edit clock: CallerClock) -> Report fails BadLine
   words = (line.utf8() else fail BadLine.expected("a report")).words().list()
   outcome: Outcome = match words {
     ["WROTE", _, _, _, _, _, _] => :written
+    ["READ", _, _, _, _, _, _, checksum] =>
+      :read_back(parse_u32(checksum, 16) else fail BadLine.invalid("checksum"))
     ["MISSED", _, _, _, _, _, _] => :failed
     else => fail BadLine.expected("a report")
   }
@@ -123,6 +125,7 @@ pub fn encode_job(job: Job) -> List<u8> {
 
   match job {
     :write(address, bytes) => concat([job_line("WRITE", address), bytes])
+    :verify(address) => job_line("VERIFY", address).into_bytes()
   }
 }
 
@@ -130,9 +133,13 @@ fn job_line(verb: Str, address: Address) -> Text {
   "{verb} {address.track.cylinder} {address.track.head} {address.sector}\n"
 }
 
-pub fn ending_line(ending: Ending) -> Text {
+pub fn ending_line(ending: Ending, rewrites: Int) -> Text {
   match ending {
-    :done => "DONE\n"
+    :done => "DONE rewrites={rewrites}\n"
+    :gave_up(track, bad_sectors) => {
+      sectors = bad_sectors.map(sector => "{sector}").join(",")
+      "FAILED rewrites={rewrites} cylinder={track.cylinder} head={track.head} sectors={sectors}\n"
+    }
   }
 }
 

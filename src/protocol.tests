@@ -66,6 +66,13 @@ test "a report names its sector, and gives three times" {
   expect report.times == Times { arrived: 201_000, ready: 202_000, finished: 203_000 }
 }
 
+expect parse_first_report("READ 0 0 1 202000 203000 204000 cbF43926").outcome
+  == :read_back(0xcbf43926)
+
+expect parse_first_report("READ 0 0 1 202000 203000 204000 1cbf43926") fails BadLine.invalid(
+  "checksum"
+)
+
 expect parse_first_report("MISSED 0 0 1 202000 203000 204000").outcome == :failed
 expect parse_first_report("WROTE 0 0 1 202000 203000") fails BadLine.expected("a report")
 expect parse_first_report("WROTE 0 0 256 202000 203000 204000") fails BadLine.invalid("address")
@@ -80,3 +87,6 @@ test "no line makes the other parsers panic" (line: List<u8>, numbers: [Int; 6])
   _ = parse_spin("SPUN {words[..4].join(" ")}") catch _ {}
   _ = parse_first_report("WROTE {words.join(" ")}") catch _ {}
 }
+
+expect ending_line(:gave_up(Track { cylinder: 7, head: 1 }, [2, 5]), 6)
+  == "FAILED rewrites=6 cylinder=7 head=1 sectors=2,5\n"

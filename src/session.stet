@@ -1,16 +1,32 @@
 // The writing of one disk: which job the caller gets next, and what follows from each report.
-import ./format { Address, Track }
+//
+// Each track is written, and then read back. The sectors that are in doubt are written again, and
+// then all of the track is read back again, since a write can damage its neighbors.
+import crc
+import ./format { Address, Sector, Track }
 import ./image { Image }
-import ./pass { Buffers, Pass, Report, UnexpectedReport }
+import ./pass { Buffers, Kind, Pass, Report, UnexpectedReport }
 
-pub type Job = write(Address, bytes: List<u8>)
+const max_attempts = 4  // the first write of a track, and three rewrites
 
-pub type Ending = done
+pub type Job = write(Address, bytes: List<u8>) | verify(Address)
 
-pub type Session { pub readonly image: Image, pub readonly pass: Pass }
+pub type Ending = done | gave_up(Track, bad_sectors: List<Sector>)
+
+pub type Session {
+  pub readonly image: Image,
+  pub readonly pass: Pass,
+  pub readonly rewrites: Int = 0,    // of sectors, on the whole disk
+  attempts: Int = 1,                 // to write this track, counting the one under way
+  failed_writes: List<Sector> = [],  // in this attempt
+}
+  claim 1 <= @attempts <= max_attempts
+  claim if @pass.kind is :verify { is_permutation(@pass.order, @image.format.layout) }
 
 pub fn Session.new(take image: Image, buffers: Buffers) -> Session {
-  pass = Pass(Track { cylinder: 0, head: 0 }, image.format.layout.sorted(), buffers)
+  claim result.pass.track == Track { cylinder: 0, head: 0 }
+
+  pass = Pass(:write, Track { cylinder: 0, head: 0 }, image.format.layout.sorted(), buffers)
   Session { image, pass }
 }
 
@@ -19,14 +35,68 @@ pub fn Session.next_job(edit self) -> Job? {
   claim if result is some(:write(address, bytes)) { @image.holds(address, bytes) }
 
   address = try @pass.next()
-  :write(address, @image.sector(address))
+  match @pass.kind {
+    :write => :write(address, @image.sector(address))
+    :verify => :verify(address)
+  }
 }
 
 // Returns how the disk ended up, if this was the last report.
 pub fn Session.accept(edit self, report: Report) -> Ending? fails UnexpectedReport {
+  // A track is only left behind once its last pass has read every sector back correctly.
+  claim if @pass.track != old @pass.track or (succeeds and result is some(:done)) {
+    old @pass.kind is :verify and every sector in @image.format.layout {
+      any seen in old @pass.reports + [report] {
+        seen.address == Address { track: old @pass.track, sector }
+          and seen.outcome == :read_back(crc.crc32(0, @image.sector(seen.address)))
+      }
+    }
+  }
+
+  // No track is skipped, and none is returned to.
+  claim @pass.track == old @pass.track or @pass.track == @image.format.track_after(old @pass.track)
+  claim if succeeds and result is some(:done) { @image.format.track_after(old @pass.track) is none }
+
   @pass.accept(report)
   if not @pass.is_complete() { return none }
-  track = @image.format.track_after(@pass.track) else return :done
-  @pass = Pass(track, @image.format.layout.sorted(), @pass.buffers)
+  match @pass.kind {
+    :write => {
+      @failed_writes = sectors_where(@pass.reports, job => job.outcome is :failed)
+      @start_pass(:verify, @pass.track, @image.format.layout)
+      none
+    }
+    :verify => @end_attempt()
+  }
+}
+
+fn Session.end_attempt(edit self) -> Ending? {
+  bad_sectors = sectors_where(@pass.reports, report => not @is_sound(report))
+  if bad_sectors.is_empty() {
+    track = @image.format.track_after(@pass.track) else return :done
+    @attempts = 1
+    @start_pass(:write, track, @image.format.layout)
+    return none
+  }
+
+  if @attempts == max_attempts { return :gave_up(@pass.track, bad_sectors.sorted()) }
+  @attempts += 1
+  @rewrites += bad_sectors.size
+  @start_pass(:write, @pass.track, bad_sectors)
   none
+}
+
+// A write that failed may have left a weak signal, so it's done again even if it reads back well.
+fn Session.is_sound(self, report: Report) -> Bool {
+  report.outcome == :read_back(crc.crc32(0, @image.sector(report.address)))
+    and not @failed_writes.has(report.address.sector)
+}
+
+fn sectors_where(reports: [Report], test: fn(Report) -> Bool) -> List<Sector> {
+  reports.filter(test).map(report => report.address.sector)
+}
+
+fn Session.start_pass(edit self, kind: Kind, track: Track, sectors: [Sector]) {
+  proved require if kind is :verify { sectors == @image.format.layout }
+
+  @pass = Pass(kind, track, sectors.sorted(), @pass.buffers)
 }

@@ -1,5 +1,5 @@
 import ./format { Format }
-import ./pass { Times }
+import ./pass { Outcome, Times }
 
 // Two sectors of one byte on each of four tracks.
 fn new_session() -> Session {
@@ -7,16 +7,80 @@ fn new_session() -> Session {
   Session(Image.of(format, copy "abcdefgh".bytes) else panic("it fits"), 1)
 }
 
-test "every sector of every track is written" {
-  var session = new_session(), jobs = List<Text>(), ending: Ending? = none
-  while ending is none {
-    :write(address, bytes) = session.next_job() else panic("the caller has room")
-    expect session.next_job() is none
-    jobs.push("{address.track.cylinder}{address.track.head}{address.sector}{bytes.utf8_lossy()}")
-    times = Times { arrived: 0, ready: 0, finished: 0 }
-    ending = session.accept(Report { address, outcome: :written, times })
-  }
+// What goes wrong with a job. A write that's `smeared` also spoils the track's other sector.
+type Mishap = fine | missed | garbled | smeared
 
-  expect jobs.join(" ") == "001a 002b 011c 012d 101e 102f 111g 112h"
-  expect session.next_job() is none
+data Run { jobs: List<Text>, disk: List<u8>, ending: Ending, rewrites: Int }
+
+// Writes the disk. The first jobs meet `mishaps`, and the rest go well.
+fn run(mishaps: [Mishap], old_disk: Str = "........") -> Run {
+  var session = new_session(), jobs = List<Text>(), disk = copy old_disk.bytes
+  loop {
+    mishap = mishaps.get(jobs.size) else :fine
+    job = session.next_job() else panic("the caller has room")
+    expect session.next_job() is none
+    (:write(address, _) | :verify(address)) = job
+    at = address.track.cylinder * 4 + address.track.head * 2 + address.sector - 1
+    outcome: Outcome = match job {
+      :write(_, bytes) => {
+        jobs.push("w{at}")
+        if mishap is not :missed {
+          disk[at] = if mishap is :garbled { '?' } else { bytes[0] }
+        }
+
+        if mishap is :smeared { disk[at ^ 1] = '?' }
+        :written
+      }
+      :verify(_) => {
+        jobs.push("v{at}")
+        :read_back(crc.crc32(0, [if mishap is :garbled { '!' } else { disk[at] }]))
+      }
+    }
+
+    times = Times { arrived: 0, ready: 0, finished: 0 }
+    report = Report { address, outcome: if mishap is :missed { :failed } else { outcome }, times }
+    if session.accept(report) is some(ending) {
+      expect session.next_job() is none
+      return Run { jobs, disk, ending, rewrites: session.rewrites }
+    }
+  }
+}
+
+test "every sector of every track is written, and then read back" {
+  result = run([])
+  expect result.jobs.join(" ") == "w0 w1 v0 v1 w2 w3 v2 v3 w4 w5 v4 v5 w6 w7 v6 v7"
+  expect result.disk == "abcdefgh".bytes and result.ending == :done and result.rewrites == 0
+}
+
+test "a sector that reads back wrongly or not at all is rewritten, and its track is read again" {
+  result = run([:fine, :fine, :fine, each(:garbled, :missed)])
+  expect result.jobs.join(" ").starts_with("w0 w1 v0 v1 w1 v0 v1 w2 ")
+  expect result.ending == :done and result.rewrites == 1
+}
+
+test "a write that failed is done again, even if the sector reads back well" {
+  expect run([:missed], old_disk: "abcdefgh").jobs.join(" ").starts_with("w0 w1 v0 v1 w0 v0 v1 w2 ")
+}
+
+test "damage that a rewrite does to a sector that was good is found" {
+  result = run([:garbled, :fine, :fine, :fine, :smeared])
+  expect result.jobs.join(" ").starts_with("w0 w1 v0 v1 w0 v0 v1 w1 v0 v1 w2 ")
+  expect result.disk == "abcdefgh".bytes and result.rewrites == 2
+}
+
+test "each track gets three rewrites, and then the disk is given up on" {
+  var mishaps: List<Mishap> = [:garbled, :fine, :fine, :fine]
+  for _ in 0..2 { mishaps.extend([:garbled, :fine, :fine]) }
+
+  saved = mishaps + [:fine, :fine, :fine]
+  expect run(saved + saved).ending == :done
+
+  lost = run(saved + mishaps + [:garbled])
+  expect lost.ending == :gave_up(Track { cylinder: 0, head: 1 }, [1]) and lost.rewrites == 6
+}
+
+test "whatever goes wrong, the session ends, and a disk that's done is right" (mishaps: [Mishap]) {
+  result = run(mishaps)
+  expect result.jobs.size <= 8 * 2 * 4
+  if result.ending is :done { expect result.disk == "abcdefgh".bytes }
 }

@@ -33,7 +33,7 @@ BadImage is Shown {
 }
 
 pub fn handle_connection(edit connection: listener.Connection, images: Path) {
-  ending = write_disk(edit connection, images) catch e {
+  write_disk(edit connection, images) catch e {
     message = match e {
       BadLine(reason) => "{reason}"
       BadImage(reason) => "{reason}"
@@ -42,23 +42,23 @@ pub fn handle_connection(edit connection: listener.Connection, images: Path) {
       listener.EndReason(reason) => fail reason
     }
 
-    return connection.send(protocol.error_line(message))
+    connection.send(protocol.error_line(message))
   }
-
-  connection.send(protocol.ending_line(ending))
 }
 
-fn write_disk(edit connection: listener.Connection, images: Path) -> Ending {
+fn write_disk(edit connection: listener.Connection, images: Path) {
   request = protocol.parse_request(next_line(edit connection))
   loaded = load_image(images, request)
   connection.send(protocol.spin_line)
   var clock = protocol.parse_spin(next_line(edit connection)).0
-  run_jobs(edit connection, Session(loaded, request.buffers), edit clock)
+  var session = Session(loaded, request.buffers)
+  ending = run_jobs(edit connection, edit session, edit clock)
+  connection.send(protocol.ending_line(ending, session.rewrites))
 }
 
 fn run_jobs(
   edit connection: listener.Connection,
-  take session: Session,
+  edit session: Session,
   edit clock: CallerClock,
 ) -> Ending {
   proved require session.pass.outstanding() == 0
