@@ -1,9 +1,7 @@
 // Turns readings of the caller's clock, a 32-bit count of microseconds that wraps every 71 minutes,
 // into times that only go forward. Time 0 is the start of the revolution that the caller timed.
 import ./pass { Times }
-
-// Floppy drives take 100 to 200 ms.
-pub type Rotation = Int where 10_000 <= it <= 10_000_000
+import ./timing { Rotation }
 
 // One revolution of the first track, from when its first sector begins until it begins again.
 pub data Spin { first_ended: Int, last_ended: Int, rotation: Rotation }
