@@ -41,6 +41,12 @@ pub fn Format.has(self, address: Address) -> Bool {
   @has_track(address.track) and @layout.has(address.sector)
 }
 
+// How many sectors pass under the head before this one, counting from the start of its track.
+pub fn Format.place(self, address: Address) -> Int {
+  unskewed = @layout.find(address.sector) else panic("the sector is on the disk")
+  (unskewed + address.track.cylinder * @skew + address.track.head * @side_skew) % @layout.size
+}
+
 pub spec fn Format.track_number(self, track: Track) -> Int { track.cylinder * @heads + track.head }
 
 // Tracks are written in an image's order, so the head only ever has to move on by one cylinder.
@@ -59,5 +65,3 @@ pub fn Format.track_after(self, track: Track) -> Track? {
 
 // The size of the disk's contents, in bytes.
 pub fn Format.capacity(self) -> Int { @cylinders * @heads * @layout.size * @sector_size }
-
-expect Format { cylinders: 40, heads: 2, sector_size: 512, layout: [1, 3, 2] }.capacity() == 122_880

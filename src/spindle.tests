@@ -1,0 +1,62 @@
+import ./format { Sector, Track }
+import ./pass { Outcome, Times }
+
+// The sectors begin 0, 60 and 120 ms into a revolution of 200 ms, and take 50 ms each.
+fn new_spindle() -> Spindle {
+  format = Format { cylinders: 2, heads: 1, sector_size: 1, layout: [1, 3, 2], skew: 1 }
+  Spindle(format, Spin { first_ended: 50_000, last_ended: 170_000, rotation: 200_000 })
+}
+
+fn at(sector: Sector, cylinder: Int = 0) -> Address {
+  Address { track: Track { cylinder, head: 0 }, sector }
+}
+
+fn ended(sector: Sector, finished: Int, outcome: Outcome = :written) -> Report {
+  Report { address: at(sector), outcome, times: Times { arrived: 0, ready: 0, finished } }
+}
+
+fn Spindle.waits(self, cylinder: Int = 0) -> List<Size> {
+  List.filled_by(3, i => @target(at(i + 1, cylinder)).comes_at)
+}
+
+test "the timed revolution places every sector of every track" {
+  expect new_spindle().waits() == [0, 120_000, 60_000]
+  expect new_spindle().waits(cylinder: 1) == [60_000, 0, 120_000]
+}
+
+test "the end of a job shows where the disk is, even if that's not where it was expected" {
+  var spindle = new_spindle()
+  spindle.learn([ended(3, each(310_000, 987_654))])
+  expect spindle.waits() == [90_000, 10_000, 150_000]
+}
+
+test "a job that failed shows only that time has passed" {
+  var spindle = new_spindle()
+  spindle.learn([ended(3, 310_000), ended(2, 315_000, :failed)])
+  expect spindle.waits() == [85_000, 5000, 145_000]
+}
+
+test "a change of speed is measured from two jobs on one sector" {
+  var spindle = new_spindle()
+  spindle.learn([ended(1, 250_000)])
+  spindle.learn([ended(1, 250_000 + 3 * 204_000)])
+  expect spindle.rotation == 204_000 and spindle.sector_time() == 51_000
+  expect spindle.waits() == [153_000, 71_400, 10_200]
+}
+
+test "jobs that are too close or too far apart to count revolutions leave the speed alone" {
+  var spindle = new_spindle()
+  spindle.learn([ended(1, 250_000)])
+  spindle.learn([ended(1, 250_000 + each(0, 9 * 204_000))])
+  expect spindle.rotation == 200_000
+}
+
+test "revolutions are counted from the timed one, and rounded up only at the end" {
+  var spindle = new_spindle()
+  expect spindle.revolutions() == 1
+  spindle.learn([ended(1, 250_000)])
+  spindle.learn([ended(2, 370_000)])
+  expect spindle.revolutions() == 2
+  spindle.learn([ended(1, 450_000)])
+  expect spindle.revolutions() == 3
+}
