@@ -33,6 +33,7 @@ pub type Pass {
   pub readonly track: Track,
   pub readonly order: List<Sector>,
   pub readonly buffers: Buffers,
+  pub readonly started: Int,  // when the job before this pass finished
   pub readonly sent: Size = 0,
   pub readonly reports: List<Report> = [],
 }
@@ -42,14 +43,25 @@ pub type Pass {
     report.address == Address { track: @track, sector: @order[i] }
   }
 
-pub fn Pass.new(kind: Kind, track: Track, take order: List<Sector>, buffers: Buffers) -> Pass {
-  Pass { kind, track, order, buffers }
+pub fn Pass.new(
+  kind: Kind,
+  track: Track,
+  take order: List<Sector>,
+  buffers: Buffers,
+  started: Int,
+) -> Pass {
+  Pass { kind, track, order, buffers, started }
 }
 
 // How many jobs the caller has been sent and hasn't yet reported.
 pub fn Pass.outstanding(self) -> Int { @sent - @reports.size }
 
 pub fn Pass.is_complete(self) -> Bool { @reports.size == @order.size }
+
+// When the caller finished the job whose report let job `i` be sent.
+pub fn Pass.released_at(self, i: Int) -> Int {
+  if i < @buffers { @started } else { @reports[i - @buffers].times.finished }
+}
 
 // Returns the next sector to send, or none if the caller is full or has been sent them all.
 pub fn Pass.next(edit self) -> Address? {
@@ -74,5 +86,6 @@ pub fn Pass.accept(edit self, report: Report) fails UnexpectedReport {
     fail UnexpectedReport {}
   }
 
+  if report.times.arrived < @released_at(@reports.size) { fail UnexpectedReport {} }
   @reports.push(report)
 }

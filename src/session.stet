@@ -26,7 +26,7 @@ pub type Session {
 pub fn Session.new(take image: Image, buffers: Buffers) -> Session {
   claim result.pass.track == Track { cylinder: 0, head: 0 }
 
-  pass = Pass(:write, Track { cylinder: 0, head: 0 }, image.format.layout.sorted(), buffers)
+  pass = Pass(:write, Track { cylinder: 0, head: 0 }, image.format.layout.sorted(), buffers, 0)
   Session { image, pass }
 }
 
@@ -98,5 +98,6 @@ fn sectors_where(reports: [Report], test: fn(Report) -> Bool) -> List<Sector> {
 fn Session.start_pass(edit self, kind: Kind, track: Track, sectors: [Sector]) {
   proved require if kind is :verify { sectors == @image.format.layout }
 
-  @pass = Pass(kind, track, sectors.sorted(), @pass.buffers)
+  last = @pass.reports.last() else panic("a pass has a job")
+  @pass = Pass(kind, track, sectors.sorted(), @pass.buffers, last.times.finished)
 }

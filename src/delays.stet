@@ -1,0 +1,97 @@
+// Estimates how long jobs take to cross the link, and how long the caller takes to get ready for
+// them. A delay that hasn't been measured yet is taken to be 0, which at worst slows one track.
+import ./format { Track }
+import ./pass { Buffers, Kind, Pass }
+import ./samples { Samples }
+import ./timing { Rotation, Timing }
+
+// A write carries a sector and a verification doesn't, so they're measured apart.
+type JobDelays {
+  round_trip: Samples = Samples(),
+  spacing: Samples = Samples(),
+  setup: Samples = Samples(),
+}
+
+pub type Delays {
+  writes: JobDelays = JobDelays {},
+  verifications: JobDelays = JobDelays {},
+  steps: Samples = Samples(),         // to the next cylinder
+  side_changes: Samples = Samples(),  // to the other head
+  head_at: Track = Track { cylinder: 0, head: 0 },
+}
+
+pub fn Delays.new() -> Delays { Delays {} }
+
+// The timing model for `kind` of pass over `track`, if it's the next pass.
+pub fn Delays.timing(
+  self,
+  kind: Kind,
+  track: Track,
+  buffers: Buffers,
+  rotation: Rotation,
+  sector_time: Size,
+) -> Timing {
+  jobs = if kind is :write { @writes } else { @verifications }
+  travel = match @move_to(track) {
+    :stay => jobs.setup
+    :change_side => @side_changes
+    :step => @steps
+  }
+
+  // Being early costs a moment and being late costs a revolution, so there's a margin for error.
+  // The one on `setup` is small enough to fit in the gap between two sectors.
+  Timing {
+    rotation,
+    sector_time,
+    round_trip: jobs.round_trip.cautious() + rotation / 100,
+    spacing: jobs.spacing.cautious(),
+    travel: travel.cautious(),
+    setup: jobs.setup.cautious() + rotation / 1000,
+    buffers,
+  }
+}
+
+type Move = stay | change_side | step
+
+fn Delays.move_to(self, track: Track) -> Move {
+  if track == @head_at {
+    :stay
+  } else if track.cylinder == @head_at.cylinder {
+    :change_side
+  } else {
+    :step
+  }
+}
+
+// Takes in a pass that's complete.
+pub fn Delays.learn(edit self, pass: Pass) {
+  first_move = @move_to(pass.track)
+  @head_at = pass.track
+
+  edit jobs = if pass.kind is :write { @writes } else { @verifications }
+  for i, report in pass.reports {
+    jobs.learn_link(pass, i)
+
+    free_at = if i == 0 { pass.started } else { pass.reports[i - 1].times.finished }
+    getting_ready = report.times.ready - max(report.times.arrived, free_at)
+    match if i == 0 { first_move } else { Move.stay } {
+      :stay => jobs.setup.add(getting_ready)
+      :change_side => @side_changes.add(getting_ready)
+      :step => @steps.add(getting_ready)
+    }
+  }
+}
+
+// A job's arrival shows either the spacing or the round trip, depending on which one held it up.
+fn JobDelays.learn_link(edit self, pass: Pass, i: Int) {
+  arrived = pass.reports[i].times.arrived
+  released = pass.released_at(i)
+  if i == 0 { return @round_trip.add(arrived - released) }
+
+  previous = pass.reports[i - 1].times.arrived
+  if i < pass.buffers { return @spacing.add(arrived - previous) }
+
+  // A job that came right behind another was probably queued on the link, and shows nothing new.
+  was_queued = released < previous and arrived - previous <= @spacing.cautious() * 3 / 2
+  if not was_queued { @round_trip.add(arrived - released) }
+}
