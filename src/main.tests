@@ -27,24 +27,25 @@ fn expect_refusal(connection: Str, text: Str, reason: Str) {
 
 const spun = "SPUN 0 60000 190000 200000\n"
 
-test "a disk is written and read back two sectors at a time" {
+// Sector 1 is passing as the first jobs arrive, so it's left until last.
+test "a disk is written and read back in spinning order, two sectors at a time" {
   with_server(() => {
     expect send("a", request) == "SPIN\n"
-    expect send("a", spun) == "WRITE 0 0 1\none WRITE 0 0 2\ntwo "
-    expect send("a", "WROTE 0 0 1 201000 202000 460000\n") == "WRITE 0 0 3\nsix "
-    expect send("a", "WROTE 0 0 2 202000 461000 525000\n") == ""
-    expect send("a", "WROTE 0 0 3 462000 526000 590000\n") == "VERIFY 0 0 1\nVERIFY 0 0 2\n"
-    expect send("a", "READ 0 0 1 591000 592000 660000 23ac6149\n") == "VERIFY 0 0 3\n"
-    expect send("a", "READ 0 0 2 592000 661000 725000 4dacc1a2\n") == ""
-    reply = write_bytes("a", "READ 0 0 3 662000 726000 790000 c340f3f7\n", 1s)
-    expect reply.bytes().utf8_lossy() == "DONE rewrites=0\n" and reply.is_closed()
+    expect send("a", spun) == "WRITE 0 0 2\ntwo WRITE 0 0 3\nsix "
+    expect send("a", "WROTE 0 0 2 201000 202000 325000\n") == "WRITE 0 0 1\none "
+    expect send("a", "WROTE 0 0 3 202000 326000 390000\n") == ""
+    expect send("a", "WROTE 0 0 1 326000 391000 460000\n") == "VERIFY 0 0 2\nVERIFY 0 0 3\n"
+    expect send("a", "READ 0 0 2 461000 462000 525000 4dacc1a2\n") == "VERIFY 0 0 1\n"
+    expect send("a", "READ 0 0 3 462000 526000 590000 c340f3f7\n") == ""
+    reply = write_bytes("a", "READ 0 0 1 526000 591000 660000 23ac6149\n", 1s)
+    expect reply.bytes().utf8_lossy() == "DONE revolutions=4 rewrites=0\n" and reply.is_closed()
   })
 }
 
 test "a report that can't be true ends the session" {
   (report, reason) = each(
     ("WROTE 0 0 3 201000 202000 460000\n", "unexpected report"),
-    ("WROTE 0 0 1 201000 202000 100\n", "impossible times"),
+    ("WROTE 0 0 2 201000 202000 100\n", "impossible times"),
     (spun, "expected a report"),
   )
   with_server(() => {

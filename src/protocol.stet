@@ -133,12 +133,13 @@ fn job_line(verb: Str, address: Address) -> Text {
   "{verb} {address.track.cylinder} {address.track.head} {address.sector}\n"
 }
 
-pub fn ending_line(ending: Ending, rewrites: Int) -> Text {
+pub fn ending_line(ending: Ending, revolutions: Int, rewrites: Int) -> Text {
+  totals = "revolutions={revolutions} rewrites={rewrites}"
   match ending {
-    :done => "DONE rewrites={rewrites}\n"
+    :done => "DONE {totals}\n"
     :gave_up(track, bad_sectors) => {
       sectors = bad_sectors.map(sector => "{sector}").join(",")
-      "FAILED rewrites={rewrites} cylinder={track.cylinder} head={track.head} sectors={sectors}\n"
+      "FAILED {totals} cylinder={track.cylinder} head={track.head} sectors={sectors}\n"
     }
   }
 }

@@ -3,9 +3,11 @@
 // Each track is written, and then read back. The sectors that are in doubt are written again, and
 // then all of the track is read back again, since a write can damage its neighbors.
 import crc
+import ./caller_clock { Spin }
 import ./format { Address, Sector, Track }
 import ./image { Image }
 import ./pass { Buffers, Kind, Pass, Report, UnexpectedReport }
+import ./planner { Planner }
 
 const max_attempts = 4  // the first write of a track, and three rewrites
 
@@ -16,18 +18,21 @@ pub type Ending = done | gave_up(Track, bad_sectors: List<Sector>)
 pub type Session {
   pub readonly image: Image,
   pub readonly pass: Pass,
+  pub readonly planner: Planner,
   pub readonly rewrites: Int = 0,    // of sectors, on the whole disk
   attempts: Int = 1,                 // to write this track, counting the one under way
   failed_writes: List<Sector> = [],  // in this attempt
 }
   claim 1 <= @attempts <= max_attempts
+  claim @pass.buffers == @planner.buffers
   claim if @pass.kind is :verify { is_permutation(@pass.order, @image.format.layout) }
 
-pub fn Session.new(take image: Image, buffers: Buffers) -> Session {
+pub fn Session.new(take image: Image, buffers: Buffers, spin: Spin) -> Session {
   claim result.pass.track == Track { cylinder: 0, head: 0 }
 
-  pass = Pass(:write, Track { cylinder: 0, head: 0 }, image.format.layout.sorted(), buffers, 0)
-  Session { image, pass }
+  planner = Planner(image.format, buffers, spin)
+  pass = planner.plan(:write, Track { cylinder: 0, head: 0 }, image.format.layout)
+  Session { image, pass, planner }
 }
 
 // Returns none if the caller has to report a job before it gets another.
@@ -59,10 +64,11 @@ pub fn Session.accept(edit self, report: Report) -> Ending? fails UnexpectedRepo
 
   @pass.accept(report)
   if not @pass.is_complete() { return none }
+  @planner.learn(@pass)
   match @pass.kind {
     :write => {
       @failed_writes = sectors_where(@pass.reports, job => job.outcome is :failed)
-      @start_pass(:verify, @pass.track, @image.format.layout)
+      @pass = @planner.plan(:verify, @pass.track, @image.format.layout)
       none
     }
     :verify => @end_attempt()
@@ -74,14 +80,14 @@ fn Session.end_attempt(edit self) -> Ending? {
   if bad_sectors.is_empty() {
     track = @image.format.track_after(@pass.track) else return :done
     @attempts = 1
-    @start_pass(:write, track, @image.format.layout)
+    @pass = @planner.plan(:write, track, @image.format.layout)
     return none
   }
 
   if @attempts == max_attempts { return :gave_up(@pass.track, bad_sectors.sorted()) }
   @attempts += 1
   @rewrites += bad_sectors.size
-  @start_pass(:write, @pass.track, bad_sectors)
+  @pass = @planner.plan(:write, @pass.track, bad_sectors)
   none
 }
 
@@ -93,11 +99,4 @@ fn Session.is_sound(self, report: Report) -> Bool {
 
 fn sectors_where(reports: [Report], test: fn(Report) -> Bool) -> List<Sector> {
   reports.filter(test).map(report => report.address.sector)
-}
-
-fn Session.start_pass(edit self, kind: Kind, track: Track, sectors: [Sector]) {
-  proved require if kind is :verify { sectors == @image.format.layout }
-
-  last = @pass.reports.last() else panic("a pass has a job")
-  @pass = Pass(kind, track, sectors.sorted(), @pass.buffers, last.times.finished)
 }

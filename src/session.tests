@@ -1,10 +1,13 @@
 import ./format { Format }
 import ./pass { Outcome, Times }
 
+// With both sectors in one place, every order ties, so these tests see numerical order.
+const spin = Spin { first_ended: 1000, last_ended: 1000, rotation: 200_000 }
+
 // Two sectors of one byte on each of four tracks.
 fn new_session() -> Session {
   format = Format { cylinders: 2, heads: 2, sector_size: 1, layout: [2, 1] }
-  Session(Image.of(format, copy "abcdefgh".bytes) else panic("it fits"), 1)
+  Session(Image.of(format, copy "abcdefgh".bytes) else panic("it fits"), 1, spin)
 }
 
 // What goes wrong with a job. A write that's `smeared` also spoils the track's other sector.
@@ -37,7 +40,7 @@ fn run(mishaps: [Mishap], old_disk: Str = "........") -> Run {
       }
     }
 
-    times = Times { arrived: 0, ready: 0, finished: 0 }
+    times = Times { arrived: 200_000, ready: 200_000, finished: 200_000 }
     report = Report { address, outcome: if mishap is :missed { :failed } else { outcome }, times }
     if session.accept(report) is some(ending) {
       expect session.next_job() is none

@@ -50,10 +50,14 @@ fn write_disk(edit connection: listener.Connection, images: Path) {
   request = protocol.parse_request(next_line(edit connection))
   loaded = load_image(images, request)
   connection.send(protocol.spin_line)
-  var clock = protocol.parse_spin(next_line(edit connection)).0
-  var session = Session(loaded, request.buffers)
+  var (clock, spin) = protocol.parse_spin(next_line(edit connection))
+  var session = Session(loaded, request.buffers, spin)
   ending = run_jobs(edit connection, edit session, edit clock)
-  connection.send(protocol.ending_line(ending, session.rewrites))
+
+  revolutions = session.planner.revolutions()
+  verb = if ending is :done { "wrote" } else { "gave up on" }
+  Log.line("{verb} {request.image}: {revolutions} revolutions, {session.rewrites} rewrites")
+  connection.send(protocol.ending_line(ending, revolutions, session.rewrites))
 }
 
 fn run_jobs(
