@@ -1,15 +1,22 @@
 // These tests run the real main on a simulated network and clock.
+import random
+import tasks
 import server/scenarios { checkpoint, send_sigterm, wait, write_bytes }
+import /test/support/machine { Hardware, Machine }
 
 with scenarios
 
 const request = "DISK cylinders=1 heads=1 size=4 sectors=1,2,3 buffers=2 image=tiny.img\n"
 
-fn with_server(scenario: fn()) {
+fn with_server(image: [u8] = [], scenario: fn()) {
   scenarios.run(
     main,
     settings: ["--listen", "127.0.0.1:8090", "--images", "images"],
-    files: [("images/tiny.img", "one two six "), ("private.img", "twelve bytes")],
+    files: [
+      ("images/tiny.img", "one two six "),
+      ("images/a.img", image),
+      ("private.img", "twelve bytes"),
+    ],
     scenario,
   )
 }
@@ -97,5 +104,128 @@ test "a shutdown doesn't wait for a silent caller" {
     expect since.exit_codes() == [0]
     expect checkpoint().at - since.at < 1000
     expect send("a", "") == "ERROR server stopping\n"
+  })
+}
+
+// Has the machine write a.img.
+fn call_server(connection: Str, edit machine: Machine) {
+  var line = machine.request("a.img")
+  loop {
+    machine.receive(write_bytes(connection, line, 100ms).bytes())
+    line = machine.work() else return
+  }
+}
+
+// Writes a random image through the server, checks what came of it, and returns the machine.
+fn write_disk(hardware: Hardware, spoiled_writes: [Int] = []) -> Machine {
+  var machine = Machine(hardware)
+  machine.spoiled_writes = Set.of(spoiled_writes)
+  image = machine.random_image()
+  with_server(image, () => call_server("a", edit machine))
+  expect machine.verdict is some(verdict) and verdict.starts_with("DONE ")
+  expect machine.disk == image
+  expect machine.most_held == min(hardware.buffers, hardware.layout.size)
+  machine
+}
+
+// The revolutions that the same jobs take in numerical order, with no server.
+fn turns_in_numerical_order(hardware: Hardware) -> Int {
+  var machine = Machine(hardware)
+  machine.receive("SPIN\n")
+  _ = machine.work()
+  for track in 0..hardware.cylinders * hardware.heads {
+    for (verb, size) in [("WRITE", hardware.sector_size), ("VERIFY", 0)] {
+      for i, sector in hardware.layout.sorted() {
+        if i >= hardware.buffers { _ = machine.work() }
+        address = "{track / hardware.heads} {track % hardware.heads} {sector}"
+        machine.receive("{verb} {address}\n{"x".repeat(size)}")
+      }
+
+      while machine.work() is not none {}
+    }
+  }
+
+  machine.turns
+}
+
+type Few = Int where 1 <= it <= 5
+
+test "any disk is written correctly by any machine" (
+  shape: (Few, Bool, Few, Few, Few),
+  buffers: Few,
+  delays: (u8, u16, u16, u16),
+  clock_start: u32,
+  seed: u32,
+) {
+  (cylinders, is_double_sided, sectors, skew, side_skew) = shape
+  (byte_time, latency, jitter, checksum_time) = delays
+  var rng = random.new(seed)
+  first = rng.below(200)
+  var layout = List.filled_by(sectors, i => first + i)
+  rng.shuffle(edit layout)
+  heads = if is_double_sided { 2 } else { 1 }
+  hardware = Hardware { cylinders, heads, sector_size: 16, layout, skew, side_skew, buffers }
+  _ = write_disk(
+    Hardware { ..hardware, byte_time, latency, jitter, checksum_time, clock_start },
+    spoiled_writes: [rng.below(30), rng.below(30)],
+  )
+}
+
+// Writing and reading 40 tracks of 9 sectors can't take fewer than 80 revolutions.
+test "a fast link and two buffers need little more than two revolutions for a track" {
+  hardware = each(
+    Hardware {},
+    Hardware { layout: [1, 6, 2, 7, 3, 8, 4, 9, 5], skew: 4, side_skew: 7 },
+    Hardware { rotation: 166_667, drift: 20, clock_start: 4_290_000_000 },
+  )
+  expect write_disk(hardware).turns <= 96
+}
+
+test "with one buffer, spinning order is four times as fast as numerical order" {
+  hardware = Hardware { buffers: 1 }
+  expect write_disk(hardware).turns * 4 <= turns_in_numerical_order(hardware)
+}
+
+// The byte times are those of Ethernet, and of 115,200, 38,400 and 9600 baud.
+test "spinning order beats numerical order on machines that the model doesn't quite describe" {
+  (byte_time, jitter) = each((10, 0), (10, 10_000), (87, 0), (260, 0), (1042, 0))
+  (drift, clock_tick, checksum_time) = each((0, 1, 8000), (5, 1000, 0))
+  hardware = Hardware {
+    buffers: each(1, 2, 9),
+    byte_time,
+    jitter,
+    drift,
+    clock_tick,
+    checksum_time,
+  }
+
+  expect write_disk(hardware).turns < turns_in_numerical_order(hardware)
+}
+
+test "the server reports the revolutions that the disk really made, and its rewrites" {
+  machine = write_disk(Hardware { buffers: each(1, 2), drift: each(0, -5) }, [3, 9, 100])
+  expect machine.verdict == "DONE revolutions={machine.turns} rewrites=3"
+}
+
+test "a sector that never takes is named, and ends the session" {
+  var machine = Machine(Hardware { cylinders: 2, layout: [5] })
+  machine.spoiled_writes = Set.of([2, 3, 4, 5])
+  with_server(machine.random_image(), () => call_server("a", edit machine))
+  expect machine.verdict
+    == "FAILED revolutions={machine.turns} rewrites=3 cylinder=1 head=0 sectors=5"
+}
+
+test "callers that write at once don't disturb each other" {
+  hardware = Hardware { cylinders: 1, sector_size: 16, layout: [1, 3, 2] }
+  var blank = Machine(hardware)
+  image = blank.random_image()
+  with_server(image, () => {
+    disks = simulate(only: [], () => tasks.map_index(3, i => {
+      var machine = Machine(Hardware { ..hardware, buffers: i + 1 })
+      call_server("caller-{i}", edit machine)
+      machine.disk
+    }))
+
+    expect disks == [image, image, image]
   })
 }

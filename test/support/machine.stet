@@ -1,0 +1,166 @@
+// A simulated old computer, with its drive and its link, which speaks the protocol as README.md
+// gives it. It shares no code with the server. Times are in microseconds, and pass at no cost.
+import crc
+import random
+
+pub data Hardware {
+  cylinders: Int = 20,
+  heads: Int = 2,
+  sector_size: Int = 512,
+  layout: List<Int> = [1, 2, 3, 4, 5, 6, 7, 8, 9],
+  skew: Int = 0,
+  side_skew: Int = 0,
+  buffers: Int = 2,
+  rotation: Int = 200_000,
+  drift: Int = 0,  // by how much each revolution is longer than the last
+  step: Int = 25_000,
+  side_change: Int = 1000,
+  setup: Int = 500,
+  checksum_time: Int = 0,
+  byte_time: Int = 10,  // on the link, in each direction
+  latency: Int = 1000,  // one way
+  jitter: Int = 0,
+  clock_start: u32 = 0,
+  clock_tick: Int = 1,
+}
+
+type Job { verb: Text, cylinder: Int, head: Int, sector: Int, bytes: List<u8>, arrived: Int }
+
+pub type Machine {
+  hardware: Hardware,
+  pub readonly disk: List<u8>,
+  pub readonly turns: Int = 1,      // counting the one under way
+  pub readonly most_held: Int = 0,  // the most jobs that were ever waiting at once
+  pub readonly verdict: Text? = none,
+  pub spoiled_writes: Set<Int> = Set(),  // which writes go wrong unnoticed, counting from 0
+  writes: Int = 0,
+  unread: List<u8> = [],
+  jobs: Deque<Job> = Deque(),
+  head_at: (Int, Int) = (0, 0),
+  turn_start: Int = 0,
+  busy_until: Int = 0,
+  last_arrival: Int = 0,
+  downlink_free: Int = 0,
+  uplink_free: Int = 0,
+  rng: random.Rng = random.new(1),
+}
+
+pub fn Machine.new(take hardware: Hardware) -> Machine {
+  size = hardware.cylinders * hardware.heads * hardware.layout.size * hardware.sector_size
+  Machine { hardware, disk: List.filled(size, u8(0xe5)) }
+}
+
+pub fn Machine.random_image(edit self) -> List<u8> {
+  List.filled_by(@disk.size, _ => u8(@rng.below(256)))
+}
+
+pub fn Machine.request(self, image: Str) -> Text {
+  Hardware { cylinders, heads, sector_size, layout, skew, side_skew, buffers, .. } = @hardware
+  sectors = layout.map(sector => "{sector}").join(",")
+  "DISK cylinders={cylinders} heads={heads} size={sector_size} sectors={sectors} skew={skew} "
+    + "side_skew={side_skew} buffers={buffers} image={image}\n"
+}
+
+// Takes what the server sent when it got the last line. It may stop partway through a job.
+pub fn Machine.receive(edit self, bytes: [u8]) {
+  @unread.extend(bytes)
+  while @unread.find('\n') is some(end) {
+    line = @unread[..end].utf8_lossy()
+    words = line.words().list()
+    size = end + 1 + if words[0] == "WRITE" { @hardware.sector_size } else { 0 }
+    if @unread.size < size { return }
+    payload = copy @unread[end + 1..size]
+    @unread.remove_range(0, size)
+
+    arrived = @carry_down(size)
+    (cylinder, head, sector) = match words {
+      ["SPIN"] => (0, 0, 0)
+      ["WRITE" | "VERIFY", c, h, s] => (number(c), number(h), number(s))
+      else => {
+        @verdict = line
+        return
+      }
+    }
+
+    @jobs.push_back(Job { verb: words[0], cylinder, head, sector, bytes: payload, arrived })
+    @most_held = max(@most_held, @jobs.size)
+  }
+}
+
+fn number(word: Str) -> Int { word.to_int() else panic("the server sent a bad number") }
+
+// Returns when a message of `size` bytes has arrived.
+fn Machine.carry_down(edit self, size: Int) -> Int {
+  @downlink_free =
+    max(@downlink_free, @uplink_free + @hardware.latency) + size * @hardware.byte_time
+  delay = @hardware.latency + @rng.below(@hardware.jitter + 1)
+  @last_arrival = max(@last_arrival, @downlink_free + delay)
+  @last_arrival
+}
+
+// Does the oldest job and returns its report, or none if there's no job.
+pub fn Machine.work(edit self) -> Text? {
+  job = try @jobs.pop_front()
+  report = if job.verb == "SPIN" { @time_revolution(job) } else { @transfer(job) }
+  @uplink_free = max(@uplink_free, @busy_until) + report.size * @hardware.byte_time
+  report
+}
+
+fn Machine.time_revolution(edit self, job: Job) -> Text {
+  @turn_start = job.arrived
+  began = @turn_start
+  first_ended = @wait_for(0, began).1
+  last_ended = @wait_for(@hardware.layout.size - 1, began).1
+  @busy_until = @wait_for(0, last_ended).0
+  "SPUN {@clock([began, first_ended, last_ended, @busy_until])}\n"
+}
+
+fn Machine.transfer(edit self, job: Job) -> Text {
+  Hardware { heads, sector_size, layout, skew, side_skew, .. } = copy @hardware
+  travel = if job.cylinder != @head_at.0 {
+    @hardware.step
+  } else if job.head != @head_at.1 {
+    @hardware.side_change
+  } else {
+    0
+  }
+
+  @head_at = (job.cylinder, job.head)
+  ready = max(job.arrived, @busy_until) + travel + @hardware.setup
+  unskewed = layout.find(job.sector) else panic("the server named a sector that isn't there")
+  place = (unskewed + job.cylinder * skew + job.head * side_skew) % layout.size
+  @busy_until = @wait_for(place, ready).1
+  details = "{job.cylinder} {job.head} {job.sector} {@clock([job.arrived, ready, @busy_until])}"
+
+  earlier = (job.cylinder * heads + job.head) * layout.size + layout.count(s => s < job.sector)
+  edit stored = @disk[earlier * sector_size..(earlier + 1) * sector_size]
+  if job.verb == "VERIFY" {
+    @busy_until += @hardware.checksum_time
+    return "READ {details} {Int(crc.crc32(0, stored)).hex(8)}\n"
+  }
+
+  for i, byte in job.bytes { stored[i] = byte }
+
+  if @spoiled_writes.has(@writes) { stored[0] ^= 1 }
+  @writes += 1
+  "WROTE {details}\n"
+}
+
+// Turns the disk until the sector at `place` next passes whole, and returns when it begins and
+// ends. As on a real disk, there's a gap after each sector, and a longer one after the last.
+fn Machine.wait_for(edit self, place: Int, from: Int) -> (Int, Int) {
+  loop {
+    length = @hardware.rotation + @hardware.drift * (@turns - 1)
+    pitch = length * 94 / 100 / @hardware.layout.size
+    begins = @turn_start + place * pitch
+    if begins >= from { return (begins, begins + pitch * 88 / 100) }
+    @turn_start += length
+    @turns += 1
+  }
+}
+
+fn Machine.clock(self, times: [Int]) -> Text {
+  times
+    .map(time => "{@hardware.clock_start +% u32.wrap(time - time % @hardware.clock_tick)}")
+    .join(" ")
+}
