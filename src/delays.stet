@@ -1,9 +1,12 @@
 // Estimates how long jobs take to cross the link, and how long the caller takes to get ready for
 // them. A delay that hasn't been measured yet is taken to be 0, which at worst slows one track.
 import ./format { Track }
-import ./pass { Buffers, Kind, Pass }
+import ./pass { Buffers, Kind, Pass, Report }
 import ./samples { Samples }
 import ./timing { Rotation, Timing }
+
+// Fewer than this in one pass may be just a controller's retries.
+const telling_misses = 3
 
 // A write carries a sector and a verification doesn't, so they're measured apart.
 type JobDelays {
@@ -15,8 +18,9 @@ type JobDelays {
 pub type Delays {
   writes: JobDelays = JobDelays {},
   verifications: JobDelays = JobDelays {},
-  steps: Samples = Samples(),         // to the next cylinder
+  steps: Samples = Samples(),  // to the next cylinder
   side_changes: Samples = Samples(),  // to the other head
+  lag: Size = 0,  // by how much the caller is known to be less ready than it reports
   head_at: Track = Track { cylinder: 0, head: 0 },
 }
 
@@ -45,8 +49,8 @@ pub fn Delays.timing(
     sector_time,
     round_trip: jobs.round_trip.cautious() + rotation / 100,
     spacing: jobs.spacing.cautious(),
-    travel: travel.cautious(),
-    setup: jobs.setup.cautious() + rotation / 1000,
+    travel: travel.cautious() + @lag,
+    setup: jobs.setup.cautious() + @lag + rotation / 1000,
     buffers,
   }
 }
@@ -80,6 +84,20 @@ pub fn Delays.learn(edit self, pass: Pass) {
       :step => @steps.add(getting_ready)
     }
   }
+}
+
+// A job that waited for more than a revolution let its sector go by after it was reported ready, so
+// the controller needs more notice than that job had. This is never forgotten, since allowing for
+// it stops the misses that show it.
+pub fn Delays.learn_lag(edit self, reports: [Report], rotation: Rotation, sector_time: Size) {
+  notices = reports
+    .filter(report => report.outcome is not :failed)
+    .map(report => report.times.finished - sector_time - rotation - report.times.ready)
+    .filter(notice => 0 <= notice < sector_time)
+  if notices.size < telling_misses { return }
+
+  // The notice was too short, so a little is added to it.
+  for notice in notices { @lag = max(@lag, notice + rotation / 200) }
 }
 
 // A job's arrival shows either the spacing or the round trip, depending on which one held it up.

@@ -1,5 +1,5 @@
 import ./format { Sector }
-import ./pass { Report, Times }
+import ./pass { Times }
 
 fn track(cylinder: Int, head: Int) -> Track { Track { cylinder, head } }
 
@@ -59,4 +59,14 @@ test "writes say nothing about how long a verification takes" {
   var delays = Delays()
   delays.learn(writes(track(0, 0), 2, [(60, 61, 80), (110, 111, 130)]))
   expect delays.timing_for(:verify, track(0, 0)) == Delays().timing_for(:verify, track(0, 0))
+}
+
+// A job that finishes 218 ms after it's ready has missed its sector with no notice at all.
+test "three near misses in a pass show a lag, but two don't, and nor does a long retry" {
+  (last_finished, lag) = each((1222, 5000), (1100, 0), (1300, 0))
+  var delays = Delays()
+  pass = writes(track(0, 0), 1, [(0, 0, 220), (500, 500, 721), (1000, 1000, last_finished)])
+  delays.learn_lag(pass.reports, 200_000, 18_000)
+  timing = delays.timing_for(:verify, track(1, 0))
+  expect timing.travel == lag and timing.setup == lag + 200
 }

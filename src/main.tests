@@ -202,6 +202,12 @@ test "spinning order beats numerical order on machines that the model doesn't qu
   expect write_disk(hardware).turns < turns_in_numerical_order(hardware)
 }
 
+// Otherwise, it would miss every sector that's sent straight after its neighbor.
+test "a controller that's slower than it reports is soon given more time" {
+  hardware = Hardware { buffers: 4, lag: each(2500, 4000, 9000, 15_000) }
+  expect write_disk(hardware).turns <= 40 * 5
+}
+
 test "the server reports the revolutions that the disk really made, and its rewrites" {
   machine = write_disk(Hardware { buffers: each(1, 2), drift: each(0, -5) }, [3, 9, 100])
   expect machine.verdict == "DONE revolutions={machine.turns} rewrites=3"

@@ -33,4 +33,5 @@ pub fn Planner.learn(edit self, pass: Pass) {
 
   @spindle.learn(pass.reports)
   @delays.learn(pass)
+  @delays.learn_lag(pass.reports, @spindle.rotation, @spindle.sector_time())
 }

@@ -17,6 +17,7 @@ pub data Hardware {
   side_change: Int = 1000,
   setup: Int = 500,
   checksum_time: Int = 0,
+  lag: Int = 0,         // from when it reports being ready until the controller really is
   byte_time: Int = 10,  // on the link, in each direction
   latency: Int = 1000,  // one way
   jitter: Int = 0,
@@ -129,7 +130,7 @@ fn Machine.transfer(edit self, job: Job) -> Text {
   ready = max(job.arrived, @busy_until) + travel + @hardware.setup
   unskewed = layout.find(job.sector) else panic("the server named a sector that isn't there")
   place = (unskewed + job.cylinder * skew + job.head * side_skew) % layout.size
-  @busy_until = @wait_for(place, ready).1
+  @busy_until = @wait_for(place, ready + @hardware.lag).1
   details = "{job.cylinder} {job.head} {job.sector} {@clock([job.arrived, ready, @busy_until])}"
 
   earlier = (job.cylinder * heads + job.head) * layout.size + layout.count(s => s < job.sector)
