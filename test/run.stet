@@ -1,0 +1,55 @@
+// Writes the largest disks through the built server, over real sockets and all at once. It's run in
+// an empty folder, with the program's path in PROGRAM and a free port in PORT.
+import exec
+import io
+import net
+import settings
+import tasks
+import unix
+import ./support/machine { Hardware, Machine }
+
+fn sectors(count: Int) -> List<Int> { List.filled_by(count, i => i + 1) }
+
+fn disks() -> List<Hardware> {
+  most_sectors = Hardware { cylinders: 255, sector_size: 128, layout: sectors(64), buffers: 1 }
+  largest_sectors = Hardware { cylinders: 4, sector_size: 8192, layout: sectors(64), buffers: 64 }
+  high_density = Hardware { cylinders: 80, layout: sectors(18) }
+  [most_sectors, largest_sectors] + List.filled(20, high_density)
+}
+
+fn write_disk(port: net.Port, name: Str, hardware: Hardware) {
+  var machine = Machine(hardware)
+  image = machine.random_image()
+  io.save("images/{name}", image, durable: false)
+
+  socket = net.connect("127.0.0.1", port)
+  socket.add(machine.request(name).bytes)
+  while socket.next() is some(bytes) {
+    machine.receive(bytes)
+    while machine.work() is some(report) { socket.add(report.bytes) }
+  }
+
+  verdict = machine.verdict else panic("{name} got no verdict")
+  if not verdict.starts_with("DONE ") { panic("{name} ended with {verdict}") }
+  if machine.disk != image { panic("{name} was written wrongly") }
+  if machine.most_held > hardware.buffers { panic("{name} overflowed the caller's buffers") }
+}
+
+fn main() {
+  program = Env.get("PROGRAM") else panic("PROGRAM isn't set")
+  port = settings.port("PORT") else panic("PORT isn't set")
+  io.make_folders("images")
+  command = exec.any_program(program, ["--listen", "127.0.0.1:{port}", "--images", "images"])
+  :started(server) = exec.start(command, exec.Start { output: :pipe, error: :inherit })
+    else panic("the server didn't start")
+  if Exec.stream(server, :output)?.next() is none { panic("the server didn't start") }
+
+  all = disks()
+  _ = tasks.map_index(all.size, i => write_disk(port, "disk {i}.img", all[i]))
+
+  // On Windows, :term is a kill.
+  stopped = exec.stop(server, :term, 10s)
+  if stopped is not :exited(0) and Process.system() is not :windows {
+    panic("the server didn't stop cleanly")
+  }
+}
