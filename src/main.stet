@@ -3,8 +3,10 @@
 // Feeds floppy disk images to old computers, in the order in which the sectors pass under the head.
 
 import cli
+import io
 import net
 import tasks
+import server/config
 import server/listener
 import ./talk
 
@@ -16,6 +18,7 @@ data Options is cli.Cli {
 // The exit code is 2 for a bad option, and 1 for any other failure.
 fn main() {
   Options { listen: address, images } = cli.read<Options>("sectors")
+  _ = io.list_names(images.path()) catch e { fail config.exit_error(2, "--images: {e}") }
   has_listened = listener.serve(
     address.host,
     address.port,

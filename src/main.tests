@@ -79,6 +79,12 @@ test "a bad request is refused, and the connection is closed" {
   })
 }
 
+test "the server doesn't start without its folder of images" {
+  scenarios.run(main, autostart: false, () => {
+    expect scenarios.run_command("--listen 127.0.0.1:8090 --images typo").exit_code == 2
+  })
+}
+
 test "only a file inside the folder of images is served" {
   name = each("other.img", "../private.img", "/private.img", "tiny.img/x", "")
   with_server(() => expect_refusal("a", request.replace("tiny.img", name), "no such image"))

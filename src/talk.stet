@@ -55,8 +55,8 @@ fn write_disk(edit connection: listener.Connection, images: Path) {
   ending = run_jobs(edit connection, edit session, edit clock)
 
   revolutions = session.planner.revolutions()
-  verb = if ending is :done { "wrote" } else { "gave up on" }
-  Log.line("{verb} {request.image}: {revolutions} revolutions, {session.rewrites} rewrites")
+  verdict: LogLine = if ending is :done { "wrote" } else { "gave up on" }
+  Log.line("{verdict} {request.image}: {revolutions} revolutions, {session.rewrites} rewrites")
   connection.send(protocol.ending_line(ending, revolutions, session.rewrites))
 }
 
