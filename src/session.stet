@@ -29,6 +29,7 @@ pub type Session {
 
 pub fn Session.new(take image: Image, buffers: Buffers, spin: Spin) -> Session {
   claim result.pass.track == Track { cylinder: 0, head: 0 }
+  claim result.image == image and result.pass.buffers == buffers
 
   planner = Planner(image.format, buffers, spin)
   pass = planner.plan(:write, Track { cylinder: 0, head: 0 }, image.format.layout)
@@ -61,6 +62,12 @@ pub fn Session.accept(edit self, report: Report) -> Ending? fails UnexpectedRepo
   // No track is skipped, and none is returned to.
   claim @pass.track == old @pass.track or @pass.track == @image.format.track_after(old @pass.track)
   claim if succeeds and result is some(:done) { @image.format.track_after(old @pass.track) is none }
+
+  // Going back to write a track again always uses up one of its attempts.
+  claim if @pass.track == old @pass.track {
+    @attempts
+      == old @attempts + if old @pass.kind is :verify and @pass.kind is :write { 1 } else { 0 }
+  }
 
   @pass.accept(report)
   if not @pass.is_complete() { return none }

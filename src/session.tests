@@ -1,5 +1,6 @@
 import ./format { Format }
 import ./pass { Outcome, Times }
+import ./timing { Rotation }
 
 // With both sectors in one place, every order ties, so these tests see numerical order.
 const spin = Spin { first_ended: 1000, last_ended: 1000, rotation: 200_000 }
@@ -86,4 +87,43 @@ test "whatever goes wrong, the session ends, and a disk that's done is right" (m
   result = run(mishaps)
   expect result.jobs.size <= 8 * 2 * 4
   if result.ending is :done { expect result.disk == "abcdefgh".bytes }
+}
+
+test "no times that a caller can report stop a session from ending" (
+  timed: (Rotation, u32, u32),
+  buffers: Buffers,
+  steps: [(u32, u32, u32, Bool)],
+) {
+  (rotation, first, last) = timed
+  first_ended = 1 + Int(first) % rotation
+  last_ended = first_ended + Int(last) % (rotation - first_ended + 1)
+  format = Format { cylinders: 2, heads: 2, sector_size: 1, layout: [3, 1, 2], skew: 1 }
+  image = Image.of(format, List.filled(12, u8(0))) else panic("it fits")
+  var session = Session(image, buffers, Spin { first_ended, last_ended, rotation }), now = rotation
+
+  // Four tracks each have at most eight passes of three jobs.
+  for i in 0..4 * 8 * 3 {
+    (link, setup, wait, is_missed) = if steps.is_empty() {
+      (u32(0), u32(0), u32(0), false)
+    } else {
+      steps[i % steps.size]
+    }
+
+    (address, outcome) = match session.next_job() else panic("the caller has room") {
+      :write(address, _) => (address, Outcome.written)
+      :verify(address) => (address, Outcome.read_back(crc.crc32(0, [0])))
+    }
+
+    times = Times {
+      arrived: now + link,
+      ready: now + link + setup,
+      finished: now + link + setup + wait,
+    }
+
+    now = times.finished
+    report = Report { address, outcome: if is_missed { :failed } else { outcome }, times }
+    if session.accept(report) is not none { return }
+  }
+
+  panic("the session should have ended")
 }
