@@ -18,13 +18,14 @@ data Options is cli.Cli {
 // The exit code is 2 for a bad option, and 1 for any other failure.
 fn main() {
   Options { listen: address, images } = cli.read<Options>("sectors")
-  _ = io.list_names(images.path()) catch e { fail config.exit_error(2, "--images: {e}") }
+  folder = images.path()
+  _ = io.list_names(folder) catch e { fail config.exit_error(2, "--images: {e}") }
   has_listened = listener.serve(
     address.host,
     address.port,
     talk.options,
     port => Console.line("listening on {address.line_with_port(port)}"),
-    connection => talk.handle_connection(edit connection, images.path()),
+    connection => talk.handle_connection(edit connection, folder),
     talk.send_goodbye,
   )
   if not has_listened { tasks.quit(1) }
