@@ -40,6 +40,15 @@ pub fn Session.new(take image: Image, buffers: Buffers, spin: Spin) -> Session {
 pub fn Session.next_job(edit self) -> Job? {
   claim if result is some(:write(address, bytes)) { @image.holds(address, bytes) }
 
+  // Only a report moves the session on.
+  claim @attempts == old @attempts and @pass.reports == old @pass.reports
+  claim @pass.kind == old @pass.kind and @pass.track == old @pass.track
+
+  // Jobs go out in the pass's order.
+  claim if result is some(:write(address, _) | :verify(address)) {
+    address == Address { track: @pass.track, sector: @pass.order[old @pass.sent] }
+  }
+
   address = try @pass.next()
   match @pass.kind {
     :write => :write(address, @image.sector(address))
