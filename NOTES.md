@@ -16,3 +16,21 @@
 5. I'm told that a disk is done only if every sector read back correctly after its track was last
    written to.
 6. A bad disk is given up on, and not rewritten for ever.
+
+## Other rules
+- A track is written and read back before the next is begun. No job of one pass is sent until the
+  pass before it has been wholly reported, and each pass is planned from the estimates at its start.
+- A sector is rewritten if its checksum is wrong, if it couldn't be read, or if its write failed,
+  even though it then read back well. After any rewrite, the whole track is read back again.
+- If a track is still bad after three rewrites, the session ends there, and later tracks are left
+  as they were. `rewrites` counts sectors.
+- Numerical order is used unless another is strictly faster.
+- A delay that hasn't been measured yet counts as 0, so the first tracks may be slower.
+- `revolutions` runs from the start of the timed revolution to the end of the last job, waits
+  included. It's worked out from the estimated speed, and rounded up.
+- A revolution has to take from 10 ms to 10 s.
+- A line over 1024 bytes, a line that makes no sense or five minutes of silence ends the session with
+  `ERROR`, as does a shutdown. A session can't be resumed, so the disk has to be written again.
+- An image may be in a subfolder, but not reached by `..` or by a link that leaves the folder. It's
+  read once, when the session begins.
+- The server exits with 2 if it can't list the folder of images when it starts.

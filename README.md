@@ -1,4 +1,102 @@
 # Sectors in Spinning Order
 
-A TCP server that feeds a floppy disk's contents to an old computer, in the order in which the
-sectors will pass under the head.
+A TCP server that feeds a floppy disk's contents to an old computer that can hold only a few sectors
+at once. From the caller's timing reports it estimates the disk's rotation, the head's movement and
+the link's delay, and sends each track's sectors so that they arrive just ahead of the head. It has
+each track read back, rewrites what's wrong, and reports the revolutions used.
+
+On a simulated 300 rpm drive with one buffer and a fast link, that's four times as fast as numerical
+order. It hasn't been tried on real hardware.
+
+## Running it
+
+    stet build
+    mkdir -p images && printf 'one two six ' > images/tiny.img
+    tmp/main --listen 127.0.0.1:9000 --images images
+
+An image is a plain dump of a disk's sectors, by cylinder, then head, then sector number. There's no
+sign-in, so anyone who can reach the port can read every file in the folder.
+
+One connection writes one disk, which the caller has already formatted. Here's one of three 4-byte
+sectors. To play the caller, send the lines marked `>`.
+
+    > DISK cylinders=1 heads=1 size=4 sectors=1,2,3 buffers=2 image=tiny.img
+      SPIN
+    > SPUN 0 60000 190000 200000
+      WRITE 0 0 2
+      two WRITE 0 0 3
+      six
+    > WROTE 0 0 2 201000 202000 325000
+      WRITE 0 0 1
+      one
+    > WROTE 0 0 3 202000 326000 390000
+    > WROTE 0 0 1 326000 391000 460000
+      VERIFY 0 0 2
+      VERIFY 0 0 3
+    > READ 0 0 2 461000 462000 525000 4dacc1a2
+      VERIFY 0 0 1
+    > READ 0 0 3 462000 526000 590000 c340f3f7
+    > READ 0 0 1 526000 591000 660000 23ac6149
+      DONE revolutions=4 rewrites=0
+
+## The protocol
+
+Lines end in LF, and the caller's may end in CR LF. Numbers are decimal, apart from checksums. A time
+is a reading of the caller's own clock, in microseconds, as an unsigned 32-bit number that may wrap.
+A clock that ticks once a millisecond is good enough.
+
+**The caller describes its disk** with `DISK` and these fields, in any order but with `image` last.
+
+| Field | Meaning |
+|-|-|
+| `cylinders`, `heads` | 1 to 255, and 1 or 2 |
+| `size` | A sector's bytes, 1 to 8192. The whole disk may have 4 MiB |
+| `sectors` | The first track's sector numbers as they pass the head, such as `1,4,2,5,3`. Up to 64 numbers from 0 to 255, with none skipped |
+| `skew`, `side_skew` | By how many places that list is rotated later on each further cylinder, and under head 1. 0 to 63, and 0 if left out |
+| `buffers` | How many sectors the caller can hold, 1 to 65,535 |
+| `image` | The file's name, which takes the rest of the line. It has to be exactly the disk's size |
+
+**The server says `SPIN`.** The caller watches one revolution of cylinder 0, head 0, and answers
+`SPUN` with four times: when the first sector in its list began, when that ended, when the last one
+ended, and when the first began again.
+
+**The server sends jobs.** The caller does them in order, moving the head as needed, and reports
+each. A job holds one buffer until it's reported.
+
+| Job | Report |
+|-|-|
+| `WRITE cylinder head sector`, and then just the sector's bytes | `WROTE cylinder head sector arrived ready finished` |
+| `VERIFY cylinder head sector` | `READ cylinder head sector arrived ready finished checksum` |
+| Either, if the drive failed | `MISSED cylinder head sector arrived ready finished` |
+
+`arrived` is when the job's last byte came, `ready` is when the head was in place and began looking
+for the sector, and `finished` is when the sector's end passed, or the drive gave up. The checksum is
+the CRC-32 of the bytes that were read, as in zip, in hexadecimal.
+
+**The server ends** with one of these lines, and closes the connection.
+
+    DONE revolutions=93 rewrites=0
+    FAILED revolutions=51 rewrites=6 cylinder=9 head=1 sectors=2,5
+    ERROR no such image
+
+## What's proved, and what's only tested
+
+Proved:
+- The jobs that have been sent and not yet reported never outnumber the caller's buffers.
+- Each `WRITE` names a sector and carries just that sector's bytes from the image, whatever the
+  order. No two sectors get the same part of the image.
+- Reordering a pass over a track neither drops nor repeats a sector.
+- Under any timing model, the order that's chosen takes no longer than numerical order. That's for
+  one pass at a time, and by the model, which a real drive may not follow.
+- Tracks are written in turn, with none skipped. The server only moves on from a track, or finishes
+  the last, once its final pass has had the right checksum for every sector.
+- The server goes back from reading a track to rewriting it at most three times.
+
+Only tested, mostly against a simulated computer and drive (test/support/machine.stet):
+- The estimates, the model that's built from them, and the count of revolutions.
+- That the chosen order is the one that goes out, and that it saves real time.
+- Reading the caller's lines, finding its image, which sectors are rewritten, and the closing line.
+- That a session ends, and that no caller's input makes it panic. A panic would end only that
+  caller's connection.
+
+Checked at run time: each report has to be for the oldest job, with times that could be true.
