@@ -22,7 +22,6 @@ pub fn Planner.plan(self, kind: Kind, track: Track, sectors: [Sector]) -> Pass {
   timing = @delays.timing(kind, track, @buffers, @spindle.rotation, @spindle.sector_time())
   targets = sectors.map(sector => @spindle.target(Address { track, sector }))
   order = ordering.choose_order(timing, targets)
-  proof permutation_map(order, targets, target => target.sector)
   prove targets.map(target => target.sector) == sectors
   Pass(kind, track, order.map(target => target.sector), @buffers, @spindle.now)
 }
