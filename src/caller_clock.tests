@@ -1,5 +1,3 @@
-import arrays
-
 fn started_at(zero: u32) -> (CallerClock, Spin) {
   CallerClock.start([zero, zero +% 18_000, zero +% 190_000, zero +% 200_000])
 }
@@ -11,7 +9,8 @@ test "times count from the timed revolution, wherever the clock wraps" (zero: u3
   var clock = copy start, now = 200_000
   for step in steps {
     now += Int(step / 4) + 2
-    readings = arrays.map([now - 2, now - 1, now], time => zero +% u32.wrap(time))
+    reading = zero +% u32.wrap(now)
+    readings = [reading -% 2, reading -% 1, reading]
     expect clock.job_times(readings) == Times { arrived: now - 2, ready: now - 1, finished: now }
   }
 }
