@@ -68,19 +68,15 @@ pub fn Machine.receive(edit self, bytes: [u8]) {
   while @unread.find('\n') is some(end) {
     line = @unread[..end].utf8_lossy()
     words = line.words().list()
-    size = end + 1 + if words[0] == "WRITE" { @hardware.sector_size } else { 0 }
+    size = end + 1 + if words.first() == "WRITE" { @hardware.sector_size } else { 0 }
     if @unread.size < size { return }
     payload = copy @unread[end + 1..size]
     @unread.remove_range(0, size)
 
     arrived = @carry_down(size)
-    (cylinder, head, sector) = match words {
-      ["SPIN"] => (0, 0, 0)
-      ["WRITE" | "VERIFY", c, h, s] => (number(c), number(h), number(s))
-      else => {
-        @verdict = line
-        return
-      }
+    (cylinder, head, sector) = @job_address(words) else {
+      @verdict = line
+      return
     }
 
     @jobs.push_back(Job { verb: words[0], cylinder, head, sector, bytes: payload, arrived })
@@ -88,7 +84,16 @@ pub fn Machine.receive(edit self, bytes: [u8]) {
   }
 }
 
-fn number(word: Str) -> Int { word.to_int() else panic("the server sent a bad number") }
+// Returns none for a closing line, and for a job that was garbled on the way.
+fn Machine.job_address(self, words: [Str]) -> (Int, Int, Int)? {
+  if words is ["SPIN"] { return (0, 0, 0) }
+  ["WRITE" | "VERIFY", c, h, s] = words else return none
+  (cylinder, head, sector) = (try c.to_int(), try h.to_int(), try s.to_int())
+  is_on_disk = 0 <= cylinder < @hardware.cylinders
+    and 0 <= head < @hardware.heads
+    and @hardware.layout.has(sector)
+  if is_on_disk { (cylinder, head, sector) } else { none }
+}
 
 // Returns when a message of `size` bytes has arrived.
 fn Machine.carry_down(edit self, size: Int) -> Int {
@@ -128,7 +133,7 @@ fn Machine.transfer(edit self, job: Job) -> Text {
 
   @head_at = (job.cylinder, job.head)
   ready = max(job.arrived, @busy_until) + travel + @hardware.setup
-  unskewed = layout.find(job.sector) else panic("the server named a sector that isn't there")
+  unskewed = layout.find(job.sector) else panic("the sector is on the disk")
   place = (unskewed + job.cylinder * skew + job.head * side_skew) % layout.size
   @busy_until = @wait_for(place, ready + @hardware.lag).1
   details = "{job.cylinder} {job.head} {job.sector} {@clock([job.arrived, ready, @busy_until])}"
