@@ -25,7 +25,7 @@ pub fn choose_order(timing: Timing, targets: [Target]) -> List<Target> {
   best
 }
 
-fn numerical_order(targets: [Target]) -> List<Target> {
+pub fn numerical_order(targets: [Target]) -> List<Target> {
   claim is_permutation(result, targets)
   claim every i in 1..result.size { result[i - 1].sector <= result[i].sector }
 

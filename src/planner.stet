@@ -5,6 +5,7 @@ import ./format { Address, Format, Sector, Track }
 import ./ordering
 import ./pass { Buffers, Kind, Pass }
 import ./spindle { Spindle }
+import ./timing { Target, Timing, finish }
 
 pub type Planner { pub readonly buffers: Buffers, spindle: Spindle, delays: Delays }
 
@@ -14,21 +15,50 @@ pub fn Planner.new(take format: Format, buffers: Buffers, spin: Spin) -> Planner
 
 pub fn Planner.revolutions(self) -> Int { @spindle.revolutions() }
 
+// When the last pass ended.
+pub spec fn Planner.now(self) -> Int { @spindle.now }
+
+// True if, by the current estimates, the same sectors wouldn't be done sooner in numerical order.
+pub spec fn Planner.is_no_slower(self, kind: Kind, track: Track, order: List<Sector>) -> Bool {
+  finish(@timing(kind, track), @targets(track, order), order.size - 1)
+    <= finish(@timing(kind, track), @targets(track, order.sorted()), order.size - 1)
+}
+
+spec fn Planner.targets(self, track: Track, sectors: [Sector]) -> [Target] {
+  sectors.map(sector => @spindle.target(Address { track, sector }))
+}
+
+fn Planner.timing(self, kind: Kind, track: Track) -> Timing {
+  @delays.timing(kind, track, @buffers, @spindle.rotation, @spindle.sector_time())
+}
+
 pub fn Planner.plan(self, kind: Kind, track: Track, sectors: [Sector]) -> Pass {
   claim result.kind == kind and result.track == track and result.buffers == @buffers
-  claim result.sent == 0 and result.reports.is_empty()
+  claim result.sent == 0 and result.reports.is_empty() and result.started == @now()
   claim is_permutation(result.order, sectors)
+  claim @is_no_slower(kind, track, result.order)
 
-  timing = @delays.timing(kind, track, @buffers, @spindle.rotation, @spindle.sector_time())
   targets = sectors.map(sector => @spindle.target(Address { track, sector }))
-  order = ordering.choose_order(timing, targets)
+  chosen = ordering.choose_order(@timing(kind, track), targets)
+  order = chosen.map(target => target.sector)
+
+  spec numerical = ordering.numerical_order(targets)
   prove targets.map(target => target.sector) == sectors
-  Pass(kind, track, order.map(target => target.sector), @buffers, @spindle.now)
+  prove every t in targets { t == @spindle.target(Address { track, sector: t.sector }) }
+  prove every t in chosen { t == @spindle.target(Address { track, sector: t.sector }) }
+  prove every t in numerical { t == @spindle.target(Address { track, sector: t.sector }) }
+  prove @targets(track, order) == chosen
+  prove is_permutation(numerical.map(target => target.sector), sectors)
+  proof permutation_sorted(order.sorted(), numerical.map(target => target.sector), (a, b) => a < b)
+  prove numerical.map(target => target.sector) == order.sorted()
+  prove @targets(track, order.sorted()) == numerical
+  Pass(kind, track, order, @buffers, @spindle.now)
 }
 
 // Takes in a pass that's complete.
 pub fn Planner.learn(edit self, pass: Pass) {
   claim @buffers == old @buffers
+  claim pass.reports.last() is some(latest) and @now() == latest.times.finished
 
   @spindle.learn(pass.reports)
   @delays.learn(pass)

@@ -13,6 +13,16 @@ const max_attempts = 4  // the first write of a track, and three rewrites
 
 pub type Job = write(Address, bytes: List<u8>) | verify(Address)
 
+pub spec fn Job.address(self) -> Address {
+  match self {
+    :write(address, _) | :verify(address) => address
+  }
+}
+
+pub spec fn Job.kind(self) -> Kind {
+  if self is :write(_, _) { :write } else { :verify }
+}
+
 pub type Ending = done | gave_up(Track, bad_sectors: List<Sector>)
 
 pub type Session {
@@ -26,6 +36,9 @@ pub type Session {
   claim 1 <= @attempts <= max_attempts
   claim @pass.buffers == @planner.buffers
   claim if @pass.kind is :verify { is_permutation(@pass.order, @image.format.layout) }
+
+  // Numerical order wouldn't be faster than the pass that's under way.
+  claim @pass.is_complete() or @planner.is_no_slower(@pass.kind, @pass.track, @pass.order)
 
 pub fn Session.new(take image: Image, buffers: Buffers, spin: Spin) -> Session {
   claim result.pass.track == Track { cylinder: 0, head: 0 }
@@ -43,6 +56,7 @@ pub fn Session.next_job(edit self) -> Job? {
   // Only a report moves the session on.
   claim @attempts == old @attempts and @pass.reports == old @pass.reports
   claim @pass.kind == old @pass.kind and @pass.track == old @pass.track
+  claim @pass.order == old @pass.order
 
   // Jobs go out in the pass's order.
   claim if result is some(:write(address, _) | :verify(address)) {
@@ -71,6 +85,11 @@ pub fn Session.accept(edit self, report: Report) -> Ending? fails UnexpectedRepo
   // No track is skipped, and none is returned to.
   claim @pass.track == old @pass.track or @pass.track == @image.format.track_after(old @pass.track)
   claim if succeeds and result is some(:done) { @image.format.track_after(old @pass.track) is none }
+
+  // The next pass is planned from the end of this one.
+  claim if succeeds and result is none and @pass.reports.is_empty() {
+    @planner.now() == report.times.finished and @pass.started == report.times.finished
+  }
 
   // Going back to write a track again always uses up one of its attempts.
   claim if @pass.track == old @pass.track {

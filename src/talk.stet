@@ -76,6 +76,17 @@ fn run_jobs(
     if job is :write(address, bytes) { (old session).image.holds(address, bytes) }
   }
 
+  // What goes out is the session's pass, with no job dropped or repeated, and numerical order
+  // wouldn't have been faster.
+  claim before send_job(_, job) {
+    last Session.next_job(now) returned _
+      and now.pass.outstanding() == send_job.calls.size + 1 - read_report.calls.size
+      and job.kind() == now.pass.kind
+      and job.address().track == now.pass.track
+      and now.pass.order.get(now.pass.sent - 1) == job.address().sector
+      and now.planner.is_no_slower(now.pass.kind, now.pass.track, now.pass.order)
+  }
+
   loop {
     invariant session.pass.outstanding() == send_job.calls.size - read_report.calls.size
     invariant session.pass.buffers == (old session).pass.buffers
