@@ -17,6 +17,9 @@ data Options is cli.Cli {
 
 // The exit code is 2 for a bad option, and 1 for any other failure.
 fn main() {
+  // Only these two talk to callers, and they claim what they send.
+  claim never uses network.io except [listener.serve, talk.handle_connection, talk.send_goodbye]
+
   Options { listen: address, images } = cli.read<Options>("sectors")
   folder = images.path()
   _ = io.list_names(folder) catch e { fail config.exit_error(2, "--images: {e}") }

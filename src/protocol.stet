@@ -123,6 +123,10 @@ pub fn encode_job(job: Job) -> List<u8> {
     result == "WRITE {address.track.cylinder} {address.track.head} {address.sector}\n".bytes + bytes
   }
 
+  claim if job is :verify(address) {
+    result == "VERIFY {address.track.cylinder} {address.track.head} {address.sector}\n".bytes
+  }
+
   match job {
     :write(address, bytes) => concat([job_line("WRITE", address), bytes])
     :verify(address) => job_line("VERIFY", address).into_bytes()

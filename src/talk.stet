@@ -33,6 +33,13 @@ BadImage is Shown {
 }
 
 pub fn handle_connection(edit connection: listener.Connection, images: Path) {
+  // No job or closing line gets out by a way that write_disk's claims don't cover.
+  claim never uses network.io except [listener.Connection.read_line, listener.Connection.send]
+  claim never uses listener.Connection.send except [send_spin, send_job, send_ending, send_error]
+  claim never uses send_job except [write_disk]
+  claim never uses send_ending except [write_disk]
+  claim write_disk.calls.size <= 1
+
   write_disk(edit connection, images) catch e {
     message = match e {
       BadLine(reason) => "{reason}"
@@ -42,14 +49,35 @@ pub fn handle_connection(edit connection: listener.Connection, images: Path) {
       listener.EndReason(reason) => fail reason
     }
 
-    connection.send(protocol.error_line(message))
+    send_error(edit connection, message)
   }
 }
 
 fn write_disk(edit connection: listener.Connection, images: Path) {
+  // There's one request, on the caller's first line, and one image, which is the one that it names.
+  claim protocol.parse_request.calls.size <= 1 and load_image.calls.size <= 1
+  claim before protocol.parse_request(line) {
+    next_line.calls.size == 1 and next_line returned line
+  }
+
+  claim before load_image(folder, request) {
+    folder == images and protocol.parse_request returned request
+  }
+
+  // The caller is never sent more than it said it can hold, nor the wrong bytes for a sector.
+  claim before send_job(_, _) {
+    last protocol.parse_request returned request
+      and send_job.calls.size - read_report.calls.size < request.buffers
+  }
+
+  claim before send_job(_, job) {
+    last load_image returned image
+      and if job is :write(address, bytes) { image.holds(address, bytes) }
+  }
+
   request = protocol.parse_request(next_line(edit connection))
   loaded = load_image(images, request)
-  connection.send(protocol.spin_line)
+  send_spin(edit connection)
   var (clock, spin) = protocol.parse_spin(next_line(edit connection))
   var session = Session(loaded, request.buffers, spin)
   ending = run_jobs(edit connection, edit session, edit clock)
@@ -57,7 +85,7 @@ fn write_disk(edit connection: listener.Connection, images: Path) {
   revolutions = session.planner.revolutions()
   verdict: LogLine = if ending is :done { "wrote" } else { "gave up on" }
   Log.line("{verdict} {request.image}: {revolutions} revolutions, {session.rewrites} rewrites")
-  connection.send(protocol.ending_line(ending, revolutions, session.rewrites))
+  send_ending(edit connection, ending, revolutions, session.rewrites)
 }
 
 fn run_jobs(
@@ -99,16 +127,57 @@ fn run_jobs(
   }
 }
 
+fn send_spin(edit connection: listener.Connection) {
+  claim before listener.Connection.send(_, bytes) { bytes == "SPIN\n".bytes }
+
+  connection.send(protocol.spin_line)
+}
+
 fn send_job(edit connection: listener.Connection, job: Job) {
+  claim listener.Connection.send.calls.size == 1
+  claim if succeeds { listener.Connection.send returned _ }
+  claim before listener.Connection.send(_, bytes) { bytes == protocol.encode_job(job) }
+
   connection.send(protocol.encode_job(job))
 }
 
+fn send_ending(
+  edit connection: listener.Connection,
+  ending: Ending,
+  revolutions: Int,
+  rewrites: Int,
+) {
+  claim before listener.Connection.send(_, bytes) {
+    bytes.starts_with(if ending is :done { "DONE " } else { "FAILED " })
+  }
+
+  connection.send(protocol.ending_line(ending, revolutions, rewrites))
+}
+
+fn send_error(edit connection: listener.Connection, reason: Str) {
+  claim before listener.Connection.send(_, bytes) { bytes.starts_with("ERROR ") }
+
+  connection.send(protocol.error_line(reason))
+}
+
 fn read_report(edit connection: listener.Connection, edit clock: CallerClock) -> Report {
+  claim if succeeds {
+    next_line.calls.size == 1 and protocol.parse_report returned result
+  }
+
+  claim before protocol.parse_report(line, _) { next_line returned line }
+
   protocol.parse_report(next_line(edit connection), edit clock)
 }
 
 // Reads the whole file at once, so that replacing it later can't put parts of two images on a disk.
 fn load_image(images: Path, request: Request) -> Image fails BadImage {
+  claim if succeeds {
+    result.format == request.format and any io.read(file, _) returned bytes {
+      file == images.inside(request.image) and bytes == result.bytes
+    }
+  }
+
   size = request.format.capacity()
   if size > max_image_size { fail :too_large }
   path = images.inside(request.image) else fail :missing
@@ -123,12 +192,17 @@ fn load_image(images: Path, request: Request) -> Image fails BadImage {
 }
 
 fn next_line(edit connection: listener.Connection) -> List<u8> {
+  claim if succeeds { listener.Connection.read_line returned result }
+
   connection.mark_idle()  // A shutdown doesn't wait for a caller's next line.
   connection.read_line(protocol.max_line_size)
 }
 
 // The listener calls this whenever a connection ends, unless handle_connection returned normally.
 pub fn send_goodbye(socket: net.Conn, reason: listener.EndReason) {
+  claim never uses network.io except [Net.write]
+  claim before Net.write(_, bytes) { bytes.starts_with("ERROR ") }
+
   message = match reason {
     :full => "server full"
     :draining => "server stopping"
