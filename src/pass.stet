@@ -41,6 +41,7 @@ pub type Pass {
   claim @sent - @reports.size <= @buffers
   claim every i, report in @reports {
     report.address == Address { track: @track, sector: @order[i] }
+      and can_end_in(@kind, report.outcome)
   }
 
 pub fn Pass.new(

@@ -25,6 +25,12 @@ pub spec fn Job.kind(self) -> Kind {
 
 pub type Ending = done | gave_up(Track, bad_sectors: List<Sector>)
 
+// True if the report gives the checksum that its sector has in the image.
+pub spec fn confirms(image: Image, report: Report) -> Bool {
+  image.format.has(report.address)
+    and report.outcome == :read_back(crc.crc32(0, image.sector(report.address)))
+}
+
 pub type Session {
   pub readonly image: Image,
   pub readonly pass: Pass,
@@ -35,6 +41,7 @@ pub type Session {
 }
   claim 1 <= @attempts <= max_attempts
   claim @pass.buffers == @planner.buffers
+  claim @image.format.has_track(@pass.track)
   claim if @pass.kind is :verify { is_permutation(@pass.order, @image.format.layout) }
 
   // Numerical order wouldn't be faster than the pass that's under way.
@@ -76,8 +83,7 @@ pub fn Session.accept(edit self, report: Report) -> Ending? fails UnexpectedRepo
   claim if @pass.track != old @pass.track or (succeeds and result is some(:done)) {
     old @pass.kind is :verify and every sector in @image.format.layout {
       any seen in old @pass.reports + [report] {
-        seen.address == Address { track: old @pass.track, sector }
-          and seen.outcome == :read_back(crc.crc32(0, @image.sector(seen.address)))
+        seen.address == Address { track: old @pass.track, sector } and confirms(@image, seen)
       }
     }
   }

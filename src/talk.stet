@@ -4,10 +4,11 @@ import net
 import tasks
 import server/listener
 import ./caller_clock { CallerClock, ImpossibleTimes }
+import ./format { Address, Track }
 import ./image { Image }
-import ./pass { Report, UnexpectedReport }
+import ./pass { Kind, Report, UnexpectedReport }
 import ./protocol { BadLine, Request }
-import ./session { Ending, Job, Session }
+import ./session { Ending, Job, Session, confirms }
 
 const max_image_size = 4 << 20  // The largest common floppy holds 2.88 MB.
 const memory_per_connection = max_image_size + (1 << 20)
@@ -75,6 +76,11 @@ fn write_disk(edit connection: listener.Connection, images: Path) {
       and if job is :write(address, bytes) { image.holds(address, bytes) }
   }
 
+  // The caller is only told that its disk is done if it is.
+  claim before send_ending(_, ending, _, _) {
+    last load_image returned image and if ending is :done { is_disk_confirmed(image) }
+  }
+
   request = protocol.parse_request(next_line(edit connection))
   loaded = load_image(images, request)
   send_spin(edit connection)
@@ -88,12 +94,34 @@ fn write_disk(edit connection: listener.Connection, images: Path) {
   send_ending(edit connection, ending, revolutions, session.rewrites)
 }
 
+// True if every track has been read back correctly, and read back again since each write to it.
+spec fn is_disk_confirmed(image: Image) -> Bool {
+  every track: Track {
+    if image.format.has_track(track) { is_track_confirmed(image, track) }
+  }
+    and after send_job(_, job) returned _ {
+      if job is :write(address, _) { is_track_confirmed(image, address.track) }
+    }
+}
+
+spec fn is_track_confirmed(image: Image, track: Track) -> Bool {
+  every sector in image.format.layout {
+    any read_report(_, _) returned report {
+      report.address == Address { track, sector } and confirms(image, report)
+    }
+  }
+}
+
+spec fn is_like_last_job(kind: Kind, track: Track) -> Bool {
+  last send_job(_, job) returned _ and job.kind() == kind and job.address().track == track
+}
+
 fn run_jobs(
   edit connection: listener.Connection,
   edit session: Session,
   edit clock: CallerClock,
 ) -> Ending {
-  proved require session.pass.outstanding() == 0
+  proved require session.pass.sent == 0 and session.pass.track == Track { cylinder: 0, head: 0 }
 
   // The caller is never sent more than it can hold, nor the wrong bytes for a sector.
   claim before send_job(_, _) {
@@ -115,9 +143,39 @@ fn run_jobs(
       and now.planner.is_no_slower(now.pass.kind, now.pass.track, now.pass.order)
   }
 
+  // Reads and writes are never in flight together, so a read that's reported after a write was sent
+  // was also made after it.
+  claim before send_job(_, job) {
+    send_job.calls.size == read_report.calls.size
+      or is_like_last_job(job.kind(), job.address().track)
+  }
+
+  claim if succeeds and result is :done { is_disk_confirmed((old session).image) }
+
+  spec image = session.image
   loop {
     invariant session.pass.outstanding() == send_job.calls.size - read_report.calls.size
     invariant session.pass.buffers == (old session).pass.buffers
+    invariant identical(session.image, image)
+    invariant session.pass.outstanding() == 0
+      or is_like_last_job(session.pass.kind, session.pass.track)
+    invariant every report in session.pass.reports { read_report returned report }
+    invariant every track: Track {
+      if image.format.has_track(track)
+          and image.format.track_number(track) < image.format.track_number(session.pass.track) {
+        is_track_confirmed(image, track)
+      }
+    }
+
+    invariant after send_job(_, job) returned _ {
+      if job is :write(address, _) {
+        is_track_confirmed(image, address.track)
+          or (address.track == session.pass.track
+            and if session.pass.kind is :verify {
+              every report in session.pass.reports { read_report returned report }
+            })
+      }
+    }
 
     if session.next_job() is some(job) {
       send_job(edit connection, job)
