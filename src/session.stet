@@ -42,14 +42,30 @@ pub type Session {
   claim 1 <= @attempts <= max_attempts
   claim @pass.buffers == @planner.buffers
   claim @image.format.has_track(@pass.track)
+  claim 1 <= @pass.order.size <= @image.format.layout.size
   claim if @pass.kind is :verify { is_permutation(@pass.order, @image.format.layout) }
 
   // Numerical order wouldn't be faster than the pass that's under way.
   claim @pass.is_complete() or @planner.is_no_slower(@pass.kind, @pass.track, @pass.order)
 
+// The most reports that can still come. Each attempt at a track is two passes.
+pub spec fn Session.reports_left(self) -> Int {
+  opaque
+
+  claim result >= @pass.order.size - @pass.reports.size
+
+  format = @image.format
+  later_tracks = format.cylinders * format.heads - 1 - format.track_number(@pass.track)
+  later_attempts = later_tracks * max_attempts + max_attempts - @attempts
+  later_passes = 2 * later_attempts + if @pass.kind is :write { 1 } else { 0 }
+  later_passes * format.layout.size + @pass.order.size - @pass.reports.size
+}
+
 pub fn Session.new(take image: Image, buffers: Buffers, spin: Spin) -> Session {
   claim result.pass.track == Track { cylinder: 0, head: 0 }
   claim result.image == image and result.pass.buffers == buffers
+  claim result.reports_left()
+    == 8 * image.format.cylinders * image.format.heads * image.format.layout.size
 
   planner = Planner(image.format, buffers, spin)
   pass = planner.plan(:write, Track { cylinder: 0, head: 0 }, image.format.layout)
@@ -63,7 +79,7 @@ pub fn Session.next_job(edit self) -> Job? {
   // Only a report moves the session on.
   claim @attempts == old @attempts and @pass.reports == old @pass.reports
   claim @pass.kind == old @pass.kind and @pass.track == old @pass.track
-  claim @pass.order == old @pass.order
+  claim @pass.order == old @pass.order and @reports_left() == old @reports_left()
 
   // Jobs go out in the pass's order.
   claim if result is some(:write(address, _) | :verify(address)) {
@@ -91,6 +107,11 @@ pub fn Session.accept(edit self, report: Report) -> Ending? fails UnexpectedRepo
   // No track is skipped, and none is returned to.
   claim @pass.track == old @pass.track or @pass.track == @image.format.track_after(old @pass.track)
   claim if succeeds and result is some(:done) { @image.format.track_after(old @pass.track) is none }
+
+  // Every report brings the end nearer, and until then there's a job to be done.
+  claim if succeeds and result is none {
+    @reports_left() < old @reports_left() and not @pass.is_complete()
+  }
 
   // The next pass is planned from the end of this one.
   claim if succeeds and result is none and @pass.reports.is_empty() {

@@ -81,6 +81,14 @@ fn write_disk(edit connection: listener.Connection, images: Path) {
     last load_image returned image and if ending is :done { is_disk_confirmed(image) }
   }
 
+  // However badly it goes, there are at most four writes and four reads for each sector of the
+  // disk.
+  claim before send_job(_, _) {
+    last protocol.parse_request returned request
+      and send_job.calls.size
+        < 8 * request.format.cylinders * request.format.heads * request.format.layout.size
+  }
+
   request = protocol.parse_request(next_line(edit connection))
   loaded = load_image(images, request)
   send_spin(edit connection)
@@ -123,6 +131,10 @@ fn run_jobs(
 ) -> Ending {
   proved require session.pass.sent == 0 and session.pass.track == Track { cylinder: 0, head: 0 }
 
+  // The server only waits when the caller owes it a report.
+  claim before read_report(_, _) { send_job.calls.size > read_report.calls.size }
+  claim before send_job(_, _) { send_job.calls.size < (old session).reports_left() }
+
   // The caller is never sent more than it can hold, nor the wrong bytes for a sector.
   claim before send_job(_, _) {
     send_job.calls.size - read_report.calls.size < (old session).pass.buffers
@@ -157,6 +169,8 @@ fn run_jobs(
     invariant session.pass.outstanding() == send_job.calls.size - read_report.calls.size
     invariant session.pass.buffers == (old session).pass.buffers
     invariant identical(session.image, image)
+    invariant not session.pass.is_complete()
+    invariant read_report.calls.size + session.reports_left() <= (old session).reports_left()
     invariant session.pass.outstanding() == 0
       or is_like_last_job(session.pass.kind, session.pass.track)
     invariant every report in session.pass.reports { read_report returned report }
