@@ -78,7 +78,16 @@ pub fn Pass.next(edit self) -> Address? {
 }
 
 // The caller does its jobs in the order that they were sent, so a report has to be for the oldest.
+pub spec fn Pass.expects(self, report: Report) -> Bool {
+  oldest = @reports.size
+  oldest < @sent
+    and report.address == Address { track: @track, sector: @order[oldest] }
+    and can_end_in(@kind, report.outcome)
+    and report.times.arrived >= @released_at(oldest)
+}
+
 pub fn Pass.accept(edit self, report: Report) fails UnexpectedReport {
+  claim succeeds == (old self).expects(report)
   claim @reports == if succeeds { old @reports + [report] } else { old @reports }
 
   if @outstanding() == 0 { fail UnexpectedReport {} }

@@ -61,8 +61,13 @@ pub spec fn Session.reports_left(self) -> Int {
   later_passes * format.layout.size + @pass.order.size - @pass.reports.size
 }
 
+// True if the pass is the first attempt at its track, which writes all of it.
+pub spec fn Session.is_starting_track(self) -> Bool {
+  @attempts == 1 and @pass.kind is :write and is_permutation(@pass.order, @image.format.layout)
+}
+
 pub fn Session.new(take image: Image, buffers: Buffers, spin: Spin) -> Session {
-  claim result.pass.track == Track { cylinder: 0, head: 0 }
+  claim result.pass.track == Track { cylinder: 0, head: 0 } and result.is_starting_track()
   claim result.image == image and result.pass.buffers == buffers
   claim result.reports_left()
     == 8 * image.format.cylinders * image.format.heads * image.format.layout.size
@@ -95,6 +100,15 @@ pub fn Session.next_job(edit self) -> Job? {
 
 // Returns how the disk ended up, if this was the last report.
 pub fn Session.accept(edit self, report: Report) -> Ending? fails UnexpectedReport {
+  claim succeeds == (old @pass).expects(report)
+
+  // A pass is seen through to its last report.
+  claim if succeeds and old @pass.reports.size + 1 < old @pass.order.size {
+    result is none
+      and @pass.order == old @pass.order
+      and @pass.reports == old @pass.reports + [report]
+  }
+
   // A track is only left behind once its last pass has read every sector back correctly.
   claim if @pass.track != old @pass.track or (succeeds and result is some(:done)) {
     old @pass.kind is :verify and every sector in @image.format.layout {
@@ -107,6 +121,15 @@ pub fn Session.accept(edit self, report: Report) -> Ending? fails UnexpectedRepo
   // No track is skipped, and none is returned to.
   claim @pass.track == old @pass.track or @pass.track == @image.format.track_after(old @pass.track)
   claim if succeeds and result is some(:done) { @image.format.track_after(old @pass.track) is none }
+  claim @pass.track == old @pass.track or @is_starting_track()
+
+  // A disk is only given up on when a track has been read back after its fourth attempt.
+  claim if succeeds and result is some(:gave_up(track, bad_sectors)) {
+    track == old @pass.track
+      and old @pass.kind is :verify
+      and old @attempts == 4
+      and not bad_sectors.is_empty()
+  }
 
   // Every report brings the end nearer, and until then there's a job to be done.
   claim if succeeds and result is none {
@@ -137,7 +160,22 @@ pub fn Session.accept(edit self, report: Report) -> Ending? fails UnexpectedRepo
   }
 }
 
+// The sectors that didn't read back correctly, or whose latest write failed.
+spec fn Session.in_doubt(self) -> [Sector] {
+  @pass.reports
+    .filter(seen => not confirms(@image, seen) or @failed_writes.has(seen.address.sector))
+    .map(seen => seen.address.sector)
+}
+
 fn Session.end_attempt(edit self) -> Ending? {
+  // A sound track is accepted. Otherwise just the sectors in doubt are rewritten, or else named.
+  claim match result {
+    some(:done) => old @in_doubt().is_empty()
+    some(:gave_up(_, bad_sectors)) => is_permutation(bad_sectors, old @in_doubt())
+    none if old @in_doubt().is_empty() => @pass.track != old @pass.track
+    none => @pass.kind is :write and is_permutation(@pass.order, old @in_doubt())
+  }
+
   bad_sectors = sectors_where(@pass.reports, report => not @is_sound(report))
   if bad_sectors.is_empty() {
     track = @image.format.track_after(@pass.track) else return :done
