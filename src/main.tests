@@ -2,7 +2,7 @@
 import random
 import tasks
 import server/scenarios { checkpoint, send_sigterm, wait, write_bytes }
-import /test/support/machine { Hardware, Machine }
+import /test/support/machine { Hardware, Machine, ReadFault, WriteFault }
 
 with scenarios
 
@@ -123,13 +123,18 @@ fn call_server(connection: Str, edit machine: Machine) {
 }
 
 // Writes a random image through the server, checks what came of it, and returns the machine.
-fn write_disk(hardware: Hardware, spoiled_writes: [Int] = []) -> Machine {
+fn write_disk(
+  hardware: Hardware,
+  write_faults: [(Int, WriteFault)] = [],
+  read_faults: [(Int, ReadFault)] = [],
+) -> Machine {
   var machine = Machine(hardware)
-  machine.spoiled_writes = Set.of(spoiled_writes)
+  machine.write_faults = Map.of_pairs(write_faults)
+  machine.read_faults = Map.of_pairs(read_faults)
   image = machine.random_image()
   with_server(image, () => call_server("a", edit machine))
   expect machine.verdict is some(verdict) and verdict.starts_with("DONE ")
-  expect machine.disk == image
+  expect machine.disk == image and machine.weak_sectors.is_empty()
   expect machine.most_held == min(hardware.buffers, hardware.layout.size)
   machine
 }
@@ -173,7 +178,7 @@ test "any disk is written correctly by any machine" (
   hardware = Hardware { cylinders, heads, sector_size: 16, layout, skew, side_skew, buffers }
   _ = write_disk(
     Hardware { ..hardware, byte_time, latency, jitter, checksum_time, clock_start },
-    spoiled_writes: [rng.below(30), rng.below(30)],
+    write_faults: [(rng.below(30), :spoiled), (rng.below(30), :spoiled)],
   )
 }
 
@@ -215,16 +220,77 @@ test "a controller that's slower than it reports is soon given more time" {
 }
 
 test "the server reports the revolutions that the disk really made, and its rewrites" {
-  machine = write_disk(Hardware { buffers: each(1, 2), drift: each(0, -5) }, [3, 9, 100])
+  hardware = Hardware { buffers: each(1, 2), drift: each(0, -5) }
+  machine = write_disk(hardware, [(3, :spoiled), (9, :spoiled), (100, :spoiled)])
   expect machine.verdict == "DONE revolutions={machine.turns} rewrites=3"
 }
 
 test "a sector that never takes is named, and ends the session" {
   var machine = Machine(Hardware { cylinders: 2, layout: [5] })
-  machine.spoiled_writes = Set.of([2, 3, 4, 5])
+  for write in 2..=5 { machine.write_faults[write] = :spoiled }
+
   with_server(machine.random_image(), () => call_server("a", edit machine))
   expect machine.verdict
     == "FAILED revolutions={machine.turns} rewrites=3 cylinder=1 head=0 sectors=5"
+}
+
+// One track, which goes out whole with four buffers.
+fn one_track(buffers: Int) -> Hardware {
+  Hardware { cylinders: 1, heads: 1, sector_size: 16, layout: [1, 3, 2, 4], buffers }
+}
+
+// The jobs that followed the track's first writing and reading, with "w" and a number for a write,
+// and "r" for a read.
+fn later_jobs(machine: Machine) -> Text {
+  machine.deeds[8..]
+    .map(deed => if deed.verb == "WRITE" { "w{deed.sector}" } else { "r" })
+    .join(" ")
+}
+
+test "a write that's MISSED is done again, whatever it left and whatever else is in flight" {
+  (write, fault) = (each(0..4), each(WriteFault.not_found, :torn, :weak))
+  machine = write_disk(one_track(each(1, 2, 4)), [(write, fault)])
+  expect machine.deeds[write].is_missed
+  expect later_jobs(machine) == "w{machine.deeds[write].sector} r r r r"
+  expect machine.verdict == "DONE revolutions={machine.turns} rewrites=1"
+}
+
+test "a sector whose read is MISSED or wrong is written again" {
+  read = each(0..4)
+  machine = write_disk(one_track(each(1, 2, 4)), read_faults: [(read, each(ReadFault.all))])
+  expect later_jobs(machine) == "w{machine.deeds[4 + read].sector} r r r r"
+  expect machine.verdict == "DONE revolutions={machine.turns} rewrites=1"
+}
+
+test "a neighbor that had read back well is mended after a rewrite damages it" {
+  (write, smear) = (each(0..4), each(WriteFault.smears_next, :smears_previous))
+  hardware = one_track(each(1, 2, 4))
+  machine = write_disk(hardware, [(write, :spoiled), (4, smear)])
+  spoiled = machine.deeds[write].sector
+  place = hardware.layout.find(spoiled) else panic("it's on the track")
+  neighbor = hardware.layout[(place + if smear is :smears_next { 1 } else { 3 }) % 4]
+  expect later_jobs(machine) == "w{spoiled} r r r r w{neighbor} r r r r"
+  expect machine.verdict == "DONE revolutions={machine.turns} rewrites=2"
+}
+
+test "a drive that can't find any sector is given up on after four attempts" {
+  var machine = Machine(Hardware { ..one_track(each(1, 2, 4)), cylinders: 2 })
+  for job in 0..100 {
+    machine.write_faults[job] = :not_found
+    machine.read_faults[job] = :not_found
+  }
+
+  with_server(machine.random_image(), () => call_server("a", edit machine))
+  expect machine.deeds.size == 4 * 8
+  expect machine.verdict
+    == "FAILED revolutions={machine.turns} rewrites=12 cylinder=0 head=0 sectors=1,2,3,4"
+}
+
+test "the revolutions that are lost to a MISSED job on every track are counted" {
+  hardware = Hardware { buffers: each(1, 2) }
+  misses = List.filled_by(40, track => (track * 10 + 8, WriteFault.not_found))
+  machine = write_disk(hardware, misses)
+  expect machine.verdict == "DONE revolutions={machine.turns} rewrites=40"
 }
 
 test "callers that write at once don't disturb each other" {

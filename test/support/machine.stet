@@ -25,6 +25,21 @@ pub data Hardware {
   clock_tick: Int = 1,
 }
 
+// What can go wrong with a write. The computer only notices the first three, and reports MISSED.
+pub type WriteFault =
+  | not_found        // nothing is written
+  | torn             // the sector is left with the wrong bytes
+  | weak             // it reads back well for now, but won't last
+  | spoiled          // the sector is left with the wrong bytes
+  | smears_next      // the sector after it on the track is damaged
+  | smears_previous  // the one before it is
+
+// The computer notices `not_found`. A misread sector gets a wrong checksum, though it may be right.
+pub type ReadFault = not_found | misread
+
+// A job that's been done, with its track's number in the image, and what the computer made of it.
+pub data Deed { verb: Text, track: Int, sector: Int, is_missed: Bool, bytes_read: List<u8> }
+
 type Job { verb: Text, cylinder: Int, head: Int, sector: Int, bytes: List<u8>, arrived: Int }
 
 pub type Machine {
@@ -33,8 +48,12 @@ pub type Machine {
   pub readonly turns: Int = 1,      // counting the one under way
   pub readonly most_held: Int = 0,  // the most jobs that were ever waiting at once
   pub readonly verdict: Text? = none,
-  pub spoiled_writes: Set<Int> = Set(),  // which writes go wrong unnoticed, counting from 0
+  pub readonly deeds: List<Deed> = [],
+  pub readonly weak_sectors: Set<Int> = Set(),     // by where they start in `disk`
+  pub write_faults: Map<Int, WriteFault> = Map(),  // by which write meets them, counting from 0
+  pub read_faults: Map<Int, ReadFault> = Map(),
   writes: Int = 0,
+  reads: Int = 0,
   unread: List<u8> = [],
   jobs: Deque<Job> = Deque(),
   head_at: (Int, Int) = (0, 0),
@@ -122,7 +141,7 @@ fn Machine.time_revolution(edit self, job: Job) -> Text {
 }
 
 fn Machine.transfer(edit self, job: Job) -> Text {
-  Hardware { heads, sector_size, layout, skew, side_skew, .. } = copy @hardware
+  Hardware { heads, layout, skew, side_skew, .. } = copy @hardware
   travel = if job.cylinder != @head_at.0 {
     @hardware.step
   } else if job.head != @head_at.1 {
@@ -133,23 +152,81 @@ fn Machine.transfer(edit self, job: Job) -> Text {
 
   @head_at = (job.cylinder, job.head)
   ready = max(job.arrived, @busy_until) + travel + @hardware.setup
-  unskewed = layout.find(job.sector) else panic("the sector is on the disk")
-  place = (unskewed + job.cylinder * skew + job.head * side_skew) % layout.size
-  @busy_until = @wait_for(place, ready + @hardware.lag).1
-  details = "{job.cylinder} {job.head} {job.sector} {@clock([job.arrived, ready, @busy_until])}"
-
-  earlier = (job.cylinder * heads + job.head) * layout.size + layout.count(s => s < job.sector)
-  edit stored = @disk[earlier * sector_size..(earlier + 1) * sector_size]
-  if job.verb == "VERIFY" {
-    @busy_until += @hardware.checksum_time
-    return "READ {details} {Int(crc.crc32(0, stored)).hex(8)}\n"
+  track = job.cylinder * heads + job.head
+  deed = if job.verb == "VERIFY" {
+    @read(track, job.sector)
+  } else {
+    @write(track, job.sector, job.bytes)
   }
 
-  for i, byte in job.bytes { stored[i] = byte }
+  @deeds.push(deed)
 
-  if @spoiled_writes.has(@writes) { stored[0] ^= 1 }
+  // As a real controller does, it gives up once the start of the track has gone by twice.
+  place = (@unskewed_place(job.sector) + job.cylinder * skew + job.head * side_skew) % layout.size
+  @busy_until = if deed.is_missed {
+    @wait_for(0, ready + @hardware.rotation).0 + 100
+  } else {
+    @wait_for(place, ready + @hardware.lag).1
+  }
+
+  details = "{job.cylinder} {job.head} {job.sector} {@clock([job.arrived, ready, @busy_until])}"
+  if deed.is_missed { return "MISSED {details}\n" }
+  if job.verb == "WRITE" { return "WROTE {details}\n" }
+  @busy_until += @hardware.checksum_time
+  "READ {details} {Int(crc.crc32(0, deed.bytes_read)).hex(8)}\n"
+}
+
+fn Machine.read(edit self, track: Int, sector: Int) -> Deed {
+  fault = copy @read_faults.get(@reads)
+  @reads += 1
+
+  start = @start_of(track, sector)
+  var bytes_read = copy @disk[start..start + @hardware.sector_size]
+  if fault is some(:misread) { bytes_read[bytes_read.size - 1] ^= 0x80 }
+  Deed { verb: "VERIFY", track, sector, is_missed: fault is some(:not_found), bytes_read }
+}
+
+fn Machine.write(edit self, track: Int, sector: Int, bytes: [u8]) -> Deed {
+  fault = copy @write_faults.get(@writes)
   @writes += 1
-  "WROTE {details}\n"
+
+  start = @start_of(track, sector)
+  if fault is not some(:not_found) {
+    for i, byte in bytes { @disk[start + i] = byte }
+
+    @weak_sectors.swap_remove(start)
+  }
+
+  match fault {
+    some(:torn | :spoiled) => @damage(track, sector)
+    some(:weak) => _ = @weak_sectors.add(start)
+    some(:smears_next) => @damage(track, @neighbor(sector, 1))
+    some(:smears_previous) => @damage(track, @neighbor(sector, -1))
+    some(:not_found) | none => {}
+  }
+
+  is_missed = fault is some(:not_found | :torn | :weak)
+  Deed { verb: "WRITE", track, sector, is_missed, bytes_read: [] }
+}
+
+// Damage adds up, so that a second lot doesn't undo the first.
+fn Machine.damage(edit self, track: Int, sector: Int) {
+  start = @start_of(track, sector)
+  @disk[start] = @disk[start] +% 1
+}
+
+fn Machine.neighbor(self, sector: Int, places_later: Int) -> Int {
+  @hardware.layout[(@unskewed_place(sector) + places_later).floor_mod(@hardware.layout.size)]
+}
+
+fn Machine.unskewed_place(self, sector: Int) -> Int {
+  @hardware.layout.find(sector) else panic("the sector is on the disk")
+}
+
+// Where the sector's bytes are in `disk`, which is laid out as an image is.
+pub fn Machine.start_of(self, track: Int, sector: Int) -> Int {
+  Hardware { layout, sector_size, .. } = @hardware
+  (track * layout.size + layout.count(other => other < sector)) * sector_size
 }
 
 // Turns the disk until the sector at `place` next passes whole, and returns when it begins and
