@@ -3,6 +3,7 @@ import random
 import tasks
 import server/scenarios { checkpoint, send_sigterm, wait, write_bytes }
 import /test/support/machine { Hardware, Machine, ReadFault, WriteFault }
+import /test/support/referee
 
 with scenarios
 
@@ -113,12 +114,13 @@ test "a shutdown doesn't wait for a silent caller" {
   })
 }
 
-// Has the machine write a.img.
-fn call_server(connection: Str, edit machine: Machine) {
-  var line = machine.request("a.img")
+// Has the machine write a.img, sending up to `batch` reports at a time.
+fn call_server(connection: Str, edit machine: Machine, batch: Int = 1) {
+  var lines = machine.request("a.img")
   loop {
-    machine.receive(write_bytes(connection, line, 100ms).bytes())
-    line = machine.work() else return
+    machine.receive(write_bytes(connection, lines, 100ms).bytes())
+    lines = machine.work() else return
+    for _ in 1..batch { lines.add(machine.work() else break) }
   }
 }
 
@@ -291,6 +293,46 @@ test "the revolutions that are lost to a MISSED job on every track are counted" 
   misses = List.filled_by(40, track => (track * 10 + 8, WriteFault.not_found))
   machine = write_disk(hardware, misses)
   expect machine.verdict == "DONE revolutions={machine.turns} rewrites=40"
+}
+
+type Percent = Int where 0 <= it <= 100
+
+test "whatever goes wrong, the caller gets just the jobs and the verdict that the rules call for" (
+  shape: (Few, Bool, Few, Few),
+  buffers: Few,
+  batch: Few,
+  faulty: Percent,
+  seed: u32,
+) {
+  (cylinders, is_double_sided, sectors, skew) = shape
+  var rng = random.new(seed), layout = List.filled_by(sectors + rng.below(5), i => i + 1)
+  rng.shuffle(edit layout)
+  heads = if is_double_sided { 2 } else { 1 }
+  var machine = Machine(Hardware { cylinders, heads, sector_size: 16, layout, skew, buffers })
+  machine.scatter_faults(faulty, seed)
+  image = machine.random_image()
+  with_server(image, () => call_server("a", edit machine, batch))
+  referee.judge(machine, image)
+}
+
+test "one caller's faults don't show in the sessions beside it" {
+  hardware = Hardware { cylinders: 1, sector_size: 16, layout: [1, 3, 2] }
+  var blank = Machine(hardware)
+  image = blank.random_image()
+  with_server(image, () => {
+    machines = simulate(only: [], () => tasks.map_index(3, i => {
+      var machine = Machine(Hardware { ..hardware, buffers: 3 })
+      machine.scatter_faults([0, 30, 100][i], seed: 1)
+      call_server("caller-{i}", edit machine)
+      machine
+    }))
+
+    for machine in machines { referee.judge(machine, image) }
+
+    expect machines.map(machine => machine.verdict?.starts_with("DONE") else false)
+      == [true, true, false]
+    expect machines[0].deeds.size == 12 and machines[1].deeds.size > 12
+  })
 }
 
 test "callers that write at once don't disturb each other" {

@@ -1,12 +1,14 @@
-// Writes the largest disks through the built server, over real sockets and all at once. It's run in
-// an empty folder, with the program's path in PROGRAM and a free port in PORT.
+// Writes the largest disks through the built server, over real sockets and all at once, on drives
+// that sometimes fail. It's run in an empty folder, with the program's path in PROGRAM and a free
+// port in PORT.
 import exec
 import io
 import net
 import settings
 import tasks
 import unix
-import ./support/machine { Hardware, Machine }
+import ./support/machine { Hardware, Machine, ReadFault, WriteFault }
+import ./support/referee
 
 fn sectors(count: Int) -> List<Int> { List.filled_by(count, i => i + 1) }
 
@@ -20,6 +22,13 @@ fn disks() -> List<Hardware> {
 fn write_disk(port: net.Port, name: Str, hardware: Hardware) {
   var machine = Machine(hardware)
   image = machine.random_image()
+
+  // The faults are far enough apart that no track runs out of attempts.
+  for i in 0..300 {
+    machine.write_faults[i * 101] = WriteFault.all[i % WriteFault.all.size]
+    machine.read_faults[i * 1009] = ReadFault.all[i % ReadFault.all.size]
+  }
+
   io.save("images/{name}", image, durable: false)
 
   socket = net.connect("127.0.0.1", port)
@@ -33,6 +42,7 @@ fn write_disk(port: net.Port, name: Str, hardware: Hardware) {
   if not verdict.starts_with("DONE ") { panic("{name} ended with {verdict}") }
   if machine.disk != image { panic("{name} was written wrongly") }
   if machine.most_held > hardware.buffers { panic("{name} overflowed the caller's buffers") }
+  referee.judge(machine, image) catch foul { panic("{name}: {foul}") }
 }
 
 fn main() {

@@ -43,7 +43,7 @@ pub data Deed { verb: Text, track: Int, sector: Int, is_missed: Bool, bytes_read
 type Job { verb: Text, cylinder: Int, head: Int, sector: Int, bytes: List<u8>, arrived: Int }
 
 pub type Machine {
-  hardware: Hardware,
+  pub readonly hardware: Hardware,
   pub readonly disk: List<u8>,
   pub readonly turns: Int = 1,      // counting the one under way
   pub readonly most_held: Int = 0,  // the most jobs that were ever waiting at once
@@ -72,6 +72,20 @@ pub fn Machine.new(take hardware: Hardware) -> Machine {
 
 pub fn Machine.random_image(edit self) -> List<u8> {
   List.filled_by(@disk.size, _ => u8(@rng.below(256)))
+}
+
+// Makes about `percent` of the writes go wrong, and a quarter as many of the reads.
+pub fn Machine.scatter_faults(edit self, percent: Int, seed: Int) {
+  var rng = random.new(seed)
+  for job in 0..4 * @disk.size / @hardware.sector_size {
+    if rng.below(100) < percent {
+      @write_faults[job] = WriteFault.all[rng.below(WriteFault.all.size)]
+    }
+
+    if rng.below(400) < percent {
+      @read_faults[job] = ReadFault.all[rng.below(ReadFault.all.size)]
+    }
+  }
 }
 
 pub fn Machine.request(self, image: Str) -> Text {

@@ -1,0 +1,77 @@
+// Judges a finished session from the caller's side, by the rules in NOTES.md. It shares no code
+// with the server, and leaves it free to choose each pass's order.
+import ./machine { Deed, Machine }
+
+pub type Foul { pub readonly reason: Text }
+
+Foul is Shown {
+  fn text(self) -> Text { @reason }
+}
+
+// Fails unless the machine was sent just the jobs and the closing line that its reports called for.
+pub fn judge(machine: Machine, image: [u8]) fails Foul {
+  due = closing_line_due(machine, image)
+  verdict = machine.verdict else "nothing"
+  if verdict != due {
+    fail Foul { reason: "it ended with {verdict}, and not {due}" }
+  }
+
+  if machine.most_held > machine.hardware.buffers { fail Foul { reason: "the buffers overflowed" } }
+  if verdict.starts_with("DONE")
+      and (machine.disk != image or not machine.weak_sectors.is_empty()) {
+    fail Foul { reason: "the disk is said to be done, but it's wrong" }
+  }
+}
+
+fn closing_line_due(machine: Machine, image: [u8]) -> Text fails Foul {
+  hardware = machine.hardware
+  all_sectors = hardware.layout.sorted()
+  var deeds = Deeds { left: machine.deeds }, rewrites = 0
+  for track in 0..hardware.cylinders * hardware.heads {
+    var in_doubt = copy all_sectors
+    for attempt in 1..=4 {
+      if attempt > 1 { rewrites += in_doubt.size }
+      writes = deeds.take_pass("WRITE", track, in_doubt)
+      reads = deeds.take_pass("VERIFY", track, all_sectors)
+      in_doubt = all_sectors.filter(sector => {
+        start = machine.start_of(track, sector)
+        right = image[start..start + hardware.sector_size]
+        writes.any(write => write.sector == sector and write.is_missed)
+          or reads.any(
+            read => read.sector == sector and (read.is_missed or read.bytes_read != right)
+          )
+      })
+
+      if in_doubt.is_empty() { break }
+    }
+
+    if not in_doubt.is_empty() {
+      deeds.finish()
+      sectors = in_doubt.map(sector => "{sector}").join(",")
+      return "FAILED revolutions={machine.turns} rewrites={rewrites} "
+        + "cylinder={track / hardware.heads} head={track % hardware.heads} sectors={sectors}"
+    }
+  }
+
+  deeds.finish()
+  "DONE revolutions={machine.turns} rewrites={rewrites}"
+}
+
+type Deeds { left: [Deed] }
+
+// The next deeds have to be one for each of `sectors`, which are sorted.
+fn Deeds.take_pass(edit self, verb: Str, track: Int, sectors: [Int]) -> List<Deed> fails Foul {
+  pass = copy @left.first_items(sectors.size)
+  @left = @left[pass.size..]
+  is_due = pass.all(deed => deed.verb == verb and deed.track == track)
+    and pass.map(deed => deed.sector).sorted() == sectors
+  if not is_due {
+    fail Foul { reason: "a {verb} of {sectors} was due on track {track}" }
+  }
+
+  pass
+}
+
+fn Deeds.finish(self) fails Foul {
+  if not @left.is_empty() { fail Foul { reason: "{@left.size} jobs came after the end" } }
+}
