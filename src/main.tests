@@ -350,6 +350,38 @@ test "callers that write at once don't disturb each other" {
   })
 }
 
+// Has the server send a pass of 512 KiB, which is more than the network holds, and reads none of
+// it.
+fn stall_in_large_pass(edit machine: Machine) {
+  machine.receive(write_bytes("a", machine.request("a.img"), 1s).bytes())
+  _ = write_bytes("a", machine.work() else panic("it was told to spin"), 0s)
+}
+
+fn large_track() -> Hardware {
+  layout = List.filled_by(64, i => i + 1)
+  Hardware { cylinders: 1, heads: 1, sector_size: 8192, layout, buffers: 64 }
+}
+
+test "a caller may be as slow to take its jobs as to report them" {
+  var machine = Machine(large_track())
+  with_server(machine.random_image(), () => {
+    stall_in_large_pass(edit machine)
+    wait(290s)
+    reply = write_bytes("a", "", 1s)
+    machine.receive(reply.bytes())
+    expect machine.most_held == 64 and not reply.is_closed()
+  })
+}
+
+test "a caller that takes nothing for five minutes is cut off" {
+  var machine = Machine(large_track())
+  with_server(machine.random_image(), () => {
+    stall_in_large_pass(edit machine)
+    wait(310s)
+    expect write_bytes("a", "", 1s).is_closed()
+  })
+}
+
 test "the simulated computer stops at a job that was garbled on the way" {
   line = each("VERIFY 0 \" 1", "VERIFY 0 2 1", "VERIFY 0 0 10", "")
   var machine = Machine(Hardware {})

@@ -15,6 +15,7 @@ const memory_per_connection = max_image_size + (1 << 20)
 
 pub const options: listener.Options = listener.Options {
   idle_timeout: 5m,  // A sector can take minutes to cross a slow serial line.
+  write_timeout: 5m,
   shutdown_timeout: 4s,
   memory_per_connection,
   limits: tasks.Limits { cpu: :per_slice(10s), memory: 4 * memory_per_connection },
@@ -274,6 +275,9 @@ fn next_line(edit connection: listener.Connection) -> List<u8> {
 pub fn send_goodbye(socket: net.Conn, reason: listener.EndReason) {
   claim never uses network.io except [Net.write]
   claim before Net.write(_, bytes) { bytes.starts_with("ERROR ") }
+
+  // These may come partway through a job, where the caller would take a line for a sector's bytes.
+  claim if reason is :stopped(_) | :aborted { Net.write never called }
 
   message = match reason {
     :full => "server full"
