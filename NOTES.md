@@ -28,6 +28,8 @@
 - A delay that hasn't been measured yet counts as 0, so the first tracks may be slower.
 - `revolutions` runs from the start of the timed revolution to the end of the last job, waits
   included. It's worked out from the estimated speed, and rounded up.
+- A job that waited in a buffer for over 71 minutes, the range of the caller's clock, is taken to
+  have arrived later than it did. That can slow the next passes, or end the session with `ERROR`.
 - A revolution has to take from 10 ms to 10 s.
 - A line over 1024 bytes, a line that makes no sense or five minutes of silence ends the session with
   `ERROR`, as does a shutdown. A session can't be resumed, so the disk has to be written again.

@@ -24,9 +24,17 @@ pub fn CallerClock.start(readings: [u32; 4]) -> (CallerClock, Spin) fails Imposs
 
 // Jobs arrive in order and are done in order, but one may arrive while another is being done.
 pub fn CallerClock.job_times(edit self, readings: [u32; 3]) -> Times fails ImpossibleTimes {
-  arrived = @time_after(@latest.arrived, readings[0])
-  ready = @time_after(max(arrived, @latest.finished), readings[1])
+  claim if succeeds {
+    old @latest.arrived <= result.arrived <= result.ready <= result.finished
+      and old @latest.finished <= result.ready
+  }
+
+  ready = @time_after(@latest.finished, readings[1])
   finished = @time_after(ready, readings[2])
+
+  // The arrival is counted back, since the one before it may have been a whole slow pass ago.
+  arrived = ready - Int(readings[1] -% readings[0])
+  if arrived < @latest.arrived { fail ImpossibleTimes {} }
   @latest = Times { arrived, ready, finished }
   @latest
 }

@@ -119,6 +119,7 @@ fn call_server(connection: Str, edit machine: Machine, batch: Int = 1) {
   var lines = machine.request("a.img")
   loop {
     machine.receive(write_bytes(connection, lines, 100ms).bytes())
+    if machine.verdict is not none { return }
     lines = machine.work() else return
     for _ in 1..batch { lines.add(machine.work() else break) }
   }
@@ -348,6 +349,14 @@ test "callers that write at once don't disturb each other" {
 
     expect disks == [image, image, image]
   })
+}
+
+// The clock wraps every 71 minutes. Each job takes two, so the last waits for 34 minutes or
+// for 126.
+test "a caller with many buffers may take minutes over each job" {
+  layout = List.filled_by(each(18, 64), i => i + 1)
+  hardware = Hardware { cylinders: 1, sector_size: 16, layout, buffers: 64, setup: 120_000_000 }
+  _ = write_disk(hardware)
 }
 
 // Has the server send a pass of 512 KiB, which is more than the network holds, and reads none of
