@@ -24,7 +24,27 @@ BadLine is Shown {
 
 type Field = cylinders | heads | size | sectors | skew | side_skew | buffers
 
+// True if the word is the field's name, an equals sign and the value.
+spec fn sets(word: [u8], field: Field, value: [u8]) -> Bool {
+  word == field.name.bytes + ['='] + value
+}
+
+// True if the request has such a word, before the image's name, as "heads=2".
+spec fn gives(line: Str, prefix: [u8], number: Int) -> Bool {
+  any word in line.cut_text(" image=").0.word_list() {
+    word.starts_with(prefix) and parsed_int(word[prefix.size..]) == number
+  }
+}
+
 pub fn parse_request(line: [u8]) -> Request fails BadLine {
+  claim if succeeds {
+    line.utf8() is some(text)
+      and gives(text, "buffers=", result.buffers)
+      and gives(text, "cylinders=", result.format.cylinders)
+      and gives(text, "heads=", result.format.heads)
+      and gives(text, "size=", result.format.sector_size)
+  }
+
   text = line.utf8() else fail :expected("DISK")
 
   // The image's name takes the rest of the line, so that it may have spaces.
@@ -47,6 +67,12 @@ pub fn parse_request(line: [u8]) -> Request fails BadLine {
 }
 
 fn parse_fields(words: [Str]) -> Map<Field, Text> fails BadLine {
+  claim if succeeds {
+    every field, value in result {
+      any word in words { sets(word, field, value) }
+    }
+  }
+
   var fields = Map<Field, Text>()
   for word in words {
     (name, value) = word.cut('=')
@@ -94,7 +120,23 @@ pub fn parse_spin(line: [u8]) -> (CallerClock, Spin) fails BadLine | ImpossibleT
   ])
 }
 
+// True if a line of these words has the report's outcome and address.
+spec fn tells(words: [[u8]], report: Report) -> Bool {
+  words.size >= 7
+    and parsed_int(words[1]) == report.address.track.cylinder
+    and parsed_int(words[2]) == report.address.track.head
+    and parsed_int(words[3]) == report.address.sector
+    and match report.outcome {
+      :written => words[0] == "WROTE".bytes
+      :failed => words[0] == "MISSED".bytes
+      :read_back(checksum) =>
+        words[0] == "READ".bytes and words.size == 8 and value_of_digits(words[7], 16) == checksum
+    }
+}
+
 pub fn parse_report(line: [u8], edit clock: CallerClock) -> Report fails BadLine | ImpossibleTimes {
+  claim if succeeds { tells(line.word_list(), result) }
+
   words = (line.utf8() else fail BadLine.expected("a report")).words().list()
   outcome: Outcome = match words {
     ["WROTE", _, _, _, _, _, _] => :written

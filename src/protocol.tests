@@ -1,3 +1,4 @@
+import random
 import ./pass { Times }
 
 const fields = "cylinders=40 heads=2 size=512 sectors=1,3,2 buffers=2"
@@ -19,6 +20,41 @@ test "a request gives its fields in any order, and then the image's name" {
   }
 
   expect parse_request(line) == Request { image: "a b=c", format, buffers: 3 }
+}
+
+type SectorCount = Int where 1 <= it <= 64
+
+test "every request that README.md allows is read as it was written" (
+  shape: (Cylinders, Heads, SectorSize, SectorCount),
+  skews: (Skew, Skew),
+  buffers: Buffers,
+  image: Text,
+  seed: u32,
+) {
+  (cylinders, heads, sector_size, count) = shape
+  (skew, side_skew) = skews
+  var rng = random.new(seed)
+  lowest = rng.below(257 - count)
+  var layout = List.filled_by(count, i => Sector.of(lowest + i) else panic("it's in range"))
+  rng.shuffle(edit layout)
+  var words: List<Text> = [
+    "cylinders={cylinders}",
+    "heads={heads}",
+    "size={sector_size}",
+    "sectors={layout.map(sector => "{sector}").join(",")}",
+    "skew={skew}",
+    "side_skew={side_skew}",
+    "buffers={buffers}",
+  ]
+
+  rng.shuffle(edit words)
+  format = Format { cylinders, heads, sector_size, layout, skew, side_skew }
+  expect parse_request("DISK {words.join(" ")} image={image}") == Request { image, format, buffers }
+}
+
+test "an image's name can't change the request" {
+  request = parse_with("a.img", "a buffers=9 image=b")
+  expect request.buffers == 2 and request.image == "a buffers=9 image=b"
 }
 
 test "a disk has no skew unless the request gives one" {
@@ -64,6 +100,19 @@ test "a report names its sector, and gives three times" {
   expect report.address == Address { track: Track { cylinder: 39, head: 1 }, sector: 9 }
   expect report.outcome == :written
   expect report.times == Times { arrived: 201_000, ready: 202_000, finished: 203_000 }
+}
+
+test "every report is read as it was written" (place: (u8, u8, u8), outcome: Outcome) {
+  (cylinder, head, sector) = place
+  details = "{cylinder} {head} {sector} 202000 203000 204000"
+  report = parse_first_report(match outcome {
+    :written => "WROTE {details}"
+    :failed => "MISSED {details}"
+    :read_back(checksum) => "READ {details} {Int(checksum).hex(each(1, 8))}"
+  })
+
+  expect report.address == Address { track: Track { cylinder, head }, sector }
+  expect report.outcome == outcome
 }
 
 expect parse_first_report("READ 0 0 1 202000 203000 204000 cbF43926").outcome
