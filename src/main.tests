@@ -1,7 +1,7 @@
 // These tests run the real main on a simulated network and clock.
 import random
 import tasks
-import server/scenarios { checkpoint, send_sigterm, wait, write_bytes }
+import server/scenarios { checkpoint, send_sigterm, wait, write_bytes, write_file }
 import /test/support/machine { Hardware, Machine, ReadFault, WriteFault }
 import /test/support/referee
 
@@ -15,6 +15,7 @@ fn with_server(image: [u8] = [], scenario: fn()) {
     settings: ["--listen", "127.0.0.1:8090", "--images", "images"],
     files: [
       ("images/tiny.img", "one two six "),
+      ("images/old disks/tiny.img", "red tan sky "),
       ("images/a.img", image),
       ("private.img", "twelve bytes"),
     ],
@@ -89,6 +90,36 @@ test "the server doesn't start without its folder of images" {
 test "only a file inside the folder of images is served" {
   name = each("other.img", "../private.img", "/private.img", "tiny.img/x", "")
   with_server(() => expect_refusal("a", request.replace("tiny.img", name), "no such image"))
+}
+
+test "an image may be in a subfolder, and lines may end in CR LF" {
+  with_server(() => {
+    lines = request.replace("tiny.img", "old disks/tiny.img") + spun
+    expect send("a", lines.replace("\n", "\r\n")) == "SPIN\nWRITE 0 0 2\ntan WRITE 0 0 3\nsky "
+  })
+}
+
+test "a folder isn't an image" {
+  with_server(
+    () => expect_refusal("a", request.replace("tiny.img", "old disks"), "image unreadable")
+  )
+}
+
+test "replacing an image doesn't change a disk that's under way, and the next gets the new one" {
+  with_server(() => {
+    _ = send("a", request)
+    write_file("images/tiny.img", "ONE TWO SIX ")
+    expect send("a", spun) == "WRITE 0 0 2\ntwo WRITE 0 0 3\nsix "
+    expect send("b", request + spun) == "SPIN\nWRITE 0 0 2\nTWO WRITE 0 0 3\nSIX "
+  })
+}
+
+test "a line may have 1024 bytes, and no more" {
+  padded = request.replace("DISK", "DISK{" ".repeat(1025 - request.size)}")
+  with_server(() => {
+    expect send("a", padded) == "SPIN\n"
+    expect_refusal("b", " " + padded, "line too long")
+  })
 }
 
 test "an image has to fill the disk exactly" {

@@ -2,6 +2,7 @@
 // that sometimes fail. It's run in an empty folder, with the program's path in PROGRAM and a free
 // port in PORT.
 import exec
+import file_details
 import io
 import net
 import settings
@@ -45,6 +46,15 @@ fn write_disk(port: net.Port, name: Str, hardware: Hardware) {
   referee.judge(machine, image) catch foul { panic("{name}: {foul}") }
 }
 
+fn expect_no_escape_by_link(port: net.Port) {
+  io.save("private.img", "x", durable: false)
+  file_details.make_symlink("../private.img", "images/link.img")
+  socket = net.connect("127.0.0.1", port)
+  socket.add("DISK cylinders=1 heads=1 size=1 sectors=1 buffers=1 image=link.img\n")
+  reply = (socket.next() else panic("a link got no reply")).utf8_lossy()
+  if reply != "ERROR image unreadable\n" { panic("a link out of the folder got {reply}") }
+}
+
 fn main() {
   program = Env.get("PROGRAM") else panic("PROGRAM isn't set")
   port = settings.port("PORT") else panic("PORT isn't set")
@@ -54,6 +64,7 @@ fn main() {
     else panic("the server didn't start")
   if Exec.stream(server, :output)?.next() is none { panic("the server didn't start") }
 
+  expect_no_escape_by_link(port)
   all = disks()
   _ = tasks.map_index(all.size, i => write_disk(port, "disk {i}.img", all[i]))
 
