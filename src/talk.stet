@@ -35,10 +35,11 @@ BadImage is Shown {
 }
 
 pub fn handle_connection(edit connection: listener.Connection, images: Path) {
-  // No job or closing line gets out by a way that write_disk's claims don't cover.
+  // No job or closing line gets out by a way that the claims below don't cover.
   claim never uses network.io except [listener.Connection.read_line, listener.Connection.send]
   claim never uses listener.Connection.send except [send_spin, send_job, send_ending, send_error]
-  claim never uses send_job except [write_disk]
+  claim never uses send_job except [run_jobs]
+  claim never uses run_jobs except [write_disk]
   claim never uses send_ending except [write_disk]
   claim write_disk.calls.size <= 1
 
@@ -81,6 +82,11 @@ fn write_disk(edit connection: listener.Connection, images: Path) {
   claim before send_ending(_, ending, _, _) {
     last load_image returned image and if ending is :done { is_disk_confirmed(image) }
   }
+
+  // The verdict is the session's own, and no job follows it.
+  claim if succeeds { send_ending.calls.size == 1 }
+  claim before send_ending(_, ending, _, _) { run_jobs returned ending }
+  claim before run_jobs(_, _, _) { not send_ending called }
 
   // However badly it goes, there are at most four writes and four reads for each sector of the
   // disk.
@@ -220,6 +226,7 @@ fn send_ending(
   revolutions: Int,
   rewrites: Int,
 ) {
+  claim listener.Connection.send.calls.size == 1
   claim before listener.Connection.send(_, bytes) {
     bytes.starts_with(if ending is :done { "DONE " } else { "FAILED " })
   }
