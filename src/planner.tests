@@ -1,3 +1,5 @@
+import ./pass { Report, Times }
+
 // A track whose numbers fall as it turns, so that numerical order takes a revolution for each.
 const falling: List<Sector> = List.filled_by(64, i => Sector.of(64 - i) else panic("it's in range"))
 
@@ -13,4 +15,26 @@ test "a pass of any size goes in spinning order, however its sectors are listed"
       expect planner.plan(kind, Track { cylinder: 0, head: 0 }, listed).order == spinning
     }
   }
+}
+
+// A write of sector 4 alone, which arrives at once and takes `travel` to get ready for.
+fn Planner.learn_travel(edit self, track: Track, travel: Int, finished: Int) {
+  var pass = @plan(:write, track, [4])
+  address = pass.next() else panic("the caller has room")
+  arrived = pass.started
+  times = Times { arrived, ready: arrived + travel, finished }
+  pass.accept(Report { address, outcome: :written, times })
+  @learn(pass)
+}
+
+test "a pass allows for just the head movement that its track needs" {
+  format = Format { cylinders: 3, heads: 2, sector_size: 1, layout: [1, 2, 3, 4] }
+  spin = Spin { first_ended: 40_000, last_ended: 190_000, rotation: 200_000 }
+  var planner = Planner(format, 4, spin)
+  planner.learn_travel(Track { cylinder: 0, head: 1 }, travel: 50_000, finished: 390_000)
+  planner.learn_travel(Track { cylinder: 1, head: 0 }, travel: 110_000, finished: 590_000)
+
+  // The sectors now come in 10, 60, 110 and 160 ms.
+  (cylinder, head, order) = each((1, 0, [1, 2, 3, 4]), (1, 1, [2, 3, 4, 1]), (2, 0, [4, 1, 2, 3]))
+  expect planner.plan(:write, Track { cylinder, head }, format.layout).order == order
 }
