@@ -42,6 +42,7 @@ pub fn Planner.plan(self, kind: Kind, track: Track, sectors: [Sector]) -> Pass {
   chosen = ordering.choose_order(@timing(kind, track), targets)
   order = chosen.map(target => target.sector)
 
+  // A target depends only on its sector, so what's known of the targets' orders holds of these.
   spec numerical = ordering.numerical_order(targets)
   prove targets.map(target => target.sector) == sectors
   prove every t in targets { t == @spindle.target(Address { track, sector: t.sector }) }

@@ -109,6 +109,13 @@ pub fn Session.accept(edit self, report: Report) -> Ending? fails UnexpectedRepo
       and @pass.reports == old @pass.reports + [report]
   }
 
+  // The last read of a pass always ends the attempt.
+  claim if succeeds
+      and old @pass.kind is :verify
+      and old @pass.reports.size + 1 == old @pass.order.size {
+    Session.end_attempt returned result
+  }
+
   // A track is only left behind once its last pass has read every sector back correctly.
   claim if @pass.track != old @pass.track or (succeeds and result is some(:done)) {
     old @pass.kind is :verify and every sector in @image.format.layout {

@@ -88,8 +88,7 @@ fn write_disk(edit connection: listener.Connection, images: Path) {
   claim before send_ending(_, ending, _, _) { run_jobs returned ending }
   claim before run_jobs(_, _, _) { not send_ending called }
 
-  // However badly it goes, there are at most four writes and four reads for each sector of the
-  // disk.
+  // However badly it goes, there are no more jobs than writing and reading the disk four times.
   claim before send_job(_, _) {
     last protocol.parse_request returned request
       and send_job.calls.size
@@ -111,12 +110,13 @@ fn write_disk(edit connection: listener.Connection, images: Path) {
 
 // True if every track has been read back correctly, and read back again since each write to it.
 spec fn is_disk_confirmed(image: Image) -> Bool {
-  every track: Track {
+  is_all_read = every track: Track {
     if image.format.has_track(track) { is_track_confirmed(image, track) }
   }
-    and after send_job(_, job) returned _ {
-      if job is :write(address, _) { is_track_confirmed(image, address.track) }
-    }
+
+  is_all_read and after send_job(_, job) returned _ {
+    if job is :write(address, _) { is_track_confirmed(image, address.track) }
+  }
 }
 
 spec fn is_track_confirmed(image: Image, track: Track) -> Bool {
@@ -140,6 +140,8 @@ fn run_jobs(
 
   // The server only waits when the caller owes it a report.
   claim before read_report(_, _) { send_job.calls.size > read_report.calls.size }
+
+  // The jobs run out.
   claim before send_job(_, _) { send_job.calls.size < (old session).reports_left() }
 
   // The caller is never sent more than it can hold, nor the wrong bytes for a sector.
@@ -180,6 +182,8 @@ fn run_jobs(
     invariant read_report.calls.size + session.reports_left() <= (old session).reports_left()
     invariant session.pass.outstanding() == 0
       or is_like_last_job(session.pass.kind, session.pass.track)
+
+    // The earlier tracks are confirmed. This one's reads so far all came after its last write.
     invariant every report in session.pass.reports { read_report returned report }
     invariant every track: Track {
       if image.format.has_track(track)
