@@ -33,8 +33,8 @@
 - A revolution has to take from 10 ms to 10 s.
 - A line over 1024 bytes, a line that makes no sense or five minutes of silence ends the session with
   `ERROR`, as does a shutdown. A session can't be resumed, so the disk has to be written again.
-- A caller that takes none of what it's sent for five minutes is cut off. It gets no `ERROR` then, or
-  at a shutdown that comes partway through a job, since it would take that for a sector's bytes.
+- A caller that takes none of what it's sent for five minutes is cut off. It gets no `ERROR` then,
+  or at a shutdown that comes partway through a job, since it would take that for a sector's bytes.
 - An image may be in a subfolder, but not reached by `..` or by a link that leaves the folder. It's
   read once, when the session begins.
 - The server exits with 2 if it can't list the folder of images when it starts.

@@ -81,22 +81,47 @@ the CRC-32 of the bytes that were read, as in zip, in hexadecimal.
 
 ## What's proved, and what's only tested
 
-Proved:
-- The jobs that have been sent and not yet reported never outnumber the caller's buffers.
-- Each `WRITE` names a sector and carries just that sector's bytes from the image, whatever the
-  order. No two sectors get the same part of the image.
-- Reordering a pass over a track neither drops nor repeats a sector.
-- Under any timing model, the order that's chosen takes no longer than numerical order. That's for
-  one pass at a time, and by the model, which a real drive may not follow.
-- Tracks are written in turn, with none skipped. The server only moves on from a track, or finishes
-  the last, once its final pass has had the right checksum for every sector.
-- The server goes back from reading a track to rewriting it at most three times.
+**Proved of what a connection is sent,** whatever the caller says and however its drive fails
+(src/talk.stet):
+- The jobs that have been sent and not yet reported never outnumber the `buffers` on the caller's
+  `DISK` line.
+- Each `WRITE` names a sector and carries just that sector's bytes from the file that was read,
+  whatever the order. No two sectors get the same part of the image.
+- Each pass goes out in its planned order, with no job dropped or repeated. Numerical order wouldn't
+  have been faster, by the timing model as it stands when the job is sent. That's for one pass at a
+  time, and a real drive may not follow the model.
+- `DONE` is only sent once the caller has reported the right checksum for every sector of the disk,
+  after the last `WRITE` to that sector's track, and no job follows it. Reads and writes are never
+  in flight together.
+- There are never more jobs than it takes to write and read the whole disk four times. The server
+  only waits for a report when one is owed.
+- Nothing is sent but `SPIN`, jobs and closing lines.
 
-Only tested, mostly against a simulated computer and drive (test/support/machine.stet):
-- The estimates, the model that's built from them, and the count of revolutions.
-- That the chosen order is the one that goes out, and that it saves real time.
-- Reading the caller's lines, finding its image, which sectors are rewritten, and the closing line.
-- That a session ends, and that no caller's input makes it panic. A panic would end only that
-  caller's connection.
+**Proved of each step of a session** (src/session.stet):
+- Tracks are written in turn, with none skipped. A track's first writing and each reading of it have
+  every sector just once.
+- A report is accepted if it's for the oldest job, is of that job's kind, and doesn't have it arrive
+  before it could be sent. Any other is refused.
+- A track with no sector in doubt is accepted. Otherwise just the sectors in doubt are rewritten,
+  and the disk is given up on only after the fourth attempt. Keeping the list of failed writes,
+  which puts a sector in doubt, is only tested.
 
-Checked at run time: each report has to be for the oldest job, with times that could be true.
+**Where the proofs stop:**
+- At the lines that the listener reads and the bytes that it's given to send. They take the caller's
+  word for what's on its disk, and a wrong sector with the right CRC-32 passes.
+- A request's `buffers`, `cylinders`, `heads` and `size`, and a report's kind, address and checksum,
+  are proved to be those on the line. Reading the other fields is only tested, as is that every
+  valid line is accepted.
+- At the estimates. The claim about speed holds for any, even bad ones, and would hold of a server
+  that always used numerical order.
+- They don't rule out a panic, which would end only that caller's connection.
+
+**Only tested,** mostly against a simulated computer and drive (test/support/machine.stet):
+- The estimates, the model that's built from them, and that spinning order saves real time.
+- The counts and sectors on the closing line. A referee (test/support/referee.stet) works out which
+  jobs and which line were due, while the drive misses jobs, misreads sectors and damages their
+  neighbors, with one job in flight or many.
+- That an image's name can't lead out of the folder, the time limits, and shutting down.
+- That callers don't disturb each other, and that no caller's input makes a session panic.
+
+**Checked at run time:** each report has to be for the oldest job, with times that could be true.
