@@ -253,6 +253,16 @@ test "a controller that's slower than it reports is soon given more time" {
   expect write_disk(hardware).turns <= 40 * 5
 }
 
+test "spinning order beats numerical order on a computer that pauses its link to work the drive" {
+  hardware = Hardware {
+    layout: [1, 6, 2, 7, 3, 8, 4, 9, 5],
+    buffers: each(2, 4),
+    pauses_link: true,
+  }
+
+  expect write_disk(hardware).turns < turns_in_numerical_order(hardware)
+}
+
 test "the server reports the revolutions that the disk really made, and its rewrites" {
   hardware = Hardware { buffers: each(1, 2), drift: each(0, -5) }
   machine = write_disk(hardware, [(3, :spoiled), (9, :spoiled), (100, :spoiled)])

@@ -21,6 +21,7 @@ pub data Hardware {
   byte_time: Int = 10,  // on the link, in each direction
   latency: Int = 1000,  // one way
   jitter: Int = 0,
+  pauses_link: Bool = false,  // it can't take in a job while its drive is working
   clock_start: u32 = 0,
   clock_tick: Int = 1,
 }
@@ -40,7 +41,15 @@ pub type ReadFault = not_found | misread
 // A job that's been done, with its track's number in the image, and what the computer made of it.
 pub data Deed { verb: Text, track: Int, sector: Int, is_missed: Bool, bytes_read: List<u8> }
 
-type Job { verb: Text, cylinder: Int, head: Int, sector: Int, bytes: List<u8>, arrived: Int }
+type Job {
+  verb: Text,
+  cylinder: Int,
+  head: Int,
+  sector: Int,
+  bytes: List<u8>,
+  size: Int,     // on the link
+  arrived: Int,  // unless the link is paused
+}
 
 pub type Machine {
   pub readonly hardware: Hardware,
@@ -112,7 +121,7 @@ pub fn Machine.receive(edit self, bytes: [u8]) {
       return
     }
 
-    @jobs.push_back(Job { verb: words[0], cylinder, head, sector, bytes: payload, arrived })
+    @jobs.push_back(Job { verb: words[0], cylinder, head, sector, bytes: payload, size, arrived })
     @most_held = max(@most_held, @jobs.size)
   }
 }
@@ -165,7 +174,13 @@ fn Machine.transfer(edit self, job: Job) -> Text {
   }
 
   @head_at = (job.cylinder, job.head)
-  ready = max(job.arrived, @busy_until) + travel + @hardware.setup
+  arrived = if @hardware.pauses_link {
+    max(job.arrived, @busy_until + job.size * @hardware.byte_time)
+  } else {
+    job.arrived
+  }
+
+  ready = max(arrived, @busy_until) + travel + @hardware.setup
   track = job.cylinder * heads + job.head
   deed = if job.verb == "VERIFY" {
     @read(track, job.sector)
@@ -183,7 +198,7 @@ fn Machine.transfer(edit self, job: Job) -> Text {
     @wait_for(place, ready + @hardware.lag).1
   }
 
-  details = "{job.cylinder} {job.head} {job.sector} {@clock([job.arrived, ready, @busy_until])}"
+  details = "{job.cylinder} {job.head} {job.sector} {@clock([arrived, ready, @busy_until])}"
   if deed.is_missed { return "MISSED {details}\n" }
   if job.verb == "WRITE" { return "WROTE {details}\n" }
   @busy_until += @hardware.checksum_time
