@@ -263,6 +263,39 @@ test "spinning order beats numerical order on a computer that pauses its link to
   expect write_disk(hardware).turns < turns_in_numerical_order(hardware)
 }
 
+// A drive and a link such as real computers have, with a disk of twelve tracks.
+fn drawn_hardware(seed: u32) -> Hardware {
+  var rng = random.new(seed)
+  Hardware {
+    cylinders: 6,
+    sector_size: 128,
+    layout: List.filled_by(5 + rng.below(22), i => i + 1),
+    skew: rng.below(3),
+    buffers: 1 + rng.below(8),
+    rotation: [166_667, 200_000][rng.below(2)],
+    setup: rng.below(3000),
+    byte_time: [1, 10, 87, 260][rng.below(4)],
+    latency: rng.below(5000),
+  }
+}
+
+// The revolutions for the disk's last two tracks, by when the server should know the computer.
+fn settled_turns(machine: Machine) -> Int {
+  machine.turns - machine.track_turns[machine.track_turns.size - 2]
+}
+
+// Four passes that are planned a little differently may each take a revolution more.
+const leeway = 4
+
+test "however a computer takes in its jobs, more buffers don't slow it" (
+  seed: u32,
+  pauses_link: Bool,
+) {
+  hardware = Hardware { ..drawn_hardware(seed), pauses_link }
+  with_one = write_disk(Hardware { ..hardware, buffers: 1 })
+  expect settled_turns(write_disk(hardware)) <= settled_turns(with_one) + leeway
+}
+
 test "the server reports the revolutions that the disk really made, and its rewrites" {
   hardware = Hardware { buffers: each(1, 2), drift: each(0, -5) }
   machine = write_disk(hardware, [(3, :spoiled), (9, :spoiled), (100, :spoiled)])

@@ -58,6 +58,7 @@ pub type Machine {
   pub readonly most_held: Int = 0,  // the most jobs that were ever waiting at once
   pub readonly verdict: Text? = none,
   pub readonly deeds: List<Deed> = [],
+  pub readonly track_turns: List<Int> = [],        // the turn in which each track was begun
   pub readonly weak_sectors: Set<Int> = Set(),     // by where they start in `disk`
   pub write_faults: Map<Int, WriteFault> = Map(),  // by which write meets them, counting from 0
   pub read_faults: Map<Int, ReadFault> = Map(),
@@ -182,6 +183,7 @@ fn Machine.transfer(edit self, job: Job) -> Text {
 
   ready = max(arrived, @busy_until) + travel + @hardware.setup
   track = job.cylinder * heads + job.head
+  if track == @track_turns.size { @track_turns.push(@turns) }
   deed = if job.verb == "VERIFY" {
     @read(track, job.sector)
   } else {
