@@ -8,12 +8,22 @@ import ./timing { Rotation, Timing }
 // Fewer than this in one pass may be just a controller's retries.
 const telling_misses = 3
 
+// Fewer than this may be just stalls on the link.
+const telling_holdups = 3
+
 // A write carries a sector and a verification doesn't, so they're measured apart.
 type JobDelays {
   round_trip: Samples = Samples(),
   spacing: Samples = Samples(),
   setup: Samples = Samples(),
+  idle_trip: Samples = Samples(),  // the round trip of a pass's first job, which waits for no other
+  turnaround: Samples = Samples(),  // from the end of one job until the next was ready
+  holdups: Int = 0,  // jobs that the drive held up, less those that came as it worked
 }
+
+// Some callers can't take in a job while their drive is working. The time between their arrivals
+// then includes the wait for a sector, so a plan that allowed for it would make it longer still.
+fn JobDelays.is_link_paused(self) -> Bool { @holdups >= telling_holdups }
 
 pub type Delays {
   writes: JobDelays = JobDelays {},
@@ -42,15 +52,22 @@ pub fn Delays.timing(
     :step => @steps
   }
 
+  // Where the link pauses, taking in a job is part of getting ready for it.
+  (round_trip, spacing, setup) = if jobs.is_link_paused() {
+    (jobs.idle_trip.cautious(), Size(0), jobs.turnaround.cautious())
+  } else {
+    (jobs.round_trip.cautious(), jobs.spacing.cautious(), jobs.setup.cautious())
+  }
+
   // Being early costs a moment and being late costs a revolution, so there's a margin for error.
   // The one on `setup` is small enough to fit in the gap between two sectors.
   Timing {
     rotation,
     sector_time,
-    round_trip: jobs.round_trip.cautious() + rotation / 100,
-    spacing: jobs.spacing.cautious(),
+    round_trip: round_trip + rotation / 100,
+    spacing,
     travel: travel.cautious() + @lag,
-    setup: jobs.setup.cautious() + @lag + rotation / 1000,
+    setup: setup + @lag + rotation / 1000,
     buffers,
   }
 }
@@ -75,6 +92,7 @@ pub fn Delays.learn(edit self, pass: Pass) {
   edit jobs = if pass.kind is :write { @writes } else { @verifications }
   for i, report in pass.reports {
     jobs.learn_link(pass, i)
+    jobs.learn_pause(pass, i)
 
     free_at = if i == 0 { pass.started } else { pass.reports[i - 1].times.finished }
     getting_ready = report.times.ready - max(report.times.arrived, free_at)
@@ -112,4 +130,19 @@ fn JobDelays.learn_link(edit self, pass: Pass, i: Int) {
   // A job that came right behind another was probably queued on the link, and shows nothing new.
   was_queued = released < previous and arrived - previous <= @spacing.cautious() * 3 / 2
   if not was_queued { @round_trip.add(arrived - released) }
+}
+
+// A job was held up if it came after the one before had finished, and later than the link explains.
+fn JobDelays.learn_pause(edit self, pass: Pass, i: Int) {
+  if pass.buffers == 1 { return }
+  times = pass.reports[i].times
+  if i == 0 { return @idle_trip.add(times.arrived - pass.started) }
+
+  previous = pass.reports[i - 1].times
+  @turnaround.add(times.ready - previous.finished)
+  if times.arrived < previous.finished {
+    @holdups -= 1
+  } else if times.arrived > max(pass.released_at(i), previous.arrived) + @idle_trip.cautious() {
+    @holdups += 1
+  }
 }

@@ -70,3 +70,13 @@ test "three near misses in a pass show a lag, but two don't, and nor does a long
   timing = delays.timing_for(:verify, track(1, 0))
   expect timing.travel == lag and timing.setup == lag + 200
 }
+
+// Each job comes 10 ms after the one before it has finished, and is ready 1 ms later.
+test "three jobs that the drive held up show that the link pauses, but two don't" {
+  jobs = [(12, 13, 100), (110, 111, 200), (210, 211, 300), (310, 311, 400)]
+  (count, spacing, setup) = each((4, 0, 11_200), (3, 98_000, 1200))
+  var delays = Delays()
+  delays.learn(writes(track(0, 0), 2, jobs[..count]))
+  timing = delays.timing_for(:write, track(0, 0))
+  expect timing.spacing == spacing and timing.setup == setup
+}
