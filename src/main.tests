@@ -296,6 +296,12 @@ test "however a computer takes in its jobs, more buffers don't slow it" (
   expect settled_turns(write_disk(hardware)) <= settled_turns(with_one) + leeway
 }
 
+test "a controller that lags by more than a sector takes to pass is given more time too" {
+  layout = List.filled_by(18, i => i % 3 * 6 + i / 3 + 1)
+  hardware = Hardware { layout, buffers: 4, lag: 15_000 }
+  expect write_disk(hardware).turns < turns_in_numerical_order(hardware)
+}
+
 test "the server reports the revolutions that the disk really made, and its rewrites" {
   hardware = Hardware { buffers: each(1, 2), drift: each(0, -5) }
   machine = write_disk(hardware, [(3, :spoiled), (9, :spoiled), (100, :spoiled)])
