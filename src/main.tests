@@ -302,6 +302,19 @@ test "a controller that lags by more than a sector takes to pass is given more t
   expect write_disk(hardware).turns < turns_in_numerical_order(hardware)
 }
 
+type LagTime = Int where 0 <= it <= 40_000
+
+// A pass may also keep up to two misses, which are too few to tell from retries.
+test "a controller that hides its lag ends up as fast as one that reports it" (
+  seed: u32,
+  lag: LagTime,
+) {
+  hardware = drawn_hardware(seed)
+  honest = write_disk(Hardware { ..hardware, setup: hardware.setup + lag })
+  expect settled_turns(write_disk(Hardware { ..hardware, lag }))
+    <= settled_turns(honest) + 3 * leeway
+}
+
 test "the server reports the revolutions that the disk really made, and its rewrites" {
   hardware = Hardware { buffers: each(1, 2), drift: each(0, -5) }
   machine = write_disk(hardware, [(3, :spoiled), (9, :spoiled), (100, :spoiled)])
