@@ -1,12 +1,10 @@
 // Estimates how long jobs take to cross the link, and how long the caller takes to get ready for
 // them. A delay that hasn't been measured yet is taken to be 0, which at worst slows one track.
 import ./format { Track }
+import ./lag { Lag }
 import ./pass { Buffers, Kind, Pass, Report }
 import ./samples { Samples }
 import ./timing { Rotation, Timing }
-
-// Fewer than this in one pass may be just a controller's retries.
-const telling_misses = 3
 
 // Fewer than this may be just stalls on the link.
 const telling_holdups = 3
@@ -28,9 +26,9 @@ fn JobDelays.is_link_paused(self) -> Bool { @holdups >= telling_holdups }
 pub type Delays {
   writes: JobDelays = JobDelays {},
   verifications: JobDelays = JobDelays {},
-  steps: Samples = Samples(),  // to the next cylinder
+  steps: Samples = Samples(),         // to the next cylinder
   side_changes: Samples = Samples(),  // to the other head
-  lag: Size = 0,  // by how much the caller is known to be less ready than it reports
+  lag: Lag = Lag(),
   head_at: Track = Track { cylinder: 0, head: 0 },
 }
 
@@ -66,8 +64,8 @@ pub fn Delays.timing(
     sector_time,
     round_trip: round_trip + rotation / 100,
     spacing,
-    travel: travel.cautious() + @lag,
-    setup: setup + @lag + rotation / 1000,
+    travel: travel.cautious() + @lag.allowance(rotation),
+    setup: setup + @lag.allowance(rotation) + rotation / 1000,
     buffers,
   }
 }
@@ -104,18 +102,8 @@ pub fn Delays.learn(edit self, pass: Pass) {
   }
 }
 
-// A job that waited for more than a revolution let its sector go by after it was reported ready, so
-// the controller needs more notice than that job had. This is never forgotten, since allowing for
-// it stops the misses that show it.
 pub fn Delays.learn_lag(edit self, reports: [Report], rotation: Rotation, sector_time: Size) {
-  notices = reports
-    .filter(report => report.outcome is not :failed)
-    .map(report => report.times.finished - sector_time - rotation - report.times.ready)
-    .filter(notice => 0 <= notice < sector_time)
-  if notices.size < telling_misses { return }
-
-  // The notice was too short, so a little is added to it.
-  for notice in notices { @lag = max(@lag, notice + rotation / 200) }
+  @lag.learn(reports, rotation, sector_time)
 }
 
 // A job's arrival shows either the spacing or the round trip, depending on which one held it up.
