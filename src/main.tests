@@ -161,10 +161,12 @@ fn write_disk(
   hardware: Hardware,
   write_faults: [(Int, WriteFault)] = [],
   read_faults: [(Int, ReadFault)] = [],
+  retried_jobs: [Int] = [],
 ) -> Machine {
   var machine = Machine(hardware)
   machine.write_faults = Map.of_pairs(write_faults)
   machine.read_faults = Map.of_pairs(read_faults)
+  machine.retried_jobs = Set.of(retried_jobs)
   image = machine.random_image()
   with_server(image, () => call_server("a", edit machine))
   expect machine.verdict is some(verdict) and verdict.starts_with("DONE ")
@@ -313,6 +315,11 @@ test "a controller that hides its lag ends up as fast as one that reports it" (
   honest = write_disk(Hardware { ..hardware, setup: hardware.setup + lag })
   expect settled_turns(write_disk(Hardware { ..hardware, lag }))
     <= settled_turns(honest) + 3 * leeway
+}
+
+test "three reads that are retried on one track cost only a few revolutions" {
+  hardware = Hardware { buffers: 4 }
+  expect write_disk(hardware, retried_jobs: [29, 31, 33]).turns <= write_disk(hardware).turns + 8
 }
 
 test "the server reports the revolutions that the disk really made, and its rewrites" {

@@ -62,6 +62,7 @@ pub type Machine {
   pub readonly weak_sectors: Set<Int> = Set(),     // by where they start in `disk`
   pub write_faults: Map<Int, WriteFault> = Map(),  // by which write meets them, counting from 0
   pub read_faults: Map<Int, ReadFault> = Map(),
+  pub retried_jobs: Set<Int> = Set(),  // which only succeed a revolution later, counting from 0
   writes: Int = 0,
   reads: Int = 0,
   unread: List<u8> = [],
@@ -196,6 +197,8 @@ fn Machine.transfer(edit self, job: Job) -> Text {
   place = (@unskewed_place(job.sector) + job.cylinder * skew + job.head * side_skew) % layout.size
   @busy_until = if deed.is_missed {
     @wait_for(0, ready + @hardware.rotation).0 + 100
+  } else if @retried_jobs.has(@deeds.size - 1) {
+    @wait_for(place, @wait_for(place, ready + @hardware.lag).1).1
   } else {
     @wait_for(place, ready + @hardware.lag).1
   }
