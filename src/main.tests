@@ -322,6 +322,19 @@ test "three reads that are retried on one track cost only a few revolutions" {
   expect write_disk(hardware, retried_jobs: [29, 31, 33]).turns <= write_disk(hardware).turns + 8
 }
 
+test "whichever jobs are retried on an early track, the last tracks are as fast as ever" (
+  seed: u32,
+  track: Few,
+  retries: [Bool; 52],
+) {
+  hardware = drawn_hardware(seed)
+  jobs = 2 * hardware.layout.size
+  retried_jobs =
+    List.filled_by(jobs, i => i).filter(i => retries[i]).map(i => (track - 1) * jobs + i)
+  expect settled_turns(write_disk(hardware, retried_jobs: retried_jobs))
+    <= settled_turns(write_disk(hardware)) + 2
+}
+
 test "the server reports the revolutions that the disk really made, and its rewrites" {
   hardware = Hardware { buffers: each(1, 2), drift: each(0, -5) }
   machine = write_disk(hardware, [(3, :spoiled), (9, :spoiled), (100, :spoiled)])
