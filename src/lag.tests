@@ -19,3 +19,21 @@ test "misses after a long notice show a lag, unless less has been enough" {
   var lag = Lag()
   expect lag.after([caught, 212, 213, 214]) == allowance
 }
+
+const misses: List<Int> = [202, 202, 202]
+const catches: List<Int> = [12, 12, 12]
+
+test "the allowance is left off after a track, and for much longer if the misses come back" {
+  var lag = Lag()
+  expect lag.after(misses) == 3 and lag.after(catches) == 3 and lag.after(catches) == 0
+  expect lag.after(misses) == 3
+  for _ in 1..24 { expect lag.after(catches) == 3 }
+  expect lag.after(catches) == 0
+}
+
+test "misses that don't come back for a track are forgotten" {
+  var lag = Lag()
+  expect lag.after([208, 208, 208]) == 9
+  for _ in 0..4 { _ = lag.after(catches) }
+  expect lag.after(misses) == 3 and lag.after(catches) == 3 and lag.after(catches) == 0
+}
