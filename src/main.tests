@@ -335,6 +335,21 @@ test "whichever jobs are retried on an early track, the last tracks are as fast 
     <= settled_turns(write_disk(hardware)) + 2
 }
 
+test "a millisecond clock is good enough to beat numerical order on a track of 26 sectors" {
+  layout = List.filled_by(26, i => i + 1)
+  latency = each(600, 900)  // This decides which way the clock rounds the timed sector.
+  hardware = Hardware {
+    sector_size: 128,
+    layout,
+    buffers: 4,
+    setup: 200,
+    latency,
+    clock_tick: 1000,
+  }
+
+  expect write_disk(hardware).turns < turns_in_numerical_order(hardware)
+}
+
 test "the server reports the revolutions that the disk really made, and its rewrites" {
   hardware = Hardware { buffers: each(1, 2), drift: each(0, -5) }
   machine = write_disk(hardware, [(3, :spoiled), (9, :spoiled), (100, :spoiled)])
