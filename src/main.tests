@@ -350,6 +350,13 @@ test "a millisecond clock is good enough to beat numerical order on a track of 2
   expect write_disk(hardware).turns < turns_in_numerical_order(hardware)
 }
 
+test "a computer that can keep up with each sector is as fast by a millisecond clock" (seed: u32) {
+  drawn = drawn_hardware(seed)
+  hardware = Hardware { ..drawn, buffers: 8, setup: drawn.setup / 8, byte_time: 1 }
+  coarse = write_disk(Hardware { ..hardware, clock_tick: 1000 })
+  expect settled_turns(coarse) <= settled_turns(write_disk(hardware)) + 2
+}
+
 test "the server reports the revolutions that the disk really made, and its rewrites" {
   hardware = Hardware { buffers: each(1, 2), drift: each(0, -5) }
   machine = write_disk(hardware, [(3, :spoiled), (9, :spoiled), (100, :spoiled)])
