@@ -7,6 +7,9 @@ import ./timing { Rotation }
 pub data Spin { first_ended: Int, last_ended: Int, rotation: Rotation }
   where 0 < first_ended <= last_ended <= rotation
 
+// The time between ticks of the caller's clock, as far as these readings show, up to a millisecond.
+pub fn Spin.tick(self) -> Size { min(@first_ended.gcd(@last_ended).gcd(@rotation), 1000) }
+
 pub data ImpossibleTimes {}
 
 pub type CallerClock { zero: u32, latest: Times }

@@ -30,3 +30,6 @@ expect CallerClock.start([0, 0, 190_000, 200_000]) fails ImpossibleTimes {}
 expect CallerClock.start([0, 18_000, 17_000, 200_000]) fails ImpossibleTimes {}
 expect CallerClock.start([0, 18_000, 210_000, 200_000]) fails ImpossibleTimes {}
 expect CallerClock.start([0, 18_000, 190_000, 10_000_001]) fails ImpossibleTimes {}
+
+expect started_at(77).1.tick() == 1000
+expect Spin { first_ended: 18_004, last_ended: 190_000, rotation: 200_000 }.tick() == 4

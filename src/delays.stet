@@ -28,11 +28,11 @@ pub type Delays {
   verifications: JobDelays = JobDelays {},
   steps: Samples = Samples(),         // to the next cylinder
   side_changes: Samples = Samples(),  // to the other head
-  lag: Lag = Lag(),
+  lag: Lag,
   head_at: Track = Track { cylinder: 0, head: 0 },
 }
 
-pub fn Delays.new() -> Delays { Delays {} }
+pub fn Delays.new(tick: Size = 0) -> Delays { Delays { lag: Lag(tick) } }
 
 // The timing model for `kind` of pass over `track`, if it's the next pass.
 pub fn Delays.timing(
@@ -57,12 +57,15 @@ pub fn Delays.timing(
     (jobs.round_trip.cautious(), jobs.spacing.cautious(), jobs.setup.cautious())
   }
 
+  // A buffer isn't freed any sooner for this, so what's taken off a sector goes on the round trip.
+  rounding = min(@lag.rounding(), sector_time)
+
   // Being early costs a moment and being late costs a revolution, so there's a margin for error.
   // The one on `setup` is small enough to fit in the gap between two sectors.
   Timing {
     rotation,
-    sector_time,
-    round_trip: round_trip + rotation / 100,
+    sector_time: sector_time - rounding,
+    round_trip: round_trip + rounding + rotation / 100,
     spacing,
     travel: travel.cautious() + @lag.allowance(rotation),
     setup: setup + @lag.allowance(rotation) + rotation / 1000,

@@ -13,13 +13,14 @@ const telling_misses = 3
 const passes_per_track = 2
 
 pub type Lag {
+  tick: Size,                        // of the caller's clock
   too_short: Int? = none,            // the longest notice that's taken not to be enough
   enough: Int? = none,               // the shortest with which a sector was ever caught
   calm_passes: Int = 0,              // since the last that showed a lag
   patience: Int = passes_per_track,  // after how many of those the allowance is left off
 }
 
-pub fn Lag.new() -> Lag { Lag {} }
+pub fn Lag.new(tick: Size = 0) -> Lag { Lag { tick } }
 
 fn Lag.is_on_trial(self) -> Bool { @calm_passes >= @patience }
 
@@ -27,7 +28,14 @@ fn Lag.is_on_trial(self) -> Bool { @calm_passes >= @patience }
 pub fn Lag.allowance(self, rotation: Rotation) -> Size {
   if @is_on_trial() { return 0 }
   notice = @too_short else return 0
-  notice + rotation / 200
+  max(notice + rotation / 200, 0)
+}
+
+// By how much the caller may be more ready than it reports. A sector's time and a setup may each
+// have been read a tick too long, which can be more than the gap between two sectors. It gets the
+// benefit of that doubt unless it's been missing sectors.
+pub fn Lag.rounding(self) -> Size {
+  if @too_short is none or @is_on_trial() { 2 * @tick } else { 0 }
 }
 
 // Takes in the reports of a whole pass.
@@ -43,7 +51,7 @@ pub fn Lag.learn(edit self, reports: [Report], rotation: Rotation, sector_time: 
   // A job that waited for more than a revolution let its sector go by. That was a retry if it had
   // ample notice, which is a sector's time, and as much as has been enough for another.
   ample = max(sector_time, enough)
-  missed = waits.map(wait => wait - rotation).filter(notice => 0 <= notice < ample)
+  missed = waits.map(wait => wait - rotation).filter(notice => -@rounding() <= notice < ample)
   if missed.size < telling_misses { return @learn_calm() }
   for notice in missed { @too_short = max(notice, @too_short else notice) }
 
@@ -56,5 +64,5 @@ pub fn Lag.learn(edit self, reports: [Report], rotation: Rotation, sector_time: 
 fn Lag.learn_calm(edit self) {
   if @too_short is none { return }
   @calm_passes += 1
-  if @calm_passes == @patience + passes_per_track { self = Lag { enough: @enough } }
+  if @calm_passes == @patience + passes_per_track { self = Lag { tick: @tick, enough: @enough } }
 }

@@ -37,3 +37,9 @@ test "misses that don't come back for a track are forgotten" {
   for _ in 0..4 { _ = lag.after(catches) }
   expect lag.after(misses) == 3 and lag.after(catches) == 3 and lag.after(catches) == 0
 }
+
+test "a coarse clock loses the benefit of the doubt if sectors are missed within it" {
+  (wait, rounding) = each((198, 0), (197, 2000))
+  var lag = Lag(tick: 1000)
+  expect lag.after([wait, wait, wait]) == 0 and lag.rounding() == rounding
+}

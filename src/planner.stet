@@ -10,7 +10,7 @@ import ./timing { Target, Timing, finish }
 pub type Planner { pub readonly buffers: Buffers, spindle: Spindle, delays: Delays }
 
 pub fn Planner.new(take format: Format, buffers: Buffers, spin: Spin) -> Planner {
-  Planner { buffers, spindle: Spindle(format, spin), delays: Delays() }
+  Planner { buffers, spindle: Spindle(format, spin), delays: Delays(spin.tick()) }
 }
 
 pub fn Planner.revolutions(self) -> Int { @spindle.revolutions() }
