@@ -7,7 +7,7 @@
 import ./pass { Report }
 import ./timing { Rotation }
 
-// Fewer than this in one pass may be just a controller's retries.
+// Fewer than this in one pass may be just a controller's retries, unless a lag has shown before.
 const telling_misses = 3
 
 const passes_per_track = 2
@@ -52,7 +52,8 @@ pub fn Lag.learn(edit self, reports: [Report], rotation: Rotation, sector_time: 
   // ample notice, which is a sector's time, and as much as has been enough for another.
   ample = max(sector_time, enough)
   missed = waits.map(wait => wait - rotation).filter(notice => -@rounding() <= notice < ample)
-  if missed.size < telling_misses { return @learn_calm() }
+  is_shown = missed.size >= if @is_on_trial() { 1 } else { telling_misses }
+  if not is_shown { return @learn_calm() }
   for notice in missed { @too_short = max(notice, @too_short else notice) }
 
   // The more revolutions a trial has lost, the further off the next one is.
@@ -60,7 +61,7 @@ pub fn Lag.learn(edit self, reports: [Report], rotation: Rotation, sector_time: 
   @calm_passes = 0
 }
 
-// If a whole track goes well without the allowance, the misses were retries, and are forgotten.
+// If a whole track has no miss without the allowance, the misses were retries, and are forgotten.
 fn Lag.learn_calm(edit self) {
   if @too_short is none { return }
   @calm_passes += 1

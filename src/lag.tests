@@ -31,6 +31,12 @@ test "the allowance is left off after a track, and for much longer if the misses
   expect lag.after(catches) == 0
 }
 
+test "a single miss is enough to bring the allowance back" {
+  var lag = Lag()
+  for waits in [misses, catches, catches] { _ = lag.after(waits) }
+  expect lag.after([12, 202, 12]) == 3
+}
+
 test "misses that don't come back for a track are forgotten" {
   var lag = Lag()
   expect lag.after([208, 208, 208]) == 9
