@@ -7,6 +7,14 @@
 - SPEC.md doesn't say who formats the disk. The caller does, before it calls.
 - SPEC.md doesn't say who may call. Anyone who can reach the port can read any file in the folder of
   images, and can change none.
+- Should a sector that fails to read be read again before it's rewritten? Today each failure uses up
+  one of its track's four attempts. With 2 reads in 100 failing at random, 13 of 20 simulated
+  1.44 MB disks were given up on, and with 1 in 100 none was.
+- Are the model's safety margins worth their cost? A job is planned to arrive 1% of a revolution
+  early. A computer that could only just keep up is then sent every other sector, so a simulated
+  720 KB disk with one buffer took 640 revolutions, where numerical order took 401.
+- Does any computer take over a minute for each job, and have 64 or so buffers? If so, the limit of
+  71 minutes below matters, and the protocol needs a longer clock.
 
 ## Rules that must always hold
 1. My computer is never sent more sectors than it said it can hold.
@@ -26,6 +34,11 @@
   as they were. `rewrites` counts sectors.
 - Numerical order is used unless another is strictly faster.
 - A delay that hasn't been measured yet counts as 0, so the first tracks may be slower.
+- Three narrow misses in one pass are taken to show that the controller needs more time than it
+  reports, and later passes allow for that. They may only have been retries, so a track is soon
+  tried without the allowance. If a sector is missed then, the next try is much further off.
+- A caller doesn't have to take in jobs while its drive is working. The server notices, and plans
+  for that.
 - `revolutions` runs from the start of the timed revolution to the end of the last job, waits
   included. It's worked out from the estimated speed, and rounded up.
 - A job that waited in a buffer for over 71 minutes, the range of the caller's clock, is taken to

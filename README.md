@@ -100,11 +100,12 @@ the CRC-32 of the bytes that were read, as in zip, in hexadecimal.
 **Proved of each step of a session** (src/session.stet):
 - Tracks are written in turn, with none skipped. A track's first writing and each reading of it have
   every sector just once.
-- A report is accepted if it's for the oldest job, is of that job's kind, and doesn't have it arrive
-  before it could be sent. Any other is refused.
-- A track with no sector in doubt is accepted. Otherwise just the sectors in doubt are rewritten,
-  and the disk is given up on only after the fourth attempt. Keeping the list of failed writes,
-  which puts a sector in doubt, is only tested.
+- A report that has been read is accepted if it's for the oldest job, is of that job's kind, and
+  doesn't have it arrive before it could be sent. Any other is refused. Reading one also checks its
+  times, and that true times get through is only tested. NOTES.md gives a case where they don't.
+- A sector is in doubt if it didn't read back correctly, or its write failed. A track with none is
+  accepted. Otherwise just those sectors are rewritten, and the disk is given up on only after the
+  fourth attempt. Remembering which writes failed is only tested.
 
 **Where the proofs stop:**
 - At the lines that the listener reads and the bytes that it's given to send. They take the caller's
@@ -113,11 +114,13 @@ the CRC-32 of the bytes that were read, as in zip, in hexadecimal.
   are proved to be those on the line. Reading the other fields is only tested, as is that every
   valid line is accepted.
 - At the estimates. The claim about speed holds for any, even bad ones, and would hold of a server
-  that always used numerical order.
+  that always used numerical order. The estimates err on the safe side, so a computer that can only
+  just keep up with numerical order may really be slower in the chosen one.
 - They don't rule out a panic, which would end only that caller's connection.
 
 **Only tested,** mostly against a simulated computer and drive (test/support/machine.stet):
-- The estimates, the model that's built from them, and that spinning order saves real time.
+- The estimates, the model that's built from them, and that spinning order saves real time. That
+  includes computers that pause their link, lag behind their reports, retry or have a coarse clock.
 - The counts and sectors on the closing line. A referee (test/support/referee.stet) works out which
   jobs and which line were due, while the drive misses jobs, misreads sectors and damages their
   neighbors, with one job in flight or many.
