@@ -393,11 +393,18 @@ test "a write that's MISSED is done again, whatever it left and whatever else is
   expect machine.verdict == "DONE revolutions={machine.turns} rewrites=1"
 }
 
-test "a sector whose read is MISSED or wrong is written again" {
+test "a sector whose read is wrong is written again" {
   read = each(0..4)
-  machine = write_disk(one_track(each(1, 2, 4)), read_faults: [(read, each(ReadFault.all))])
+  machine = write_disk(one_track(each(1, 2, 4)), read_faults: [(read, :misread)])
   expect later_jobs(machine) == "w{machine.deeds[4 + read].sector} r r r r"
   expect machine.verdict == "DONE revolutions={machine.turns} rewrites=1"
+}
+
+test "a sector whose read is MISSED is read again" {
+  read = each(0..4)
+  machine = write_disk(one_track(each(1, 2, 4)), read_faults: [(read, :not_found)])
+  expect later_jobs(machine) == "r" and machine.deeds[8].sector == machine.deeds[4 + read].sector
+  expect machine.verdict == "DONE revolutions={machine.turns} rewrites=0"
 }
 
 test "a neighbor that had read back well is mended after a rewrite damages it" {
@@ -438,6 +445,7 @@ test "whatever goes wrong, the caller gets just the jobs and the verdict that th
   buffers: Few,
   batch: Few,
   faulty: Percent,
+  missed: Percent?,
   seed: u32,
 ) {
   (cylinders, is_double_sided, sectors, skew) = shape
@@ -446,6 +454,7 @@ test "whatever goes wrong, the caller gets just the jobs and the verdict that th
   heads = if is_double_sided { 2 } else { 1 }
   var machine = Machine(Hardware { cylinders, heads, sector_size: 16, layout, skew, buffers })
   machine.scatter_faults(faulty, seed)
+  if missed is some(percent) { machine.scatter_misses(percent, Int(seed) + 1) }
   image = machine.random_image()
   with_server(image, () => call_server("a", edit machine, batch))
   referee.judge(machine, image)

@@ -1,15 +1,17 @@
 // The writing of one disk: which job the caller gets next, and what follows from each report.
 //
-// Each track is written, and then read back. The sectors that are in doubt are written again, and
-// then all of the track is read back again, since a write can damage its neighbors.
+// Each track is written, and then read back. A drive may miss a good sector, so those that it
+// missed are read again. The sectors that are still in doubt are written again, and then all of the
+// track is read back again, since a write can damage its neighbors.
 import crc
 import ./caller_clock { Spin }
 import ./format { Address, Sector, Track }
 import ./image { Image }
-import ./pass { Buffers, Kind, Pass, Report, UnexpectedReport }
+import ./pass { Buffers, Kind, Outcome, Pass, Report, UnexpectedReport }
 import ./planner { Planner }
 
 const max_attempts = 4  // the first write of a track, and three rewrites
+const max_rounds = 3    // of reading in one attempt: the whole track, and twice what was missed
 
 pub type Job = write(Address, bytes: List<u8>) | verify(Address)
 
@@ -38,17 +40,22 @@ pub type Session {
   pub readonly rewrites: Int = 0,    // of sectors, on the whole disk
   attempts: Int = 1,                 // to write this track, counting the one under way
   failed_writes: List<Sector> = [],  // in this attempt
+  rounds: Int = 0,                   // of reading in this attempt, counting any that's under way
+  // in this attempt, before the pass that's under way
+  pub readonly earlier_reads: List<Report> = [],
 }
   claim 1 <= @attempts <= max_attempts
+  claim 0 <= @rounds <= max_rounds and (@rounds == 0) == (@pass.kind is :write)
+  claim if @rounds <= 1 { @earlier_reads.is_empty() }
   claim @pass.buffers == @planner.buffers
   claim @image.format.has_track(@pass.track)
   claim 1 <= @pass.order.size <= @image.format.layout.size
-  claim if @pass.kind is :verify { is_permutation(@pass.order, @image.format.layout) }
+  claim if @rounds == 1 { is_permutation(@pass.order, @image.format.layout) }
 
   // Numerical order wouldn't be faster than the pass that's under way.
   claim @pass.is_complete() or @planner.is_no_slower(@pass.kind, @pass.track, @pass.order)
 
-// The most reports that can still come. Each attempt at a track is two passes.
+// The most reports that can still come. Each attempt at a track is up to four passes.
 pub spec fn Session.reports_left(self) -> Int {
   opaque
 
@@ -57,7 +64,7 @@ pub spec fn Session.reports_left(self) -> Int {
   format = @image.format
   later_tracks = format.cylinders * format.heads - 1 - format.track_number(@pass.track)
   later_attempts = later_tracks * max_attempts + max_attempts - @attempts
-  later_passes = 2 * later_attempts + if @pass.kind is :write { 1 } else { 0 }
+  later_passes = (1 + max_rounds) * later_attempts + max_rounds - @rounds
   later_passes * format.layout.size + @pass.order.size - @pass.reports.size
 }
 
@@ -70,7 +77,7 @@ pub fn Session.new(take image: Image, buffers: Buffers, spin: Spin) -> Session {
   claim result.pass.track == Track { cylinder: 0, head: 0 } and result.is_starting_track()
   claim result.image == image and result.pass.buffers == buffers
   claim result.reports_left()
-    == 8 * image.format.cylinders * image.format.heads * image.format.layout.size
+    == 16 * image.format.cylinders * image.format.heads * image.format.layout.size
 
   planner = Planner(image.format, buffers, spin)
   pass = planner.plan(:write, Track { cylinder: 0, head: 0 }, image.format.layout)
@@ -83,6 +90,7 @@ pub fn Session.next_job(edit self) -> Job? {
 
   // Only a report moves the session on.
   claim @attempts == old @attempts and @pass.reports == old @pass.reports
+  claim @earlier_reads == old @earlier_reads
   claim @pass.kind == old @pass.kind and @pass.track == old @pass.track
   claim @pass.order == old @pass.order and @reports_left() == old @reports_left()
 
@@ -109,17 +117,17 @@ pub fn Session.accept(edit self, report: Report) -> Ending? fails UnexpectedRepo
       and @pass.reports == old @pass.reports + [report]
   }
 
-  // The last read of a pass always ends the attempt.
+  // The last read of a pass always ends the round.
   claim if succeeds
       and old @pass.kind is :verify
       and old @pass.reports.size + 1 == old @pass.order.size {
-    Session.end_attempt returned result
+    Session.end_round returned result
   }
 
-  // A track is only left behind once its last pass has read every sector back correctly.
+  // A track is only left behind once its last attempt has read every sector back correctly.
   claim if @pass.track != old @pass.track or (succeeds and result is some(:done)) {
     old @pass.kind is :verify and every sector in @image.format.layout {
-      any seen in old @pass.reports + [report] {
+      any seen in old @earlier_reads + old @pass.reports + [report] {
         seen.address == Address { track: old @pass.track, sector } and confirms(@image, seen)
       }
     }
@@ -160,18 +168,53 @@ pub fn Session.accept(edit self, report: Report) -> Ending? fails UnexpectedRepo
   match @pass.kind {
     :write => {
       @failed_writes = sectors_where(@pass.reports, job => job.outcome is :failed)
+      @rounds = 1
       @pass = @planner.plan(:verify, @pass.track, @image.format.layout)
       none
     }
-    :verify => @end_attempt()
+    :verify => @end_round()
   }
 }
 
-// The sectors that didn't read back correctly, or whose latest write failed.
-spec fn Session.in_doubt(self) -> [Sector] {
+// The sectors that were just missed and have a read left, unless their writes failed.
+spec fn Session.due_rereads(self) -> [Sector] {
   @pass.reports
-    .filter(seen => not confirms(@image, seen) or @failed_writes.has(seen.address.sector))
+    .filter(seen => {
+      seen.outcome is :failed and @rounds < 3 and not @failed_writes.has(seen.address.sector)
+    })
     .map(seen => seen.address.sector)
+}
+
+fn Session.end_round(edit self) -> Ending? {
+  // Just those sectors are read again, and the attempt only ends once there are none.
+  claim if old @due_rereads().is_empty() {
+    Session.end_attempt returned result
+  } else {
+    result is none
+      and @pass.kind is :verify
+      and @pass.track == old @pass.track
+      and @rounds == old @rounds + 1
+      and is_permutation(@pass.order, old @due_rereads())
+  }
+
+  missed = sectors_where(@pass.reports, report => {
+    report.outcome is :failed and not @failed_writes.has(report.address.sector)
+  })
+
+  if missed.is_empty() or @rounds == max_rounds { return @end_attempt() }
+  @rounds += 1
+  @earlier_reads.extend(@pass.reports)
+  @pass = @planner.plan(:verify, @pass.track, missed)
+  none
+}
+
+// The sectors that no read in this attempt has confirmed, or whose latest write failed.
+spec fn Session.in_doubt(self) -> [Sector] {
+  reads = @earlier_reads + @pass.reports
+  @image.format.layout.filter(sector => {
+    @failed_writes.has(sector)
+      or not reads.any(seen => seen.address.sector == sector and confirms(@image, seen))
+  })
 }
 
 fn Session.end_attempt(edit self) -> Ending? {
@@ -183,25 +226,34 @@ fn Session.end_attempt(edit self) -> Ending? {
     none => @pass.kind is :write and is_permutation(@pass.order, old @in_doubt())
   }
 
-  bad_sectors = sectors_where(@pass.reports, report => not @is_sound(report))
+  reads = @earlier_reads + @pass.reports
+  first_round = reads[..@image.format.layout.size]
+  bad_sectors = sectors_where(first_round, first => not @is_sound(first.address, reads))
   if bad_sectors.is_empty() {
     track = @image.format.track_after(@pass.track) else return :done
-    @attempts = 1
-    @pass = @planner.plan(:write, track, @image.format.layout)
+    @begin_attempt(1, track, @image.format.layout)
     return none
   }
 
   if @attempts == max_attempts { return :gave_up(@pass.track, bad_sectors.sorted()) }
-  @attempts += 1
   @rewrites += bad_sectors.size
-  @pass = @planner.plan(:write, @pass.track, bad_sectors)
+  @begin_attempt(@attempts + 1, @pass.track, bad_sectors)
   none
 }
 
+// A write can damage any sector on its track, so the reads from before it count for nothing.
+fn Session.begin_attempt(edit self, attempt: Int, track: Track, sectors: [Sector]) {
+  @attempts = attempt
+  @rounds = 0
+  @earlier_reads = []
+  @pass = @planner.plan(:write, track, sectors)
+}
+
 // A write that failed may have left a weak signal, so it's done again even if it reads back well.
-fn Session.is_sound(self, report: Report) -> Bool {
-  report.outcome == :read_back(crc.crc32(0, @image.sector(report.address)))
-    and not @failed_writes.has(report.address.sector)
+fn Session.is_sound(self, address: Address, reads: [Report]) -> Bool {
+  right = Outcome.read_back(crc.crc32(0, @image.sector(address)))
+  reads.any(report => report.address == address and report.outcome == right)
+    and not @failed_writes.has(address.sector)
 }
 
 fn sectors_where(reports: [Report], test: fn(Report) -> Bool) -> List<Sector> {

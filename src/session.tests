@@ -1,5 +1,5 @@
 import ./format { Format }
-import ./pass { Outcome, Times }
+import ./pass { Times }
 import ./timing { Rotation }
 
 // With both sectors in one place, every order ties, so these tests see numerical order.
@@ -56,10 +56,36 @@ test "every sector of every track is written, and then read back" {
   expect result.disk == "abcdefgh".bytes and result.ending == :done and result.rewrites == 0
 }
 
-test "a sector that reads back wrongly or not at all is rewritten, and its track is read again" {
-  result = run([:fine, :fine, :fine, each(:garbled, :missed)])
+test "a sector that reads back wrongly is rewritten, and its track is read again" {
+  result = run([:fine, :fine, :fine, :garbled])
   expect result.jobs.join(" ").starts_with("w0 w1 v0 v1 w1 v0 v1 w2 ")
   expect result.ending == :done and result.rewrites == 1
+}
+
+test "a sector that's missed is read again, and is only rewritten after the third miss" {
+  (misses, jobs, rewrites) = each((1, "v1", 0), (2, "v1 v1", 0), (3, "v1 v1 w1 v0 v1", 1))
+  result = run(List.filled(3, Mishap.fine) + List.filled(misses, Mishap.missed))
+  expect result.jobs.join(" ").starts_with("w0 w1 v0 v1 {jobs} w2 ")
+  expect result.ending == :done and result.rewrites == rewrites
+}
+
+test "a good read from before a rewrite counts for nothing after it" {
+  first: List<Mishap> = [:fine, :fine, :fine, :missed, :garbled]
+  result = run(first + [:smeared, :missed, :fine, :missed, :missed])
+  expect result.jobs.join(" ").starts_with("w0 w1 v0 v1 v1 w1 v0 v1 v0 v0 w0 v0 v1 w2 ")
+  expect result.disk == "abcdefgh".bytes
+}
+
+test "a sector whose write failed in an earlier attempt is read again like any other" {
+  result = run([:missed, :fine, :missed, :fine, :fine, :missed])
+  expect result.jobs.join(" ").starts_with("w0 w1 v0 v1 w0 v0 v1 v0 w2 ")
+}
+
+test "the last read of the fourth attempt can still save a disk" {
+  attempt: List<Mishap> = [:fine, :fine, :missed, :missed, :missed]
+  mishaps = List.filled(1, Mishap.fine) + attempt + attempt + attempt + attempt
+  expect run(mishaps).ending == :gave_up(Track { cylinder: 0, head: 0 }, [2])
+  expect run(mishaps[..mishaps.size - 1]).ending == :done
 }
 
 test "a write that failed is done again, even if the sector reads back well" {
@@ -85,7 +111,7 @@ test "each track gets three rewrites, and then the disk is given up on" {
 
 test "whatever goes wrong, the session ends, and a disk that's done is right" (mishaps: [Mishap]) {
   result = run(mishaps)
-  expect result.jobs.size <= 8 * 2 * 4
+  expect result.jobs.size <= 16 * 2 * 4
   if result.ending is :done { expect result.disk == "abcdefgh".bytes }
 }
 
@@ -101,8 +127,8 @@ test "no times that a caller can report stop a session from ending" (
   image = Image.of(format, List.filled(12, u8(0))) else panic("it fits")
   var session = Session(image, buffers, Spin { first_ended, last_ended, rotation }), now = rotation
 
-  // Four tracks each have at most eight passes of three jobs.
-  for i in 0..4 * 8 * 3 {
+  // Four tracks each have at most sixteen passes of three jobs.
+  for i in 0..4 * 16 * 3 {
     (link, setup, wait, is_missed) = if steps.is_empty() {
       (u32(0), u32(0), u32(0), false)
     } else {

@@ -88,11 +88,11 @@ fn write_disk(edit connection: listener.Connection, images: Path) {
   claim before send_ending(_, ending, _, _) { run_jobs returned ending }
   claim before run_jobs(_, _, _) { not send_ending called }
 
-  // However badly it goes, there are no more jobs than writing and reading the disk four times.
+  // However badly it goes, there are no more jobs than four writes and twelve reads of the disk.
   claim before send_job(_, _) {
     last protocol.parse_request returned request
       and send_job.calls.size
-        < 8 * request.format.cylinders * request.format.heads * request.format.layout.size
+        < 16 * request.format.cylinders * request.format.heads * request.format.layout.size
   }
 
   request = protocol.parse_request(next_line(edit connection))
@@ -185,6 +185,7 @@ fn run_jobs(
 
     // The earlier tracks are confirmed. This one's reads so far all came after its last write.
     invariant every report in session.pass.reports { read_report returned report }
+    invariant every report in session.earlier_reads { read_report returned report }
     invariant every track: Track {
       if image.format.has_track(track)
           and image.format.track_number(track) < image.format.track_number(session.pass.track) {
@@ -197,7 +198,8 @@ fn run_jobs(
         is_track_confirmed(image, address.track)
           or (address.track == session.pass.track
             and if session.pass.kind is :verify {
-              every report in session.pass.reports { read_report returned report }
+              (every report in session.pass.reports { read_report returned report })
+                and every report in session.earlier_reads { read_report returned report }
             })
       }
     }

@@ -99,6 +99,14 @@ pub fn Machine.scatter_faults(edit self, percent: Int, seed: Int) {
   }
 }
 
+// Makes the drive miss about `percent` of its reads, however many it's sent.
+pub fn Machine.scatter_misses(edit self, percent: Int, seed: Int) {
+  var rng = random.new(seed)
+  for job in 0..12 * @disk.size / @hardware.sector_size {
+    if rng.below(100) < percent { @read_faults[job] = :not_found }
+  }
+}
+
 pub fn Machine.request(self, image: Str) -> Text {
   Hardware { cylinders, heads, sector_size, layout, skew, side_skew, buffers, .. } = @hardware
   sectors = layout.map(sector => "{sector}").join(",")

@@ -32,16 +32,21 @@ fn closing_line_due(machine: Machine, image: [u8]) -> Text fails Foul {
     for attempt in 1..=4 {
       if attempt > 1 { rewrites += in_doubt.size }
       writes = deeds.take_pass("WRITE", track, in_doubt)
-      reads = deeds.take_pass("VERIFY", track, all_sectors)
-      in_doubt = all_sectors.filter(sector => {
-        start = machine.start_of(track, sector)
-        right = image[start..start + hardware.sector_size]
-        writes.any(write => write.sector == sector and write.is_missed)
-          or reads.any(
-            read => read.sector == sector and (read.is_missed or read.bytes_read != right)
-          )
-      })
+      unwritten = missed_sectors(writes)
+      var to_read = copy all_sectors
+      in_doubt = copy unwritten
+      for _ in 1..=3 {
+        reads = deeds.take_pass("VERIFY", track, to_read)
+        for deed in reads {
+          start = machine.start_of(track, deed.sector)
+          right = image[start..start + hardware.sector_size]
+          if not deed.is_missed and deed.bytes_read != right { in_doubt.push_unique(deed.sector) }
+        }
 
+        to_read = missed_sectors(reads).filter(sector => not unwritten.has(sector))
+      }
+
+      in_doubt = (in_doubt + to_read).sorted()
       if in_doubt.is_empty() { break }
     }
 
@@ -55,6 +60,10 @@ fn closing_line_due(machine: Machine, image: [u8]) -> Text fails Foul {
 
   deeds.finish()
   "DONE revolutions={machine.turns} rewrites={rewrites}"
+}
+
+fn missed_sectors(pass: [Deed]) -> List<Int> {
+  pass.filter(deed => deed.is_missed).map(deed => deed.sector).sorted()
 }
 
 type Deeds { left: [Deed] }
