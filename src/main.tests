@@ -404,7 +404,23 @@ test "a sector whose read is MISSED is read again" {
   read = each(0..4)
   machine = write_disk(one_track(each(1, 2, 4)), read_faults: [(read, :not_found)])
   expect later_jobs(machine) == "r" and machine.deeds[8].sector == machine.deeds[4 + read].sector
-  expect machine.verdict == "DONE revolutions={machine.turns} rewrites=0"
+  expect machine.verdict == "DONE revolutions={machine.turns} rewrites=0 rereads=1"
+}
+
+test "the server's own line about a disk counts its rereads, if there were any" {
+  (misses, verdict, counts) = each(
+    (0, "wrote", "0 rewrites"),
+    (2, "wrote", "0 rewrites, 2 rereads"),
+    (12, "gave up on", "3 rewrites, 8 rereads"),
+  )
+  var machine = Machine(Hardware { cylinders: 1, heads: 1, layout: [5] })
+  for job in 0..misses { machine.read_faults[job] = :not_found }
+
+  with_server(machine.random_image(), () => {
+    since = checkpoint()
+    call_server("a", edit machine)
+    expect since.log_lines() == ["{verdict} a.img: {machine.turns} revolutions, {counts}"]
+  })
 }
 
 test "a neighbor that had read back well is mended after a rewrite damages it" {

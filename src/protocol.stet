@@ -179,13 +179,14 @@ fn job_line(verb: Str, address: Address) -> Text {
   "{verb} {address.track.cylinder} {address.track.head} {address.sector}\n"
 }
 
-pub fn ending_line(ending: Ending, revolutions: Int, rewrites: Int) -> Text {
+pub fn ending_line(ending: Ending, revolutions: Int, rewrites: Int, rereads: Int) -> Text {
   totals = "revolutions={revolutions} rewrites={rewrites}"
+  suffix = if rereads == 0 { "" } else { " rereads={rereads}" }
   match ending {
-    :done => "DONE {totals}\n"
+    :done => "DONE {totals}{suffix}\n"
     :gave_up(track, bad_sectors) => {
       sectors = bad_sectors.map(sector => "{sector}").join(",")
-      "FAILED {totals} cylinder={track.cylinder} head={track.head} sectors={sectors}\n"
+      "FAILED {totals} cylinder={track.cylinder} head={track.head} sectors={sectors}{suffix}\n"
     }
   }
 }

@@ -137,5 +137,8 @@ test "no line makes the other parsers panic" (line: List<u8>, numbers: [Int; 6])
   _ = parse_first_report("WROTE {words.join(" ")}") catch _ {}
 }
 
-expect ending_line(:gave_up(Track { cylinder: 7, head: 1 }, [2, 5]), 90, 6)
+expect ending_line(:gave_up(Track { cylinder: 7, head: 1 }, [2, 5]), 90, 6, 0)
   == "FAILED revolutions=90 rewrites=6 cylinder=7 head=1 sectors=2,5\n"
+
+expect ending_line(:gave_up(Track { cylinder: 7, head: 1 }, [2, 5]), 90, 6, 16)
+  == "FAILED revolutions=90 rewrites=6 cylinder=7 head=1 sectors=2,5 rereads=16\n"

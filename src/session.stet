@@ -38,6 +38,7 @@ pub type Session {
   pub readonly pass: Pass,
   pub readonly planner: Planner,
   pub readonly rewrites: Int = 0,    // of sectors, on the whole disk
+  pub readonly rereads: Int = 0,     // second and third reads, on the whole disk
   attempts: Int = 1,                 // to write this track, counting the one under way
   failed_writes: List<Sector> = [],  // in this attempt
   rounds: Int = 0,                   // of reading in this attempt, counting any that's under way
@@ -203,6 +204,7 @@ fn Session.end_round(edit self) -> Ending? {
 
   if missed.is_empty() or @rounds == max_rounds { return @end_attempt() }
   @rounds += 1
+  @rereads += missed.size
   @earlier_reads.extend(@pass.reports)
   @pass = @planner.plan(:verify, @pass.track, missed)
   none

@@ -79,13 +79,13 @@ fn write_disk(edit connection: listener.Connection, images: Path) {
   }
 
   // The caller is only told that its disk is done if it is.
-  claim before send_ending(_, ending, _, _) {
+  claim before send_ending(_, ending, _, _, _) {
     last load_image returned image and if ending is :done { is_disk_confirmed(image) }
   }
 
   // The verdict is the session's own, and no job follows it.
   claim if succeeds { send_ending.calls.size == 1 }
-  claim before send_ending(_, ending, _, _) { run_jobs returned ending }
+  claim before send_ending(_, ending, _, _, _) { run_jobs returned ending }
   claim before run_jobs(_, _, _) { not send_ending called }
 
   // However badly it goes, there are no more jobs than four writes and twelve reads of the disk.
@@ -104,8 +104,10 @@ fn write_disk(edit connection: listener.Connection, images: Path) {
 
   revolutions = session.planner.revolutions()
   verdict: LogLine = if ending is :done { "wrote" } else { "gave up on" }
-  Log.line("{verdict} {request.image}: {revolutions} revolutions, {session.rewrites} rewrites")
-  send_ending(edit connection, ending, revolutions, session.rewrites)
+  totals: LogLine = "{revolutions} revolutions, {session.rewrites} rewrites"
+  suffix: LogLine = if session.rereads == 0 { "" } else { ", {session.rereads} rereads" }
+  Log.line("{verdict} {request.image}: {totals}{suffix}")
+  send_ending(edit connection, ending, revolutions, session.rewrites, session.rereads)
 }
 
 // True if every track has been read back correctly, and read back again since each write to it.
@@ -231,13 +233,14 @@ fn send_ending(
   ending: Ending,
   revolutions: Int,
   rewrites: Int,
+  rereads: Int,
 ) {
   claim listener.Connection.send.calls.size == 1
   claim before listener.Connection.send(_, bytes) {
     bytes.starts_with(if ending is :done { "DONE " } else { "FAILED " })
   }
 
-  connection.send(protocol.ending_line(ending, revolutions, rewrites))
+  connection.send(protocol.ending_line(ending, revolutions, rewrites, rereads))
 }
 
 fn send_error(edit connection: listener.Connection, reason: Str) {

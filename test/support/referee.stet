@@ -26,7 +26,7 @@ pub fn judge(machine: Machine, image: [u8]) fails Foul {
 fn closing_line_due(machine: Machine, image: [u8]) -> Text fails Foul {
   hardware = machine.hardware
   all_sectors = hardware.layout.sorted()
-  var deeds = Deeds { left: machine.deeds }, rewrites = 0
+  var deeds = Deeds { left: machine.deeds }, rewrites = 0, rereads = 0
   for track in 0..hardware.cylinders * hardware.heads {
     var in_doubt = copy all_sectors
     for attempt in 1..=4 {
@@ -35,7 +35,8 @@ fn closing_line_due(machine: Machine, image: [u8]) -> Text fails Foul {
       unwritten = missed_sectors(writes)
       var to_read = copy all_sectors
       in_doubt = copy unwritten
-      for _ in 1..=3 {
+      for round in 1..=3 {
+        if round > 1 { rereads += to_read.size }
         reads = deeds.take_pass("VERIFY", track, to_read)
         for deed in reads {
           start = machine.start_of(track, deed.sector)
@@ -55,11 +56,16 @@ fn closing_line_due(machine: Machine, image: [u8]) -> Text fails Foul {
       sectors = in_doubt.map(sector => "{sector}").join(",")
       return "FAILED revolutions={machine.turns} rewrites={rewrites} "
         + "cylinder={track / hardware.heads} head={track % hardware.heads} sectors={sectors}"
+        + rereads_field(rereads)
     }
   }
 
   deeds.finish()
-  "DONE revolutions={machine.turns} rewrites={rewrites}"
+  "DONE revolutions={machine.turns} rewrites={rewrites}" + rereads_field(rereads)
+}
+
+fn rereads_field(count: Int) -> Text {
+  if count > 0 { " rereads={count}" } else { "" }
 }
 
 fn missed_sectors(pass: [Deed]) -> List<Int> {
