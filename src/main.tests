@@ -454,6 +454,100 @@ test "the revolutions that are lost to a MISSED job on every track are counted" 
   expect machine.verdict == "DONE revolutions={machine.turns} rewrites=40"
 }
 
+// Writes README.md's disk, and returns the jobs that followed its first writing and reading, with
+// their sectors, and then the closing line.
+fn write_tiny_disk(
+  sector_faults: [(Int, List<ReadFault>)],
+  write_faults: [(Int, WriteFault)] = [],
+) -> (Text, Text) {
+  var machine = Machine(Hardware { cylinders: 1, heads: 1, sector_size: 4, layout: [1, 2, 3] })
+  machine.sector_faults = Map.of_pairs(sector_faults)
+  machine.write_faults = Map.of_pairs(write_faults)
+  with_server("one two six ", () => call_server("a", edit machine))
+  referee.judge(machine, "one two six ")
+
+  // A pass may go in any order, so each run of reads is sorted.
+  jobs = machine.deeds[6..]
+    .map(deed => "{if deed.verb == "WRITE" { "w" } else { "r" }}{deed.sector}")
+    .chunks_by(job => job[0])
+    .map(jobs => jobs.sorted().join(" "))
+  verdict = machine.verdict else "nothing"
+  (jobs.join(" "), verdict.replace("revolutions={machine.turns}", "revolutions=R"))
+}
+
+fn missed_reads(count: Int) -> List<ReadFault> { List.filled(count, ReadFault.not_found) }
+
+test "a sector that's missed once is the only one to be read again" {
+  expect write_tiny_disk([(3, missed_reads(1))])
+    == ("r3", "DONE revolutions=R rewrites=0 rereads=1")
+}
+
+test "a third read waits until all of the second reads have been reported" {
+  with_server(() => {
+    _ = send("a", request + spun)
+    _ = send("a", "WROTE 0 0 2 201000 202000 325000\nWROTE 0 0 3 202000 326000 390000\n")
+    _ = send("a", "WROTE 0 0 1 326000 391000 460000\nREAD 0 0 2 461000 462000 525000 4dacc1a2\n")
+    expect send("a", "MISSED 0 0 3 462000 526000 590000\n") == ""
+    expect send("a", "MISSED 0 0 1 526000 591000 660000\n") == "VERIFY 0 0 3\nVERIFY 0 0 1\n"
+    expect send("a", "MISSED 0 0 3 661000 662000 790000\n") == ""
+    expect send("a", "READ 0 0 1 662000 791000 860000 23ac6149\n") == "VERIFY 0 0 3\n"
+    expect send("a", "READ 0 0 3 861000 862000 990000 c340f3f7\n")
+      == "DONE revolutions=5 rewrites=0 rereads=3\n"
+  })
+}
+
+test "a sector that's missed three times is rewritten" {
+  expect write_tiny_disk([(2, missed_reads(3))])
+    == ("r2 r2 w2 r1 r2 r3", "DONE revolutions=R rewrites=1 rereads=2")
+}
+
+test "rereading comes first, even if another sector has to be rewritten anyway" {
+  expect write_tiny_disk([(1, [:misread]), (3, missed_reads(1))])
+    == ("r3 w1 r1 r2 r3", "DONE revolutions=R rewrites=1 rereads=1")
+}
+
+test "a sector whose second read is wrong gets no third" {
+  expect write_tiny_disk([(2, [:not_found, :misread])])
+    == ("r2 w2 r1 r2 r3", "DONE revolutions=R rewrites=1 rereads=1")
+}
+
+// Sector 2 is the first to be written.
+test "a sector whose write failed isn't read again before it's rewritten" {
+  expect write_tiny_disk([(2, missed_reads(1))], write_faults: [(0, :not_found)])
+    == ("w2 r1 r2 r3", "DONE revolutions=R rewrites=1")
+}
+
+test "a sector that's always missed is written four times and read twelve" {
+  expect write_tiny_disk([(2, missed_reads(100))])
+    == (
+      "r2 r2" + " w2 r1 r2 r2 r2 r3".repeat(3),
+      "FAILED revolutions=R rewrites=3 cylinder=0 head=0 sectors=2 rereads=8",
+    )
+}
+
+fn high_density() -> Hardware {
+  Hardware { cylinders: 80, layout: List.filled_by(18, i => i + 1) }
+}
+
+test "a 1.44 MB disk with missed reads on every track has no sector written twice" {
+  var machine = Machine(high_density())
+  machine.sector_faults = Map.of_pairs([(5, missed_reads(1)), (12, missed_reads(2))])
+  image = machine.random_image()
+  with_server(image, () => call_server("a", edit machine))
+  referee.judge(machine, image)
+  expect machine.deeds.count(deed => deed.verb == "WRITE") == 80 * 2 * 18
+  expect machine.verdict == "DONE revolutions={machine.turns} rewrites=0 rereads=480"
+}
+
+test "a sound 1.44 MB disk is done, though 2 reads in 100 are missed" {
+  var machine = Machine(high_density())
+  machine.scatter_misses(2, seed: each(0..4))
+  image = machine.random_image()
+  with_server(image, () => call_server("a", edit machine))
+  referee.judge(machine, image)
+  expect machine.verdict is some(verdict) and verdict.starts_with("DONE ")
+}
+
 type Percent = Int where 0 <= it <= 100
 
 test "whatever goes wrong, the caller gets just the jobs and the verdict that the rules call for" (

@@ -62,9 +62,12 @@ pub type Machine {
   pub readonly weak_sectors: Set<Int> = Set(),     // by where they start in `disk`
   pub write_faults: Map<Int, WriteFault> = Map(),  // by which write meets them, counting from 0
   pub read_faults: Map<Int, ReadFault> = Map(),
+  // of a sector's first reads, on every track
+  pub sector_faults: Map<Int, List<ReadFault>> = Map(),
   pub retried_jobs: Set<Int> = Set(),  // which only succeed a revolution later, counting from 0
   writes: Int = 0,
   reads: Int = 0,
+  sector_reads: Map<Int, Int> = Map(),  // by where they start in `disk`
   unread: List<u8> = [],
   jobs: Deque<Job> = Deque(),
   head_at: (Int, Int) = (0, 0),
@@ -219,10 +222,12 @@ fn Machine.transfer(edit self, job: Job) -> Text {
 }
 
 fn Machine.read(edit self, track: Int, sector: Int) -> Deed {
-  fault = copy @read_faults.get(@reads)
-  @reads += 1
-
   start = @start_of(track, sector)
+  earlier = @sector_reads.get(start) else 0
+  fault = copy (@read_faults.get(@reads) else @sector_faults.get(sector)?.get(earlier))
+  @reads += 1
+  @sector_reads.increment(start)
+
   var bytes_read = copy @disk[start..start + @hardware.sector_size]
   if fault is some(:misread) { bytes_read[bytes_read.size - 1] ^= 0x80 }
   Deed { verb: "VERIFY", track, sector, is_missed: fault is some(:not_found), bytes_read }
