@@ -39,6 +39,7 @@ None.
 - Three narrow misses in one pass are taken to show that the controller needs more time than it
   reports, and later passes allow for that. They may only have been retries, so a track is soon
   tried without the allowance. If a sector is missed then, the next try is much further off.
+  Second and third reads play no part in this.
 - A caller doesn't have to take in jobs while its drive is working. The server notices, and plans
   for that.
 - `revolutions` runs from the start of the timed revolution to the end of the last job, waits and

@@ -548,6 +548,21 @@ test "a sound 1.44 MB disk is done, though 2 reads in 100 are missed" {
   expect machine.verdict is some(verdict) and verdict.starts_with("DONE ")
 }
 
+// The revolutions that it costs to miss one sector twice on every track.
+fn rereading_turns(hardware: Hardware) -> Int {
+  var machine = Machine(hardware)
+  machine.sector_faults[5] = missed_reads(2)
+  with_server(machine.random_image(), () => call_server("a", edit machine))
+  machine.turns - write_disk(hardware).turns
+}
+
+test "rereading costs no more on a controller that hides its lag than on one that reports it" {
+  hardware = Hardware { ..high_density(), cylinders: 20, sector_size: 128 }
+  lag = each(4000, 15_000)
+  honest = rereading_turns(Hardware { ..hardware, setup: hardware.setup + lag })
+  expect rereading_turns(Hardware { ..hardware, lag }) <= honest + leeway
+}
+
 type Percent = Int where 0 <= it <= 100
 
 test "whatever goes wrong, the caller gets just the jobs and the verdict that the rules call for" (

@@ -57,11 +57,15 @@ pub fn Planner.plan(self, kind: Kind, track: Track, sectors: [Sector]) -> Pass {
 }
 
 // Takes in a pass that's complete.
-pub fn Planner.learn(edit self, pass: Pass) {
+pub fn Planner.learn(edit self, pass: Pass, is_reread: Bool = false) {
   claim @buffers == old @buffers
   claim pass.reports.last() is some(latest) and @now() == latest.times.finished
 
   @spindle.learn(pass.reports)
   @delays.learn(pass)
-  @delays.learn_lag(pass.reports, @spindle.rotation, @spindle.sector_time())
+
+  // A lag's trials are timed in passes, two to a track, so rereads would cut them short.
+  if not is_reread {
+    @delays.learn_lag(pass.reports, @spindle.rotation, @spindle.sector_time())
+  }
 }

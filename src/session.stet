@@ -165,7 +165,7 @@ pub fn Session.accept(edit self, report: Report) -> Ending? fails UnexpectedRepo
 
   @pass.accept(report)
   if not @pass.is_complete() { return none }
-  @planner.learn(@pass)
+  @planner.learn(@pass, is_reread: @rounds > 1)
   match @pass.kind {
     :write => {
       @failed_writes = sectors_where(@pass.reports, job => job.outcome is :failed)
