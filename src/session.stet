@@ -7,7 +7,7 @@ import crc
 import ./caller_clock { Spin }
 import ./format { Address, Sector, Track }
 import ./image { Image }
-import ./pass { Buffers, Kind, Outcome, Pass, Report, UnexpectedReport }
+import ./pass { Buffers, Kind, Pass, Report, UnexpectedReport }
 import ./planner { Planner }
 
 const max_attempts = 4  // the first write of a track, and three rewrites
@@ -42,19 +42,39 @@ pub type Session {
   attempts: Int = 1,                 // to write this track, counting the one under way
   failed_writes: List<Sector> = [],  // in this attempt
   rounds: Int = 0,                   // of reading in this attempt, counting any that's under way
-  // in this attempt, before the pass that's under way
-  pub readonly earlier_reads: List<Report> = [],
+  earlier_reads: List<Report> = [],  // in the rounds before that
 }
   claim 1 <= @attempts <= max_attempts
   claim 0 <= @rounds <= max_rounds and (@rounds == 0) == (@pass.kind is :write)
-  claim if @rounds <= 1 { @earlier_reads.is_empty() }
   claim @pass.buffers == @planner.buffers
   claim @image.format.has_track(@pass.track)
   claim 1 <= @pass.order.size <= @image.format.layout.size
+  claim if @rounds <= 1 { @earlier_reads.is_empty() }
+  claim every sector in @pass.order { @image.format.layout.has(sector) }
+  claim every seen in @earlier_reads {
+    seen.address.track == @pass.track and @image.format.has(seen.address)
+  }
+
+  // An attempt's first round reads the whole track.
   claim if @rounds == 1 { is_permutation(@pass.order, @image.format.layout) }
+  claim if @rounds > 1 { begins_with_each(@earlier_reads, @image.format.layout) }
 
   // Numerical order wouldn't be faster than the pass that's under way.
   claim @pass.is_complete() or @planner.is_no_slower(@pass.kind, @pass.track, @pass.order)
+
+spec fn begins_with_each(reports: [Report], sectors: [Sector]) -> Bool {
+  reports.size >= sectors.size
+    and is_permutation(reports[..sectors.size].map(report => report.address.sector), sectors)
+}
+
+// The reads that have been reported in this attempt.
+pub spec fn Session.reads(self) -> [Report] {
+  opaque
+
+  claim if @pass.kind is :write { result.is_empty() }
+
+  if @pass.kind is :write { [] } else { @earlier_reads + @pass.reports }
+}
 
 // The most reports that can still come. Each attempt at a track is up to four passes.
 pub spec fn Session.reports_left(self) -> Int {
@@ -91,7 +111,7 @@ pub fn Session.next_job(edit self) -> Job? {
 
   // Only a report moves the session on.
   claim @attempts == old @attempts and @pass.reports == old @pass.reports
-  claim @earlier_reads == old @earlier_reads
+  claim @reads() == old @reads()
   claim @pass.kind == old @pass.kind and @pass.track == old @pass.track
   claim @pass.order == old @pass.order and @reports_left() == old @reports_left()
 
@@ -118,6 +138,20 @@ pub fn Session.accept(edit self, report: Report) -> Ending? fails UnexpectedRepo
       and @pass.reports == old @pass.reports + [report]
   }
 
+  // A job is in flight until it's reported, and a new pass has none.
+  claim if succeeds and result is none {
+    @pass.outstanding() == old @pass.outstanding() - 1
+      and (@pass.sent == 0 or (@pass.kind == old @pass.kind and @pass.track == old @pass.track))
+  }
+
+  // The only reads that count are those that have been reported since the last write.
+  claim if succeeds and result is none {
+    @reads().is_empty()
+      or (old @pass.kind is :verify
+        and @pass.track == old @pass.track
+        and @reads() == old @reads() + [report])
+  }
+
   // The last read of a pass always ends the round.
   claim if succeeds
       and old @pass.kind is :verify
@@ -128,7 +162,7 @@ pub fn Session.accept(edit self, report: Report) -> Ending? fails UnexpectedRepo
   // A track is only left behind once its last attempt has read every sector back correctly.
   claim if @pass.track != old @pass.track or (succeeds and result is some(:done)) {
     old @pass.kind is :verify and every sector in @image.format.layout {
-      any seen in old @earlier_reads + old @pass.reports + [report] {
+      any seen in old @reads() + [report] {
         seen.address == Address { track: old @pass.track, sector } and confirms(@image, seen)
       }
     }
@@ -177,31 +211,52 @@ pub fn Session.accept(edit self, report: Report) -> Ending? fails UnexpectedRepo
   }
 }
 
-// The sectors that were just missed and have a read left, unless their writes failed.
-spec fn Session.due_rereads(self) -> [Sector] {
+// The sectors that were just missed, apart from those whose writes failed.
+spec fn Session.just_missed(self) -> [Sector] {
   @pass.reports
-    .filter(seen => {
-      seen.outcome is :failed and @rounds < 3 and not @failed_writes.has(seen.address.sector)
-    })
+    .filter(seen => seen.outcome is :failed and not @failed_writes.has(seen.address.sector))
     .map(seen => seen.address.sector)
 }
 
+// True if the pass is the round of reading that follows `earlier`'s, in the same attempt.
+spec fn Session.is_round_after(self, earlier: Session) -> Bool {
+  @rounds == earlier.rounds + 1
+    and @attempts == earlier.attempts
+    and @earlier_reads == earlier.earlier_reads + earlier.pass.reports
+    and @failed_writes == earlier.failed_writes
+    and @pass.track == earlier.pass.track
+    and @pass.sent == 0
+    and @pass.started == @planner.now()
+    and identical(@planner, earlier.planner)
+    and identical(@image, earlier.image)
+}
+
 fn Session.end_round(edit self) -> Ending? {
-  // Just those sectors are read again, and the attempt only ends once there are none.
-  claim if old @due_rereads().is_empty() {
+  proved require @pass.kind is :verify and @pass.is_complete()
+
+  // Just those sectors are read again, until there are none or they've had three reads.
+  claim if old @just_missed().is_empty() or old @rounds == 3 {
     Session.end_attempt returned result
   } else {
-    result is none
-      and @pass.kind is :verify
-      and @pass.track == old @pass.track
-      and @rounds == old @rounds + 1
-      and is_permutation(@pass.order, old @due_rereads())
+    result is none and @is_round_after(old self) and is_permutation(@pass.order, old @just_missed())
+  }
+
+  claim if @pass.track != old @pass.track or result is some(:done) {
+    every sector in @image.format.layout { not (old self).doubts(sector) }
+  }
+
+  claim match result {
+    some(_) => identical(self, old self)
+    none if @rounds == 0 => @is_attempt_after(old self)
+    none => @is_round_after(old self)
   }
 
   missed = sectors_where(@pass.reports, report => {
     report.outcome is :failed and not @failed_writes.has(report.address.sector)
   })
 
+  prove @pass.reports.map(report => report.address.sector) == @pass.order
+  prove begins_with_each(@earlier_reads + @pass.reports, @image.format.layout)
   if missed.is_empty() or @rounds == max_rounds { return @end_attempt() }
   @rounds += 1
   @rereads += missed.size
@@ -210,16 +265,35 @@ fn Session.end_round(edit self) -> Ending? {
   none
 }
 
-// The sectors that no read in this attempt has confirmed, or whose latest write failed.
+// True if the sector's latest write failed, or no read in this attempt has confirmed it.
+spec fn Session.doubts(self, sector: Sector) -> Bool {
+  address = Address { track: @pass.track, sector }
+  @failed_writes.has(sector)
+    or not @reads().any(seen => seen.address == address and confirms(@image, seen))
+}
+
 spec fn Session.in_doubt(self) -> [Sector] {
-  reads = @earlier_reads + @pass.reports
-  @image.format.layout.filter(sector => {
-    @failed_writes.has(sector)
-      or not reads.any(seen => seen.address.sector == sector and confirms(@image, seen))
-  })
+  @image.format.layout.filter(sector => @doubts(sector))
+}
+
+// True if the pass is the writing that begins the attempt after `earlier`'s.
+spec fn Session.is_attempt_after(self, earlier: Session) -> Bool {
+  @rounds == 0
+    and @pass.sent == 0
+    and @pass.started == @planner.now()
+    and identical(@planner, earlier.planner)
+    and identical(@image, earlier.image)
+    and if @pass.track == earlier.pass.track {
+      @attempts == earlier.attempts + 1
+    } else {
+      @pass.track == @image.format.track_after(earlier.pass.track) and @is_starting_track()
+    }
 }
 
 fn Session.end_attempt(edit self) -> Ending? {
+  proved require @pass.kind is :verify and @pass.is_complete()
+  proved require begins_with_each(@earlier_reads + @pass.reports, @image.format.layout)
+
   // A sound track is accepted. Otherwise just the sectors in doubt are rewritten, or else named.
   claim match result {
     some(:done) => old @in_doubt().is_empty()
@@ -228,9 +302,33 @@ fn Session.end_attempt(edit self) -> Ending? {
     none => @pass.kind is :write and is_permutation(@pass.order, old @in_doubt())
   }
 
+  claim if @pass.track != old @pass.track or result is some(:done) {
+    every sector in @image.format.layout { not (old self).doubts(sector) }
+  }
+
+  // Nothing else changes unless an attempt begins, on the next track or as one more at this one.
+  claim if result is none { @is_attempt_after(old self) } else { identical(self, old self) }
+
   reads = @earlier_reads + @pass.reports
-  first_round = reads[..@image.format.layout.size]
-  bad_sectors = sectors_where(first_round, first => not @is_sound(first.address, reads))
+  first_round = reads[..@image.format.layout.size].map(report => report.address.sector)
+  sound = sectors_where(reads, report => @is_sound(report))
+  bad_sectors = first_round.filter(sector => not sound.has(sector))
+
+  // The first round has each sector once, so choosing from it is choosing from the whole track.
+  prove every seen in reads {
+    seen.address.track == @pass.track and @image.format.has(seen.address)
+  }
+
+  prove every sector in sound { not @doubts(sector) }
+  prove every seen in reads {
+    if @is_sound(seen) { sound.has(seen.address.sector) }
+  }
+
+  prove every sector in first_round { sound.has(sector) == not @doubts(sector) }
+  proof filter_same(first_round, sector => not sound.has(sector), sector => @doubts(sector))
+  proof permutation_filter(first_round, @image.format.layout, sector => @doubts(sector))
+  prove is_permutation(bad_sectors, @in_doubt())
+
   if bad_sectors.is_empty() {
     track = @image.format.track_after(@pass.track) else return :done
     @begin_attempt(1, track, @image.format.layout)
@@ -245,6 +343,10 @@ fn Session.end_attempt(edit self) -> Ending? {
 
 // A write can damage any sector on its track, so the reads from before it count for nothing.
 fn Session.begin_attempt(edit self, attempt: Int, track: Track, sectors: [Sector]) {
+  proved require 1 <= attempt <= max_attempts and @image.format.has_track(track)
+  proved require 1 <= sectors.size <= @image.format.layout.size
+  proved require every sector in sectors { @image.format.layout.has(sector) }
+
   @attempts = attempt
   @rounds = 0
   @earlier_reads = []
@@ -252,10 +354,9 @@ fn Session.begin_attempt(edit self, attempt: Int, track: Track, sectors: [Sector
 }
 
 // A write that failed may have left a weak signal, so it's done again even if it reads back well.
-fn Session.is_sound(self, address: Address, reads: [Report]) -> Bool {
-  right = Outcome.read_back(crc.crc32(0, @image.sector(address)))
-  reads.any(report => report.address == address and report.outcome == right)
-    and not @failed_writes.has(address.sector)
+fn Session.is_sound(self, report: Report) -> Bool {
+  report.outcome == :read_back(crc.crc32(0, @image.sector(report.address)))
+    and not @failed_writes.has(report.address.sector)
 }
 
 fn sectors_where(reports: [Report], test: fn(Report) -> Bool) -> List<Sector> {

@@ -1,5 +1,5 @@
 import ./format { Format }
-import ./pass { Times }
+import ./pass { Outcome, Times }
 import ./timing { Rotation }
 
 // With both sectors in one place, every order ties, so these tests see numerical order.

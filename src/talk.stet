@@ -139,6 +139,7 @@ fn run_jobs(
   edit clock: CallerClock,
 ) -> Ending {
   proved require session.pass.sent == 0 and session.pass.track == Track { cylinder: 0, head: 0 }
+  proved require session.is_starting_track()
 
   // The server only waits when the caller owes it a report.
   claim before read_report(_, _) { send_job.calls.size > read_report.calls.size }
@@ -186,8 +187,7 @@ fn run_jobs(
       or is_like_last_job(session.pass.kind, session.pass.track)
 
     // The earlier tracks are confirmed. This one's reads so far all came after its last write.
-    invariant every report in session.pass.reports { read_report returned report }
-    invariant every report in session.earlier_reads { read_report returned report }
+    invariant every report in session.reads() { read_report returned report }
     invariant every track: Track {
       if image.format.has_track(track)
           and image.format.track_number(track) < image.format.track_number(session.pass.track) {
@@ -199,10 +199,7 @@ fn run_jobs(
       if job is :write(address, _) {
         is_track_confirmed(image, address.track)
           or (address.track == session.pass.track
-            and if session.pass.kind is :verify {
-              (every report in session.pass.reports { read_report returned report })
-                and every report in session.earlier_reads { read_report returned report }
-            })
+            and every report in session.reads() { read_report returned report })
       }
     }
 
