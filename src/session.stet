@@ -59,12 +59,31 @@ pub type Session {
   claim if @rounds == 1 { is_permutation(@pass.order, @image.format.layout) }
   claim if @rounds > 1 { begins_with_each(@earlier_reads, @image.format.layout) }
 
+  // A sector that's been missed in every round so far is in this one too, unless its write failed.
+  claim if @rounds >= 1 {
+    every sector in @image.format.layout {
+      @failed_writes.has(sector)
+        or was_found(@earlier_reads, sector)
+        or (@pass.order.has(sector) and misses(@earlier_reads, sector) >= @rounds - 1)
+    }
+  }
+
   // Numerical order wouldn't be faster than the pass that's under way.
   claim @pass.is_complete() or @planner.is_no_slower(@pass.kind, @pass.track, @pass.order)
 
 spec fn begins_with_each(reports: [Report], sectors: [Sector]) -> Bool {
   reports.size >= sectors.size
     and is_permutation(reports[..sectors.size].map(report => report.address.sector), sectors)
+}
+
+spec fn was_found(reads: [Report], sector: Sector) -> Bool {
+  any seen in reads {
+    seen.address.sector == sector and seen.outcome is :read_back(_)
+  }
+}
+
+spec fn misses(reports: [Report], sector: Sector) -> Int {
+  reports.count(seen => seen.address.sector == sector and seen.outcome is :failed)
 }
 
 // The reads that have been reported in this attempt.
@@ -111,7 +130,7 @@ pub fn Session.next_job(edit self) -> Job? {
 
   // Only a report moves the session on.
   claim @attempts == old @attempts and @pass.reports == old @pass.reports
-  claim @reads() == old @reads()
+  claim @reads() == old @reads() and @failed_writes == old @failed_writes
   claim @pass.kind == old @pass.kind and @pass.track == old @pass.track
   claim @pass.order == old @pass.order and @reports_left() == old @reports_left()
 
@@ -150,6 +169,17 @@ pub fn Session.accept(edit self, report: Report) -> Ending? fails UnexpectedRepo
       or (old @pass.kind is :verify
         and @pass.track == old @pass.track
         and @reads() == old @reads() + [report])
+  }
+
+  // The writes that are remembered as failed are just those that failed in this attempt.
+  claim if succeeds and old @pass.kind is :write and @pass.kind is :verify {
+    every sector in @image.format.layout {
+      @failed_writes.has(sector) == any job in old @pass.reports + [report] {
+        job.address.sector == sector and job.outcome is :failed
+      }
+    }
+  } else {
+    @failed_writes == old @failed_writes
   }
 
   // The last read of a pass always ends the round.
@@ -200,9 +230,14 @@ pub fn Session.accept(edit self, report: Report) -> Ending? fails UnexpectedRepo
   @pass.accept(report)
   if not @pass.is_complete() { return none }
   @planner.learn(@pass, is_reread: @rounds > 1)
+  prove if @pass.kind is :verify { @reads() == old @reads() + [report] }
   match @pass.kind {
     :write => {
       @failed_writes = sectors_where(@pass.reports, job => job.outcome is :failed)
+      prove every job in @pass.reports {
+        if job.outcome is :failed { @failed_writes.has(job.address.sector) }
+      }
+
       @rounds = 1
       @pass = @planner.plan(:verify, @pass.track, @image.format.layout)
       none
@@ -257,6 +292,39 @@ fn Session.end_round(edit self) -> Ending? {
 
   prove @pass.reports.map(report => report.address.sector) == @pass.order
   prove begins_with_each(@earlier_reads + @pass.reports, @image.format.layout)
+
+  // Each sector in this round was either found, or missed once more.
+  prove every seen in @pass.reports {
+    if seen.outcome is :failed {
+      misses(@pass.reports, seen.address.sector) >= 1
+    } else {
+      was_found(@pass.reports, seen.address.sector)
+    }
+  }
+
+  prove every seen in @pass.reports {
+    if seen.outcome is :failed {
+      @failed_writes.has(seen.address.sector) or missed.has(seen.address.sector)
+    }
+  }
+
+  prove every sector in @pass.order {
+    @failed_writes.has(sector)
+      or was_found(@pass.reports, sector)
+      or (missed.has(sector) and misses(@pass.reports, sector) >= 1)
+  }
+
+  spec reads = @earlier_reads + @pass.reports
+  prove every sector in @image.format.layout {
+    misses(reads, sector) == misses(@earlier_reads, sector) + misses(@pass.reports, sector)
+  }
+
+  prove every sector in @image.format.layout {
+    @failed_writes.has(sector)
+      or was_found(reads, sector)
+      or (missed.has(sector) and misses(reads, sector) >= @rounds)
+  }
+
   if missed.is_empty() or @rounds == max_rounds { return @end_attempt() }
   @rounds += 1
   @rereads += missed.size
@@ -276,9 +344,21 @@ spec fn Session.in_doubt(self) -> [Sector] {
   @image.format.layout.filter(sector => @doubts(sector))
 }
 
+// True if, in this attempt, the sector's write failed, it gave a wrong checksum, or it was missed
+// three times and never found.
+spec fn Session.has_shown_fault(self, sector: Sector) -> Bool {
+  is_misread = any seen in @reads() {
+    seen.address.sector == sector and seen.outcome is :read_back(_) and not confirms(@image, seen)
+  }
+
+  is_lost = misses(@reads(), sector) >= 3 and not was_found(@reads(), sector)
+  @failed_writes.has(sector) or is_misread or is_lost
+}
+
 // True if the pass is the writing that begins the attempt after `earlier`'s.
 spec fn Session.is_attempt_after(self, earlier: Session) -> Bool {
   @rounds == 0
+    and @failed_writes == earlier.failed_writes
     and @pass.sent == 0
     and @pass.started == @planner.now()
     and identical(@planner, earlier.planner)
@@ -293,6 +373,19 @@ spec fn Session.is_attempt_after(self, earlier: Session) -> Bool {
 fn Session.end_attempt(edit self) -> Ending? {
   proved require @pass.kind is :verify and @pass.is_complete()
   proved require begins_with_each(@earlier_reads + @pass.reports, @image.format.layout)
+  proved require every sector in @image.format.layout {
+    @failed_writes.has(sector) or was_found(@reads(), sector) or misses(@reads(), sector) >= 3
+  }
+
+  // No sector is rewritten, or named as bad, just because the drive missed it once or twice.
+  claim match result {
+    some(:done) => true
+    some(:gave_up(_, bad_sectors)) => every sector in bad_sectors {
+      (old self).has_shown_fault(sector)
+    }
+    none => @pass.track != old @pass.track
+      or every sector in @pass.order { (old self).has_shown_fault(sector) }
+  }
 
   // A sound track is accepted. Otherwise just the sectors in doubt are rewritten, or else named.
   claim match result {
@@ -328,6 +421,8 @@ fn Session.end_attempt(edit self) -> Ending? {
   proof filter_same(first_round, sector => not sound.has(sector), sector => @doubts(sector))
   proof permutation_filter(first_round, @image.format.layout, sector => @doubts(sector))
   prove is_permutation(bad_sectors, @in_doubt())
+  prove every sector in bad_sectors { @image.format.layout.has(sector) and @doubts(sector) }
+  prove every sector in bad_sectors { @has_shown_fault(sector) }
 
   if bad_sectors.is_empty() {
     track = @image.format.track_after(@pass.track) else return :done
