@@ -5,6 +5,7 @@
 // track is read back again, since a write can damage its neighbors.
 import crc
 import ./caller_clock { Spin }
+import ./distinct { has_no_repeat }
 import ./format { Address, Sector, Track }
 import ./image { Image }
 import ./pass { Buffers, Kind, Pass, Report, UnexpectedReport }
@@ -51,6 +52,7 @@ pub type Session {
   claim 1 <= @pass.order.size <= @image.format.layout.size
   claim if @rounds <= 1 { @earlier_reads.is_empty() }
   claim every sector in @pass.order { @image.format.layout.has(sector) }
+  claim has_no_repeat(@pass.order)
   claim every seen in @earlier_reads {
     seen.address.track == @pass.track and @image.format.has(seen.address)
   }
@@ -108,6 +110,29 @@ pub spec fn Session.reports_left(self) -> Int {
   later_passes * format.layout.size + @pass.order.size - @pass.reports.size
 }
 
+// The most passes of a kind that can still follow this one on a track.
+spec fn Session.passes_left(self, kind: Kind, track: Track) -> Int {
+  format = @image.format
+  per_attempt = if kind is :write { 1 } else { max_rounds }
+  if track != @pass.track {
+    is_later = format.track_number(track) > format.track_number(@pass.track)
+    return if is_later { max_attempts * per_attempt } else { 0 }
+  }
+
+  (max_attempts - @attempts) * per_attempt + if kind is :write { 0 } else { max_rounds - @rounds }
+}
+
+// The most jobs of a kind that one sector can still be sent.
+pub spec fn Session.jobs_left(self, kind: Kind, address: Address) -> Int {
+  opaque
+
+  claim 0 <= result <= if kind is :write { 4 } else { 12 }
+
+  is_under_way = kind == @pass.kind and address.track == @pass.track
+  unsent = if is_under_way { @pass.order[@pass.sent..].count_of(address.sector) } else { 0 }
+  @passes_left(kind, address.track) + unsent
+}
+
 // True if the pass is the first attempt at its track, which writes all of it.
 pub spec fn Session.is_starting_track(self) -> Bool {
   @attempts == 1 and @pass.kind is :write and is_permutation(@pass.order, @image.format.layout)
@@ -121,6 +146,8 @@ pub fn Session.new(take image: Image, buffers: Buffers, spin: Spin) -> Session {
 
   planner = Planner(image.format, buffers, spin)
   pass = planner.plan(:write, Track { cylinder: 0, head: 0 }, image.format.layout)
+  proof distinct.of_layout(image.format.layout)
+  proof distinct.reordered(image.format.layout, pass.order)
   Session { image, pass, planner }
 }
 
@@ -133,6 +160,12 @@ pub fn Session.next_job(edit self) -> Job? {
   claim @reads() == old @reads() and @failed_writes == old @failed_writes
   claim @pass.kind == old @pass.kind and @pass.track == old @pass.track
   claim @pass.order == old @pass.order and @reports_left() == old @reports_left()
+
+  // Each job is one fewer that its sector can still be sent.
+  claim every kind: Kind, address: Address {
+    is_sent = result is some(job) and job.kind() == kind and job.address() == address
+    @jobs_left(kind, address) == (old self).jobs_left(kind, address) - Int(is_sent)
+  }
 
   // Jobs go out in the pass's order.
   claim if result is some(:write(address, _) | :verify(address)) {
@@ -216,6 +249,12 @@ pub fn Session.accept(edit self, report: Report) -> Ending? fails UnexpectedRepo
     @reports_left() < old @reports_left() and not @pass.is_complete()
   }
 
+  claim if succeeds and result is none {
+    every kind: Kind, address: Address {
+      @jobs_left(kind, address) <= (old self).jobs_left(kind, address)
+    }
+  }
+
   // The next pass is planned from the end of this one.
   claim if succeeds and result is none and @pass.reports.is_empty() {
     @planner.now() == report.times.finished and @pass.started == report.times.finished
@@ -240,6 +279,8 @@ pub fn Session.accept(edit self, report: Report) -> Ending? fails UnexpectedRepo
 
       @rounds = 1
       @pass = @planner.plan(:verify, @pass.track, @image.format.layout)
+      proof distinct.of_layout(@image.format.layout)
+      proof distinct.reordered(@image.format.layout, @pass.order)
       none
     }
     :verify => @end_round()
@@ -291,6 +332,10 @@ fn Session.end_round(edit self) -> Ending? {
   })
 
   prove @pass.reports.map(report => report.address.sector) == @pass.order
+  proof distinct.chosen(@pass.reports, report => {
+    report.outcome is :failed and not @failed_writes.has(report.address.sector)
+  })
+
   prove begins_with_each(@earlier_reads + @pass.reports, @image.format.layout)
 
   // Each sector in this round was either found, or missed once more.
@@ -330,6 +375,7 @@ fn Session.end_round(edit self) -> Ending? {
   @rereads += missed.size
   @earlier_reads.extend(@pass.reports)
   @pass = @planner.plan(:verify, @pass.track, missed)
+  proof distinct.reordered(missed, @pass.order)
   none
 }
 
@@ -424,6 +470,9 @@ fn Session.end_attempt(edit self) -> Ending? {
   prove every sector in bad_sectors { @image.format.layout.has(sector) and @doubts(sector) }
   prove every sector in bad_sectors { @has_shown_fault(sector) }
 
+  proof distinct.of_layout(@image.format.layout)
+  proof distinct.reordered(@image.format.layout, first_round)
+  proof distinct.filtered(first_round, sector => not sound.has(sector))
   if bad_sectors.is_empty() {
     track = @image.format.track_after(@pass.track) else return :done
     @begin_attempt(1, track, @image.format.layout)
@@ -441,11 +490,13 @@ fn Session.begin_attempt(edit self, attempt: Int, track: Track, sectors: [Sector
   proved require 1 <= attempt <= max_attempts and @image.format.has_track(track)
   proved require 1 <= sectors.size <= @image.format.layout.size
   proved require every sector in sectors { @image.format.layout.has(sector) }
+  proved require has_no_repeat(sectors)
 
   @attempts = attempt
   @rounds = 0
   @earlier_reads = []
   @pass = @planner.plan(:write, track, sectors)
+  proof distinct.reordered(sectors, @pass.order)
 }
 
 // A write that failed may have left a weak signal, so it's done again even if it reads back well.

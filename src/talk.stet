@@ -95,6 +95,9 @@ fn write_disk(edit connection: listener.Connection, images: Path) {
         < 16 * request.format.cylinders * request.format.heads * request.format.layout.size
   }
 
+  // Nor does any one sector get more. Its writes are all the same job, since they have its bytes.
+  claim before send_job(_, job) { send_job(job: job).calls.size < most_times(job) }
+
   request = protocol.parse_request(next_line(edit connection))
   loaded = load_image(images, request)
   send_spin(edit connection)
@@ -129,6 +132,10 @@ spec fn is_track_confirmed(image: Image, track: Track) -> Bool {
   }
 }
 
+spec fn most_times(job: Job) -> Int {
+  if job is :write(_, _) { 4 } else { 12 }
+}
+
 spec fn is_like_last_job(kind: Kind, track: Track) -> Bool {
   last send_job(_, job) returned _ and job.kind() == kind and job.address().track == track
 }
@@ -146,6 +153,7 @@ fn run_jobs(
 
   // The jobs run out.
   claim before send_job(_, _) { send_job.calls.size < (old session).reports_left() }
+  claim before send_job(_, job) { send_job(job: job).calls.size < most_times(job) }
 
   // The caller is never sent more than it can hold, nor the wrong bytes for a sector.
   claim before send_job(_, _) {
@@ -183,6 +191,11 @@ fn run_jobs(
     invariant identical(session.image, image)
     invariant not session.pass.is_complete()
     invariant read_report.calls.size + session.reports_left() <= (old session).reports_left()
+    invariant every job: Job {
+      send_job(job: job).calls.size + session.jobs_left(job.kind(), job.address())
+        <= most_times(job)
+    }
+
     invariant session.pass.outstanding() == 0
       or is_like_last_job(session.pass.kind, session.pass.track)
 
