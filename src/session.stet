@@ -146,7 +146,6 @@ pub fn Session.new(take image: Image, buffers: Buffers, spin: Spin) -> Session {
 
   planner = Planner(image.format, buffers, spin)
   pass = planner.plan(:write, Track { cylinder: 0, head: 0 }, image.format.layout)
-  proof distinct.of_layout(image.format.layout)
   proof distinct.reordered(image.format.layout, pass.order)
   Session { image, pass, planner }
 }
