@@ -13,16 +13,18 @@ import ./support/referee
 
 fn sectors(count: Int) -> List<Int> { List.filled_by(count, i => i + 1) }
 
-fn disks() -> List<Hardware> {
-  most_sectors = Hardware { cylinders: 255, sector_size: 128, layout: sectors(64), buffers: 1 }
-  largest_sectors = Hardware { cylinders: 4, sector_size: 8192, layout: sectors(64), buffers: 64 }
-  high_density = Hardware { cylinders: 80, layout: sectors(18) }
-  [most_sectors, largest_sectors] + List.filled(20, high_density)
+fn most_sectors() -> Hardware {
+  Hardware { cylinders: 255, sector_size: 128, layout: sectors(64), buffers: 1 }
 }
 
-fn write_disk(port: net.Port, name: Str, hardware: Hardware) {
+fn disks() -> List<Hardware> {
+  largest_sectors = Hardware { cylinders: 4, sector_size: 8192, layout: sectors(64), buffers: 64 }
+  high_density = Hardware { cylinders: 80, layout: sectors(18) }
+  [most_sectors(), largest_sectors] + List.filled(20, high_density)
+}
+
+fn faulty_machine(hardware: Hardware) -> Machine {
   var machine = Machine(hardware)
-  image = machine.random_image()
 
   // The faults are far enough apart that no track runs out of attempts.
   for i in 0..300 {
@@ -30,6 +32,21 @@ fn write_disk(port: net.Port, name: Str, hardware: Hardware) {
     machine.read_faults[i * 1009] = ReadFault.all[i % ReadFault.all.size]
   }
 
+  machine
+}
+
+// Each sector is only found by its last read in the last attempt, so no session has more jobs.
+fn worn_machine() -> Machine {
+  var machine = Machine(Hardware { ..most_sectors(), buffers: 64 })
+  for sector in sectors(64) {
+    machine.sector_faults[sector] = List.filled(11, ReadFault.not_found)
+  }
+
+  machine
+}
+
+fn write_disk(port: net.Port, name: Str, take machine: Machine) {
+  image = machine.random_image()
   io.save("images/{name}", image, durable: false)
 
   socket = net.connect("127.0.0.1", port)
@@ -42,7 +59,10 @@ fn write_disk(port: net.Port, name: Str, hardware: Hardware) {
   verdict = machine.verdict else panic("{name} got no verdict")
   if not verdict.starts_with("DONE ") { panic("{name} ended with {verdict}") }
   if machine.disk != image { panic("{name} was written wrongly") }
-  if machine.most_held > hardware.buffers { panic("{name} overflowed the caller's buffers") }
+  if machine.most_held > machine.hardware.buffers {
+    panic("{name} overflowed the caller's buffers")
+  }
+
   referee.judge(machine, image) catch foul { panic("{name}: {foul}") }
 }
 
@@ -65,7 +85,7 @@ fn main() {
   if Exec.stream(server, :output)?.next() is none { panic("the server didn't start") }
 
   expect_no_escape_by_link(port)
-  all = disks()
+  all = disks().map(faulty_machine) + [worn_machine()]
   _ = tasks.map_index(all.size, i => write_disk(port, "disk {i}.img", all[i]))
 
   // On Windows, :term is a kill.
