@@ -33,8 +33,8 @@ None.
   such as the Commodore 1541's, can't be written.
 - There's no sign-in, since the server is for the museum's own network. A caller can change no file.
 - Numerical order is used unless another is strictly faster.
-- A job is planned to arrive 1% of a revolution early. A computer that can only just keep up may lose
-  by such margins: one simulated disk took 640 revolutions, where numerical order took 401.
+- A job is planned to arrive 1% of a revolution early. A computer that can only just keep up may
+  lose by such margins: one simulated disk took 640 revolutions, where numerical order took 401.
 - A delay that hasn't been measured yet counts as 0, so the first tracks may be slower.
 - Three narrow misses in one pass are taken to show that the controller needs more time than it
   reports, and later passes allow for that. They may only have been retries, so a track is soon

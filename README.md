@@ -3,7 +3,8 @@
 A TCP server that feeds a floppy disk's contents to an old computer that can hold only a few sectors
 at once. From the caller's timing reports it estimates the disk's rotation, the head's movement and
 the link's delay, and sends each track's sectors so that they arrive just ahead of the head. It has
-each track read back, rewrites what's wrong, and reports the revolutions used.
+each track read back, reads a missed sector up to twice more, rewrites what's still wrong, and
+reports the revolutions used.
 
 On a simulated 300 rpm drive with one buffer and a fast link, that's four times as fast as numerical
 order. It hasn't been tried on real hardware.
@@ -15,7 +16,8 @@ order. It hasn't been tried on real hardware.
     tmp/main --listen 127.0.0.1:9000 --images images
 
 An image is a plain dump of a disk's sectors, by cylinder, then head, then sector number. There's no
-sign-in, so anyone who can reach the port can read every file in the folder.
+sign-in, so anyone who can reach the port can read every file in the folder. Keep it on the museum's
+own network.
 
 One connection writes one disk, which the caller has already formatted. Here's one of three 4-byte
 sectors. To play the caller, send the lines marked `>`.
@@ -79,6 +81,9 @@ the CRC-32 of the bytes that were read, as in zip, in hexadecimal.
     FAILED revolutions=51 rewrites=6 cylinder=9 head=1 sectors=2,5
     ERROR no such image
 
+If any sectors had to be read a second or third time, a `DONE` or `FAILED` line ends with the number
+of those reads, as in `DONE revolutions=98 rewrites=0 rereads=3`.
+
 ## What's proved, and what's only tested
 
 **Proved of what a connection is sent,** whatever the caller says and however its drive fails
@@ -93,19 +98,23 @@ the CRC-32 of the bytes that were read, as in zip, in hexadecimal.
 - `DONE` is only sent once the caller has reported the right checksum for every sector of the disk,
   after the last `WRITE` to that sector's track, and no job follows it. Reads and writes are never
   in flight together.
-- There are never more jobs than it takes to write and read the whole disk four times. The server
-  only waits for a report when one is owed.
+- No sector is written more than four times, or read more than twelve. The server only waits for a
+  report when one is owed.
 - Nothing is sent but `SPIN`, jobs and closing lines.
 
 **Proved of each step of a session** (src/session.stet):
-- Tracks are written in turn, with none skipped. A track's first writing and each reading of it have
-  every sector just once.
+- Tracks are written in turn, with none skipped. A track's first writing, and the first reading of
+  each attempt, have every sector just once.
 - A report that has been read is accepted if it's for the oldest job, is of that job's kind, and
   doesn't have it arrive before it could be sent. Any other is refused. Reading one also checks its
   times, and that true times get through is only tested. NOTES.md gives a case where they don't.
-- A sector is in doubt if it didn't read back correctly, or its write failed. A track with none is
-  accepted. Otherwise just those sectors are rewritten, and the disk is given up on only after the
-  fourth attempt. Remembering which writes failed is only tested.
+- After a round of reading, just the sectors that were missed are read again, apart from those whose
+  writes failed. An attempt ends only when there are none, or after its third round.
+- A sector is then in doubt if none of the attempt's reads gave the right checksum, or its write
+  failed in that attempt. A track with none is accepted. Otherwise just those sectors are rewritten,
+  and the disk is given up on only after the fourth attempt.
+- A sector is never rewritten, or given up on, unless in that attempt its write failed, it gave a
+  wrong checksum, or it was missed three times and never found.
 
 **Where the proofs stop:**
 - At the lines that the listener reads and the bytes that it's given to send. They take the caller's
@@ -121,9 +130,9 @@ the CRC-32 of the bytes that were read, as in zip, in hexadecimal.
 **Only tested,** mostly against a simulated computer and drive (test/support/machine.stet):
 - The estimates, the model that's built from them, and that spinning order saves real time. That
   includes computers that pause their link, lag behind their reports, retry or have a coarse clock.
-- The counts and sectors on the closing line. A referee (test/support/referee.stet) works out which
-  jobs and which line were due, while the drive misses jobs, misreads sectors and damages their
-  neighbors, with one job in flight or many.
+- The counts and sectors on the closing line, and the counts in the log. A referee
+  (test/support/referee.stet) works out which jobs and which closing line were due, while the drive
+  misses jobs, misreads sectors and damages their neighbors, with one job in flight or many.
 - That an image's name can't lead out of the folder, the time limits, and shutting down.
 - That callers don't disturb each other, and that no caller's input makes a session panic.
 
