@@ -5,7 +5,8 @@ None.
 
 ## Rules that must always hold
 1. My computer is never sent more sectors than it said it can hold.
-2. Each sector gets its own bytes from the image, whatever order the sectors are sent in.
+2. Each sector gets just its own bytes from the image, at its own zone's size, whatever order the
+   sectors are sent in. On a finished disk, every byte of the image has gone to exactly one sector.
 3. Reordering never leaves a sector out or sends one twice.
 4. The chosen order is never slower than numerical order, by the server's timing model at the time.
 5. I'm told that a disk is done only if every sector read back correctly after its track was last
@@ -13,6 +14,9 @@ None.
 6. A bad disk is given up on: no sector is written more than four times, or read more than twelve.
 7. A sector whose write succeeded is never rewritten, or named as bad, for fewer than three missed
    reads in a row, unless it gave a wrong checksum.
+8. No job is sent for a zone until it has been timed, and none is outstanding while it's being timed.
+
+They all hold however many zones a disk has.
 
 ## Other rules
 - A track is written and read back before the next is begun. No job of one pass is sent until the
@@ -29,25 +33,32 @@ None.
   as they were. `rewrites` counts sectors.
 - `rereads` counts the second and third reads on the whole disk. It ends the closing line and the
   server's own line about the disk, and is left off both if there were none.
-- Every track has to have as many sectors, all of one size. So a disk with more on its outer tracks,
-  such as the Commodore 1541's, can't be written.
+- Each `ZONE` line is checked as it arrives, its fields first and then its place. A `cylinder` or
+  `head` that isn't a 64-bit whole number is `invalid`. Any other that's off the disk, even a negative
+  one, is `zone out of place`. The image and the 4 MiB limit are checked after the last `ZONE` line.
+- A zone is timed once the track before it has been accepted, so after a bad track no later zone is.
+  It's timed even if it's just like the zone before.
+- Each zone is planned as a disk of its own would be. Nothing that was measured in an earlier zone is
+  used, since the delays depend on the sectors' size and the drive's speed.
 - There's no sign-in, since the server is for the museum's own network. A caller can change no file.
 - Numerical order is used unless another is strictly faster.
 - A job is planned to arrive 1% of a revolution early. A computer that can only just keep up may
   lose by such margins: one simulated disk took 640 revolutions, where numerical order took 401.
-- A delay that hasn't been measured yet counts as 0, so the first tracks may be slower.
+- A delay that hasn't been measured yet counts as 0, so each zone's first tracks may be slower.
 - Three narrow misses in one pass are taken to show that the controller needs more time than it
   reports, and later passes allow for that. They may only have been retries, so a track is soon
   tried without the allowance. If a sector is missed then, the next try is much further off.
   Second and third reads play no part in this.
 - A caller doesn't have to take in jobs while its drive is working. The server notices, and plans
   for that.
-- `revolutions` runs from the start of the timed revolution to the end of the last job, waits and
-  rereading included. It's worked out from the estimated speed, and rounded up.
+- `revolutions` runs from the start of the first timed revolution to the end of the last job, waits
+  and rereading included. It's worked out from each zone's estimated speed, which counts until the
+  next zone's timed revolution starts, and is rounded up once.
 - A job that waited in a buffer for over 71 minutes, the range of the caller's clock, is taken to
   have arrived later than it did. That can slow the next passes, or end the session with `ERROR`.
   It only happens to a computer that takes over a minute for a job.
-- A revolution has to take from 10 ms to 10 s.
+- A revolution has to take from 10 ms to 10 s, in every zone. A further zone's timed revolution can't
+  begin before the last job finished.
 - A line over 1024 bytes, a line that makes no sense or five minutes of silence ends the session with
   `ERROR`, as does a shutdown. A session can't be resumed, so the disk has to be written again.
 - A caller that takes none of what it's sent for five minutes is cut off. It gets no `ERROR` then,
