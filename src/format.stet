@@ -21,30 +21,46 @@ fn is_consecutive(sectors: [Sector]) -> Bool {
   })
 }
 
-pub data Format {
-  cylinders: Cylinders,
-  heads: Heads,
-  sector_size: SectorSize,
-  layout: Layout,       // on cylinder 0, head 0
-  skew: Skew = 0,       // how many places later the layout starts on each further cylinder
-  side_skew: Skew = 0,  // how many places later it starts under head 1
-}
-
 pub data Track { cylinder: Int, head: Int }
 pub data Address { track: Track, sector: Sector }
+
+pub const first_track = Track { cylinder: 0, head: 0 }
+
+// A run of tracks that are all alike, apart from their skew.
+pub data Zone {
+  first: Track = first_track,
+  sector_size: SectorSize,
+  layout: Layout,       // on its first track
+  skew: Skew = 0,       // how many places later the layout starts on each further cylinder
+  side_skew: Skew = 0,  // how many places later it starts under head 1 than under head 0
+}
+
+// How many sectors pass under the head before this one, counting from the start of its track.
+pub fn Zone.place(self, address: Address) -> Int {
+  unskewed = @layout.find(address.sector) else panic("the sector is in the zone")
+  cylinders = address.track.cylinder - @first.cylinder
+  heads = address.track.head - @first.head
+  (unskewed + cylinders * @skew + heads * @side_skew).floor_mod(@layout.size)
+}
+
+pub type Format {
+  pub readonly cylinders: Cylinders,
+  pub readonly heads: Heads,
+  pub readonly zone: Zone,
+}
+
+pub fn Format.new(cylinders: Cylinders, heads: Heads, take zone: Zone) -> Format {
+  require zone.first == first_track
+
+  Format { cylinders, heads, zone }
+}
 
 pub fn Format.has_track(self, track: Track) -> Bool {
   0 <= track.cylinder < @cylinders and 0 <= track.head < @heads
 }
 
 pub fn Format.has(self, address: Address) -> Bool {
-  @has_track(address.track) and @layout.has(address.sector)
-}
-
-// How many sectors pass under the head before this one, counting from the start of its track.
-pub fn Format.place(self, address: Address) -> Int {
-  unskewed = @layout.find(address.sector) else panic("the sector is on the disk")
-  (unskewed + address.track.cylinder * @skew + address.track.head * @side_skew) % @layout.size
+  @has_track(address.track) and @zone.layout.has(address.sector)
 }
 
 pub spec fn Format.track_number(self, track: Track) -> Int { track.cylinder * @heads + track.head }
@@ -64,4 +80,4 @@ pub fn Format.track_after(self, track: Track) -> Track? {
 }
 
 // The size of the disk's contents, in bytes.
-pub fn Format.capacity(self) -> Int { @cylinders * @heads * @layout.size * @sector_size }
+pub fn Format.capacity(self) -> Int { @cylinders * @heads * @zone.layout.size * @zone.sector_size }

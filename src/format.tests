@@ -1,15 +1,7 @@
-expect Format { cylinders: 40, heads: 2, sector_size: 512, layout: [1, 3, 2] }.capacity() == 122_880
+expect Format(40, 2, Zone { sector_size: 512, layout: [1, 3, 2] }).capacity() == 122_880
 
 test "skew moves the whole layout later on each cylinder and side" {
-  format = Format {
-    cylinders: 9,
-    heads: 2,
-    sector_size: 1,
-    layout: [1, 4, 2, 5, 3],
-    skew: 2,
-    side_skew: 1,
-  }
-
+  zone = Zone { sector_size: 1, layout: [1, 4, 2, 5, 3], skew: 2, side_skew: 1 }
   (cylinder, head, layout) = each(
     (0, 0, [1, 4, 2, 5, 3]),
     (0, 1, [3, 1, 4, 2, 5]),
@@ -17,6 +9,14 @@ test "skew moves the whole layout later on each cylinder and side" {
     (3, 1, [5, 3, 1, 4, 2]),
   )
   for place, sector in layout {
-    expect format.place(Address { track: Track { cylinder, head }, sector }) == place
+    expect zone.place(Address { track: Track { cylinder, head }, sector }) == place
   }
+}
+
+test "skew counts from a zone's first track, so it may move the layout earlier" {
+  first = Track { cylinder: each(0, 5), head: 1 }
+  zone = Zone { first, sector_size: 4, layout: [1, 2, 3, 4], skew: 2, side_skew: 3 }
+  (further, head, layout) = each((0, 1, [1, 2, 3, 4]), (1, 0, [2, 3, 4, 1]), (1, 1, [3, 4, 1, 2]))
+  track = Track { cylinder: first.cylinder + further, head }
+  for place, sector in layout { expect zone.place(Address { track, sector }) == place }
 }

@@ -16,25 +16,25 @@ pub fn Image.of(take format: Format, take bytes: List<u8>) -> Image? {
 // How many sectors come before this one in an image: those of the earlier cylinders, those under
 // the earlier heads, and those with lower numbers. Where they lie on the track plays no part.
 pub spec fn position(format: Format, address: Address) -> Int {
-  format.track_number(address.track) * format.layout.size
+  format.track_number(address.track) * format.zone.layout.size
     + address.sector
-    - (format.layout.min() else 0)
+    - (format.zone.layout.min() else 0)
 }
 
 // True if `bytes` are just those that the image has for the sector at `address`.
 pub spec fn Image.holds(self, address: Address, bytes: [u8]) -> Bool {
-  bytes.size == @format.sector_size
-    and appears_at(@bytes, bytes, position(@format, address) * @format.sector_size)
+  bytes.size == @format.zone.sector_size
+    and appears_at(@bytes, bytes, position(@format, address) * @format.zone.sector_size)
 }
 
 pub fn Image.sector(self, address: Address) -> [u8] {
   require @format.has(address)
   claim @holds(address, result)
 
-  first: Sector = @format.layout.min() else panic("a track has sectors")
+  first: Sector = @format.zone.layout.min() else panic("a track has sectors")
   track = address.track.cylinder * @format.heads + address.track.head
-  start = (track * @format.layout.size + address.sector - first) * @format.sector_size
-  @bytes[start..start + @format.sector_size]
+  start = (track * @format.zone.layout.size + address.sector - first) * @format.zone.sector_size
+  @bytes[start..start + @format.zone.sector_size]
 }
 
 // Two sectors of a disk never get the same part of its image.

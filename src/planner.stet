@@ -1,7 +1,7 @@
 // Plans each pass from what the passes before it have shown of the caller's drive and link.
 import ./caller_clock { Spin }
 import ./delays { Delays }
-import ./format { Address, Format, Sector, Track }
+import ./format { Address, Sector, Track, Zone }
 import ./ordering
 import ./pass { Buffers, Kind, Pass }
 import ./spindle { Spindle }
@@ -9,8 +9,8 @@ import ./timing { Target, Timing, finish }
 
 pub type Planner { pub readonly buffers: Buffers, spindle: Spindle, delays: Delays }
 
-pub fn Planner.new(take format: Format, buffers: Buffers, spin: Spin) -> Planner {
-  Planner { buffers, spindle: Spindle(format, spin), delays: Delays(spin.tick()) }
+pub fn Planner.new(take zone: Zone, buffers: Buffers, spin: Spin) -> Planner {
+  Planner { buffers, spindle: Spindle(zone, spin), delays: Delays(spin.tick()) }
 }
 
 pub fn Planner.revolutions(self) -> Int { @spindle.revolutions() }

@@ -4,8 +4,8 @@ import ./pass { Report, Times }
 const falling: List<Sector> = List.filled_by(64, i => Sector.of(64 - i) else panic("it's in range"))
 
 test "a pass of any size goes in spinning order, however its sectors are listed" {
-  format = Format { cylinders: 1, heads: 1, sector_size: 1, layout: falling }
-  planner = Planner(format, 64, Spin { first_ended: 2500, last_ended: 191_500, rotation: 200_000 })
+  zone = Zone { sector_size: 1, layout: falling }
+  planner = Planner(zone, 64, Spin { first_ended: 2500, last_ended: 191_500, rotation: 200_000 })
   kind = each(Kind.all)
 
   // The track's first sector is left out, since it's passing as the first job arrives.
@@ -28,13 +28,13 @@ fn Planner.learn_travel(edit self, track: Track, travel: Int, finished: Int) {
 }
 
 test "a pass allows for just the head movement that its track needs" {
-  format = Format { cylinders: 3, heads: 2, sector_size: 1, layout: [1, 2, 3, 4] }
+  zone = Zone { sector_size: 1, layout: [1, 2, 3, 4] }
   spin = Spin { first_ended: 40_000, last_ended: 190_000, rotation: 200_000 }
-  var planner = Planner(format, 4, spin)
+  var planner = Planner(zone, 4, spin)
   planner.learn_travel(Track { cylinder: 0, head: 1 }, travel: 50_000, finished: 390_000)
   planner.learn_travel(Track { cylinder: 1, head: 0 }, travel: 110_000, finished: 590_000)
 
   // The sectors now come in 10, 60, 110 and 160 ms.
   (cylinder, head, order) = each((1, 0, [1, 2, 3, 4]), (1, 1, [2, 3, 4, 1]), (2, 0, [4, 1, 2, 3]))
-  expect planner.plan(:write, Track { cylinder, head }, format.layout).order == order
+  expect planner.plan(:write, Track { cylinder, head }, zone.layout).order == order
 }

@@ -1,6 +1,8 @@
 // The lines that a caller and the server exchange. README.md describes them.
 import ./caller_clock { CallerClock, ImpossibleTimes, Spin }
-import ./format { Address, Cylinders, Format, Heads, Layout, Sector, SectorSize, Skew, Track }
+import ./format {
+  Address, Cylinders, Format, Heads, Layout, Sector, SectorSize, Skew, Track, Zone, first_track,
+}
 import ./pass { Buffers, Outcome, Report }
 import ./session { Ending, Job }
 
@@ -42,7 +44,7 @@ pub fn parse_request(line: [u8]) -> Request fails BadLine {
       and gives(text, "buffers=", result.buffers)
       and gives(text, "cylinders=", result.format.cylinders)
       and gives(text, "heads=", result.format.heads)
-      and gives(text, "size=", result.format.sector_size)
+      and gives(text, "size=", result.format.zone.sector_size)
   }
 
   text = line.utf8() else fail :expected("DISK")
@@ -53,17 +55,21 @@ pub fn parse_request(line: [u8]) -> Request fails BadLine {
   if words.first() != "DISK" { fail :expected("DISK") }
 
   fields = parse_fields(words[1..])
-  format = Format {
-    cylinders: Cylinders.of(number(fields, :cylinders)) else fail invalid(:cylinders),
-    heads: Heads.of(number(fields, :heads)) else fail invalid(:heads),
+  cylinders = Cylinders.of(number(fields, :cylinders)) else fail invalid(:cylinders)
+  heads = Heads.of(number(fields, :heads)) else fail invalid(:heads)
+  format = Format(cylinders, heads, zone_from(first_track, fields))
+  buffers = Buffers.of(number(fields, :buffers)) else fail invalid(:buffers)
+  Request { image: image else fail :missing("image"), format, buffers }
+}
+
+fn zone_from(first: Track, fields: Map<Field, Text>) -> Zone fails BadLine {
+  Zone {
+    first,
     sector_size: SectorSize.of(number(fields, :size)) else fail invalid(:size),
     layout: parse_layout(required(fields, :sectors)) else fail invalid(:sectors),
     skew: skew(fields, :skew),
     side_skew: skew(fields, :side_skew),
   }
-
-  buffers = Buffers.of(number(fields, :buffers)) else fail invalid(:buffers)
-  Request { image: image else fail :missing("image"), format, buffers }
 }
 
 fn parse_fields(words: [Str]) -> Map<Field, Text> fails BadLine {

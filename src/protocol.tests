@@ -10,15 +10,7 @@ fn parse_with(good: Str, other: Str) -> Request {
 
 test "a request gives its fields in any order, and then the image's name" {
   line = "DISK buffers=3 skew=2 sectors=2,0,1 size=256 side_skew=1 heads=2 cylinders=35 image=a b=c"
-  format = Format {
-    cylinders: 35,
-    heads: 2,
-    sector_size: 256,
-    layout: [2, 0, 1],
-    skew: 2,
-    side_skew: 1,
-  }
-
+  format = Format(35, 2, Zone { sector_size: 256, layout: [2, 0, 1], skew: 2, side_skew: 1 })
   expect parse_request(line) == Request { image: "a b=c", format, buffers: 3 }
 }
 
@@ -48,7 +40,7 @@ test "every request that README.md allows is read as it was written" (
   ]
 
   rng.shuffle(edit words)
-  format = Format { cylinders, heads, sector_size, layout, skew, side_skew }
+  format = Format(cylinders, heads, Zone { sector_size, layout, skew, side_skew })
   expect parse_request("DISK {words.join(" ")} image={image}") == Request { image, format, buffers }
 }
 
@@ -58,8 +50,8 @@ test "an image's name can't change the request" {
 }
 
 test "a disk has no skew unless the request gives one" {
-  format = parse_request("DISK {fields} image=a.img").format
-  expect format.skew == 0 and format.side_skew == 0
+  zone = parse_request("DISK {fields} image=a.img").format.zone
+  expect zone.skew == 0 and zone.side_skew == 0
 }
 
 test "a track's sector numbers have no gap and no repeat" {
@@ -69,7 +61,7 @@ test "a track's sector numbers have no gap and no repeat" {
 
 test "a track has at most 64 sectors" {
   numbers = List.filled_by(65, i => "{i}")
-  expect parse_with("1,3,2", numbers[..64].join(",")).format.layout.size == 64
+  expect parse_with("1,3,2", numbers[..64].join(",")).format.zone.layout.size == 64
   expect parse_with("1,3,2", numbers.join(",")) fails :invalid("sectors")
 }
 

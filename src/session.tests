@@ -1,4 +1,4 @@
-import ./format { Format }
+import ./format { Format, Zone }
 import ./pass { Outcome, Times }
 import ./timing { Rotation }
 
@@ -7,7 +7,7 @@ const spin = Spin { first_ended: 1000, last_ended: 1000, rotation: 200_000 }
 
 // Two sectors of one byte on each of four tracks.
 fn new_session() -> Session {
-  format = Format { cylinders: 2, heads: 2, sector_size: 1, layout: [2, 1] }
+  format = Format(2, 2, Zone { sector_size: 1, layout: [2, 1] })
   Session(Image.of(format, copy "abcdefgh".bytes) else panic("it fits"), 1, spin)
 }
 
@@ -123,7 +123,7 @@ test "no times that a caller can report stop a session from ending" (
   (rotation, first, last) = timed
   first_ended = 1 + Int(first) % rotation
   last_ended = first_ended + Int(last) % (rotation - first_ended + 1)
-  format = Format { cylinders: 2, heads: 2, sector_size: 1, layout: [3, 1, 2], skew: 1 }
+  format = Format(2, 2, Zone { sector_size: 1, layout: [3, 1, 2], skew: 1 })
   image = Image.of(format, List.filled(12, u8(0))) else panic("it fits")
   var session = Session(image, buffers, Spin { first_ended, last_ended, rotation }), now = rotation
 

@@ -1,6 +1,6 @@
 // Estimates how fast the disk turns and where it has turned to, from when the caller's jobs finish.
 import ./caller_clock { Spin }
-import ./format { Address, Format }
+import ./format { Address, Zone }
 import ./pass { Report }
 import ./samples { Samples }
 import ./timing { Rotation, Target }
@@ -11,7 +11,7 @@ const max_counted_turns = 8
 const parts_per_turn = 1_000_000
 
 pub type Spindle {
-  format: Format,
+  zone: Zone,
   spin: Spin,
   pub readonly rotation: Rotation,
   pub readonly now: Int,  // when the last pass ended
@@ -21,8 +21,8 @@ pub type Spindle {
   turned: Int = parts_per_turn,  // so far, counting the revolution that the caller timed
 }
 
-pub fn Spindle.new(take format: Format, spin: Spin) -> Spindle {
-  Spindle { format, spin, rotation: spin.rotation, now: spin.rotation, track_start: spin.rotation }
+pub fn Spindle.new(take zone: Zone, spin: Spin) -> Spindle {
+  Spindle { zone, spin, rotation: spin.rotation, now: spin.rotation, track_start: spin.rotation }
 }
 
 // The revolutions used so far, with a part of one counted as whole.
@@ -41,9 +41,9 @@ pub fn Spindle.target(self, address: Address) -> Target {
 // From the start of a track to the start of the sector. Sectors are evenly spaced, but there's
 // usually a longer gap after the last, so they can't be taken to share a revolution equally.
 fn Spindle.offset(self, address: Address) -> Size {
-  place = @format.place(address)
+  place = @zone.place(address)
   if place == 0 { return 0 }
-  @at_current_speed((@spin.last_ended - @spin.first_ended) * place / (@format.layout.size - 1))
+  @at_current_speed((@spin.last_ended - @spin.first_ended) * place / (@zone.layout.size - 1))
 }
 
 fn Spindle.at_current_speed(self, timed: Size) -> Size { timed * @rotation / @spin.rotation }

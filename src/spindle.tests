@@ -3,8 +3,8 @@ import ./pass { Outcome, Times }
 
 // The sectors begin 0, 60 and 120 ms into a revolution of 200 ms, and take 50 ms each.
 fn new_spindle() -> Spindle {
-  format = Format { cylinders: 2, heads: 1, sector_size: 1, layout: [1, 3, 2], skew: 1 }
-  Spindle(format, Spin { first_ended: 50_000, last_ended: 170_000, rotation: 200_000 })
+  zone = Zone { sector_size: 1, layout: [1, 3, 2], skew: 1 }
+  Spindle(zone, Spin { first_ended: 50_000, last_ended: 170_000, rotation: 200_000 })
 }
 
 fn at(sector: Sector, cylinder: Int = 0) -> Address {

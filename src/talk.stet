@@ -4,7 +4,7 @@ import net
 import tasks
 import server/listener
 import ./caller_clock { CallerClock, ImpossibleTimes }
-import ./format { Address, Track }
+import ./format { Address, Track, first_track }
 import ./image { Image }
 import ./pass { Kind, Report, UnexpectedReport }
 import ./protocol { BadLine, Request }
@@ -92,7 +92,7 @@ fn write_disk(edit connection: listener.Connection, images: Path) {
   claim before send_job(_, _) {
     last protocol.parse_request returned request
       and send_job.calls.size
-        < 16 * request.format.cylinders * request.format.heads * request.format.layout.size
+        < 16 * request.format.cylinders * request.format.heads * request.format.zone.layout.size
   }
 
   // Nor does any one sector get more. Its writes are all the same job, since they have its bytes.
@@ -125,7 +125,7 @@ spec fn is_disk_confirmed(image: Image) -> Bool {
 }
 
 spec fn is_track_confirmed(image: Image, track: Track) -> Bool {
-  every sector in image.format.layout {
+  every sector in image.format.zone.layout {
     any read_report(_, _) returned report {
       report.address == Address { track, sector } and confirms(image, report)
     }
@@ -145,7 +145,7 @@ fn run_jobs(
   edit session: Session,
   edit clock: CallerClock,
 ) -> Ending {
-  proved require session.pass.sent == 0 and session.pass.track == Track { cylinder: 0, head: 0 }
+  proved require session.pass.sent == 0 and session.pass.track == first_track
   proved require session.is_starting_track()
 
   // The server only waits when the caller owes it a report.
