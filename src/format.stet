@@ -24,6 +24,8 @@ fn is_consecutive(sectors: [Sector]) -> Bool {
 pub data Track { cylinder: Int, head: Int }
 pub data Address { track: Track, sector: Sector }
 
+Track is Ordered  // as tracks are written
+
 pub const first_track = Track { cylinder: 0, head: 0 }
 
 // A run of tracks that are all alike, apart from their skew.
@@ -43,16 +45,35 @@ pub fn Zone.place(self, address: Address) -> Int {
   (unskewed + cylinders * @skew + heads * @side_skew).floor_mod(@layout.size)
 }
 
+// A zone runs up to the next one's first track, and the last runs to the end of the disk.
 pub type Format {
   pub readonly cylinders: Cylinders,
   pub readonly heads: Heads,
-  pub readonly zone: Zone,
+  pub readonly zones: List<Zone>,
 }
+  claim @zones.size >= 1 and @zones[0].first == first_track
+  claim every i in 1..@zones.size { @zones[i - 1].first < @zones[i].first }
+  claim every zone in @zones {
+    0 <= zone.first.cylinder < @cylinders and 0 <= zone.first.head < @heads
+  }
 
+pub data ZoneOutOfPlace {}
+
+// A disk of one zone.
 pub fn Format.new(cylinders: Cylinders, heads: Heads, take zone: Zone) -> Format {
   require zone.first == first_track
 
-  Format { cylinders, heads, zone }
+  Format { cylinders, heads, zones: [zone] }
+}
+
+pub fn Format.add_zone(edit self, take zone: Zone) fails ZoneOutOfPlace {
+  latest = @zones[@zones.size - 1]
+  if not @has_track(zone.first) or zone.first <= latest.first { fail ZoneOutOfPlace {} }
+  @zones.push(zone)
+}
+
+pub fn Format.zone_of(self, track: Track) -> read Zone {
+  @zones.last_where(zone => zone.first <= track) else panic("the track is on the disk")
 }
 
 pub fn Format.has_track(self, track: Track) -> Bool {
@@ -60,7 +81,7 @@ pub fn Format.has_track(self, track: Track) -> Bool {
 }
 
 pub fn Format.has(self, address: Address) -> Bool {
-  @has_track(address.track) and @zone.layout.has(address.sector)
+  @has_track(address.track) and @zone_of(address.track).layout.has(address.sector)
 }
 
 pub spec fn Format.track_number(self, track: Track) -> Int { track.cylinder * @heads + track.head }
@@ -79,5 +100,35 @@ pub fn Format.track_after(self, track: Track) -> Track? {
   none
 }
 
+// Where each track begins in an image, and last of all where the image ends.
+pub fn Format.track_starts(self) -> List<Int> {
+  var starts: List<Int> = [0]
+  for number in 0..@cylinders * @heads {
+    zone = @zone_of(Track { cylinder: number / @heads, head: number % @heads })
+    starts.push(starts[number] + zone.layout.size * zone.sector_size)
+  }
+
+  starts
+}
+
 // The size of the disk's contents, in bytes.
-pub fn Format.capacity(self) -> Int { @cylinders * @heads * @zone.layout.size * @zone.sector_size }
+pub fn Format.capacity(self) -> Int { @track_starts()[@cylinders * @heads] }
+
+pub spec fn Format.zone_at(self, number: Int) -> Zone {
+  @zone_of(Track { cylinder: number / @heads, head: number % @heads })
+}
+
+// How many sectors there are on the first `tracks` tracks.
+pub spec fn Format.sectors_on(self, tracks: Int) -> Int {
+  if tracks <= 0 { return 0 }
+  @sectors_on(tracks - 1) + @zone_at(tracks - 1).layout.size
+}
+
+pub spec fn Format.sector_count(self) -> Int { @sectors_on(@cylinders * @heads) }
+
+// How many bytes there are on the first `tracks` tracks.
+pub spec fn Format.bytes_on(self, tracks: Int) -> Int {
+  if tracks <= 0 { return 0 }
+  zone = @zone_at(tracks - 1)
+  @bytes_on(tracks - 1) + zone.layout.size * zone.sector_size
+}

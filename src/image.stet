@@ -1,8 +1,12 @@
 // A disk's contents, and which of their bytes belong in which sector.
 import ./format { Address, Format, Sector }
 
-pub type Image { pub readonly format: Format, pub readonly bytes: List<u8> }
-  claim @bytes.size == @format.capacity()
+pub type Image {
+  pub readonly format: Format,
+  pub readonly bytes: List<u8>,
+  track_starts: List<Int>,
+}
+  claim @bytes.size == @format.capacity() and @track_starts == @format.track_starts()
 
 // Returns none unless the bytes fill the disk exactly.
 pub fn Image.of(take format: Format, take bytes: List<u8>) -> Image? {
@@ -10,35 +14,44 @@ pub fn Image.of(take format: Format, take bytes: List<u8>) -> Image? {
   claim if result is some(image) { image.format == format and image.bytes == bytes }
 
   if bytes.size != format.capacity() { return none }
-  Image { format, bytes }
+  track_starts = format.track_starts()
+  Image { format, bytes, track_starts }
 }
 
-// How many sectors come before this one in an image: those of the earlier cylinders, those under
-// the earlier heads, and those with lower numbers. Where they lie on the track plays no part.
-pub spec fn position(format: Format, address: Address) -> Int {
-  format.track_number(address.track) * format.zone.layout.size
-    + address.sector
-    - (format.zone.layout.min() else 0)
+// How many bytes come before this sector's in an image: those of the earlier cylinders, those under
+// the earlier heads, and those of sectors with lower numbers. Where they lie on the track plays no
+// part.
+pub spec fn offset(format: Format, address: Address) -> Int {
+  zone = format.zone_of(address.track)
+  format.bytes_on(format.track_number(address.track))
+    + (address.sector - (zone.layout.min() else 0)) * zone.sector_size
 }
 
 // True if `bytes` are just those that the image has for the sector at `address`.
 pub spec fn Image.holds(self, address: Address, bytes: [u8]) -> Bool {
-  bytes.size == @format.zone.sector_size
-    and appears_at(@bytes, bytes, position(@format, address) * @format.zone.sector_size)
+  bytes.size == @format.zone_of(address.track).sector_size
+    and appears_at(@bytes, bytes, offset(@format, address))
 }
 
 pub fn Image.sector(self, address: Address) -> [u8] {
   require @format.has(address)
   claim @holds(address, result)
 
-  first: Sector = @format.zone.layout.min() else panic("a track has sectors")
+  zone = @format.zone_of(address.track)
+  first: Sector = zone.layout.min() else panic("a track has sectors")
   track = address.track.cylinder * @format.heads + address.track.head
-  start = (track * @format.zone.layout.size + address.sector - first) * @format.zone.sector_size
-  @bytes[start..start + @format.zone.sector_size]
+  start = @track_starts[track] + (address.sector - first) * zone.sector_size
+  @bytes[start..start + zone.sector_size]
+}
+
+// True if the image's byte at `at` is one of this sector's.
+pub spec fn owns(format: Format, address: Address, at: Int) -> Bool {
+  format.has(address)
+    and 0 <= at - offset(format, address) < format.zone_of(address.track).sector_size
 }
 
 // Two sectors of a disk never get the same part of its image.
-pub proof fn sectors_never_overlap(format: Format, a: Address, b: Address) {
-  require format.has(a), format.has(b), a != b
-  claim position(format, a) != position(format, b)
+pub proof fn sectors_never_overlap(format: Format, a: Address, b: Address, at: Int) {
+  require owns(format, a, at), owns(format, b, at)
+  claim a == b
 }

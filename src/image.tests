@@ -13,3 +13,15 @@ test "an image goes by cylinder, head and sector number, however the tracks are 
   expect sector_text(image, 1, 0, 6) == "hH"
   expect sector_text(image, 1, 1, 7) == "lL"
 }
+
+test "each track takes just the bytes of its own sectors" {
+  var format = Format(2, 2, Zone { sector_size: 1, layout: [2, 1] })
+  format.add_zone(Zone { first: Track { cylinder: 0, head: 1 }, sector_size: 3, layout: [9] })
+  format.add_zone(Zone { first: Track { cylinder: 1, head: 1 }, sector_size: 2, layout: [1, 0] })
+  image = Image.of(format, copy "abcccdddeeff".bytes) else panic("it fits")
+  expect sector_text(image, 0, 0, 2) == "b"
+  expect sector_text(image, 0, 1, 9) == "ccc"
+  expect sector_text(image, 1, 0, 9) == "ddd"
+  expect sector_text(image, 1, 1, 0) == "ee"
+  expect sector_text(image, 1, 1, 1) == "ff"
+}

@@ -44,7 +44,7 @@ pub fn parse_request(line: [u8]) -> Request fails BadLine {
       and gives(text, "buffers=", result.buffers)
       and gives(text, "cylinders=", result.format.cylinders)
       and gives(text, "heads=", result.format.heads)
-      and gives(text, "size=", result.format.zone.sector_size)
+      and gives(text, "size=", result.format.zones[0].sector_size)
   }
 
   text = line.utf8() else fail :expected("DISK")

@@ -50,7 +50,7 @@ test "an image's name can't change the request" {
 }
 
 test "a disk has no skew unless the request gives one" {
-  zone = parse_request("DISK {fields} image=a.img").format.zone
+  zone = parse_request("DISK {fields} image=a.img").format.zones[0]
   expect zone.skew == 0 and zone.side_skew == 0
 }
 
@@ -61,7 +61,7 @@ test "a track's sector numbers have no gap and no repeat" {
 
 test "a track has at most 64 sectors" {
   numbers = List.filled_by(65, i => "{i}")
-  expect parse_with("1,3,2", numbers[..64].join(",")).format.zone.layout.size == 64
+  expect parse_with("1,3,2", numbers[..64].join(",")).format.zones[0].layout.size == 64
   expect parse_with("1,3,2", numbers.join(",")) fails :invalid("sectors")
 }
 

@@ -6,7 +6,7 @@
 import crc
 import ./caller_clock { Spin }
 import ./distinct { has_no_repeat }
-import ./format { Address, Sector, Track, first_track }
+import ./format { Address, Layout, Sector, Track, first_track }
 import ./image { Image }
 import ./pass { Buffers, Kind, Pass, Report, UnexpectedReport }
 import ./planner { Planner }
@@ -49,21 +49,25 @@ pub type Session {
   claim 0 <= @rounds <= max_rounds and (@rounds == 0) == (@pass.kind is :write)
   claim @pass.buffers == @planner.buffers
   claim @image.format.has_track(@pass.track)
-  claim 1 <= @pass.order.size <= @image.format.zone.layout.size
+  claim 1 <= @pass.order.size <= @image.format.zone_of(@pass.track).layout.size
   claim if @rounds <= 1 { @earlier_reads.is_empty() }
-  claim every sector in @pass.order { @image.format.zone.layout.has(sector) }
+  claim every sector in @pass.order { @image.format.zone_of(@pass.track).layout.has(sector) }
   claim has_no_repeat(@pass.order)
   claim every seen in @earlier_reads {
     seen.address.track == @pass.track and @image.format.has(seen.address)
   }
 
   // An attempt's first round reads the whole track.
-  claim if @rounds == 1 { is_permutation(@pass.order, @image.format.zone.layout) }
-  claim if @rounds > 1 { begins_with_each(@earlier_reads, @image.format.zone.layout) }
+  claim if @rounds == 1 {
+    is_permutation(@pass.order, @image.format.zone_of(@pass.track).layout)
+  }
+  claim if @rounds > 1 {
+    begins_with_each(@earlier_reads, @image.format.zone_of(@pass.track).layout)
+  }
 
   // A sector that's been missed in every round so far is in this one too, unless its write failed.
   claim if @rounds >= 1 {
-    every sector in @image.format.zone.layout {
+    every sector in @image.format.zone_of(@pass.track).layout {
       @failed_writes.has(sector)
         or was_found(@earlier_reads, sector)
         or (@pass.order.has(sector) and misses(@earlier_reads, sector) >= @rounds - 1)
@@ -88,6 +92,9 @@ spec fn misses(reports: [Report], sector: Sector) -> Int {
   reports.count(seen => seen.address.sector == sector and seen.outcome is :failed)
 }
 
+// The sectors of the track that's under way.
+pub fn Session.layout(self) -> read Layout { @image.format.zone_of(@pass.track).layout }
+
 // The reads that have been reported in this attempt.
 pub spec fn Session.reads(self) -> [Report] {
   opaque
@@ -104,10 +111,12 @@ pub spec fn Session.reports_left(self) -> Int {
   claim result >= @pass.order.size - @pass.reports.size
 
   format = @image.format
-  later_tracks = format.cylinders * format.heads - 1 - format.track_number(@pass.track)
-  later_attempts = later_tracks * max_attempts + max_attempts - @attempts
-  later_passes = (1 + max_rounds) * later_attempts + max_rounds - @rounds
-  later_passes * format.zone.layout.size + @pass.order.size - @pass.reports.size
+  later_sectors = format.sector_count() - format.sectors_on(format.track_number(@pass.track) + 1)
+  later_passes = (1 + max_rounds) * (max_attempts - @attempts) + max_rounds - @rounds
+  (1 + max_rounds) * max_attempts * later_sectors
+    + later_passes * @layout().size
+    + @pass.order.size
+    - @pass.reports.size
 }
 
 // The most passes of a kind that can still follow this one on a track.
@@ -135,18 +144,18 @@ pub spec fn Session.jobs_left(self, kind: Kind, address: Address) -> Int {
 
 // True if the pass is the first attempt at its track, which writes all of it.
 pub spec fn Session.is_starting_track(self) -> Bool {
-  @attempts == 1 and @pass.kind is :write and is_permutation(@pass.order, @image.format.zone.layout)
+  @attempts == 1 and @pass.kind is :write and is_permutation(@pass.order, @layout())
 }
 
 pub fn Session.new(take image: Image, buffers: Buffers, spin: Spin) -> Session {
   claim result.pass.track == first_track and result.is_starting_track()
   claim result.image == image and result.pass.buffers == buffers
-  claim result.reports_left()
-    == 16 * image.format.cylinders * image.format.heads * image.format.zone.layout.size
+  claim result.reports_left() == 16 * image.format.sector_count()
 
-  planner = Planner(image.format.zone, buffers, spin)
-  pass = planner.plan(:write, first_track, image.format.zone.layout)
-  proof distinct.reordered(image.format.zone.layout, pass.order)
+  zone = image.format.zones[0]
+  planner = Planner(zone, buffers, spin)
+  pass = planner.plan(:write, first_track, zone.layout)
+  proof distinct.reordered(zone.layout, pass.order)
   Session { image, pass, planner }
 }
 
@@ -205,7 +214,7 @@ pub fn Session.accept(edit self, report: Report) -> Ending? fails UnexpectedRepo
 
   // The writes that are remembered as failed are just those that failed in this attempt.
   claim if succeeds and old @pass.kind is :write and @pass.kind is :verify {
-    every sector in @image.format.zone.layout {
+    every sector in @layout() {
       @failed_writes.has(sector) == any job in old @pass.reports + [report] {
         job.address.sector == sector and job.outcome is :failed
       }
@@ -223,7 +232,7 @@ pub fn Session.accept(edit self, report: Report) -> Ending? fails UnexpectedRepo
 
   // A track is only left behind once its last attempt has read every sector back correctly.
   claim if @pass.track != old @pass.track or (succeeds and result is some(:done)) {
-    old @pass.kind is :verify and every sector in @image.format.zone.layout {
+    old @pass.kind is :verify and every sector in old @layout() {
       any seen in old @reads() + [report] {
         seen.address == Address { track: old @pass.track, sector } and confirms(@image, seen)
       }
@@ -277,9 +286,9 @@ pub fn Session.accept(edit self, report: Report) -> Ending? fails UnexpectedRepo
       }
 
       @rounds = 1
-      @pass = @planner.plan(:verify, @pass.track, @image.format.zone.layout)
-      proof distinct.of_layout(@image.format.zone.layout)
-      proof distinct.reordered(@image.format.zone.layout, @pass.order)
+      @pass = @planner.plan(:verify, @pass.track, @layout())
+      proof distinct.of_layout(@layout())
+      proof distinct.reordered(@layout(), @pass.order)
       none
     }
     :verify => @end_round()
@@ -317,7 +326,7 @@ fn Session.end_round(edit self) -> Ending? {
   }
 
   claim if @pass.track != old @pass.track or result is some(:done) {
-    every sector in @image.format.zone.layout { not (old self).doubts(sector) }
+    every sector in old @layout() { not (old self).doubts(sector) }
   }
 
   claim match result {
@@ -335,7 +344,7 @@ fn Session.end_round(edit self) -> Ending? {
     report.outcome is :failed and not @failed_writes.has(report.address.sector)
   })
 
-  prove begins_with_each(@earlier_reads + @pass.reports, @image.format.zone.layout)
+  prove begins_with_each(@earlier_reads + @pass.reports, @layout())
 
   // Each sector in this round was either found, or missed once more.
   prove every seen in @pass.reports {
@@ -359,11 +368,11 @@ fn Session.end_round(edit self) -> Ending? {
   }
 
   spec reads = @earlier_reads + @pass.reports
-  prove every sector in @image.format.zone.layout {
+  prove every sector in @layout() {
     misses(reads, sector) == misses(@earlier_reads, sector) + misses(@pass.reports, sector)
   }
 
-  prove every sector in @image.format.zone.layout {
+  prove every sector in @layout() {
     @failed_writes.has(sector)
       or was_found(reads, sector)
       or (missed.has(sector) and misses(reads, sector) >= @rounds)
@@ -385,9 +394,7 @@ spec fn Session.doubts(self, sector: Sector) -> Bool {
     or not @reads().any(seen => seen.address == address and confirms(@image, seen))
 }
 
-spec fn Session.in_doubt(self) -> [Sector] {
-  @image.format.zone.layout.filter(sector => @doubts(sector))
-}
+spec fn Session.in_doubt(self) -> [Sector] { @layout().filter(sector => @doubts(sector)) }
 
 // True if, in this attempt, the sector's write failed, it gave a wrong checksum, or it was missed
 // three times and never found.
@@ -417,8 +424,8 @@ spec fn Session.is_attempt_after(self, earlier: Session) -> Bool {
 
 fn Session.end_attempt(edit self) -> Ending? {
   proved require @pass.kind is :verify and @pass.is_complete()
-  proved require begins_with_each(@earlier_reads + @pass.reports, @image.format.zone.layout)
-  proved require every sector in @image.format.zone.layout {
+  proved require begins_with_each(@earlier_reads + @pass.reports, @layout())
+  proved require every sector in @layout() {
     @failed_writes.has(sector) or was_found(@reads(), sector) or misses(@reads(), sector) >= 3
   }
 
@@ -441,14 +448,14 @@ fn Session.end_attempt(edit self) -> Ending? {
   }
 
   claim if @pass.track != old @pass.track or result is some(:done) {
-    every sector in @image.format.zone.layout { not (old self).doubts(sector) }
+    every sector in old @layout() { not (old self).doubts(sector) }
   }
 
   // Nothing else changes unless an attempt begins, on the next track or as one more at this one.
   claim if result is none { @is_attempt_after(old self) } else { identical(self, old self) }
 
   reads = @earlier_reads + @pass.reports
-  first_round = reads[..@image.format.zone.layout.size].map(report => report.address.sector)
+  first_round = reads[..@layout().size].map(report => report.address.sector)
   sound = sectors_where(reads, report => @is_sound(report))
   bad_sectors = first_round.filter(sector => not sound.has(sector))
 
@@ -464,17 +471,17 @@ fn Session.end_attempt(edit self) -> Ending? {
 
   prove every sector in first_round { sound.has(sector) == not @doubts(sector) }
   proof filter_same(first_round, sector => not sound.has(sector), sector => @doubts(sector))
-  proof permutation_filter(first_round, @image.format.zone.layout, sector => @doubts(sector))
+  proof permutation_filter(first_round, @layout(), sector => @doubts(sector))
   prove is_permutation(bad_sectors, @in_doubt())
-  prove every sector in bad_sectors { @image.format.zone.layout.has(sector) and @doubts(sector) }
+  prove every sector in bad_sectors { @layout().has(sector) and @doubts(sector) }
   prove every sector in bad_sectors { @has_shown_fault(sector) }
 
-  proof distinct.of_layout(@image.format.zone.layout)
-  proof distinct.reordered(@image.format.zone.layout, first_round)
+  proof distinct.of_layout(@layout())
+  proof distinct.reordered(@layout(), first_round)
   proof distinct.filtered(first_round, sector => not sound.has(sector))
   if bad_sectors.is_empty() {
     track = @image.format.track_after(@pass.track) else return :done
-    @begin_attempt(1, track, @image.format.zone.layout)
+    @begin_attempt(1, track, @image.format.zone_of(track).layout)
     return none
   }
 
@@ -487,8 +494,8 @@ fn Session.end_attempt(edit self) -> Ending? {
 // A write can damage any sector on its track, so the reads from before it count for nothing.
 fn Session.begin_attempt(edit self, attempt: Int, track: Track, sectors: [Sector]) {
   proved require 1 <= attempt <= max_attempts and @image.format.has_track(track)
-  proved require 1 <= sectors.size <= @image.format.zone.layout.size
-  proved require every sector in sectors { @image.format.zone.layout.has(sector) }
+  proved require 1 <= sectors.size <= @image.format.zone_of(track).layout.size
+  proved require every sector in sectors { @image.format.zone_of(track).layout.has(sector) }
   proved require has_no_repeat(sectors)
 
   @attempts = attempt

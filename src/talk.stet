@@ -91,8 +91,7 @@ fn write_disk(edit connection: listener.Connection, images: Path) {
   // However badly it goes, there are no more jobs than four writes and twelve reads of the disk.
   claim before send_job(_, _) {
     last protocol.parse_request returned request
-      and send_job.calls.size
-        < 16 * request.format.cylinders * request.format.heads * request.format.zone.layout.size
+      and send_job.calls.size < 16 * request.format.sector_count()
   }
 
   // Nor does any one sector get more. Its writes are all the same job, since they have its bytes.
@@ -125,7 +124,7 @@ spec fn is_disk_confirmed(image: Image) -> Bool {
 }
 
 spec fn is_track_confirmed(image: Image, track: Track) -> Bool {
-  every sector in image.format.zone.layout {
+  every sector in image.format.zone_of(track).layout {
     any read_report(_, _) returned report {
       report.address == Address { track, sector } and confirms(image, report)
     }
