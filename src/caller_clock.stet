@@ -1,10 +1,11 @@
 // Turns readings of the caller's clock, a 32-bit count of microseconds that wraps every 71 minutes,
-// into times that only go forward. Time 0 is the start of the revolution that the caller timed.
+// into times that only go forward. Time 0 is the start of the first timed revolution.
 import ./pass { Times }
 import ./timing { Rotation }
 
-// One revolution of the first track, from when its first sector begins until it begins again.
-pub data Spin { first_ended: Int, last_ended: Int, rotation: Rotation }
+// One revolution of a zone's first track, from when its first sector begins until it begins again.
+// The other times count from `began`.
+pub data Spin { began: Int = 0, first_ended: Int, last_ended: Int, rotation: Rotation }
   where 0 < first_ended <= last_ended <= rotation
 
 // The time between ticks of the caller's clock, as far as these readings show, up to a millisecond.
@@ -15,14 +16,24 @@ pub data ImpossibleTimes {}
 pub type CallerClock { zero: u32, latest: Times }
 
 pub fn CallerClock.start(readings: [u32; 4]) -> (CallerClock, Spin) fails ImpossibleTimes {
-  zero = readings[0]
-  first_ended = Int(readings[1] -% zero)
-  last_ended = Int(readings[2] -% zero)
-  rotation = Rotation.of(Int(readings[3] -% zero)) else fail ImpossibleTimes {}
+  var clock = CallerClock { zero: readings[0], latest: Times { arrived: 0, ready: 0, finished: 0 } }
+  spin = clock.spin_times(readings)
+  (clock, spin)
+}
+
+// A revolution can't have begun before the last job finished, and no job can arrive during it.
+pub fn CallerClock.spin_times(edit self, readings: [u32; 4]) -> Spin fails ImpossibleTimes {
+  claim if succeeds { result.began >= old @latest.finished }
+
+  began = @time_after(@latest.finished, readings[0])
+  first_ended = Int(readings[1] -% readings[0])
+  last_ended = Int(readings[2] -% readings[0])
+  rotation = Rotation.of(Int(readings[3] -% readings[0])) else fail ImpossibleTimes {}
   if not (0 < first_ended <= last_ended <= rotation) { fail ImpossibleTimes {} }
 
-  latest = Times { arrived: rotation, ready: rotation, finished: rotation }
-  (CallerClock { zero, latest }, Spin { first_ended, last_ended, rotation })
+  ended = began + rotation
+  @latest = Times { arrived: ended, ready: ended, finished: ended }
+  Spin { began, first_ended, last_ended, rotation }
 }
 
 // Jobs arrive in order and are done in order, but one may arrive while another is being done.

@@ -1,3 +1,5 @@
+import arrays
+
 fn started_at(zero: u32) -> (CallerClock, Spin) {
   CallerClock.start([zero, zero +% 18_000, zero +% 190_000, zero +% 200_000])
 }
@@ -33,3 +35,21 @@ expect CallerClock.start([0, 18_000, 190_000, 10_000_001]) fails ImpossibleTimes
 
 expect started_at(77).1.tick() == 1000
 expect Spin { first_ended: 18_004, last_ended: 190_000, rotation: 200_000 }.tick() == 4
+
+test "a further revolution is timed on the same clock, between two jobs" (zero: u32) {
+  var clock = started_at(zero).0
+  _ = clock.job_times([zero +% 210_000, zero +% 220_000, zero +% 300_000])
+  began = each(299_999, 300_000, 350_000)
+  readings = arrays.map([0, 40_000, 90_000, 100_000], time => zero +% u32(began + time))
+  if began < 300_000 {
+    expect clock.spin_times(readings) fails ImpossibleTimes {}
+    return
+  }
+
+  expect clock.spin_times(readings)
+    == Spin { began, first_ended: 40_000, last_ended: 90_000, rotation: 100_000 }
+
+  ended = readings[3]
+  expect clock.job_times([ended -% 1, ended, ended]) fails ImpossibleTimes {}
+  expect clock.job_times([ended, ended, ended]).arrived == began + 100_000
+}

@@ -1,6 +1,6 @@
 // Estimates how long jobs take to cross the link, and how long the caller takes to get ready for
 // them. A delay that hasn't been measured yet is taken to be 0, which at worst slows one track.
-import ./format { Track }
+import ./format { Track, first_track }
 import ./lag { Lag }
 import ./pass { Buffers, Kind, Pass, Report }
 import ./samples { Samples }
@@ -29,10 +29,12 @@ pub type Delays {
   steps: Samples = Samples(),         // to the next cylinder
   side_changes: Samples = Samples(),  // to the other head
   lag: Lag,
-  head_at: Track = Track { cylinder: 0, head: 0 },
+  head_at: Track,
 }
 
-pub fn Delays.new(tick: Size = 0) -> Delays { Delays { lag: Lag(tick) } }
+pub fn Delays.new(tick: Size = 0, head_at: Track = first_track) -> Delays {
+  Delays { lag: Lag(tick), head_at }
+}
 
 // The timing model for `kind` of pass over `track`, if it's the next pass.
 pub fn Delays.timing(

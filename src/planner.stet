@@ -10,8 +10,18 @@ import ./timing { Target, Timing, finish }
 pub type Planner { pub readonly buffers: Buffers, spindle: Spindle, delays: Delays }
 
 pub fn Planner.new(take zone: Zone, buffers: Buffers, spin: Spin) -> Planner {
-  Planner { buffers, spindle: Spindle(zone, spin), delays: Delays(spin.tick()) }
+  delays = Delays(spin.tick(), zone.first)
+  Planner { buffers, spindle: Spindle(zone, spin), delays }
 }
+
+// The delays depend on the sectors' size and the drive's speed, so each zone measures its own.
+pub fn Planner.begin_zone(edit self, take zone: Zone, spin: Spin) {
+  @delays = Delays(spin.tick(), zone.first)
+  @spindle.begin_zone(zone, spin)
+}
+
+// The zone that was last timed.
+pub spec fn Planner.zone(self) -> Zone { @spindle.zone }
 
 pub fn Planner.revolutions(self) -> Int { @spindle.revolutions() }
 

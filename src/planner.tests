@@ -38,3 +38,19 @@ test "a pass allows for just the head movement that its track needs" {
   (cylinder, head, order) = each((1, 0, [1, 2, 3, 4]), (1, 1, [2, 3, 4, 1]), (2, 0, [4, 1, 2, 3]))
   expect planner.plan(:write, Track { cylinder, head }, zone.layout).order == order
 }
+
+// The first zone has shown long moves, but the head is already on the track that was timed.
+test "a further zone is planned as a disk of its own" {
+  zone = Zone { sector_size: 1, layout: [1, 2, 3, 4] }
+  spin = Spin { first_ended: 40_000, last_ended: 190_000, rotation: 200_000 }
+  var planner = Planner(zone, 4, spin)
+  planner.learn_travel(Track { cylinder: 1, head: 0 }, travel: 110_000, finished: 390_000)
+
+  first = Track { cylinder: 2, head: 0 }
+  planner.begin_zone(Zone { ..zone, first }, Spin { ..spin, began: 400_000 })
+  expect planner.plan(:write, first, zone.layout).order == [2, 3, 4, 1]
+  planner.learn_travel(first, travel: 60_000, finished: 790_000)
+
+  // The sectors now come in 10, 60, 110 and 160 ms. Those 60 ms were a setup, and not a step.
+  expect planner.plan(:write, Track { cylinder: 3, head: 0 }, zone.layout).order == [1, 3, 2, 4]
+}

@@ -11,18 +11,30 @@ const max_counted_turns = 8
 const parts_per_turn = 1_000_000
 
 pub type Spindle {
-  zone: Zone,
+  pub readonly zone: Zone,
   spin: Spin,
   pub readonly rotation: Rotation,
   pub readonly now: Int,  // when the last pass ended
   rotations: Samples = Samples(),
   track_start: Int,              // a recent time at which the start of a track passed the head
   sightings: List<Report> = [],  // the last pass's jobs that found their sectors
-  turned: Int = parts_per_turn,  // so far, counting the revolution that the caller timed
+  turned: Int = parts_per_turn,  // so far on the whole disk, counting the timed revolutions
 }
 
 pub fn Spindle.new(take zone: Zone, spin: Spin) -> Spindle {
-  Spindle { zone, spin, rotation: spin.rotation, now: spin.rotation, track_start: spin.rotation }
+  now = spin.began + spin.rotation
+  Spindle { zone, spin, rotation: spin.rotation, now, track_start: now }
+}
+
+// Only the revolutions carry over. The old speed counts until the new zone's timed one began.
+pub fn Spindle.begin_zone(edit self, take zone: Zone, spin: Spin) {
+  earlier = @turned_by(spin.began)
+  self = Spindle(zone, spin)
+  @turned += earlier
+}
+
+fn Spindle.turned_by(self, time: Int) -> Int {
+  @turned + (time - @now) * parts_per_turn / @rotation
 }
 
 // The revolutions used so far, with a part of one counted as whole.
@@ -65,7 +77,7 @@ pub fn Spindle.learn(edit self, reports: [Report]) {
 
   @sightings = sightings
   end = reports[reports.size - 1].times.finished
-  @turned += (end - @now) * parts_per_turn / @rotation
+  @turned = @turned_by(end)
   @now = end
 }
 

@@ -60,3 +60,31 @@ test "revolutions are counted from the timed one, and rounded up only at the end
   spindle.learn([ended(1, 450_000)])
   expect spindle.revolutions() == 3
 }
+
+// Its sectors begin 0 and 50 ms into a revolution of 100 ms, and take 40 ms each.
+fn Spindle.begin_faster_zone(edit self, began: Int) {
+  zone = Zone { first: Track { cylinder: 1, head: 0 }, sector_size: 1, layout: [2, 1], skew: 1 }
+  @begin_zone(zone, Spin { began, first_ended: 40_000, last_ended: 90_000, rotation: 100_000 })
+}
+
+test "a further zone's sectors are placed by its own timed revolution" {
+  var spindle = new_spindle()
+  spindle.learn([ended(1, 250_000)])
+  spindle.learn([ended(1, 450_000)])
+  spindle.begin_faster_zone(began: 512_345)
+  expect spindle.now == 612_345 and spindle.sector_time() == 40_000
+  expect spindle.target(at(1, cylinder: 1)).comes_at == 50_000
+  expect spindle.target(at(1, cylinder: 2)).comes_at == 0
+  spindle.learn([Report { ..ended(2, 752_345), address: at(2, cylinder: 1) }])
+  expect spindle.rotation == 100_000
+}
+
+// That's 2.5 revolutions at the first speed, and 1.5 or a little more at the second.
+test "each zone's speed counts until the next one's timed revolution, and is rounded up once" {
+  (finished, revolutions) = each((650_000, 4), (650_001, 5))
+  var spindle = new_spindle()
+  spindle.learn([ended(1, 250_000)])
+  spindle.begin_faster_zone(began: 500_000)
+  spindle.learn([Report { ..ended(1, finished), address: at(1, cylinder: 1) }])
+  expect spindle.revolutions() == revolutions
+}
