@@ -1,5 +1,5 @@
 // The lines that a caller and the server exchange. README.md describes them.
-import ./caller_clock { CallerClock, ImpossibleTimes, Spin }
+import ./caller_clock { CallerClock, ImpossibleTimes }
 import ./format {
   Address, Cylinders, Format, Heads, Layout, Sector, SectorSize, Skew, Track, Zone, first_track,
 }
@@ -112,18 +112,16 @@ fn parse_layout(list: Str) -> Layout? {
   Layout.of(sectors)
 }
 
-pub const spin_line = "SPIN\n"
+// A further zone is named by its first track.
+pub fn spin_line(track: Track) -> Text {
+  if track == first_track { "SPIN\n" } else { "SPIN {track.cylinder} {track.head}\n" }
+}
 
-pub fn parse_spin(line: [u8]) -> (CallerClock, Spin) fails BadLine | ImpossibleTimes {
+pub fn parse_spin(line: [u8]) -> [u32; 4] fails BadLine {
   [name, began, first_ended, last_ended, began_again] =
-    line.words().list()[..] else fail BadLine.expected("SPUN")
-  if name != "SPUN".bytes { fail BadLine.expected("SPUN") }
-  CallerClock.start([
-    reading(began),
-    reading(first_ended),
-    reading(last_ended),
-    reading(began_again),
-  ])
+    line.words().list()[..] else fail :expected("SPUN")
+  if name != "SPUN".bytes { fail :expected("SPUN") }
+  [reading(began), reading(first_ended), reading(last_ended), reading(began_again)]
 }
 
 // True if a line of these words has the report's outcome and address.

@@ -83,7 +83,7 @@ test "no line makes the request's parser panic" (line: List<u8>) {
 }
 
 fn parse_first_report(line: [u8]) -> Report {
-  var clock = parse_spin("SPUN 1000 19000 191000 201000").0
+  var clock = CallerClock.start(parse_spin("SPUN 1000 19000 191000 201000")).0
   parse_report(line, edit clock)
 }
 
@@ -122,10 +122,10 @@ expect parse_first_report("WROTE 0 0 1 202000 203000 5") fails ImpossibleTimes {
 expect parse_spin("SPIN 0 18000 190000 200000") fails BadLine.expected("SPUN")
 
 test "no line makes the other parsers panic" (line: List<u8>, numbers: [Int; 6]) {
-  _ = parse_spin(line) catch _ {}
+  _ = CallerClock.start(parse_spin(line)) catch _ {}
   _ = parse_first_report(line) catch _ {}
   words = numbers.map(number => "{number}")
-  _ = parse_spin("SPUN {words[..4].join(" ")}") catch _ {}
+  _ = CallerClock.start(parse_spin("SPUN {words[..4].join(" ")}")) catch _ {}
   _ = parse_first_report("WROTE {words.join(" ")}") catch _ {}
 }
 

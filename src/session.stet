@@ -2,7 +2,8 @@
 //
 // Each track is written, and then read back. A drive may miss a good sector, so those that it
 // missed are read again. The sectors that are still in doubt are written again, and then all of the
-// track is read back again, since a write can damage its neighbors.
+// track is read back again, since a write can damage its neighbors. The jobs stop before each
+// further zone, until it has been timed.
 import crc
 import ./caller_clock { Spin }
 import ./distinct { has_no_repeat }
@@ -28,6 +29,9 @@ pub spec fn Job.kind(self) -> Kind {
 
 pub type Ending = done | gave_up(Track, bad_sectors: List<Sector>)
 
+// Why there are no more jobs. A zone is named by its first track.
+pub type Stop = before_zone(Track) | ended(Ending)
+
 // True if the report gives the checksum that its sector has in the image.
 pub spec fn confirms(image: Image, report: Report) -> Bool {
   image.format.has(report.address)
@@ -48,6 +52,7 @@ pub type Session {
   claim 1 <= @attempts <= max_attempts
   claim 0 <= @rounds <= max_rounds and (@rounds == 0) == (@pass.kind is :write)
   claim @pass.buffers == @planner.buffers
+  claim @planner.zone() == @image.format.zone_of(@pass.track)
   claim @image.format.has_track(@pass.track)
   claim 1 <= @pass.order.size <= @image.format.zone_of(@pass.track).layout.size
   claim if @rounds <= 1 { @earlier_reads.is_empty() }
@@ -187,8 +192,8 @@ pub fn Session.next_job(edit self) -> Job? {
   }
 }
 
-// Returns how the disk ended up, if this was the last report.
-pub fn Session.accept(edit self, report: Report) -> Ending? fails UnexpectedReport {
+// Returns why the jobs stop here, if this was the last report of a zone or of the disk.
+pub fn Session.accept(edit self, report: Report) -> Stop? fails UnexpectedReport {
   claim succeeds == (old @pass).expects(report)
 
   // A pass is seen through to its last report.
@@ -231,7 +236,8 @@ pub fn Session.accept(edit self, report: Report) -> Ending? fails UnexpectedRepo
   }
 
   // A track is only left behind once its last attempt has read every sector back correctly.
-  claim if @pass.track != old @pass.track or (succeeds and result is some(:done)) {
+  claim if @pass.track != old @pass.track
+      or (succeeds and result is some(:before_zone(_) | :ended(:done))) {
     old @pass.kind is :verify and every sector in old @layout() {
       any seen in old @reads() + [report] {
         seen.address == Address { track: old @pass.track, sector } and confirms(@image, seen)
@@ -241,11 +247,20 @@ pub fn Session.accept(edit self, report: Report) -> Ending? fails UnexpectedRepo
 
   // No track is skipped, and none is returned to.
   claim @pass.track == old @pass.track or @pass.track == @image.format.track_after(old @pass.track)
-  claim if succeeds and result is some(:done) { @image.format.track_after(old @pass.track) is none }
+  claim if succeeds and result is some(:ended(:done)) {
+    @image.format.track_after(old @pass.track) is none
+  }
+
   claim @pass.track == old @pass.track or @is_starting_track()
 
+  // No zone is entered here. It has to be timed first, with no job outstanding.
+  claim @planner.zone() == old @planner.zone()
+  claim if succeeds and result is some(:before_zone(track)) {
+    @is_before_zone(track) and @pass.track == old @pass.track and old @pass.outstanding() == 1
+  }
+
   // A disk is only given up on when a track has been read back after its fourth attempt.
-  claim if succeeds and result is some(:gave_up(track, bad_sectors)) {
+  claim if succeeds and result is some(:ended(:gave_up(track, bad_sectors))) {
     track == old @pass.track
       and old @pass.kind is :verify
       and old @attempts == 4
@@ -295,6 +310,25 @@ pub fn Session.accept(edit self, report: Report) -> Ending? fails UnexpectedRepo
   }
 }
 
+// True if the next track is `track` and begins a zone, and nothing is left to do on this one.
+pub spec fn Session.is_before_zone(self, track: Track) -> Bool {
+  @image.format.track_after(@pass.track) == track
+    and @image.format.zone_of(track).first == track
+    and @pass.is_complete()
+}
+
+// Goes on to the zone that begins at `track`, now that the caller has timed it.
+pub fn Session.begin_zone(edit self, track: Track, spin: Spin) {
+  proved require @is_before_zone(track)
+
+  claim @pass.track == track and @pass.sent == 0 and @is_starting_track()
+  claim @pass.started == spin.began + spin.rotation
+
+  zone = @image.format.zone_of(track)
+  @planner.begin_zone(zone, spin)
+  @begin_attempt(1, track, zone.layout)
+}
+
 // The sectors that were just missed, apart from those whose writes failed.
 spec fn Session.just_missed(self) -> [Sector] {
   @pass.reports
@@ -315,7 +349,7 @@ spec fn Session.is_round_after(self, earlier: Session) -> Bool {
     and identical(@image, earlier.image)
 }
 
-fn Session.end_round(edit self) -> Ending? {
+fn Session.end_round(edit self) -> Stop? {
   proved require @pass.kind is :verify and @pass.is_complete()
 
   // Just those sectors are read again, until there are none or they've had three reads.
@@ -325,7 +359,7 @@ fn Session.end_round(edit self) -> Ending? {
     result is none and @is_round_after(old self) and is_permutation(@pass.order, old @just_missed())
   }
 
-  claim if @pass.track != old @pass.track or result is some(:done) {
+  claim if @pass.track != old @pass.track or result is some(:before_zone(_) | :ended(:done)) {
     every sector in old @layout() { not (old self).doubts(sector) }
   }
 
@@ -422,7 +456,7 @@ spec fn Session.is_attempt_after(self, earlier: Session) -> Bool {
     }
 }
 
-fn Session.end_attempt(edit self) -> Ending? {
+fn Session.end_attempt(edit self) -> Stop? {
   proved require @pass.kind is :verify and @pass.is_complete()
   proved require begins_with_each(@earlier_reads + @pass.reports, @layout())
   proved require every sector in @layout() {
@@ -431,8 +465,8 @@ fn Session.end_attempt(edit self) -> Ending? {
 
   // No sector is rewritten, or named as bad, just because the drive missed it once or twice.
   claim match result {
-    some(:done) => true
-    some(:gave_up(_, bad_sectors)) => every sector in bad_sectors {
+    some(:before_zone(_) | :ended(:done)) => true
+    some(:ended(:gave_up(_, bad_sectors))) => every sector in bad_sectors {
       (old self).has_shown_fault(sector)
     }
     none => @pass.track != old @pass.track
@@ -441,13 +475,13 @@ fn Session.end_attempt(edit self) -> Ending? {
 
   // A sound track is accepted. Otherwise just the sectors in doubt are rewritten, or else named.
   claim match result {
-    some(:done) => old @in_doubt().is_empty()
-    some(:gave_up(_, bad_sectors)) => is_permutation(bad_sectors, old @in_doubt())
+    some(:before_zone(_) | :ended(:done)) => old @in_doubt().is_empty()
+    some(:ended(:gave_up(_, bad_sectors))) => is_permutation(bad_sectors, old @in_doubt())
     none if old @in_doubt().is_empty() => @pass.track != old @pass.track
     none => @pass.kind is :write and is_permutation(@pass.order, old @in_doubt())
   }
 
-  claim if @pass.track != old @pass.track or result is some(:done) {
+  claim if @pass.track != old @pass.track or result is some(:before_zone(_) | :ended(:done)) {
     every sector in old @layout() { not (old self).doubts(sector) }
   }
 
@@ -480,12 +514,13 @@ fn Session.end_attempt(edit self) -> Ending? {
   proof distinct.reordered(@layout(), first_round)
   proof distinct.filtered(first_round, sector => not sound.has(sector))
   if bad_sectors.is_empty() {
-    track = @image.format.track_after(@pass.track) else return :done
-    @begin_attempt(1, track, @image.format.zone_of(track).layout)
+    track = @image.format.track_after(@pass.track) else return :ended(:done)
+    if @image.format.zone_of(track).first == track { return :before_zone(track) }
+    @begin_attempt(1, track, @layout())
     return none
   }
 
-  if @attempts == max_attempts { return :gave_up(@pass.track, bad_sectors.sorted()) }
+  if @attempts == max_attempts { return :ended(:gave_up(@pass.track, bad_sectors.sorted())) }
   @rewrites += bad_sectors.size
   @begin_attempt(@attempts + 1, @pass.track, bad_sectors)
   none

@@ -6,8 +6,11 @@ import ./timing { Rotation }
 const spin = Spin { first_ended: 1000, last_ended: 1000, rotation: 200_000 }
 
 // Two sectors of one byte on each of four tracks.
-fn new_session() -> Session {
-  format = Format(2, 2, Zone { sector_size: 1, layout: [2, 1] })
+fn new_session(zone_starts: [Track]) -> Session {
+  zone = Zone { sector_size: 1, layout: [2, 1] }
+  var format = Format(2, 2, zone)
+  for first in zone_starts { format.add_zone(Zone { ..zone, first }) }
+
   Session(Image.of(format, copy "abcdefgh".bytes) else panic("it fits"), 1, spin)
 }
 
@@ -17,10 +20,10 @@ type Mishap = fine | missed | garbled | smeared
 data Run { jobs: List<Text>, disk: List<u8>, ending: Ending, rewrites: Int }
 
 // Writes the disk. The first jobs meet `mishaps`, and the rest go well.
-fn run(mishaps: [Mishap], old_disk: Str = "........") -> Run {
-  var session = new_session(), jobs = List<Text>(), disk = copy old_disk.bytes
+fn run(mishaps: [Mishap], old_disk: Str = "........", zone_starts: [Track] = []) -> Run {
+  var session = new_session(zone_starts), jobs = List<Text>(), disk = copy old_disk.bytes, spins = 0
   loop {
-    mishap = mishaps.get(jobs.size) else :fine
+    mishap = mishaps.get(jobs.size - spins) else :fine
     job = session.next_job() else panic("the caller has room")
     expect session.next_job() is none
     (:write(address, _) | :verify(address)) = job
@@ -41,11 +44,18 @@ fn run(mishaps: [Mishap], old_disk: Str = "........") -> Run {
       }
     }
 
-    times = Times { arrived: 200_000, ready: 200_000, finished: 200_000 }
+    now = (1 + spins) * spin.rotation
+    times = Times { arrived: now, ready: now, finished: now }
     report = Report { address, outcome: if mishap is :missed { :failed } else { outcome }, times }
-    if session.accept(report) is some(ending) {
-      expect session.next_job() is none
-      return Run { jobs, disk, ending, rewrites: session.rewrites }
+    stop = session.accept(report) else continue
+    expect session.next_job() is none
+    match stop {
+      :before_zone(track) => {
+        jobs.push("spin{track.cylinder},{track.head}")
+        spins += 1
+        session.begin_zone(track, Spin { ..spin, began: now })
+      }
+      :ended(ending) => return Run { jobs, disk, ending, rewrites: session.rewrites }
     }
   }
 }
@@ -107,6 +117,23 @@ test "each track gets three rewrites, and then the disk is given up on" {
 
   lost = run(saved + mishaps + [:garbled])
   expect lost.ending == :gave_up(Track { cylinder: 0, head: 1 }, [1]) and lost.rewrites == 6
+}
+
+const two_more_zones: List<Track> = [Track { cylinder: 0, head: 1 }, Track { cylinder: 1, head: 1 }]
+
+test "a further zone is timed once the track before it has been accepted" {
+  result = run([:garbled, :fine, :fine, :missed], zone_starts: two_more_zones)
+  expect result.jobs.join(" ")
+    == "w0 w1 v0 v1 v1 w0 v0 v1 spin0,1 w2 w3 v2 v3 w4 w5 v4 v5 spin1,1 w6 w7 v6 v7"
+  expect result.disk == "abcdefgh".bytes and result.ending == :done and result.rewrites == 1
+}
+
+test "zones change nothing but the timing, and none is timed after a bad track" (
+  mishaps: [Mishap],
+) {
+  (plain, zoned) = (run(mishaps), run(mishaps, zone_starts: two_more_zones))
+  expect Run { ..zoned, jobs: zoned.jobs.filter(job => not job.starts_with("spin")) } == plain
+  expect zoned.jobs.last() == plain.jobs.last()
 }
 
 test "whatever goes wrong, the session ends, and a disk that's done is right" (mishaps: [Mishap]) {

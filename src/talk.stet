@@ -99,8 +99,7 @@ fn write_disk(edit connection: listener.Connection, images: Path) {
 
   request = protocol.parse_request(next_line(edit connection))
   loaded = load_image(images, request)
-  send_spin(edit connection)
-  var (clock, spin) = protocol.parse_spin(next_line(edit connection))
+  var (clock, spin) = CallerClock.start(time_zone(edit connection, first_track))
   var session = Session(loaded, request.buffers, spin)
   ending = run_jobs(edit connection, edit session, edit clock)
 
@@ -217,16 +216,35 @@ fn run_jobs(
 
     if session.next_job() is some(job) {
       send_job(edit connection, job)
-    } else if session.accept(read_report(edit connection, edit clock)) is some(ending) {
-      return ending
+      continue
+    }
+
+    match session.accept(read_report(edit connection, edit clock)) {
+      none => {}
+      some(:before_zone(track)) =>
+        session.begin_zone(track, clock.spin_times(time_zone(edit connection, track)))
+      some(:ended(ending)) => return ending
     }
   }
 }
 
-fn send_spin(edit connection: listener.Connection) {
-  claim before listener.Connection.send(_, bytes) { bytes == "SPIN\n".bytes }
+// Has the caller watch a revolution of a zone's first track, and returns its clock's readings.
+fn time_zone(edit connection: listener.Connection, track: Track) -> [u32; 4] {
+  send_spin(edit connection, track)
+  protocol.parse_spin(next_line(edit connection))
+}
 
-  connection.send(protocol.spin_line)
+fn send_spin(edit connection: listener.Connection, track: Track) {
+  claim before listener.Connection.send(_, bytes) {
+    bytes
+      == if track == first_track {
+        "SPIN\n".bytes
+      } else {
+        "SPIN {track.cylinder} {track.head}\n".bytes
+      }
+  }
+
+  connection.send(protocol.spin_line(track))
 }
 
 fn send_job(edit connection: listener.Connection, job: Job) {
