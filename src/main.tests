@@ -16,6 +16,7 @@ fn with_server(image: [u8] = [], scenario: fn()) {
     files: [
       ("images/tiny.img", "one two six "),
       ("images/old disks/tiny.img", "red tan sky "),
+      ("images/two.img", "one two six four five "),
       ("images/a.img", image),
       ("private.img", "twelve bytes"),
     ],
@@ -142,6 +143,89 @@ test "a shutdown doesn't wait for a silent caller" {
     expect since.exit_codes() == [0]
     expect checkpoint().at - since.at < 1000
     expect send("a", "") == "ERROR server stopping\n"
+  })
+}
+
+const two_zones = "DISK cylinders=2 heads=1 size=4 sectors=1,2,3 zones=2 buffers=2 image=two.img\n"
+const zone = "ZONE cylinder=1 size=5 sectors=0,1\n"
+
+// Cylinder 0 goes as in README.md's example.
+fn write_first_zone() {
+  expect send("a", two_zones) == ""
+  expect send("a", zone) == "SPIN\n"
+  expect send("a", spun) == "WRITE 0 0 2\ntwo WRITE 0 0 3\nsix "
+  expect send("a", "WROTE 0 0 2 201000 202000 325000\n") == "WRITE 0 0 1\none "
+  expect send("a", "WROTE 0 0 3 202000 326000 390000\n") == ""
+  expect send("a", "WROTE 0 0 1 326000 391000 460000\n") == "VERIFY 0 0 2\nVERIFY 0 0 3\n"
+  expect send("a", "READ 0 0 2 461000 462000 525000 4dacc1a2\n") == "VERIFY 0 0 1\n"
+  expect send("a", "READ 0 0 3 462000 526000 590000 c340f3f7\n") == ""
+  expect send("a", "READ 0 0 1 526000 591000 660000 23ac6149\n") == "SPIN 1 0\n"
+}
+
+const second_writes = "WRITE 1 0 1\nfive WRITE 1 0 0\nfour "
+
+// That's 3.5 revolutions of 200 ms, and 3.4 of 100 ms.
+test "a second zone is timed, and written at its own speed and sector size" {
+  with_server(() => {
+    write_first_zone()
+    expect send("a", "SPUN 700000 740000 790000 800000\n") == second_writes
+    expect send("a", "WROTE 1 0 1 801000 802000 890000\n") == ""
+    expect send("a", "WROTE 1 0 0 802000 891000 940000\n") == "VERIFY 1 0 1\nVERIFY 1 0 0\n"
+    expect send("a", "READ 1 0 1 941000 942000 990000 e5e666b1\n") == ""
+    reply = write_bytes("a", "READ 1 0 0 942000 991000 1040000 c74803a2\n", 1s)
+    expect reply.bytes().utf8_lossy() == "DONE revolutions=7 rewrites=0\n" and reply.is_closed()
+  })
+}
+
+test "a further zone's revolution is checked as the first is, and has to follow the last job" {
+  (answer, reason) = each(
+    ("SPUN 659999 700000 750000 760000\n", "impossible times"),
+    ("SPUN 700000 704000 709000 709999\n", "impossible times"),
+    ("READ 0 0 1 526000 591000 660000 23ac6149\n", "expected SPUN"),
+  )
+  with_server(() => {
+    write_first_zone()
+    expect_refusal("a", answer, reason)
+  })
+}
+
+test "a further zone's revolution may begin just as the last job finishes" {
+  with_server(() => {
+    write_first_zone()
+    expect send("a", "SPUN 660000 700000 750000 760000\n") == second_writes
+  })
+}
+
+test "a slip in describing the zones is refused before the first SPIN" {
+  (good, other, reason) = each(
+    ("zones=2", "zones=0", "invalid zones"),
+    ("zones=2", "zones=17", "invalid zones"),
+    ("cylinder=1", "cylinder=0", "zone out of place"),
+    ("cylinder=1", "cylinder=2", "zone out of place"),
+    ("cylinder=1", "cylinder=-1", "zone out of place"),
+    ("cylinder=1", "cylinder=1 head=1", "zone out of place"),
+    ("size=5 ", "", "missing size"),
+    ("sectors=0,1", "sectors=0,2", "invalid sectors"),
+    ("size=5", "size=5 buffers=2", "unknown field"),
+    ("ZONE cylinder=1 size=5 sectors=0,1", "SPUN 0 60000 190000 200000", "expected ZONE"),
+    ("size=5", "size=6", "image is not the size of the disk"),
+  )
+  with_server(() => expect_refusal("a", (two_zones + zone).replace(good, other), reason))
+}
+
+test "the first bad line ends the session, before the other lines and the image are looked at" {
+  three_zones = two_zones.replace("zones=2", "zones=3").replace("two.img", "other.img")
+  with_server(() => {
+    expect_refusal("a", three_zones + zone.replace("cylinder=1", "cylinder=2"), "zone out of place")
+  })
+}
+
+test "the limit on a disk's size goes by the total of its zones" {
+  layout = List.filled_by(64, i => "{i}").join(",")
+  disk = "DISK cylinders=9 heads=1 size=8192 sectors={layout} zones=2 buffers=1 image=a.img\n"
+  with_server(List.filled(7 * 64 * 8192 + 2, u8(0)), () => {
+    expect send("a", disk + "ZONE cylinder=7 size=1 sectors=1\n") == "SPIN\n"
+    expect_refusal("b", disk + "ZONE cylinder=8 size=1 sectors=1\n", "disk too large")
   })
 }
 

@@ -8,7 +8,10 @@ import ./session { Ending, Job }
 
 pub const max_line_size = 1024
 
-pub data Request { image: Text, format: Format, buffers: Buffers }
+pub type ZoneCount = Int where 1 <= it <= 16
+
+// The format has just the first zone, since each of the others has a line of its own.
+pub data Request { image: Text, format: Format, buffers: Buffers, zones: ZoneCount = 1 }
 
 pub type BadLine = expected(Text) | unknown_field | repeated_field | missing(Text) | invalid(Text)
 
@@ -24,7 +27,30 @@ BadLine is Shown {
   }
 }
 
-type Field = cylinders | heads | size | sectors | skew | side_skew | buffers
+type Field =
+  | cylinders
+  | heads
+  | cylinder
+  | head
+  | size
+  | sectors
+  | skew
+  | side_skew
+  | buffers
+  | zones
+
+const disk_fields: List<Field> = [
+  :cylinders,
+  :heads,
+  :size,
+  :sectors,
+  :skew,
+  :side_skew,
+  :buffers,
+  :zones,
+]
+
+const zone_fields: List<Field> = [:cylinder, :head, :size, :sectors, :skew, :side_skew]
 
 // True if the word is the field's name, an equals sign and the value.
 spec fn sets(word: [u8], field: Field, value: [u8]) -> Bool {
@@ -54,12 +80,25 @@ pub fn parse_request(line: [u8]) -> Request fails BadLine {
   words = start.words().list()
   if words.first() != "DISK" { fail :expected("DISK") }
 
-  fields = parse_fields(words[1..])
+  fields = parse_fields(words[1..], disk_fields)
   cylinders = Cylinders.of(number(fields, :cylinders)) else fail invalid(:cylinders)
   heads = Heads.of(number(fields, :heads)) else fail invalid(:heads)
   format = Format(cylinders, heads, zone_from(first_track, fields))
   buffers = Buffers.of(number(fields, :buffers)) else fail invalid(:buffers)
-  Request { image: image else fail :missing("image"), format, buffers }
+  zones = ZoneCount.of(number_or(fields, :zones, 1)) else fail invalid(:zones)
+  Request { image: image else fail :missing("image"), format, buffers, zones }
+}
+
+// Whether the first track is on the disk is left to Format.add_zone.
+pub fn parse_zone(line: [u8]) -> Zone fails BadLine {
+  words = (line.utf8() else fail :expected("ZONE")).words().list()
+  if words.first() != "ZONE" { fail :expected("ZONE") }
+
+  fields = parse_fields(words[1..], zone_fields)
+  zone_from(
+    Track { cylinder: number(fields, :cylinder), head: number_or(fields, :head, 0) },
+    fields,
+  )
 }
 
 fn zone_from(first: Track, fields: Map<Field, Text>) -> Zone fails BadLine {
@@ -72,7 +111,7 @@ fn zone_from(first: Track, fields: Map<Field, Text>) -> Zone fails BadLine {
   }
 }
 
-fn parse_fields(words: [Str]) -> Map<Field, Text> fails BadLine {
+fn parse_fields(words: [Str], known: [Field]) -> Map<Field, Text> fails BadLine {
   claim if succeeds {
     every field, value in result {
       any word in words { sets(word, field, value) }
@@ -83,6 +122,7 @@ fn parse_fields(words: [Str]) -> Map<Field, Text> fails BadLine {
   for word in words {
     (name, value) = word.cut('=')
     field = Field.from_name(name) else fail :unknown_field
+    if not known.has(field) { fail :unknown_field }
     if fields.has(field) { fail :repeated_field }
     fields[field] = value else fail invalid(field)
   }
@@ -100,9 +140,12 @@ fn number(fields: Map<Field, Text>, field: Field) -> Int fails BadLine {
   required(fields, field).to_int() else fail invalid(field)
 }
 
+fn number_or(fields: Map<Field, Text>, field: Field, if_left_out: Int) -> Int fails BadLine {
+  if fields.has(field) { number(fields, field) } else { if_left_out }
+}
+
 fn skew(fields: Map<Field, Text>, field: Field) -> Skew fails BadLine {
-  if not fields.has(field) { return 0 }
-  Skew.of(number(fields, field)) else fail invalid(field)
+  Skew.of(number_or(fields, field, 0)) else fail invalid(field)
 }
 
 fn parse_layout(list: Str) -> Layout? {

@@ -82,6 +82,43 @@ test "no line makes the request's parser panic" (line: List<u8>) {
   _ = parse_request(concat(["DISK {fields} ", line])) catch _ {}
 }
 
+expect parse_with("heads=2", "heads=2 zones=16").zones == 16
+expect parse_with("heads=2", "heads=2 zones=") fails :invalid("zones")
+expect parse_with("heads=2", "heads=2 head=0") fails :unknown_field
+expect parse_with("heads=2", "heads=2 cylinder=0") fails :unknown_field
+
+fn parse_zone_with(good: Str, other: Str) -> Zone {
+  parse_zone("ZONE cylinder=7 size=256 sectors=1,0".replace(good, other))
+}
+
+test "a zone gives its fields in any order, and its head and skews are 0 if left out" {
+  plain = Zone { first: Track { cylinder: 7, head: 0 }, sector_size: 256, layout: [1, 0] }
+  expect parse_zone("ZONE cylinder=7 size=256 sectors=1,0") == plain
+  expect parse_zone("ZONE side_skew=63 sectors=1,0 head=1 skew=2 size=256 cylinder=7")
+    == Zone { ..plain, first: Track { cylinder: 7, head: 1 }, skew: 2, side_skew: 63 }
+}
+
+test "a zone has none of the fields that are about the whole disk" {
+  field = each("cylinders=9", "heads=1", "buffers=2", "zones=2", "image=a.img")
+  expect parse_zone_with("1,0", "1,0 {field}") fails :unknown_field
+}
+
+expect parse_zone_with("ZONE", "DISK") fails :expected("ZONE")
+expect parse_zone("") fails :expected("ZONE")
+expect parse_zone_with("cylinder=7", "") fails :missing("cylinder")
+expect parse_zone_with("sectors=1,0", "") fails :missing("sectors")
+expect parse_zone_with("cylinder=7", "cylinder=x") fails :invalid("cylinder")
+expect parse_zone_with("cylinder=7", "cylinder=7 head=") fails :invalid("head")
+expect parse_zone_with("cylinder=7", "cylinder=7 cylinder=7") fails :repeated_field
+expect parse_zone_with("size=256", "size=8193") fails :invalid("size")
+expect parse_zone_with("size=256", "size=256 skew=64") fails :invalid("skew")
+expect parse_zone_with("size=256", "size=256 side_skew=-1") fails :invalid("side_skew")
+
+test "no line makes the zone's parser panic" (line: List<u8>) {
+  _ = parse_zone(line) catch _ {}
+  _ = parse_zone(concat(["ZONE cylinder=7 size=256 sectors=1,0 ", line])) catch _ {}
+}
+
 fn parse_first_report(line: [u8]) -> Report {
   var clock = CallerClock.start(parse_spin("SPUN 1000 19000 191000 201000")).0
   parse_report(line, edit clock)

@@ -4,7 +4,7 @@ import net
 import tasks
 import server/listener
 import ./caller_clock { CallerClock, ImpossibleTimes }
-import ./format { Address, Track, first_track }
+import ./format { Address, Format, Track, ZoneOutOfPlace, first_track }
 import ./image { Image }
 import ./pass { Kind, Report, UnexpectedReport }
 import ./protocol { BadLine, Request }
@@ -47,6 +47,7 @@ pub fn handle_connection(edit connection: listener.Connection, images: Path) {
     message = match e {
       BadLine(reason) => "{reason}"
       BadImage(reason) => "{reason}"
+      ZoneOutOfPlace(_) => "zone out of place"
       ImpossibleTimes(_) => "impossible times"
       UnexpectedReport(_) => "unexpected report"
       listener.EndReason(reason) => fail reason
@@ -63,8 +64,12 @@ fn write_disk(edit connection: listener.Connection, images: Path) {
     next_line.calls.size == 1 and next_line returned line
   }
 
-  claim before load_image(folder, request) {
-    folder == images and protocol.parse_request returned request
+  claim before read_zones(_, request) { protocol.parse_request returned request }
+  claim before load_image(folder, name, format) {
+    last protocol.parse_request returned request
+      and folder == images
+      and name == request.image
+      and read_zones returned format
   }
 
   // The caller is never sent more than it said it can hold, nor the wrong bytes for a sector.
@@ -90,15 +95,14 @@ fn write_disk(edit connection: listener.Connection, images: Path) {
 
   // However badly it goes, there are no more jobs than four writes and twelve reads of the disk.
   claim before send_job(_, _) {
-    last protocol.parse_request returned request
-      and send_job.calls.size < 16 * request.format.sector_count()
+    last load_image returned image and send_job.calls.size < 16 * image.format.sector_count()
   }
 
   // Nor does any one sector get more. Its writes are all the same job, since they have its bytes.
   claim before send_job(_, job) { send_job(job: job).calls.size < most_times(job) }
 
   request = protocol.parse_request(next_line(edit connection))
-  loaded = load_image(images, request)
+  loaded = load_image(images, request.image, read_zones(edit connection, request))
   var (clock, spin) = CallerClock.start(time_zone(edit connection, first_track))
   var session = Session(loaded, request.buffers, spin)
   ending = run_jobs(edit connection, edit session, edit clock)
@@ -109,6 +113,16 @@ fn write_disk(edit connection: listener.Connection, images: Path) {
   suffix: LogLine = if session.rereads == 0 { "" } else { ", {session.rereads} rereads" }
   Log.line("{verdict} {request.image}: {totals}{suffix}")
   send_ending(edit connection, ending, revolutions, session.rewrites, session.rereads)
+}
+
+// Reads the ZONE lines that follow a request, and stops at the first that's bad.
+fn read_zones(edit connection: listener.Connection, request: Request) -> Format {
+  var format = copy request.format
+  for _ in 1..request.zones {
+    format.add_zone(protocol.parse_zone(next_line(edit connection)))
+  }
+
+  format
 }
 
 // True if every track has been read back correctly, and read back again since each write to it.
@@ -287,16 +301,16 @@ fn read_report(edit connection: listener.Connection, edit clock: CallerClock) ->
 }
 
 // Reads the whole file at once, so that replacing it later can't put parts of two images on a disk.
-fn load_image(images: Path, request: Request) -> Image fails BadImage {
+fn load_image(images: Path, name: Str, take format: Format) -> Image fails BadImage {
   claim if succeeds {
-    result.format == request.format and any io.read(file, _) returned bytes {
-      file == images.inside(request.image) and bytes == result.bytes
+    result.format == format and any io.read(file, _) returned bytes {
+      file == images.inside(name) and bytes == result.bytes
     }
   }
 
-  size = request.format.capacity()
+  size = format.capacity()
   if size > max_image_size { fail :too_large }
-  path = images.inside(request.image) else fail :missing
+  path = images.inside(name) else fail :missing
   bytes = io.read(path, max_bytes: size) catch e {
     if e.reason is :missing | :not_folder { fail BadImage.missing }
     if e.reason is :too_large { fail BadImage.wrong_size }
@@ -304,7 +318,7 @@ fn load_image(images: Path, request: Request) -> Image fails BadImage {
     fail BadImage.unreadable
   }
 
-  Image.of(request.format, bytes) else fail :wrong_size
+  Image.of(format, bytes) else fail :wrong_size
 }
 
 fn next_line(edit connection: listener.Connection) -> List<u8> {
