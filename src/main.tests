@@ -2,7 +2,7 @@
 import random
 import tasks
 import server/scenarios { checkpoint, send_sigterm, wait, write_bytes, write_file }
-import /test/support/machine { Hardware, Machine, ReadFault, WriteFault }
+import /test/support/machine { Hardware, Machine, ReadFault, WriteFault, Zone }
 import /test/support/referee
 
 with scenarios
@@ -147,12 +147,12 @@ test "a shutdown doesn't wait for a silent caller" {
 }
 
 const two_zones = "DISK cylinders=2 heads=1 size=4 sectors=1,2,3 zones=2 buffers=2 image=two.img\n"
-const zone = "ZONE cylinder=1 size=5 sectors=0,1\n"
+const zone_line = "ZONE cylinder=1 size=5 sectors=0,1\n"
 
 // Cylinder 0 goes as in README.md's example.
 fn write_first_zone() {
   expect send("a", two_zones) == ""
-  expect send("a", zone) == "SPIN\n"
+  expect send("a", zone_line) == "SPIN\n"
   expect send("a", spun) == "WRITE 0 0 2\ntwo WRITE 0 0 3\nsix "
   expect send("a", "WROTE 0 0 2 201000 202000 325000\n") == "WRITE 0 0 1\none "
   expect send("a", "WROTE 0 0 3 202000 326000 390000\n") == ""
@@ -210,13 +210,17 @@ test "a slip in describing the zones is refused before the first SPIN" {
     ("ZONE cylinder=1 size=5 sectors=0,1", "SPUN 0 60000 190000 200000", "expected ZONE"),
     ("size=5", "size=6", "image is not the size of the disk"),
   )
-  with_server(() => expect_refusal("a", (two_zones + zone).replace(good, other), reason))
+  with_server(() => expect_refusal("a", (two_zones + zone_line).replace(good, other), reason))
 }
 
 test "the first bad line ends the session, before the other lines and the image are looked at" {
   three_zones = two_zones.replace("zones=2", "zones=3").replace("two.img", "other.img")
   with_server(() => {
-    expect_refusal("a", three_zones + zone.replace("cylinder=1", "cylinder=2"), "zone out of place")
+    expect_refusal(
+      "a",
+      three_zones + zone_line.replace("cylinder=1", "cylinder=2"),
+      "zone out of place",
+    )
   })
 }
 
@@ -255,7 +259,8 @@ fn write_disk(
   with_server(image, () => call_server("a", edit machine))
   expect machine.verdict is some(verdict) and verdict.starts_with("DONE ")
   expect machine.disk == image and machine.weak_sectors.is_empty()
-  expect machine.most_held == min(hardware.buffers, hardware.layout.size)
+  expect machine.most_held
+    == min(hardware.buffers, hardware.zones().map(zone => zone.layout.size).max() else 0)
   machine
 }
 
@@ -664,6 +669,63 @@ test "whatever goes wrong, the caller gets just the jobs and the verdict that th
   var machine = Machine(Hardware { cylinders, heads, sector_size: 16, layout, skew, buffers })
   machine.scatter_faults(faulty, seed)
   if missed is some(percent) { machine.scatter_misses(percent, Int(seed) + 1) }
+  image = machine.random_image()
+  with_server(image, () => call_server("a", edit machine, batch))
+  referee.judge(machine, image)
+}
+
+// Up to eight tracks in zones of every kind, some of them one track long or begun under head 1.
+fn zoned_hardware(seed: u32) -> Hardware {
+  var rng = random.new(seed), zones = List<Zone>()
+  (cylinders, heads) = (2 + rng.below(3), 1 + rng.below(2))
+  for track in 0..cylinders * heads {
+    if track > 0 and rng.below(2) == 0 { continue }
+    lowest = rng.below(3)
+    var layout = List.filled_by(1 + rng.below(6), i => lowest + i)
+    rng.shuffle(edit layout)
+    zones.push(Zone {
+      cylinder: track / heads,
+      head: track % heads,
+      sector_size: 8 + rng.below(20),
+      layout,
+      skew: rng.below(64),
+      side_skew: rng.below(64),
+      rotation: 100_000 + rng.below(100_000),
+    })
+  }
+
+  Hardware {
+    ..as_own_disk(Hardware { heads }, zones[0], cylinders),
+    further_zones: copy zones[1..],
+    buffers: 1 + rng.below(5),
+    clock_start: u32.wrap(-rng.below(5_000_000)),
+  }
+}
+
+// The same computer, with a disk of just this zone's kind of track.
+fn as_own_disk(hardware: Hardware, zone: Zone, cylinders: Int) -> Hardware {
+  Zone { sector_size, layout, skew, side_skew, rotation, .. } = zone
+  Hardware {
+    ..hardware,
+    cylinders,
+    sector_size,
+    layout,
+    skew,
+    side_skew,
+    rotation,
+    further_zones: [],
+  }
+}
+
+test "whatever goes wrong on a disk with zones, the caller gets just what the rules call for" (
+  batch: Few,
+  faulty: Percent?,
+  missed: Percent?,
+  seed: u32,
+) {
+  var machine = Machine(zoned_hardware(seed))
+  if faulty is some(percent) { machine.scatter_faults(percent / 2, seed) }
+  if missed is some(percent) { machine.scatter_misses(percent / 2, Int(seed) + 1) }
   image = machine.random_image()
   with_server(image, () => call_server("a", edit machine, batch))
   referee.judge(machine, image)

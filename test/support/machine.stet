@@ -3,6 +3,18 @@
 import crc
 import random
 
+// A run of like tracks, from the one that it names up to the next zone's.
+pub data Zone {
+  cylinder: Int,
+  head: Int = 0,
+  sector_size: Int,
+  layout: List<Int>,
+  skew: Int = 0,
+  side_skew: Int = 0,
+  rotation: Int = 200_000,
+}
+
+// The size, layout, skews and rotation are those of the first zone.
 pub data Hardware {
   cylinders: Int = 20,
   heads: Int = 2,
@@ -10,6 +22,7 @@ pub data Hardware {
   layout: List<Int> = [1, 2, 3, 4, 5, 6, 7, 8, 9],
   skew: Int = 0,
   side_skew: Int = 0,
+  further_zones: List<Zone> = [],
   buffers: Int = 2,
   rotation: Int = 200_000,
   drift: Int = 0,  // by how much each revolution is longer than the last
@@ -24,6 +37,11 @@ pub data Hardware {
   pauses_link: Bool = false,  // it can't take in a job while its drive is working
   clock_start: u32 = 0,
   clock_tick: Int = 1,
+}
+
+pub fn Hardware.zones(self) -> List<Zone> {
+  Hardware { sector_size, layout, skew, side_skew, rotation, .. } = self
+  [Zone { cylinder: 0, sector_size, layout, skew, side_skew, rotation }] + @further_zones
 }
 
 // What can go wrong with a write. The computer only notices the first three, and reports MISSED.
@@ -41,7 +59,11 @@ pub type ReadFault = not_found | misread
 // A job that's been done, with its track's number in the image, and what the computer made of it.
 pub data Deed { verb: Text, track: Int, sector: Int, is_missed: Bool, bytes_read: List<u8> }
 
+// A revolution that's been timed, and how many jobs had been done by then.
+pub data Spin { line: Text, after_deeds: Int }
+
 type Job {
+  line: Text,
   verb: Text,
   cylinder: Int,
   head: Int,
@@ -58,6 +80,8 @@ pub type Machine {
   pub readonly most_held: Int = 0,  // the most jobs that were ever waiting at once
   pub readonly verdict: Text? = none,
   pub readonly deeds: List<Deed> = [],
+  pub readonly spins: List<Spin> = [],
+  pub readonly was_spin_crowded: Bool = false,     // a SPIN and another job were waiting at once
   pub readonly track_turns: List<Int> = [],        // the turn in which each track was begun
   pub readonly weak_sectors: Set<Int> = Set(),     // by where they start in `disk`
   pub write_faults: Map<Int, WriteFault> = Map(),  // by which write meets them, counting from 0
@@ -65,6 +89,8 @@ pub type Machine {
   // of a sector's first reads, on every track
   pub sector_faults: Map<Int, List<ReadFault>> = Map(),
   pub retried_jobs: Set<Int> = Set(),  // which only succeed a revolution later, counting from 0
+  track_zones: List<Zone>,
+  track_starts: List<Int>,  // in `disk`
   writes: Int = 0,
   reads: Int = 0,
   sector_reads: Map<Int, Int> = Map(),  // by where they start in `disk`
@@ -80,9 +106,21 @@ pub type Machine {
 }
 
 pub fn Machine.new(take hardware: Hardware) -> Machine {
-  size = hardware.cylinders * hardware.heads * hardware.layout.size * hardware.sector_size
-  Machine { hardware, disk: List.filled(size, u8(0xe5)) }
+  var track_zones = List<Zone>(), track_starts = List<Int>(), size = 0
+  for track in 0..hardware.cylinders * hardware.heads {
+    begun = hardware.zones().filter(zone => zone.cylinder * hardware.heads + zone.head <= track)
+    zone = begun[begun.size - 1]
+    track_starts.push(size)
+    size += zone.layout.size * zone.sector_size
+    track_zones.push(zone)
+  }
+
+  Machine { hardware, track_zones, track_starts, disk: List.filled(size, u8(0xe5)) }
 }
+
+pub fn Machine.zone(self, track: Int) -> read Zone { @track_zones[track] }
+
+fn Machine.sector_count(self) -> Int { @track_zones.sum(zone => zone.layout.size) }
 
 pub fn Machine.random_image(edit self) -> List<u8> {
   List.filled_by(@disk.size, _ => u8(@rng.below(256)))
@@ -91,7 +129,7 @@ pub fn Machine.random_image(edit self) -> List<u8> {
 // Makes about `percent` of the writes go wrong, and a quarter as many of the reads.
 pub fn Machine.scatter_faults(edit self, percent: Int, seed: Int) {
   var rng = random.new(seed)
-  for job in 0..4 * @disk.size / @hardware.sector_size {
+  for job in 0..4 * @sector_count() {
     if rng.below(100) < percent {
       @write_faults[job] = WriteFault.all[rng.below(WriteFault.all.size)]
     }
@@ -105,16 +143,26 @@ pub fn Machine.scatter_faults(edit self, percent: Int, seed: Int) {
 // Makes the drive miss about `percent` of its reads, however many it's sent.
 pub fn Machine.scatter_misses(edit self, percent: Int, seed: Int) {
   var rng = random.new(seed)
-  for job in 0..12 * @disk.size / @hardware.sector_size {
+  for job in 0..12 * @sector_count() {
     if rng.below(100) < percent { @read_faults[job] = :not_found }
   }
 }
 
 pub fn Machine.request(self, image: Str) -> Text {
-  Hardware { cylinders, heads, sector_size, layout, skew, side_skew, buffers, .. } = @hardware
-  sectors = layout.map(sector => "{sector}").join(",")
-  "DISK cylinders={cylinders} heads={heads} size={sector_size} sectors={sectors} skew={skew} "
-    + "side_skew={side_skew} buffers={buffers} image={image}\n"
+  Hardware { cylinders, heads, buffers, further_zones, .. } = @hardware
+  zones = if further_zones.is_empty() { "" } else { " zones={further_zones.size + 1}" }
+  var lines = "DISK cylinders={cylinders} heads={heads} {@zone(0).fields()}{zones} "
+    + "buffers={buffers} image={image}\n"
+  for zone in further_zones {
+    lines.add("ZONE cylinder={zone.cylinder} head={zone.head} {zone.fields()}\n")
+  }
+
+  lines
+}
+
+fn Zone.fields(self) -> Text {
+  sectors = @layout.map(sector => "{sector}").join(",")
+  "size={@sector_size} sectors={sectors} skew={@skew} side_skew={@side_skew}"
 }
 
 // Takes what the server sent when it got the last line. It may stop partway through a job.
@@ -123,30 +171,49 @@ pub fn Machine.receive(edit self, bytes: [u8]) {
   while @unread.find('\n') is some(end) {
     line = @unread[..end].utf8_lossy()
     words = line.words().list()
-    size = end + 1 + if words.first() == "WRITE" { @hardware.sector_size } else { 0 }
-    if @unread.size < size { return }
-    payload = copy @unread[end + 1..size]
-    @unread.remove_range(0, size)
-
-    arrived = @carry_down(size)
     (cylinder, head, sector) = @job_address(words) else {
       @verdict = line
       return
     }
 
-    @jobs.push_back(Job { verb: words[0], cylinder, head, sector, bytes: payload, size, arrived })
+    sector_size = @zone(cylinder * @hardware.heads + head).sector_size
+    size = end + 1 + if words[0] == "WRITE" { sector_size } else { 0 }
+    if @unread.size < size { return }
+    payload = copy @unread[end + 1..size]
+    @unread.remove_range(0, size)
+
+    arrived = @carry_down(size)
+    if @jobs.last() is some(before) and (before.verb == "SPIN" or words[0] == "SPIN") {
+      @was_spin_crowded = true
+    }
+
+    @jobs.push_back(Job {
+      line,
+      verb: words[0],
+      cylinder,
+      head,
+      sector,
+      bytes: payload,
+      size,
+      arrived,
+    })
+
     @most_held = max(@most_held, @jobs.size)
   }
 }
 
 // Returns none for a closing line, and for a job that was garbled on the way.
 fn Machine.job_address(self, words: [Str]) -> (Int, Int, Int)? {
-  if words is ["SPIN"] { return (0, 0, 0) }
-  ["WRITE" | "VERIFY", c, h, s] = words else return none
-  (cylinder, head, sector) = (try c.to_int(), try h.to_int(), try s.to_int())
+  (cylinder, head, sector) = match words {
+    ["SPIN"] => (0, 0, 0)
+    ["SPIN", c, h] => (try c.to_int(), try h.to_int(), 0)
+    ["WRITE" | "VERIFY", c, h, s] => (try c.to_int(), try h.to_int(), try s.to_int())
+    else => return none
+  }
+
   is_on_disk = 0 <= cylinder < @hardware.cylinders
     and 0 <= head < @hardware.heads
-    and @hardware.layout.has(sector)
+    and (words[0] == "SPIN" or @zone(cylinder * @hardware.heads + head).layout.has(sector))
   if is_on_disk { (cylinder, head, sector) } else { none }
 }
 
@@ -167,25 +234,33 @@ pub fn Machine.work(edit self) -> Text? {
   report
 }
 
+// The drive keeps the last zone's speed until the track next begins, so turns are counted whole.
 fn Machine.time_revolution(edit self, job: Job) -> Text {
-  @turn_start = job.arrived
-  began = @turn_start
+  if @spins.is_empty() { @turn_start = job.arrived }
+  began = @wait_for(0, max(job.arrived, @busy_until) + @travel_for(job)).0
+  @head_at = (job.cylinder, job.head)
+  @spins.push(Spin { line: job.line, after_deeds: @deeds.size })
+
   first_ended = @wait_for(0, began).1
-  last_ended = @wait_for(@hardware.layout.size - 1, began).1
+  last_ended = @wait_for(@zone_here().layout.size - 1, began).1
   @busy_until = @wait_for(0, last_ended).0
   "SPUN {@clock([began, first_ended, last_ended, @busy_until])}\n"
 }
 
-fn Machine.transfer(edit self, job: Job) -> Text {
-  Hardware { heads, layout, skew, side_skew, .. } = copy @hardware
-  travel = if job.cylinder != @head_at.0 {
+fn Machine.zone_here(self) -> read Zone { @zone(@head_at.0 * @hardware.heads + @head_at.1) }
+
+fn Machine.travel_for(self, job: Job) -> Int {
+  if job.cylinder != @head_at.0 {
     @hardware.step
   } else if job.head != @head_at.1 {
     @hardware.side_change
   } else {
     0
   }
+}
 
+fn Machine.transfer(edit self, job: Job) -> Text {
+  travel = @travel_for(job)
   @head_at = (job.cylinder, job.head)
   arrived = if @hardware.pauses_link {
     max(job.arrived, @busy_until + job.size * @hardware.byte_time)
@@ -194,7 +269,7 @@ fn Machine.transfer(edit self, job: Job) -> Text {
   }
 
   ready = max(arrived, @busy_until) + travel + @hardware.setup
-  track = job.cylinder * heads + job.head
+  track = job.cylinder * @hardware.heads + job.head
   if track == @track_turns.size { @track_turns.push(@turns) }
   deed = if job.verb == "VERIFY" {
     @read(track, job.sector)
@@ -204,10 +279,13 @@ fn Machine.transfer(edit self, job: Job) -> Text {
 
   @deeds.push(deed)
 
+  zone = @zone(track)
+  skew = (job.cylinder - zone.cylinder) * zone.skew + (job.head - zone.head) * zone.side_skew
+  place = (zone.unskewed_place(job.sector) + skew).floor_mod(zone.layout.size)
+
   // As a real controller does, it gives up once the start of the track has gone by twice.
-  place = (@unskewed_place(job.sector) + job.cylinder * skew + job.head * side_skew) % layout.size
   @busy_until = if deed.is_missed {
-    @wait_for(0, ready + @hardware.rotation).0 + 100
+    @wait_for(0, ready + zone.rotation).0 + 100
   } else if @retried_jobs.has(@deeds.size - 1) {
     @wait_for(place, @wait_for(place, ready + @hardware.lag).1).1
   } else {
@@ -228,7 +306,7 @@ fn Machine.read(edit self, track: Int, sector: Int) -> Deed {
   @reads += 1
   @sector_reads.increment(start)
 
-  var bytes_read = copy @disk[start..start + @hardware.sector_size]
+  var bytes_read = copy @disk[start..start + @zone(track).sector_size]
   if fault is some(:misread) { bytes_read[bytes_read.size - 1] ^= 0x80 }
   Deed { verb: "VERIFY", track, sector, is_missed: fault is some(:not_found), bytes_read }
 }
@@ -247,8 +325,8 @@ fn Machine.write(edit self, track: Int, sector: Int, bytes: [u8]) -> Deed {
   match fault {
     some(:torn | :spoiled) => @damage(track, sector)
     some(:weak) => _ = @weak_sectors.add(start)
-    some(:smears_next) => @damage(track, @neighbor(sector, 1))
-    some(:smears_previous) => @damage(track, @neighbor(sector, -1))
+    some(:smears_next) => @damage(track, @zone(track).neighbor(sector, 1))
+    some(:smears_previous) => @damage(track, @zone(track).neighbor(sector, -1))
     some(:not_found) | none => {}
   }
 
@@ -262,26 +340,26 @@ fn Machine.damage(edit self, track: Int, sector: Int) {
   @disk[start] = @disk[start] +% 1
 }
 
-fn Machine.neighbor(self, sector: Int, places_later: Int) -> Int {
-  @hardware.layout[(@unskewed_place(sector) + places_later).floor_mod(@hardware.layout.size)]
+fn Zone.neighbor(self, sector: Int, places_later: Int) -> Int {
+  @layout[(@unskewed_place(sector) + places_later).floor_mod(@layout.size)]
 }
 
-fn Machine.unskewed_place(self, sector: Int) -> Int {
-  @hardware.layout.find(sector) else panic("the sector is on the disk")
+fn Zone.unskewed_place(self, sector: Int) -> Int {
+  @layout.find(sector) else panic("the sector is on the disk")
 }
 
 // Where the sector's bytes are in `disk`, which is laid out as an image is.
 pub fn Machine.start_of(self, track: Int, sector: Int) -> Int {
-  Hardware { layout, sector_size, .. } = @hardware
-  (track * layout.size + layout.count(other => other < sector)) * sector_size
+  zone = @zone(track)
+  @track_starts[track] + zone.layout.count(other => other < sector) * zone.sector_size
 }
 
 // Turns the disk until the sector at `place` next passes whole, and returns when it begins and
 // ends. As on a real disk, there's a gap after each sector, and a longer one after the last.
 fn Machine.wait_for(edit self, place: Int, from: Int) -> (Int, Int) {
   loop {
-    length = @hardware.rotation + @hardware.drift * (@turns - 1)
-    pitch = length * 94 / 100 / @hardware.layout.size
+    length = @zone_here().rotation + @hardware.drift * (@turns - 1)
+    pitch = length * 94 / 100 / @zone_here().layout.size
     begins = @turn_start + place * pitch
     if begins >= from { return (begins, begins + pitch * 88 / 100) }
     @turn_start += length

@@ -1,6 +1,6 @@
 // Judges a finished session from the caller's side, by the rules in NOTES.md. It shares no code
 // with the server, and leaves it free to choose each pass's order.
-import ./machine { Deed, Machine }
+import ./machine { Deed, Machine, Spin }
 
 pub type Foul { pub readonly reason: Text }
 
@@ -17,6 +17,7 @@ pub fn judge(machine: Machine, image: [u8]) fails Foul {
   }
 
   if machine.most_held > machine.hardware.buffers { fail Foul { reason: "the buffers overflowed" } }
+  if machine.was_spin_crowded { fail Foul { reason: "a job was outstanding during a SPIN" } }
   if verdict.starts_with("DONE")
       and (machine.disk != image or not machine.weak_sectors.is_empty()) {
     fail Foul { reason: "the disk is said to be done, but it's wrong" }
@@ -25,9 +26,14 @@ pub fn judge(machine: Machine, image: [u8]) fails Foul {
 
 fn closing_line_due(machine: Machine, image: [u8]) -> Text fails Foul {
   hardware = machine.hardware
-  all_sectors = hardware.layout.sorted()
-  var deeds = Deeds { left: machine.deeds }, rewrites = 0, rereads = 0
+  var deeds = Deeds { left: machine.deeds, spins: machine.spins }, rewrites = 0, rereads = 0
   for track in 0..hardware.cylinders * hardware.heads {
+    zone = machine.zone(track)
+    if track == zone.cylinder * hardware.heads + zone.head {
+      deeds.take_spin(if track == 0 { "SPIN" } else { "SPIN {zone.cylinder} {zone.head}" })
+    }
+
+    all_sectors = zone.layout.sorted()
     var in_doubt = copy all_sectors
     for attempt in 1..=4 {
       if attempt > 1 { rewrites += in_doubt.size }
@@ -40,7 +46,7 @@ fn closing_line_due(machine: Machine, image: [u8]) -> Text fails Foul {
         reads = deeds.take_pass("VERIFY", track, to_read)
         for deed in reads {
           start = machine.start_of(track, deed.sector)
-          right = image[start..start + hardware.sector_size]
+          right = image[start..start + zone.sector_size]
           if not deed.is_missed and deed.bytes_read != right { in_doubt.push_unique(deed.sector) }
         }
 
@@ -72,12 +78,21 @@ fn missed_sectors(pass: [Deed]) -> List<Int> {
   pass.filter(deed => deed.is_missed).map(deed => deed.sector).sorted()
 }
 
-type Deeds { left: [Deed] }
+type Deeds { left: [Deed], spins: [Spin], taken: Int = 0 }
+
+fn Deeds.take_spin(edit self, line: Str) fails Foul {
+  if @spins.first() != Spin { line, after_deeds: @taken } {
+    fail Foul { reason: "{line} was due after {@taken} jobs" }
+  }
+
+  @spins = @spins[1..]
+}
 
 // The next deeds have to be one for each of `sectors`, which are sorted.
 fn Deeds.take_pass(edit self, verb: Str, track: Int, sectors: [Int]) -> List<Deed> fails Foul {
   pass = copy @left.first_items(sectors.size)
   @left = @left[pass.size..]
+  @taken += pass.size
   is_due = pass.all(deed => deed.verb == verb and deed.track == track)
     and pass.map(deed => deed.sector).sorted() == sectors
   if not is_due {
@@ -89,4 +104,5 @@ fn Deeds.take_pass(edit self, verb: Str, track: Int, sectors: [Int]) -> List<Dee
 
 fn Deeds.finish(self) fails Foul {
   if not @left.is_empty() { fail Foul { reason: "{@left.size} jobs came after the end" } }
+  if not @spins.is_empty() { fail Foul { reason: "{@spins[0].line} wasn't due" } }
 }
