@@ -674,6 +674,127 @@ test "whatever goes wrong, the caller gets just the jobs and the verdict that th
   referee.judge(machine, image)
 }
 
+// Has the machine write the two zones of two.img, and returns the closing line.
+fn write_two_zones(edit machine: Machine) -> Text {
+  with_server("one two six four five ", () => call_server("a", edit machine))
+  referee.judge(machine, "one two six four five ")
+  (machine.verdict else "nothing").replace("revolutions={machine.turns}", "revolutions=R")
+}
+
+fn two_zone_machine() -> Machine {
+  second = Zone { cylinder: 1, sector_size: 5, layout: [0, 1], rotation: 100_000 }
+  Machine(Hardware {
+    cylinders: 2,
+    heads: 1,
+    sector_size: 4,
+    layout: [1, 2, 3],
+    further_zones: [second],
+  })
+}
+
+fn Machine.count_deeds(self, verb: Str, track: Int, sector: Int) -> Int {
+  @deeds.count(deed => deed.verb == verb and deed.track == track and deed.sector == sector)
+}
+
+test "rereads come before the next zone is timed, and the counts are for the whole disk" {
+  var machine = two_zone_machine()
+  machine.sector_faults = Map.of_pairs([(3, missed_reads(1)), (0, [ReadFault.misread])])
+  expect write_two_zones(edit machine) == "DONE revolutions=R rewrites=1 rereads=1"
+  expect machine.spins[1].after_deeds == 7 and machine.deeds[6].sector == 3
+  expect machine.count_deeds("WRITE", 1, 0) == 2 and machine.count_deeds("WRITE", 1, 1) == 1
+  expect machine.count_deeds("VERIFY", 1, 0) == 2 and machine.count_deeds("VERIFY", 1, 1) == 2
+}
+
+test "after a bad track, no later zone is timed" {
+  var machine = two_zone_machine()
+  machine.sector_faults[2] = missed_reads(100)
+  expect write_two_zones(edit machine)
+    == "FAILED revolutions=R rewrites=3 cylinder=0 head=0 sectors=2 rereads=8"
+  expect machine.spins.size == 1
+}
+
+fn numbered(first: Int, count: Int) -> List<Int> { List.filled_by(count, i => first + i) }
+
+// Writes a disk on which nothing goes wrong, and has the referee judge it too.
+fn write_zoned_disk(hardware: Hardware) -> Machine {
+  machine = write_disk(hardware)
+  referee.judge(machine, machine.disk)
+  machine
+}
+
+fn Machine.spin_lines(self) -> Text { @spins.map(spin => spin.line).join(", ") }
+
+// The disk is known to equal the image, so `start_of` is where a sector's bytes came from.
+test "a Commodore 1541 disk is written in one session" {
+  machine = write_zoned_disk(Hardware {
+    cylinders: 35,
+    heads: 1,
+    sector_size: 256,
+    layout: numbered(0, 21),
+    further_zones: [
+      Zone { cylinder: 17, sector_size: 256, layout: numbered(0, 19) },
+      Zone { cylinder: 24, sector_size: 256, layout: numbered(0, 18) },
+      Zone { cylinder: 30, sector_size: 256, layout: numbered(0, 17) },
+    ],
+  })
+
+  expect machine.disk.size == 174_848
+  expect machine.spin_lines() == "SPIN, SPIN 17 0, SPIN 24 0, SPIN 30 0"
+  expect machine.deeds.count(deed => deed.verb == "WRITE") == 683 and machine.deeds.size == 2 * 683
+  expect machine.start_of(17, 0) == 91_392 and machine.start_of(34, 16) == 174_848 - 256
+}
+
+test "an 8-inch disk has sectors of three sizes" {
+  machine = write_zoned_disk(Hardware {
+    cylinders: 77,
+    sector_size: 128,
+    layout: numbered(1, 26),
+    further_zones: [
+      Zone { cylinder: 0, head: 1, sector_size: 256, layout: numbered(1, 26) },
+      Zone { cylinder: 1, sector_size: 1024, layout: numbered(1, 8) },
+    ],
+  })
+
+  expect machine.disk.size == 1_255_168
+  expect machine.spin_lines() == "SPIN, SPIN 0 1, SPIN 1 0"
+  expect machine.start_of(1, 1) == 3328 and machine.start_of(2, 1) == 9984
+}
+
+test "a Macintosh 800K disk takes at most 5% longer than its five zones would as separate disks" {
+  zones = List.filled_by(5, i => Zone {
+    cylinder: 16 * i,
+    sector_size: 512,
+    layout: numbered(0, 12 - i),
+    rotation: 60_000_000 / [394, 429, 472, 525, 590][i],
+  })
+
+  computer = Hardware { buffers: 1, byte_time: 87 }
+  machine = write_zoned_disk(Hardware {
+    ..as_own_disk(computer, zones[0], 80),
+    further_zones: copy zones[1..],
+  })
+
+  expect machine.disk.size == 819_200 and machine.start_of(32, 0) == 196_608
+
+  var apart = 0
+  for zone in zones { apart += write_disk(as_own_disk(computer, zone, 16)).turns }
+
+  expect machine.turns * 100 <= apart * 105
+}
+
+// Between zones, the report and the SPIN have to cross the link, and the head has to move.
+test "a zone takes as few revolutions as a disk of its own, whatever zone came before it" (
+  seeds: (u32, u32),
+  pauses_link: Bool,
+  lag: LagTime?,
+) {
+  computer = Hardware { ..drawn_hardware(seeds.0), cylinders: 3, pauses_link, lag: lag else 0 }
+  second = Zone { ..drawn_hardware(seeds.1).zones()[0], cylinder: 3, sector_size: each(16, 1024) }
+  apart = write_disk(computer).turns + write_disk(as_own_disk(computer, second, 3)).turns
+  expect write_disk(Hardware { ..computer, cylinders: 6, further_zones: [second] }).turns
+    <= apart + 1
+}
+
 // Up to eight tracks in zones of every kind, some of them one track long or begun under head 1.
 fn zoned_hardware(seed: u32) -> Hardware {
   var rng = random.new(seed), zones = List<Zone>()
@@ -763,6 +884,25 @@ test "callers that write at once don't disturb each other" {
     }))
 
     expect disks == [image, image, image]
+  })
+}
+
+test "callers that write one image at once may each divide it into zones in their own way" {
+  plain = Hardware { cylinders: 2, heads: 1, sector_size: 16, layout: [1, 3, 2] }
+  var blank = Machine(plain)
+  image = blank.random_image()
+  with_server(image, () => {
+    machines = simulate(only: [], () => tasks.map_index(3, i => {
+      second = Zone { cylinder: 1, sector_size: 48 / (i + 1), layout: numbered(0, i + 1) }
+      var machine = Machine(Hardware { ..plain, further_zones: [second] })
+      call_server("caller-{i}", edit machine)
+      machine
+    }))
+
+    for machine in machines {
+      referee.judge(machine, image)
+      expect machine.disk == image
+    }
   })
 }
 

@@ -1,5 +1,6 @@
 import ./format { Sector, Track }
 import ./pass { Outcome, Times }
+import ./protocol
 
 // The sectors begin 0, 60 and 120 ms into a revolution of 200 ms, and take 50 ms each.
 fn new_spindle() -> Spindle {
@@ -87,4 +88,20 @@ test "each zone's speed counts until the next one's timed revolution, and is rou
   spindle.begin_faster_zone(began: 500_000)
   spindle.learn([Report { ..ended(1, finished), address: at(1, cylinder: 1) }])
   expect spindle.revolutions() == revolutions
+}
+
+test "a zone that begins under head 1 has its sectors pass earlier under head 0" {
+  zone = protocol.parse_zone("ZONE cylinder=0 head=1 size=4 sectors=1,2,3,4 skew=2 side_skew=3")
+  var spindle = new_spindle()
+  spindle.begin_zone(zone, Spin {
+    began: 300_000,
+    first_ended: 40_000,
+    last_ended: 190_000,
+    rotation: 200_000,
+  })
+
+  (head, passing) = each((0, [2, 3, 4, 1]), (1, [3, 4, 1, 2]))
+  track = Track { cylinder: 1, head }
+  expect zone.layout.sorted_by(sector => spindle.target(Address { track, sector }).comes_at)
+    == passing
 }
