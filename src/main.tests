@@ -788,7 +788,16 @@ test "a zone takes as few revolutions as a disk of its own, whatever zone came b
   pauses_link: Bool,
   lag: LagTime?,
 ) {
-  computer = Hardware { ..drawn_hardware(seeds.0), cylinders: 3, pauses_link, lag: lag else 0 }
+  // Every reading has ten digits, or a later zone's reports would take longer to cross the link.
+  clock_start: u32 = 1_000_000_000
+  computer = Hardware {
+    ..drawn_hardware(seeds.0),
+    cylinders: 3,
+    pauses_link,
+    lag: lag else 0,
+    clock_start,
+  }
+
   second = Zone { ..drawn_hardware(seeds.1).zones()[0], cylinder: 3, sector_size: each(16, 1024) }
   apart = write_disk(computer).turns + write_disk(as_own_disk(computer, second, 3)).turns
   expect write_disk(Hardware { ..computer, cylinders: 6, further_zones: [second] }).turns

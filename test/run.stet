@@ -8,7 +8,7 @@ import net
 import settings
 import tasks
 import unix
-import ./support/machine { Hardware, Machine, ReadFault, WriteFault }
+import ./support/machine { Hardware, Machine, ReadFault, WriteFault, Zone }
 import ./support/referee
 
 fn sectors(count: Int) -> List<Int> { List.filled_by(count, i => i + 1) }
@@ -17,10 +17,25 @@ fn most_sectors() -> Hardware {
   Hardware { cylinders: 255, sector_size: 128, layout: sectors(64), buffers: 1 }
 }
 
+// Sixteen zones fill 4 MiB exactly. All but the first begin under head 1, and their speeds differ.
+fn most_zones() -> Hardware {
+  further_zones = List.filled_by(15, i => Zone {
+    cylinder: 17 * i,
+    head: 1,
+    sector_size: if i == 14 { 128 } else { [64, 192][i % 2] },
+    layout: sectors(64),
+    skew: i,
+    side_skew: 63 - i,
+    rotation: 100_000 + 7000 * i,
+  })
+
+  Hardware { ..most_sectors(), sector_size: 384, further_zones }
+}
+
 fn disks() -> List<Hardware> {
   largest_sectors = Hardware { cylinders: 4, sector_size: 8192, layout: sectors(64), buffers: 64 }
   high_density = Hardware { cylinders: 80, layout: sectors(18) }
-  [most_sectors(), largest_sectors] + List.filled(20, high_density)
+  [most_sectors(), most_zones(), largest_sectors] + List.filled(20, high_density)
 }
 
 fn faulty_machine(hardware: Hardware) -> Machine {
@@ -36,8 +51,8 @@ fn faulty_machine(hardware: Hardware) -> Machine {
 }
 
 // Each sector is only found by its last read in the last attempt, so no session has more jobs.
-fn worn_machine() -> Machine {
-  var machine = Machine(Hardware { ..most_sectors(), buffers: 64 })
+fn worn_machine(hardware: Hardware) -> Machine {
+  var machine = Machine(Hardware { ..hardware, buffers: 64 })
   for sector in sectors(64) {
     machine.sector_faults[sector] = List.filled(11, ReadFault.not_found)
   }
@@ -85,7 +100,7 @@ fn main() {
   if Exec.stream(server, :output)?.next() is none { panic("the server didn't start") }
 
   expect_no_escape_by_link(port)
-  all = disks().map(faulty_machine) + [worn_machine()]
+  all = disks().map(faulty_machine) + [most_sectors(), most_zones()].map(worn_machine)
   _ = tasks.map_index(all.size, i => write_disk(port, "disk {i}.img", all[i]))
 
   // On Windows, :term is a kill.
