@@ -52,7 +52,9 @@ pub type Format {
   pub readonly zones: List<Zone>,
 }
   claim @zones.size >= 1 and @zones[0].first == first_track
-  claim every i in 1..@zones.size { @zones[i - 1].first < @zones[i].first }
+  claim every j in 0..@zones.size {
+    every i in 0..j { @zones[i].first < @zones[j].first }
+  }
   claim every zone in @zones {
     0 <= zone.first.cylinder < @cylinders and 0 <= zone.first.head < @heads
   }
@@ -67,13 +69,26 @@ pub fn Format.new(cylinders: Cylinders, heads: Heads, take zone: Zone) -> Format
 }
 
 pub fn Format.add_zone(edit self, take zone: Zone) fails ZoneOutOfPlace {
+  claim succeeds
+    == (@has_track(zone.first) and every earlier in old @zones { earlier.first < zone.first })
+  claim @zones == if succeeds { old @zones + [zone] } else { old @zones }
+
   latest = @zones[@zones.size - 1]
   if not @has_track(zone.first) or zone.first <= latest.first { fail ZoneOutOfPlace {} }
   @zones.push(zone)
 }
 
-pub fn Format.zone_of(self, track: Track) -> read Zone {
-  @zones.last_where(zone => zone.first <= track) else panic("the track is on the disk")
+// The zone that a track is in, which is the last to begin on it or before it.
+pub spec fn Format.zone_of(self, track: Track) -> Zone {
+  opaque
+
+  @zones[@zones.find_last_where(zone => zone.first <= track) else 0]
+}
+
+pub fn Format.zone(self, track: Track) -> read Zone {
+  claim result == @zone_of(track)
+
+  @zones[@zones.find_last_where(zone => zone.first <= track) else panic("the track is on the disk")]
 }
 
 pub fn Format.has_track(self, track: Track) -> Bool {
@@ -81,7 +96,9 @@ pub fn Format.has_track(self, track: Track) -> Bool {
 }
 
 pub fn Format.has(self, address: Address) -> Bool {
-  @has_track(address.track) and @zone_of(address.track).layout.has(address.sector)
+  claim result == (@has_track(address.track) and @zone_of(address.track).layout.has(address.sector))
+
+  @has_track(address.track) and @zone(address.track).layout.has(address.sector)
 }
 
 pub spec fn Format.track_number(self, track: Track) -> Int { track.cylinder * @heads + track.head }
@@ -102,9 +119,14 @@ pub fn Format.track_after(self, track: Track) -> Track? {
 
 // Where each track begins in an image, and last of all where the image ends.
 pub fn Format.track_starts(self) -> List<Int> {
+  claim result.size == @cylinders * @heads + 1
+  claim every number, start in result { start == @bytes_on(number) }
+
   var starts: List<Int> = [0]
   for number in 0..@cylinders * @heads {
-    zone = @zone_of(Track { cylinder: number / @heads, head: number % @heads })
+    invariant starts.size == number + 1 and every i, start in starts { start == @bytes_on(i) }
+
+    zone = @zone(Track { cylinder: number / @heads, head: number % @heads })
     starts.push(starts[number] + zone.layout.size * zone.sector_size)
   }
 
@@ -112,7 +134,11 @@ pub fn Format.track_starts(self) -> List<Int> {
 }
 
 // The size of the disk's contents, in bytes.
-pub fn Format.capacity(self) -> Int { @track_starts()[@cylinders * @heads] }
+pub fn Format.capacity(self) -> Int {
+  claim result == @bytes_on(@cylinders * @heads)
+
+  @track_starts()[@cylinders * @heads]
+}
 
 pub spec fn Format.zone_at(self, number: Int) -> Zone {
   @zone_of(Track { cylinder: number / @heads, head: number % @heads })
@@ -132,3 +158,21 @@ pub spec fn Format.bytes_on(self, tracks: Int) -> Int {
   zone = @zone_at(tracks - 1)
   @bytes_on(tracks - 1) + zone.layout.size * zone.sector_size
 }
+
+pub proof fn Format.numbered(self, track: Track) {
+  require @has_track(track)
+  claim @zone_at(@track_number(track)) == @zone_of(track)
+}
+
+pub proof fn Format.totals_grow(self, fewer: Int, more: Int) {
+  require fewer <= more
+  claim @bytes_on(fewer) <= @bytes_on(more) and @sectors_on(fewer) <= @sectors_on(more)
+}
+
+// A track is in the zone of the track before it, unless it begins one.
+pub proof fn Format.zone_goes_on(self, track: Track, next: Track) {
+  require @has_track(track), @track_after(track) == next, @zone_of(next).first != next
+  claim @zone_of(next) == @zone_of(track)
+}
+
+pub proof fn Format.first_zone(self) { claim @zone_of(first_track) == @zones[0] }

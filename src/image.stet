@@ -6,7 +6,8 @@ pub type Image {
   pub readonly bytes: List<u8>,
   track_starts: List<Int>,
 }
-  claim @bytes.size == @format.capacity() and @track_starts == @format.track_starts()
+  claim @bytes.size == @format.bytes_on(@format.cylinders * @format.heads)
+  claim every number, start in @track_starts { start == @format.bytes_on(number) }
 
 // Returns none unless the bytes fill the disk exactly.
 pub fn Image.of(take format: Format, take bytes: List<u8>) -> Image? {
@@ -37,7 +38,7 @@ pub fn Image.sector(self, address: Address) -> [u8] {
   require @format.has(address)
   claim @holds(address, result)
 
-  zone = @format.zone_of(address.track)
+  zone = @format.zone(address.track)
   first: Sector = zone.layout.min() else panic("a track has sectors")
   track = address.track.cylinder * @format.heads + address.track.head
   start = @track_starts[track] + (address.sector - first) * zone.sector_size
@@ -54,4 +55,22 @@ pub spec fn owns(format: Format, address: Address, at: Int) -> Bool {
 pub proof fn sectors_never_overlap(format: Format, a: Address, b: Address, at: Int) {
   require owns(format, a, at), owns(format, b, at)
   claim a == b
+
+  (first, second) = (format.track_number(a.track), format.track_number(b.track))
+  within_track(format, a, at)
+  within_track(format, b, at)
+  if first < second { format.totals_grow(first + 1, second) }
+  if second < first { format.totals_grow(second + 1, first) }
+  prove a.track == b.track
+}
+
+proof fn within_track(format: Format, address: Address, at: Int) {
+  require owns(format, address, at)
+  claim format.bytes_on(format.track_number(address.track))
+    <= at
+    < format.bytes_on(format.track_number(address.track) + 1)
+
+  format.numbered(address.track)
+  layout = format.zone_of(address.track).layout
+  prove 0 <= address.sector - (layout.min() else 0) < layout.size
 }

@@ -16,6 +16,8 @@ pub fn Planner.new(take zone: Zone, buffers: Buffers, spin: Spin) -> Planner {
 
 // The delays depend on the sectors' size and the drive's speed, so each zone measures its own.
 pub fn Planner.begin_zone(edit self, take zone: Zone, spin: Spin) {
+  claim @zone() == zone and @now() == spin.began + spin.rotation and @buffers == old @buffers
+
   @delays = Delays(spin.tick(), zone.first)
   @spindle.begin_zone(zone, spin)
 }
@@ -68,7 +70,7 @@ pub fn Planner.plan(self, kind: Kind, track: Track, sectors: [Sector]) -> Pass {
 
 // Takes in a pass that's complete.
 pub fn Planner.learn(edit self, pass: Pass, is_reread: Bool = false) {
-  claim @buffers == old @buffers
+  claim @buffers == old @buffers and @zone() == old @zone()
   claim pass.reports.last() is some(latest) and @now() == latest.times.finished
 
   @spindle.learn(pass.reports)

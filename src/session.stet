@@ -52,7 +52,6 @@ pub type Session {
   claim 1 <= @attempts <= max_attempts
   claim 0 <= @rounds <= max_rounds and (@rounds == 0) == (@pass.kind is :write)
   claim @pass.buffers == @planner.buffers
-  claim @planner.zone() == @image.format.zone_of(@pass.track)
   claim @image.format.has_track(@pass.track)
   claim 1 <= @pass.order.size <= @image.format.zone_of(@pass.track).layout.size
   claim if @rounds <= 1 { @earlier_reads.is_empty() }
@@ -98,7 +97,7 @@ spec fn misses(reports: [Report], sector: Sector) -> Int {
 }
 
 // The sectors of the track that's under way.
-pub fn Session.layout(self) -> read Layout { @image.format.zone_of(@pass.track).layout }
+pub spec fn Session.layout(self) -> Layout { @image.format.zone_of(@pass.track).layout }
 
 // The reads that have been reported in this attempt.
 pub spec fn Session.reads(self) -> [Report] {
@@ -154,10 +153,12 @@ pub spec fn Session.is_starting_track(self) -> Bool {
 
 pub fn Session.new(take image: Image, buffers: Buffers, spin: Spin) -> Session {
   claim result.pass.track == first_track and result.is_starting_track()
+  claim result.planner.zone() == image.format.zone_of(first_track)
   claim result.image == image and result.pass.buffers == buffers
   claim result.reports_left() == 16 * image.format.sector_count()
 
-  zone = image.format.zones[0]
+  zone = image.format.zone(first_track)
+  proof distinct.of_layout(zone.layout)
   planner = Planner(zone, buffers, spin)
   pass = planner.plan(:write, first_track, zone.layout)
   proof distinct.reordered(zone.layout, pass.order)
@@ -255,6 +256,7 @@ pub fn Session.accept(edit self, report: Report) -> Stop? fails UnexpectedReport
 
   // No zone is entered here. It has to be timed first, with no job outstanding.
   claim @planner.zone() == old @planner.zone()
+  claim @image.format.zone_of(@pass.track) == @image.format.zone_of(old @pass.track)
   claim if succeeds and result is some(:before_zone(track)) {
     @is_before_zone(track) and @pass.track == old @pass.track and old @pass.outstanding() == 1
   }
@@ -274,6 +276,12 @@ pub fn Session.accept(edit self, report: Report) -> Stop? fails UnexpectedReport
 
   claim if succeeds and result is none {
     every kind: Kind, address: Address {
+      @jobs_left(kind, address) <= (old self).jobs_left(kind, address)
+    }
+  }
+
+  claim if succeeds and result is some(:before_zone(_)) {
+    @reports_left() < old @reports_left() and every kind: Kind, address: Address {
       @jobs_left(kind, address) <= (old self).jobs_left(kind, address)
     }
   }
@@ -300,10 +308,11 @@ pub fn Session.accept(edit self, report: Report) -> Stop? fails UnexpectedReport
         if job.outcome is :failed { @failed_writes.has(job.address.sector) }
       }
 
+      layout = @image.format.zone(@pass.track).layout
       @rounds = 1
-      @pass = @planner.plan(:verify, @pass.track, @layout())
-      proof distinct.of_layout(@layout())
-      proof distinct.reordered(@layout(), @pass.order)
+      @pass = @planner.plan(:verify, @pass.track, layout)
+      proof distinct.of_layout(layout)
+      proof distinct.reordered(layout, @pass.order)
       none
     }
     :verify => @end_round()
@@ -322,9 +331,15 @@ pub fn Session.begin_zone(edit self, track: Track, spin: Spin) {
   proved require @is_before_zone(track)
 
   claim @pass.track == track and @pass.sent == 0 and @is_starting_track()
+  claim @planner.zone() == @image.format.zone_of(track)
   claim @pass.started == spin.began + spin.rotation
+  claim @reports_left() <= old @reports_left()
+  claim every kind: Kind, address: Address {
+    @jobs_left(kind, address) <= (old self).jobs_left(kind, address)
+  }
 
-  zone = @image.format.zone_of(track)
+  zone = @image.format.zone(track)
+  proof distinct.of_layout(zone.layout)
   @planner.begin_zone(zone, spin)
   @begin_attempt(1, track, zone.layout)
 }
@@ -363,6 +378,7 @@ fn Session.end_round(edit self) -> Stop? {
     every sector in old @layout() { not (old self).doubts(sector) }
   }
 
+  claim if result is some(:before_zone(track)) { @is_before_zone(track) }
   claim match result {
     some(_) => identical(self, old self)
     none if @rounds == 0 => @is_attempt_after(old self)
@@ -452,7 +468,9 @@ spec fn Session.is_attempt_after(self, earlier: Session) -> Bool {
     and if @pass.track == earlier.pass.track {
       @attempts == earlier.attempts + 1
     } else {
-      @pass.track == @image.format.track_after(earlier.pass.track) and @is_starting_track()
+      @pass.track == @image.format.track_after(earlier.pass.track)
+        and @is_starting_track()
+        and @image.format.zone_of(@pass.track) == @image.format.zone_of(earlier.pass.track)
     }
 }
 
@@ -485,11 +503,14 @@ fn Session.end_attempt(edit self) -> Stop? {
     every sector in old @layout() { not (old self).doubts(sector) }
   }
 
+  claim if result is some(:before_zone(track)) { @is_before_zone(track) }
+
   // Nothing else changes unless an attempt begins, on the next track or as one more at this one.
   claim if result is none { @is_attempt_after(old self) } else { identical(self, old self) }
 
   reads = @earlier_reads + @pass.reports
-  first_round = reads[..@layout().size].map(report => report.address.sector)
+  first_round =
+    reads[..@image.format.zone(@pass.track).layout.size].map(report => report.address.sector)
   sound = sectors_where(reads, report => @is_sound(report))
   bad_sectors = first_round.filter(sector => not sound.has(sector))
 
@@ -515,8 +536,10 @@ fn Session.end_attempt(edit self) -> Stop? {
   proof distinct.filtered(first_round, sector => not sound.has(sector))
   if bad_sectors.is_empty() {
     track = @image.format.track_after(@pass.track) else return :ended(:done)
-    if @image.format.zone_of(track).first == track { return :before_zone(track) }
-    @begin_attempt(1, track, @layout())
+    zone = @image.format.zone(track)
+    if zone.first == track { return :before_zone(track) }
+    proof @image.format.zone_goes_on(@pass.track, track)
+    @begin_attempt(1, track, zone.layout)
     return none
   }
 

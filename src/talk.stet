@@ -159,6 +159,7 @@ fn run_jobs(
 ) -> Ending {
   proved require session.pass.sent == 0 and session.pass.track == first_track
   proved require session.is_starting_track()
+  proved require session.planner.zone() == session.image.format.zone_of(first_track)
 
   // The server only waits when the caller owes it a report.
   claim before read_report(_, _) { send_job.calls.size > read_report.calls.size }
@@ -202,6 +203,7 @@ fn run_jobs(
     invariant session.pass.buffers == (old session).pass.buffers
     invariant identical(session.image, image)
     invariant not session.pass.is_complete()
+    invariant session.planner.zone() == image.format.zone_of(session.pass.track)
     invariant read_report.calls.size + session.reports_left() <= (old session).reports_left()
     invariant every job: Job {
       send_job(job: job).calls.size + session.jobs_left(job.kind(), job.address())
