@@ -4,7 +4,7 @@ import net
 import tasks
 import server/listener
 import ./caller_clock { CallerClock, ImpossibleTimes }
-import ./format { Address, Format, Track, ZoneOutOfPlace, first_track }
+import ./format { Address, Format, Track, Zone, ZoneOutOfPlace, first_track }
 import ./image { Image }
 import ./pass { Kind, Report, UnexpectedReport }
 import ./protocol { BadLine, Request }
@@ -38,6 +38,7 @@ pub fn handle_connection(edit connection: listener.Connection, images: Path) {
   // No job or closing line gets out by a way that the claims below don't cover.
   claim never uses network.io except [listener.Connection.read_line, listener.Connection.send]
   claim never uses listener.Connection.send except [send_spin, send_job, send_ending, send_error]
+  claim never uses send_spin except [time_zone]
   claim never uses send_job except [run_jobs]
   claim never uses run_jobs except [write_disk]
   claim never uses send_ending except [write_disk]
@@ -83,6 +84,18 @@ fn write_disk(edit connection: listener.Connection, images: Path) {
       and if job is :write(address, bytes) { image.holds(address, bytes) }
   }
 
+  // No job is sent for a zone until it has been timed, and none is outstanding meanwhile.
+  claim before send_job(_, job) {
+    last load_image returned image
+      and last time_zone(_, timed) returned _
+      and timed == image.format.zone_of(job.address().track).first
+  }
+
+  claim before time_zone(_, _) { send_job.calls.size == read_report.calls.size }
+
+  // A slip in the description can't leave half a disk.
+  claim before time_zone(_, _) { load_image returned _ }
+
   // The caller is only told that its disk is done if it is.
   claim before send_ending(_, ending, _, _, _) {
     last load_image returned image and if ending is :done { is_disk_confirmed(image) }
@@ -103,6 +116,7 @@ fn write_disk(edit connection: listener.Connection, images: Path) {
 
   request = protocol.parse_request(next_line(edit connection))
   loaded = load_image(images, request.image, read_zones(edit connection, request))
+  proof loaded.format.first_zone()
   var (clock, spin) = CallerClock.start(time_zone(edit connection, first_track))
   var session = Session(loaded, request.buffers, spin)
   ending = run_jobs(edit connection, edit session, edit clock)
@@ -136,6 +150,15 @@ spec fn is_disk_confirmed(image: Image) -> Bool {
   }
 }
 
+spec fn is_confirmed_up_to(image: Image, next: Track) -> Bool {
+  every track: Track {
+    if image.format.has_track(track)
+        and image.format.track_number(track) < image.format.track_number(next) {
+      is_track_confirmed(image, track)
+    }
+  }
+}
+
 spec fn is_track_confirmed(image: Image, track: Track) -> Bool {
   every sector in image.format.zone_of(track).layout {
     any read_report(_, _) returned report {
@@ -150,6 +173,15 @@ spec fn most_times(job: Job) -> Int {
 
 spec fn is_like_last_job(kind: Kind, track: Track) -> Bool {
   last send_job(_, job) returned _ and job.kind() == kind and job.address().track == track
+}
+
+// The first zone is timed before run_jobs is called.
+spec fn is_last_timed(zone: Zone) -> Bool {
+  if time_zone called {
+    last time_zone(_, timed) returned _ and timed == zone.first
+  } else {
+    zone.first == first_track
+  }
 }
 
 fn run_jobs(
@@ -185,6 +217,7 @@ fn run_jobs(
       and job.kind() == now.pass.kind
       and job.address().track == now.pass.track
       and now.pass.order.get(now.pass.sent - 1) == job.address().sector
+      and now.planner.zone() == now.image.format.zone_of(now.pass.track)
       and now.planner.is_no_slower(now.pass.kind, now.pass.track, now.pass.order)
   }
 
@@ -195,15 +228,25 @@ fn run_jobs(
       or is_like_last_job(job.kind(), job.address().track)
   }
 
+  // A further zone is timed with no job outstanding, once the tracks before it have been confirmed.
+  claim before send_job(_, job) {
+    is_last_timed((old session).image.format.zone_of(job.address().track))
+  }
+
+  claim before time_zone(_, _) { send_job.calls.size == read_report.calls.size }
+  claim before time_zone(_, first) { is_confirmed_up_to((old session).image, first) }
+
   claim if succeeds and result is :done { is_disk_confirmed((old session).image) }
 
   spec image = session.image
+  proof image.format.first_zone()
   loop {
     invariant session.pass.outstanding() == send_job.calls.size - read_report.calls.size
     invariant session.pass.buffers == (old session).pass.buffers
     invariant identical(session.image, image)
     invariant not session.pass.is_complete()
     invariant session.planner.zone() == image.format.zone_of(session.pass.track)
+    invariant is_last_timed(image.format.zone_of(session.pass.track))
     invariant read_report.calls.size + session.reports_left() <= (old session).reports_left()
     invariant every job: Job {
       send_job(job: job).calls.size + session.jobs_left(job.kind(), job.address())
@@ -215,13 +258,7 @@ fn run_jobs(
 
     // The earlier tracks are confirmed. This one's reads so far all came after its last write.
     invariant every report in session.reads() { read_report returned report }
-    invariant every track: Track {
-      if image.format.has_track(track)
-          and image.format.track_number(track) < image.format.track_number(session.pass.track) {
-        is_track_confirmed(image, track)
-      }
-    }
-
+    invariant is_confirmed_up_to(image, session.pass.track)
     invariant after send_job(_, job) returned _ {
       if job is :write(address, _) {
         is_track_confirmed(image, address.track)
@@ -237,8 +274,17 @@ fn run_jobs(
 
     match session.accept(read_report(edit connection, edit clock)) {
       none => {}
-      some(:before_zone(track)) =>
+      some(:before_zone(track)) => {
+        prove send_job.calls.size == read_report.calls.size
+        prove is_track_confirmed(image, session.pass.track)
+        prove is_confirmed_up_to(image, track)
+        prove after send_job(_, job) returned _ {
+          if job is :write(address, _) { is_track_confirmed(image, address.track) }
+        }
+
         session.begin_zone(track, clock.spin_times(time_zone(edit connection, track)))
+        prove session.pass.outstanding() == 0
+      }
       some(:ended(ending)) => return ending
     }
   }
@@ -246,6 +292,12 @@ fn run_jobs(
 
 // Has the caller watch a revolution of a zone's first track, and returns its clock's readings.
 fn time_zone(edit connection: listener.Connection, track: Track) -> [u32; 4] {
+  claim send_spin.calls.size == 1
+  claim before send_spin(_, named) { named == track }
+  claim before next_line(_) { send_spin returned _ }
+  claim before protocol.parse_spin(line) { next_line returned line }
+  claim if succeeds { protocol.parse_spin returned result }
+
   send_spin(edit connection, track)
   protocol.parse_spin(next_line(edit connection))
 }
