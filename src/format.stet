@@ -159,6 +159,13 @@ pub spec fn Format.bytes_on(self, tracks: Int) -> Int {
   @bytes_on(tracks - 1) + zone.layout.size * zone.sector_size
 }
 
+// A zone has every track from its first up to the next zone's, and the last zone has the rest.
+pub proof fn Format.zone_runs_to_next(self, i: Int, track: Track) {
+  require 0 <= i < @zones.size, @zones[i].first <= track
+  require i + 1 == @zones.size or track < @zones[i + 1].first
+  claim @zone_of(track) == @zones[i]
+}
+
 pub proof fn Format.numbered(self, track: Track) {
   require @has_track(track)
   claim @zone_at(@track_number(track)) == @zone_of(track)

@@ -1,5 +1,5 @@
 // A disk's contents, and which of their bytes belong in which sector.
-import ./format { Address, Format, Sector }
+import ./format { Address, Format, Layout, Sector, Track }
 
 pub type Image {
   pub readonly format: Format,
@@ -30,7 +30,8 @@ pub spec fn offset(format: Format, address: Address) -> Int {
 
 // True if `bytes` are just those that the image has for the sector at `address`.
 pub spec fn Image.holds(self, address: Address, bytes: [u8]) -> Bool {
-  bytes.size == @format.zone_of(address.track).sector_size
+  @format.has(address)
+    and bytes.size == @format.zone_of(address.track).sector_size
     and appears_at(@bytes, bytes, offset(@format, address))
 }
 
@@ -62,6 +63,41 @@ pub proof fn sectors_never_overlap(format: Format, a: Address, b: Address, at: I
   if first < second { format.totals_grow(first + 1, second) }
   if second < first { format.totals_grow(second + 1, first) }
   prove a.track == b.track
+}
+
+// Every byte of an image belongs in some sector.
+pub proof fn no_byte_is_left_over(image: Image, at: Int) {
+  require 0 <= at < image.bytes.size
+  claim any address: Address { owns(image.format, address, at) }
+
+  owned_on(image.format, image.format.cylinders * image.format.heads, at)
+}
+
+proof fn owned_on(format: Format, tracks: Int, at: Int) {
+  require 0 <= tracks <= format.cylinders * format.heads, 0 <= at < format.bytes_on(tracks)
+  claim any address: Address { owns(format, address, at) }
+  decreases tracks
+
+  number = tracks - 1
+  if at < format.bytes_on(number) {
+    owned_on(format, number, at)
+  } else {
+    track = Track { cylinder: number / format.heads, head: number % format.heads }
+    zone = format.zone_of(track)
+    prove format.has_track(track) and format.track_number(track) == number
+    rank = (at - format.bytes_on(number)) / zone.sector_size
+    prove 0 <= rank < zone.layout.size
+    has_no_gap(zone.layout, rank)
+    prove owns(format, Address { track, sector: (zone.layout.min() else 0) + rank }, at)
+  }
+}
+
+proof fn has_no_gap(layout: Layout, rank: Int) {
+  require 0 <= rank < layout.size
+  claim any sector in layout { sector == (layout.min() else 0) + rank }
+
+  lowest = layout.min() else 0
+  pigeonhole_in_range(layout, sector => sector, lowest, lowest + layout.size)
 }
 
 proof fn within_track(format: Format, address: Address, at: Int) {

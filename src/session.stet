@@ -146,6 +146,19 @@ pub spec fn Session.jobs_left(self, kind: Kind, address: Address) -> Int {
   @passes_left(kind, address.track) + unsent
 }
 
+// True if the sector's first write is still to be sent.
+pub spec fn Session.is_unwritten(self, address: Address) -> Bool {
+  opaque
+
+  format = @image.format
+  format.has(address)
+    and if address.track == @pass.track {
+      @attempts == 1 and @pass.kind is :write and @pass.order[@pass.sent..].has(address.sector)
+    } else {
+      format.track_number(address.track) > format.track_number(@pass.track)
+    }
+}
+
 // True if the pass is the first attempt at its track, which writes all of it.
 pub spec fn Session.is_starting_track(self) -> Bool {
   @attempts == 1 and @pass.kind is :write and is_permutation(@pass.order, @layout())
@@ -155,6 +168,7 @@ pub fn Session.new(take image: Image, buffers: Buffers, spin: Spin) -> Session {
   claim result.pass.track == first_track and result.is_starting_track()
   claim result.planner.zone() == image.format.zone_of(first_track)
   claim result.image == image and result.pass.buffers == buffers
+  claim every address: Address { result.is_unwritten(address) == image.format.has(address) }
   claim result.reports_left() == 16 * image.format.sector_count()
 
   zone = image.format.zone(first_track)
@@ -179,6 +193,12 @@ pub fn Session.next_job(edit self) -> Job? {
   claim every kind: Kind, address: Address {
     is_sent = result is some(job) and job.kind() == kind and job.address() == address
     @jobs_left(kind, address) == (old self).jobs_left(kind, address) - Int(is_sent)
+  }
+
+  claim every address: Address {
+    if (old self).is_unwritten(address) {
+      @is_unwritten(address) or (result is some(:write(written, _)) and written == address)
+    }
   }
 
   // Jobs go out in the pass's order.
@@ -253,6 +273,13 @@ pub fn Session.accept(edit self, report: Report) -> Stop? fails UnexpectedReport
   }
 
   claim @pass.track == old @pass.track or @is_starting_track()
+
+  // No sector's first write is skipped.
+  claim every address: Address {
+    if succeeds and (old self).is_unwritten(address) {
+      @is_unwritten(address) and result is not some(:ended(:done))
+    }
+  }
 
   // No zone is entered here. It has to be timed first, with no job outstanding.
   claim @planner.zone() == old @planner.zone()
@@ -334,6 +361,10 @@ pub fn Session.begin_zone(edit self, track: Track, spin: Spin) {
   claim @planner.zone() == @image.format.zone_of(track)
   claim @pass.started == spin.began + spin.rotation
   claim @reports_left() <= old @reports_left()
+  claim every address: Address {
+    if (old self).is_unwritten(address) { @is_unwritten(address) }
+  }
+
   claim every kind: Kind, address: Address {
     @jobs_left(kind, address) <= (old self).jobs_left(kind, address)
   }

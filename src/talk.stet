@@ -98,7 +98,8 @@ fn write_disk(edit connection: listener.Connection, images: Path) {
 
   // The caller is only told that its disk is done if it is.
   claim before send_ending(_, ending, _, _, _) {
-    last load_image returned image and if ending is :done { is_disk_confirmed(image) }
+    last load_image returned image
+      and if ending is :done { is_disk_written(image) and is_disk_confirmed(image) }
   }
 
   // The verdict is the session's own, and no job follows it.
@@ -137,6 +138,16 @@ fn read_zones(edit connection: listener.Connection, request: Request) -> Format 
   }
 
   format
+}
+
+spec fn is_disk_written(image: Image) -> Bool {
+  every address: Address {
+    if image.format.has(address) { is_written(address) }
+  }
+}
+
+spec fn is_written(address: Address) -> Bool {
+  any send_job(_, job) returned _ { job is :write(written, _) and written == address }
 }
 
 // True if every track has been read back correctly, and read back again since each write to it.
@@ -191,6 +202,10 @@ fn run_jobs(
 ) -> Ending {
   proved require session.pass.sent == 0 and session.pass.track == first_track
   proved require session.is_starting_track()
+  proved require every address: Address {
+    session.is_unwritten(address) == session.image.format.has(address)
+  }
+
   proved require session.planner.zone() == session.image.format.zone_of(first_track)
 
   // The server only waits when the caller owes it a report.
@@ -236,6 +251,7 @@ fn run_jobs(
   claim before time_zone(_, _) { send_job.calls.size == read_report.calls.size }
   claim before time_zone(_, first) { is_confirmed_up_to((old session).image, first) }
 
+  claim if succeeds and result is :done { is_disk_written((old session).image) }
   claim if succeeds and result is :done { is_disk_confirmed((old session).image) }
 
   spec image = session.image
@@ -255,6 +271,10 @@ fn run_jobs(
 
     invariant session.pass.outstanding() == 0
       or is_like_last_job(session.pass.kind, session.pass.track)
+
+    invariant every address: Address {
+      if image.format.has(address) { session.is_unwritten(address) or is_written(address) }
+    }
 
     // The earlier tracks are confirmed. This one's reads so far all came after its last write.
     invariant every report in session.reads() { read_report returned report }
