@@ -57,20 +57,24 @@ spec fn sets(word: [u8], field: Field, value: [u8]) -> Bool {
   word == field.name.bytes + ['='] + value
 }
 
-// True if the request has such a word, before the image's name, as "heads=2".
-spec fn gives(line: Str, prefix: [u8], number: Int) -> Bool {
-  any word in line.cut_text(" image=").0.word_list() {
+// True if there's such a word among the fields as "heads=2".
+spec fn gives(fields: Str, prefix: [u8], number: Int) -> Bool {
+  any word in fields.word_list() {
     word.starts_with(prefix) and parsed_int(word[prefix.size..]) == number
   }
 }
 
+// The part of a request that comes before the image's name.
+spec fn fields_of(line: Str) -> Str { line.cut_text(" image=").0 }
+
 pub fn parse_request(line: [u8]) -> Request fails BadLine {
   claim if succeeds {
     line.utf8() is some(text)
-      and gives(text, "buffers=", result.buffers)
-      and gives(text, "cylinders=", result.format.cylinders)
-      and gives(text, "heads=", result.format.heads)
-      and gives(text, "size=", result.format.zones[0].sector_size)
+      and gives(fields_of(text), "buffers=", result.buffers)
+      and gives(fields_of(text), "cylinders=", result.format.cylinders)
+      and gives(fields_of(text), "heads=", result.format.heads)
+      and gives(fields_of(text), "size=", result.format.zones[0].sector_size)
+      and result.format.zones.size == 1
   }
 
   text = line.utf8() else fail :expected("DISK")
@@ -91,6 +95,12 @@ pub fn parse_request(line: [u8]) -> Request fails BadLine {
 
 // Whether the first track is on the disk is left to Format.add_zone.
 pub fn parse_zone(line: [u8]) -> Zone fails BadLine {
+  claim if succeeds {
+    line.utf8() is some(text)
+      and gives(text, "cylinder=", result.first.cylinder)
+      and gives(text, "size=", result.sector_size)
+  }
+
   words = (line.utf8() else fail :expected("ZONE")).words().list()
   if words.first() != "ZONE" { fail :expected("ZONE") }
 

@@ -132,8 +132,26 @@ fn write_disk(edit connection: listener.Connection, images: Path) {
 
 // Reads the ZONE lines that follow a request, and stops at the first that's bad.
 fn read_zones(edit connection: listener.Connection, request: Request) -> Format {
+  claim before protocol.parse_zone(line) { last next_line returned line }
+  claim if succeeds {
+    result.cylinders == request.format.cylinders
+      and result.heads == request.format.heads
+      and result.zones.size == request.format.zones.size + request.zones - 1
+      and request.format.zones.is_prefix_of(result.zones)
+      and every zone in result.zones[request.format.zones.size..] {
+        protocol.parse_zone returned zone
+      }
+  }
+
   var format = copy request.format
-  for _ in 1..request.zones {
+  for count in 1..request.zones {
+    invariant format.cylinders == request.format.cylinders and format.heads == request.format.heads
+    invariant format.zones.size == request.format.zones.size + count - 1
+    invariant request.format.zones.is_prefix_of(format.zones)
+    invariant every zone in format.zones[request.format.zones.size..] {
+      protocol.parse_zone returned zone
+    }
+
     format.add_zone(protocol.parse_zone(next_line(edit connection)))
   }
 
