@@ -4,7 +4,8 @@ A TCP server that feeds a floppy disk's contents to an old computer that can hol
 at once. From the caller's timing reports it estimates the disk's rotation, the head's movement and
 the link's delay, and sends each track's sectors so that they arrive just ahead of the head. It has
 each track read back, reads a missed sector up to twice more, rewrites what's still wrong, and
-reports the revolutions used.
+reports the revolutions used. A disk may have zones that differ in their sectors and their speed, as
+a Commodore 1541's or a Macintosh's does.
 
 On a simulated 300 rpm drive with one buffer and a fast link, that's four times as fast as numerical
 order. It hasn't been tried on real hardware.
@@ -15,9 +16,9 @@ order. It hasn't been tried on real hardware.
     mkdir -p images && printf 'one two six ' > images/tiny.img
     tmp/main --listen 127.0.0.1:9000 --images images
 
-An image is a plain dump of a disk's sectors, by cylinder, then head, then sector number. There's no
-sign-in, so anyone who can reach the port can read every file in the folder. Keep it on the museum's
-own network.
+An image is a plain dump of a disk's sectors, by cylinder, then head, then sector number, in which each
+track takes just the bytes of its own sectors. There's no sign-in, so anyone who can reach the port
+can read every file in the folder. Keep it on the museum's own network.
 
 One connection writes one disk, which the caller has already formatted. Here's one of three 4-byte
 sectors. To play the caller, send the lines marked `>`.
@@ -55,12 +56,35 @@ A clock that ticks once a millisecond is good enough.
 | `size` | A sector's bytes, 1 to 8192. The whole disk may have 4 MiB |
 | `sectors` | The first track's sector numbers as they pass the head, such as `1,4,2,5,3`. Up to 64 numbers from 0 to 255, with none skipped |
 | `skew`, `side_skew` | By how many places that list is rotated later on each further cylinder, and under head 1. 0 to 63, and 0 if left out |
+| `zones` | 1 to 16, and 1 if left out. `size`, `sectors` and the skews describe the first |
 | `buffers` | How many sectors the caller can hold, 1 to 65,535 |
 | `image` | The file's name, which takes the rest of the line. It has to be exactly the disk's size |
+
+**A `ZONE` line follows at once for each further zone,** with these fields in any order. A zone runs
+up to the next one's first track, and the last runs to the disk's end.
+
+| Field | Meaning |
+|-|-|
+| `cylinder`, `head` | Its first track, which has to be on the disk and after the previous zone's. `head` is 0 if left out |
+| `size`, `sectors` | As on `DISK`, for its first track. Nothing carries over from the zone before |
+| `skew`, `side_skew` | As on `DISK`. The list is rotated later by `skew` × (cylinder − first cylinder) + `side_skew` × (head − first head), or earlier if that's negative |
+
+Here's a Commodore 1541 disk, whose image has 174,848 bytes. Its track 1 is cylinder 0.
+
+    DISK cylinders=35 heads=1 size=256 sectors=0,1,2,3,4,5,6,7,8,9,10,11,12,13,14,15,16,17,18,19,20 zones=4 buffers=2 image=games.d64
+    ZONE cylinder=17 size=256 sectors=0,1,2,3,4,5,6,7,8,9,10,11,12,13,14,15,16,17,18
+    ZONE cylinder=24 size=256 sectors=0,1,2,3,4,5,6,7,8,9,10,11,12,13,14,15,16,17
+    ZONE cylinder=30 size=256 sectors=0,1,2,3,4,5,6,7,8,9,10,11,12,13,14,15,16
+
+Every line, and then the image, is checked before the server asks for anything.
 
 **The server says `SPIN`.** The caller watches one revolution of cylinder 0, head 0, and answers
 `SPUN` with four times: when the first sector in its list began, when that ended, when the last one
 ended, and when the first began again.
+
+Each further zone is timed once the track before it has been accepted. The server names its first
+track, as in `SPIN 17 0`. The caller moves there, watches one revolution and answers `SPUN`, on the
+same clock.
 
 **The server sends jobs.** The caller does them in order, moving the head as needed, and reports
 each. A job holds one buffer until it's reported.
@@ -86,15 +110,19 @@ of those reads, as in `DONE revolutions=98 rewrites=0 rereads=3`.
 
 ## What's proved, and what's only tested
 
-**Proved of what a connection is sent,** whatever the caller says and however its drive fails
-(src/talk.stet):
+**Proved of what a connection is sent,** whatever the caller says, however many zones its disk has and
+however its drive fails (src/talk.stet):
 - The jobs that have been sent and not yet reported never outnumber the `buffers` on the caller's
   `DISK` line.
-- Each `WRITE` names a sector and carries just that sector's bytes from the file that was read,
-  whatever the order. No two sectors get the same part of the image.
+- Each `WRITE` names a sector and carries just that sector's bytes from the file that was read, at
+  its own zone's size, whatever the order. Every byte of the image belongs to exactly one sector,
+  and every sector has been written before `DONE` is sent.
+- Each job is for the zone that was last timed, and no job is outstanding while a zone is timed.
+  Nothing is timed until the image has been read, and a further zone isn't until every sector of the
+  tracks before it has read back correctly.
 - Each pass goes out in its planned order, with no job dropped or repeated. Numerical order wouldn't
-  have been faster, by the timing model as it stands when the job is sent. That's for one pass at a
-  time, and a real drive may not follow the model.
+  have been faster, by the timing model as it stands when the job is sent, which has the layout of
+  the job's own zone. That's for one pass at a time, and a real drive may not follow the model.
 - `DONE` is only sent once the caller has reported the right checksum for every sector of the disk,
   after the last `WRITE` to that sector's track, and no job follows it. Reads and writes are never
   in flight together.
@@ -119,9 +147,9 @@ of those reads, as in `DONE revolutions=98 rewrites=0 rereads=3`.
 **Where the proofs stop:**
 - At the lines that the listener reads and the bytes that it's given to send. They take the caller's
   word for what's on its disk, and a wrong sector with the right CRC-32 passes.
-- A request's `buffers`, `cylinders`, `heads` and `size`, and a report's kind, address and checksum,
-  are proved to be those on the line. Reading the other fields is only tested, as is that every
-  valid line is accepted.
+- A request's `buffers`, `cylinders`, `heads` and `size`, a zone's `cylinder` and `size`, and a
+  report's kind, address and checksum, are proved to be those on the line. Reading the other fields
+  is only tested, as is that every valid line is accepted.
 - At the estimates. The claim about speed holds for any, even bad ones, and would hold of a server
   that always used numerical order. The estimates err on the safe side, so a computer that can only
   just keep up with numerical order may really be slower in the chosen one.
@@ -130,10 +158,13 @@ of those reads, as in `DONE revolutions=98 rewrites=0 rereads=3`.
 **Only tested,** mostly against a simulated computer and drive (test/support/machine.stet):
 - The estimates, the model that's built from them, and that spinning order saves real time. That
   includes computers that pause their link, lag behind their reports, retry or have a coarse clock.
+- Where skew puts a sector, and that a zone takes about as few revolutions as a disk of its own.
 - The counts and sectors on the closing line, and the counts in the log. A referee
-  (test/support/referee.stet) works out which jobs and which closing line were due, while the drive
-  misses jobs, misreads sectors and damages their neighbors, with one job in flight or many.
+  (test/support/referee.stet) works out which jobs, which `SPIN` lines and which closing line were
+  due, while the drive misses jobs, misreads sectors and damages their neighbors, with one job in
+  flight or many.
 - That an image's name can't lead out of the folder, the time limits, and shutting down.
 - That callers don't disturb each other, and that no caller's input makes a session panic.
 
 **Checked at run time:** each report has to be for the oldest job, with times that could be true.
+A zone's timed revolution can't have begun before the last job finished.
