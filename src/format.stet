@@ -124,8 +124,6 @@ pub fn Format.track_starts(self) -> List<Int> {
 
   var starts: List<Int> = [0]
   for number in 0..@cylinders * @heads {
-    invariant starts.size == number + 1 and every i, start in starts { start == @bytes_on(i) }
-
     zone = @zone(Track { cylinder: number / @heads, head: number % @heads })
     starts.push(starts[number] + zone.layout.size * zone.sector_size)
   }
@@ -166,11 +164,6 @@ pub proof fn Format.zone_runs_to_next(self, i: Int, track: Track) {
   claim @zone_of(track) == @zones[i]
 }
 
-pub proof fn Format.numbered(self, track: Track) {
-  require @has_track(track)
-  claim @zone_at(@track_number(track)) == @zone_of(track)
-}
-
 pub proof fn Format.totals_grow(self, fewer: Int, more: Int) {
   require fewer <= more
   claim @bytes_on(fewer) <= @bytes_on(more) and @sectors_on(fewer) <= @sectors_on(more)
@@ -182,4 +175,4 @@ pub proof fn Format.zone_goes_on(self, track: Track, next: Track) {
   claim @zone_of(next) == @zone_of(track)
 }
 
-pub proof fn Format.first_zone(self) { claim @zone_of(first_track) == @zones[0] }
+pub proof fn Format.starts_in_first_zone(self) { claim @zone_of(first_track) == @zones[0] }

@@ -84,9 +84,7 @@ proof fn owned_on(format: Format, tracks: Int, at: Int) {
   } else {
     track = Track { cylinder: number / format.heads, head: number % format.heads }
     zone = format.zone_of(track)
-    prove format.has_track(track) and format.track_number(track) == number
     rank = (at - format.bytes_on(number)) / zone.sector_size
-    prove 0 <= rank < zone.layout.size
     has_no_gap(zone.layout, rank)
     prove owns(format, Address { track, sector: (zone.layout.min() else 0) + rank }, at)
   }
@@ -106,7 +104,6 @@ proof fn within_track(format: Format, address: Address, at: Int) {
     <= at
     < format.bytes_on(format.track_number(address.track) + 1)
 
-  format.numbered(address.track)
   layout = format.zone_of(address.track).layout
   prove 0 <= address.sector - (layout.min() else 0) < layout.size
 }

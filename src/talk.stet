@@ -117,7 +117,6 @@ fn write_disk(edit connection: listener.Connection, images: Path) {
 
   request = protocol.parse_request(next_line(edit connection))
   loaded = load_image(images, request.image, read_zones(edit connection, request))
-  proof loaded.format.first_zone()
   var (clock, spin) = CallerClock.start(time_zone(edit connection, first_track))
   var session = Session(loaded, request.buffers, spin)
   ending = run_jobs(edit connection, edit session, edit clock)
@@ -145,12 +144,7 @@ fn read_zones(edit connection: listener.Connection, request: Request) -> Format 
 
   var format = copy request.format
   for count in 1..request.zones {
-    invariant format.cylinders == request.format.cylinders and format.heads == request.format.heads
     invariant format.zones.size == request.format.zones.size + count - 1
-    invariant request.format.zones.is_prefix_of(format.zones)
-    invariant every zone in format.zones[request.format.zones.size..] {
-      protocol.parse_zone returned zone
-    }
 
     format.add_zone(protocol.parse_zone(next_line(edit connection)))
   }
@@ -273,7 +267,7 @@ fn run_jobs(
   claim if succeeds and result is :done { is_disk_confirmed((old session).image) }
 
   spec image = session.image
-  proof image.format.first_zone()
+  proof image.format.starts_in_first_zone()
   loop {
     invariant session.pass.outstanding() == send_job.calls.size - read_report.calls.size
     invariant session.pass.buffers == (old session).pass.buffers
