@@ -14,7 +14,8 @@ None.
 6. A bad disk is given up on: no sector is written more than four times, or read more than twelve.
 7. A sector whose write succeeded is never rewritten, or named as bad, for fewer than three missed
    reads in a row, unless it gave a wrong checksum.
-8. No job is sent for a zone until it has been timed, and none is outstanding while it's being timed.
+8. No job is sent for a zone until it has been timed, and none is outstanding while it's being
+   timed.
 
 They all hold however many zones a disk has.
 
@@ -34,12 +35,13 @@ They all hold however many zones a disk has.
 - `rereads` counts the second and third reads on the whole disk. It ends the closing line and the
   server's own line about the disk, and is left off both if there were none.
 - Each `ZONE` line is checked as it arrives, its fields first and then its place. A `cylinder` or
-  `head` that isn't a 64-bit whole number is `invalid`. Any other that's off the disk, even a negative
-  one, is `zone out of place`. The image and the 4 MiB limit are checked after the last `ZONE` line.
+  `head` that isn't a 64-bit whole number is `invalid`. Any other that's off the disk, even a
+  negative one, is `zone out of place`. The image and the 4 MiB limit are checked after the last
+  `ZONE` line.
 - A zone is timed once the track before it has been accepted, so after a bad track no later zone is.
   It's timed even if it's just like the zone before.
-- Each zone is planned as a disk of its own would be. Nothing that was measured in an earlier zone is
-  used, since the delays depend on the sectors' size and the drive's speed.
+- Each zone is planned as a disk of its own would be. Nothing that was measured in an earlier zone
+  is used, since the delays depend on the sectors' size and the drive's speed.
 - There's no sign-in, since the server is for the museum's own network. A caller can change no file.
 - Numerical order is used unless another is strictly faster.
 - A job is planned to arrive 1% of a revolution early. A computer that can only just keep up may

@@ -1,5 +1,3 @@
-import arrays
-
 fn started_at(zero: u32) -> (CallerClock, Spin) {
   CallerClock.start([zero, zero +% 18_000, zero +% 190_000, zero +% 200_000])
 }
@@ -40,7 +38,8 @@ test "a further revolution is timed on the same clock, between two jobs" (zero: 
   var clock = started_at(zero).0
   _ = clock.job_times([zero +% 210_000, zero +% 220_000, zero +% 300_000])
   began = each(299_999, 300_000, 350_000)
-  readings = arrays.map([0, 40_000, 90_000, 100_000], time => zero +% u32(began + time))
+  first = zero +% u32(began)
+  readings = [first, first +% 40_000, first +% 90_000, first +% 100_000]
   if began < 300_000 {
     expect clock.spin_times(readings) fails ImpossibleTimes {}
     return

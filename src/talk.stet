@@ -336,12 +336,11 @@ fn time_zone(edit connection: listener.Connection, track: Track) -> [u32; 4] {
 
 fn send_spin(edit connection: listener.Connection, track: Track) {
   claim before listener.Connection.send(_, bytes) {
-    bytes
-      == if track == first_track {
-        "SPIN\n".bytes
-      } else {
-        "SPIN {track.cylinder} {track.head}\n".bytes
-      }
+    if track == first_track {
+      bytes == "SPIN\n".bytes
+    } else {
+      bytes == "SPIN {track.cylinder} {track.head}\n".bytes
+    }
   }
 
   connection.send(protocol.spin_line(track))
