@@ -1,12 +1,17 @@
 # Notes
 
 ## Open questions
-None.
+- Should a track whose sectors are all blank go unread? The ticket for `blank` says to go straight on
+  to the next track, but rule 5 says that a disk is only done if every sector has read back
+  correctly. A flaw in the disk, or a wrong `blank`, would go unnoticed there. So rule 5 is kept: such
+  a track isn't written, but it's read back like any other. Leaving that out would save a revolution
+  or more for each such track, and rule 5 would have to be loosened first.
 
 ## Rules that must always hold
 1. My computer is never sent more sectors than it said it can hold.
 2. Each sector gets just its own bytes from the image, at its own zone's size, whatever order the
    sectors are sent in. On a finished disk, every byte of the image has gone to exactly one sector.
+   A blank sector counts as having had its bytes from the formatter. Every other one is written.
 3. Reordering never leaves a sector out or sends one twice.
 4. The chosen order is never slower than numerical order, by the server's timing model at the time.
 5. I'm told that a disk is done only if every sector read back correctly after its track was last
@@ -16,12 +21,18 @@ None.
    reads in a row, unless it gave a wrong checksum.
 8. No job is sent for a zone until it has been timed, and none is outstanding while it's being
    timed.
+9. If I don't give `blank`, no sector is taken to be blank, and the field changes none of my answers.
 
 They all hold however many zones a disk has.
 
 ## Other rules
 - A track is written and read back before the next is begun. No job of one pass is sent until the
   pass before it has been wholly reported, and each pass is planned from the estimates at its start.
+- A blank sector is left out of its track's first writing, and the order is planned for the others
+  alone. A track with no others begins with its reading, and is timed first if it begins a zone.
+- The formatter's writing counts as a blank sector's first, and as having succeeded. So the sector
+  gets its three reads, and if it's bad it's rewritten up to three times, even on an all-blank track.
+- `blank` is read as the other numbers on `DISK` are, so it may have a sign or leading zeros.
 - Once the reading of a whole track has been reported, the sectors that were missed are read again,
   and those that are missed again get a third and last read. Each round is a pass of its own. The
   right checksum on any of these reads will do.
