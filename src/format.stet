@@ -50,6 +50,7 @@ pub type Format {
   pub readonly cylinders: Cylinders,
   pub readonly heads: Heads,
   pub readonly zones: List<Zone>,
+  pub readonly blank: u8?,  // the byte with which the formatter filled every sector, if it's known
 }
   claim @zones.size >= 1 and @zones[0].first == first_track
   claim every j in 0..@zones.size {
@@ -62,10 +63,15 @@ pub type Format {
 pub data ZoneOutOfPlace {}
 
 // A disk of one zone.
-pub fn Format.new(cylinders: Cylinders, heads: Heads, take zone: Zone) -> Format {
+pub fn Format.new(
+  cylinders: Cylinders,
+  heads: Heads,
+  take zone: Zone,
+  blank: u8? = none,
+) -> Format {
   require zone.first == first_track
 
-  Format { cylinders, heads, zones: [zone] }
+  Format { cylinders, heads, zones: [zone], blank }
 }
 
 pub fn Format.add_zone(edit self, take zone: Zone) fails ZoneOutOfPlace {

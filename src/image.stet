@@ -46,6 +46,28 @@ pub fn Image.sector(self, address: Address) -> [u8] {
   @bytes[start..start + zone.sector_size]
 }
 
+// True if the formatter has already given the sector all of its bytes.
+pub spec fn Image.is_blank(self, address: Address) -> Bool {
+  opaque
+
+  start = offset(@format, address)
+  @format.blank is some(blank)
+    and every at in start..start + @format.zone_of(address.track).sector_size {
+      @bytes[at] == blank
+    }
+}
+
+// The track's sectors that aren't blank, in the order of its layout.
+pub fn Image.sectors_to_write(self, track: Track) -> List<Sector> {
+  require @format.has_track(track)
+  claim result
+    == @format.zone_of(track).layout.filter(sector => not @is_blank(Address { track, sector }))
+
+  layout = @format.zone(track).layout
+  blank = @format.blank else return layout
+  layout.filter(sector => @sector(Address { track, sector }).any(byte => byte != blank))
+}
+
 // True if the image's byte at `at` is one of this sector's.
 pub spec fn owns(format: Format, address: Address, at: Int) -> Bool {
   format.has(address)
