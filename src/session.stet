@@ -4,6 +4,8 @@
 // missed are read again. The sectors that are still in doubt are written again, and then all of the
 // track is read back again, since a write can damage its neighbors. The jobs stop before each
 // further zone, until it has been timed.
+//
+// The formatter has already written the blank sectors, so a track's first writing leaves them out.
 import crc
 import ./caller_clock { Spin }
 import ./distinct { has_no_repeat }
@@ -171,12 +173,19 @@ pub fn Session.new(take image: Image, buffers: Buffers, spin: Spin) -> Session {
   claim every address: Address { result.is_unwritten(address) == image.format.has(address) }
   claim result.reports_left() == 16 * image.format.sector_count()
 
-  zone = image.format.zone(first_track)
-  proof distinct.of_layout(zone.layout)
-  planner = Planner(zone, buffers, spin)
-  pass = planner.plan(:write, first_track, zone.layout)
-  proof distinct.reordered(zone.layout, pass.order)
-  Session { image, pass, planner }
+  planner = Planner(image.format.zone(first_track), buffers, spin)
+  pass = first_pass(image, planner, first_track)
+  Session { image, pass, planner, rounds: Int(pass.kind is :verify) }
+}
+
+// A track with nothing to write is still read back, since the formatter's work may be bad too.
+fn first_pass(image: Image, planner: Planner, track: Track) -> Pass {
+  sectors = image.sectors_to_write(track)
+  if sectors.is_empty() {
+    return planner.plan(:verify, track, image.format.zone(track).layout)
+  }
+
+  planner.plan(:write, track, sectors)
 }
 
 // Returns none if the caller has to report a job before it gets another.
@@ -369,10 +378,8 @@ pub fn Session.begin_zone(edit self, track: Track, spin: Spin) {
     @jobs_left(kind, address) <= (old self).jobs_left(kind, address)
   }
 
-  zone = @image.format.zone(track)
-  proof distinct.of_layout(zone.layout)
-  @planner.begin_zone(zone, spin)
-  @begin_attempt(1, track, zone.layout)
+  @planner.begin_zone(@image.format.zone(track), spin)
+  @begin_track(track)
 }
 
 // The sectors that were just missed, apart from those whose writes failed.
@@ -567,30 +574,40 @@ fn Session.end_attempt(edit self) -> Stop? {
   proof distinct.filtered(first_round, sector => not sound.has(sector))
   if bad_sectors.is_empty() {
     track = @image.format.track_after(@pass.track) else return :ended(:done)
-    zone = @image.format.zone(track)
-    if zone.first == track { return :before_zone(track) }
+    if @image.format.zone(track).first == track { return :before_zone(track) }
     proof @image.format.zone_goes_on(@pass.track, track)
-    @begin_attempt(1, track, zone.layout)
+    @begin_track(track)
     return none
   }
 
   if @attempts == max_attempts { return :ended(:gave_up(@pass.track, bad_sectors.sorted())) }
   @rewrites += bad_sectors.size
-  @begin_attempt(@attempts + 1, @pass.track, bad_sectors)
+  @begin_rewrite(bad_sectors)
   none
 }
 
+fn Session.begin_track(edit self, track: Track) {
+  proved require @image.format.has_track(track)
+
+  pass = first_pass(@image, @planner, track)
+  @attempts = 1
+  @failed_writes = []
+  @rounds = Int(pass.kind is :verify)
+  @earlier_reads = []
+  @pass = pass
+}
+
 // A write can damage any sector on its track, so the reads from before it count for nothing.
-fn Session.begin_attempt(edit self, attempt: Int, track: Track, sectors: [Sector]) {
-  proved require 1 <= attempt <= max_attempts and @image.format.has_track(track)
-  proved require 1 <= sectors.size <= @image.format.zone_of(track).layout.size
-  proved require every sector in sectors { @image.format.zone_of(track).layout.has(sector) }
+fn Session.begin_rewrite(edit self, sectors: [Sector]) {
+  proved require @attempts < max_attempts
+  proved require 1 <= sectors.size <= @layout().size
+  proved require every sector in sectors { @layout().has(sector) }
   proved require has_no_repeat(sectors)
 
-  @attempts = attempt
+  @attempts += 1
   @rounds = 0
   @earlier_reads = []
-  @pass = @planner.plan(:write, track, sectors)
+  @pass = @planner.plan(:write, @pass.track, sectors)
   proof distinct.reordered(sectors, @pass.order)
 }
 

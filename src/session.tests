@@ -6,12 +6,12 @@ import ./timing { Rotation }
 const spin = Spin { first_ended: 1000, last_ended: 1000, rotation: 200_000 }
 
 // Two sectors of one byte on each of four tracks.
-fn new_session(zone_starts: [Track]) -> Session {
+fn new_session(image: Str, blank: u8?, zone_starts: [Track]) -> Session {
   zone = Zone { sector_size: 1, layout: [2, 1] }
-  var format = Format(2, 2, zone)
+  var format = Format(2, 2, zone, blank)
   for first in zone_starts { format.add_zone(Zone { ..zone, first }) }
 
-  Session(Image.of(format, copy "abcdefgh".bytes) else panic("it fits"), 1, spin)
+  Session(Image.of(format, copy image.bytes) else panic("it fits"), 1, spin)
 }
 
 // What goes wrong with a job. A write that's `smeared` also spoils the track's other sector.
@@ -20,8 +20,15 @@ type Mishap = fine | missed | garbled | smeared
 data Run { jobs: List<Text>, disk: List<u8>, ending: Ending, rewrites: Int }
 
 // Writes the disk. The first jobs meet `mishaps`, and the rest go well.
-fn run(mishaps: [Mishap], old_disk: Str = "........", zone_starts: [Track] = []) -> Run {
-  var session = new_session(zone_starts), jobs = List<Text>(), disk = copy old_disk.bytes, spins = 0
+fn run(
+  mishaps: [Mishap],
+  old_disk: Str = "........",
+  zone_starts: [Track] = [],
+  image: Str = "abcdefgh",
+  blank: u8? = none,
+) -> Run {
+  var session = new_session(image, blank, zone_starts)
+  var jobs = List<Text>(), disk = copy old_disk.bytes, spins = 0
   loop {
     mishap = mishaps.get(jobs.size - spins) else :fine
     job = session.next_job() else panic("the caller has room")
@@ -140,6 +147,54 @@ test "whatever goes wrong, the session ends, and a disk that's done is right" (m
   result = run(mishaps)
   expect result.jobs.size <= 16 * 2 * 4
   if result.ending is :done { expect result.disk == "abcdefgh".bytes }
+}
+
+test "a blank sector is left out of its track's first writing, and is read back with the rest" {
+  result = run([], image: ".bc.ef.h", blank: '.')
+  expect result.jobs.join(" ") == "w1 v0 v1 w2 v2 v3 w4 w5 v4 v5 w7 v6 v7"
+  expect result.disk == ".bc.ef.h".bytes and result.ending == :done and result.rewrites == 0
+}
+
+test "a track that's all blank isn't written, but is read back wherever it lies" {
+  (image, jobs) = each(
+    ("..cdefgh", "v0 v1 spin0,1 w2 w3 v2 v3 w4 w5 v4 v5 spin1,1 w6 w7 v6 v7"),
+    ("ab..efgh", "w0 w1 v0 v1 spin0,1 v2 v3 w4 w5 v4 v5 spin1,1 w6 w7 v6 v7"),
+    ("abcd..gh", "w0 w1 v0 v1 spin0,1 w2 w3 v2 v3 v4 v5 spin1,1 w6 w7 v6 v7"),
+    ("........", "v0 v1 spin0,1 v2 v3 v4 v5 spin1,1 v6 v7"),
+  )
+  result = run([], zone_starts: two_more_zones, image: image, blank: '.')
+  expect result.jobs.join(" ") == jobs and result.ending == :done
+}
+
+test "a sector that the formatter got wrong is written, even on a track that's all blank" {
+  result = run([], old_disk: "?....?..", image: ".b......", blank: '.')
+  expect result.jobs.join(" ") == "w1 v0 v1 w0 v0 v1 v2 v3 v4 v5 w5 v4 v5 v6 v7"
+  expect result.disk == ".b......".bytes and result.ending == :done and result.rewrites == 2
+}
+
+test "a track that's all blank gets its three reads, and then three rewrites" {
+  attempt: List<Mishap> = [:fine, :missed, :missed, :missed]
+  rewrite = [Mishap.fine] + attempt
+  result = run(attempt + rewrite + rewrite + rewrite, image: "........", blank: '.')
+  expect result.jobs.join(" ") == "v0 v1 v1 v1" + " w1 v0 v1 v1 v1".repeat(3)
+  expect result.ending == :gave_up(Track { cylinder: 0, head: 0 }, [2]) and result.rewrites == 3
+}
+
+fn with_dots(text: Str, dots: [Bool; 8]) -> Text {
+  List.filled_by(8, i => if dots[i] { u8('.') } else { text[i] }).utf8_lossy()
+}
+
+test "however it was formatted and whatever is blank, a disk that's done is right" (
+  mishaps: [Mishap],
+  blanks: [Bool; 8],
+  well_formatted: [Bool; 8],
+) {
+  image = with_dots("abcdefgh", blanks)
+  result = run(mishaps, with_dots("????????", well_formatted), image: image, blank: '.')
+  if result.ending is :done { expect result.disk == image.bytes }
+  for at in 0..8 {
+    expect result.jobs.count(job => job == "w{at}") <= if blanks[at] { 3 } else { 4 }
+  }
 }
 
 test "no times that a caller can report stop a session from ending" (
