@@ -17,6 +17,7 @@ fn with_server(image: [u8] = [], scenario: fn()) {
       ("images/tiny.img", "one two six "),
       ("images/old disks/tiny.img", "red tan sky "),
       ("images/two.img", "one two six four five "),
+      ("images/gap.img", "one ....six "),
       ("images/a.img", image),
       ("private.img", "twelve bytes"),
     ],
@@ -39,8 +40,9 @@ const spun = "SPUN 0 60000 190000 200000\n"
 
 // Sector 1 is passing as the first jobs arrive, so it's left until last.
 test "a disk is written and read back in spinning order, two sectors at a time" {
+  line = each(request, request.replace("buffers", "blank=46 buffers"))
   with_server(() => {
-    expect send("a", request) == "SPIN\n"
+    expect send("a", line) == "SPIN\n"
     expect send("a", spun) == "WRITE 0 0 2\ntwo WRITE 0 0 3\nsix "
     expect send("a", "WROTE 0 0 2 201000 202000 325000\n") == "WRITE 0 0 1\none "
     expect send("a", "WROTE 0 0 3 202000 326000 390000\n") == ""
@@ -231,6 +233,39 @@ test "the limit on a disk's size goes by the total of its zones" {
     expect send("a", disk + "ZONE cylinder=7 size=1 sectors=1\n") == "SPIN\n"
     expect_refusal("b", disk + "ZONE cylinder=8 size=1 sectors=1\n", "disk too large")
   })
+}
+
+const gap_request =
+  "DISK cylinders=1 heads=1 size=4 sectors=1,2,3 blank=46 buffers=2 image=gap.img\n"
+
+test "a blank sector isn't sent, but it's read back with the others" {
+  with_server(() => {
+    expect send("a", gap_request) == "SPIN\n"
+    expect send("a", spun) == "WRITE 0 0 3\nsix WRITE 0 0 1\none "
+    expect send("a", "WROTE 0 0 3 201000 202000 390000\n") == ""
+    expect send("a", "WROTE 0 0 1 202000 391000 460000\n") == "VERIFY 0 0 2\nVERIFY 0 0 3\n"
+    expect send("a", "READ 0 0 2 461000 462000 525000 84ab6818\n") == "VERIFY 0 0 1\n"
+    expect send("a", "READ 0 0 3 462000 526000 590000 c340f3f7\n") == ""
+    reply = write_bytes("a", "READ 0 0 1 526000 591000 660000 23ac6149\n", 1s)
+    expect reply.bytes().utf8_lossy() == "DONE revolutions=4 rewrites=0\n" and reply.is_closed()
+  })
+}
+
+test "a slip in a request with a blank byte is refused before the first SPIN" {
+  (good, other, reason) = each(
+    ("blank=46", "blank=256", "invalid blank"),
+    ("blank=46", "blank=-1", "invalid blank"),
+    ("blank=46", "blank=e5", "invalid blank"),
+    ("blank=46", "blank=", "invalid blank"),
+    ("blank=46", "blank=46 blank=46", "repeated field"),
+    ("gap.img", "a.img", "image is not the size of the disk"),
+  )
+  with_server("one six ", () => expect_refusal("a", gap_request.replace(good, other), reason))
+}
+
+test "a zone can't have a blank byte of its own" {
+  lines = two_zones.replace("buffers", "blank=46 buffers") + zone_line.replace("\n", " blank=46\n")
+  with_server(() => expect_refusal("a", lines, "unknown field"))
 }
 
 // Has the machine write a.img, sending up to `batch` reports at a time.

@@ -38,6 +38,7 @@ type Field =
   | side_skew
   | buffers
   | zones
+  | blank
 
 const disk_fields: List<Field> = [
   :cylinders,
@@ -48,6 +49,7 @@ const disk_fields: List<Field> = [
   :side_skew,
   :buffers,
   :zones,
+  :blank,
 ]
 
 const zone_fields: List<Field> = [:cylinder, :head, :size, :sectors, :skew, :side_skew]
@@ -87,7 +89,7 @@ pub fn parse_request(line: [u8]) -> Request fails BadLine {
   fields = parse_fields(words[1..], disk_fields)
   cylinders = Cylinders.of(number(fields, :cylinders)) else fail invalid(:cylinders)
   heads = Heads.of(number(fields, :heads)) else fail invalid(:heads)
-  format = Format(cylinders, heads, zone_from(first_track, fields))
+  format = Format(cylinders, heads, zone_from(first_track, fields), blank_byte(fields))
   buffers = Buffers.of(number(fields, :buffers)) else fail invalid(:buffers)
   zones = ZoneCount.of(number_or(fields, :zones, 1)) else fail invalid(:zones)
   Request { image: image else fail :missing("image"), format, buffers, zones }
@@ -156,6 +158,11 @@ fn number_or(fields: Map<Field, Text>, field: Field, if_left_out: Int) -> Int fa
 
 fn skew(fields: Map<Field, Text>, field: Field) -> Skew fails BadLine {
   Skew.of(number_or(fields, field, 0)) else fail invalid(field)
+}
+
+fn blank_byte(fields: Map<Field, Text>) -> u8? fails BadLine {
+  if not fields.has(:blank) { return none }
+  some(u8.of(number(fields, :blank)) else fail invalid(:blank))
 }
 
 fn parse_layout(list: Str) -> Layout? {

@@ -20,6 +20,7 @@ test "every request that README.md allows is read as it was written" (
   shape: (Cylinders, Heads, SectorSize, SectorCount),
   skews: (Skew, Skew),
   buffers: Buffers,
+  blank: u8?,
   image: Text,
   seed: u32,
 ) {
@@ -39,8 +40,9 @@ test "every request that README.md allows is read as it was written" (
     "buffers={buffers}",
   ]
 
+  if blank is some(byte) { words.push("blank={byte}") }
   rng.shuffle(edit words)
-  format = Format(cylinders, heads, Zone { sector_size, layout, skew, side_skew })
+  format = Format(cylinders, heads, Zone { sector_size, layout, skew, side_skew }, blank)
   expect parse_request("DISK {words.join(" ")} image={image}") == Request { image, format, buffers }
 }
 
@@ -87,6 +89,12 @@ expect parse_with("heads=2", "heads=2 zones=") fails :invalid("zones")
 expect parse_with("heads=2", "heads=2 head=0") fails :unknown_field
 expect parse_with("heads=2", "heads=2 cylinder=0") fails :unknown_field
 
+expect parse_with("a.img", "a blank=229").format.blank is none
+expect parse_with("heads=2", "heads=2 blank=0").format.blank == 0
+expect parse_with("heads=2", "heads=2 blank=255").format.blank == 255
+expect parse_with("heads=2", "heads=2 blank=+046").format.blank == 46
+expect parse_with("heads=2", "heads=2 blank") fails :invalid("blank")
+
 fn parse_zone_with(good: Str, other: Str) -> Zone {
   parse_zone("ZONE cylinder=7 size=256 sectors=1,0".replace(good, other))
 }
@@ -99,7 +107,7 @@ test "a zone gives its fields in any order, and its head and skews are 0 if left
 }
 
 test "a zone has none of the fields that are about the whole disk" {
-  field = each("cylinders=9", "heads=1", "buffers=2", "zones=2", "image=a.img")
+  field = each("cylinders=9", "heads=1", "buffers=2", "zones=2", "blank=229", "image=a.img")
   expect parse_zone_with("1,0", "1,0 {field}") fails :unknown_field
 }
 
