@@ -2,7 +2,7 @@
 import random
 import tasks
 import server/scenarios { checkpoint, send_sigterm, wait, write_bytes, write_file }
-import /test/support/machine { Hardware, Machine, ReadFault, WriteFault, Zone }
+import /test/support/machine { Deed, Hardware, Machine, ReadFault, WriteFault, Zone }
 import /test/support/referee
 
 with scenarios
@@ -589,14 +589,20 @@ fn write_tiny_disk(
   machine.write_faults = Map.of_pairs(write_faults)
   with_server("one two six ", () => call_server("a", edit machine))
   referee.judge(machine, "one two six ")
+  (sorted_jobs(machine.deeds[6..]), machine.closing_line())
+}
 
-  // A pass may go in any order, so each run of reads is sorted.
-  jobs = machine.deeds[6..]
+// A pass may go in any order, so each run of writes or reads is sorted.
+fn sorted_jobs(deeds: [Deed]) -> Text {
+  deeds
     .map(deed => "{if deed.verb == "WRITE" { "w" } else { "r" }}{deed.sector}")
     .chunks_by(job => job[0])
     .map(jobs => jobs.sorted().join(" "))
-  verdict = machine.verdict else "nothing"
-  (jobs.join(" "), verdict.replace("revolutions={machine.turns}", "revolutions=R"))
+    .join(" ")
+}
+
+fn Machine.closing_line(self) -> Text {
+  (@verdict else "nothing").replace("revolutions={@turns}", "revolutions=R")
 }
 
 fn missed_reads(count: Int) -> List<ReadFault> { List.filled(count, ReadFault.not_found) }
@@ -713,7 +719,7 @@ test "whatever goes wrong, the caller gets just the jobs and the verdict that th
 fn write_two_zones(edit machine: Machine) -> Text {
   with_server("one two six four five ", () => call_server("a", edit machine))
   referee.judge(machine, "one two six four five ")
-  (machine.verdict else "nothing").replace("revolutions={machine.turns}", "revolutions=R")
+  machine.closing_line()
 }
 
 fn two_zone_machine() -> Machine {
@@ -894,6 +900,114 @@ test "whatever goes wrong on a disk with zones, the caller gets just what the ru
   image = machine.random_image()
   with_server(image, () => call_server("a", edit machine, batch))
   referee.judge(machine, image)
+}
+
+// Has the referee judge the session. Returns the jobs and the closing line, as in "w1 r1 DONE …".
+fn judged_session(edit machine: Machine, image: [u8]) -> Text {
+  with_server(image, () => call_server("a", edit machine))
+  referee.judge(machine, image)
+  "{sorted_jobs(machine.deeds)} {machine.closing_line()}"
+}
+
+fn gap_machine(blank: u8?) -> Machine {
+  Machine(Hardware { cylinders: 1, heads: 1, sector_size: 4, layout: [1, 2, 3], blank })
+}
+
+test "a sector is written unless all of its bytes are the one that the caller named" {
+  (blank, image) = each<(u8?, Str)>(
+    (none, "one ....six "),
+    (0, "one ....six "),
+    (255, "one ....six "),
+    (46, "one ...xsix "),
+    (46, "one x...six "),
+  )
+  var machine = gap_machine(blank)
+  expect judged_session(edit machine, image) == "w1 w2 w3 r1 r2 r3 DONE revolutions=R rewrites=0"
+}
+
+test "without the field, no byte is blank" {
+  var machine = gap_machine(none)
+  expect judged_session(edit machine, List.filled(12, each<u8>(0, 229, 255)))
+    == "w1 w2 w3 r1 r2 r3 DONE revolutions=R rewrites=0"
+}
+
+test "a blank sector that reads badly is read again or rewritten, like any other" {
+  (faults, expected) = each<(List<ReadFault>, Text)>(
+    (missed_reads(1), "r1 r2 r2 r3 DONE revolutions=R rewrites=0 rereads=1"),
+    ([ReadFault.misread], "r1 r2 r3 w2 r1 r2 r3 DONE revolutions=R rewrites=1"),
+    (
+      List.filled(100, ReadFault.misread),
+      "r1 r2 r3{" w2 r1 r2 r3".repeat(3)} "
+        + "FAILED revolutions=R rewrites=3 cylinder=0 head=0 sectors=2",
+    ),
+  )
+  var machine = gap_machine(46)
+  machine.sector_faults[2] = faults
+  expect judged_session(edit machine, "one ....six ") == "w1 w3 {expected}"
+}
+
+test "the blank byte is for every zone" {
+  (image, writes) = each(("one ....six .....five ", "w1"), ("one ....six ....xfive ", "w0 w1"))
+  var machine = Machine(Hardware { ..two_zone_machine().hardware, blank: 46 })
+  expect judged_session(edit machine, image)
+    == "w1 w3 r1 r2 r3 {writes} r0 r1 DONE revolutions=R rewrites=0"
+}
+
+test "an empty disk isn't done just on the formatter's word" {
+  var machine = gap_machine(46)
+  machine.scatter_flaws(100, seed: 1)
+  expect judged_session(edit machine, "............")
+    == "r1 r2 r3 w1 w2 w3 r1 r2 r3 DONE revolutions=R rewrites=3"
+}
+
+test "a blank sector is mended after its neighbor's first write damages it" {
+  var machine = gap_machine(46)
+  machine.write_faults[0] = :smears_next
+  expect judged_session(edit machine, "one ........")
+    == "w1 r1 r2 r3 w2 r1 r2 r3 DONE revolutions=R rewrites=1"
+}
+
+test "a 360K disk that's mostly empty takes at most 60% of the revolutions at 9600 baud" {
+  hardware = Hardware { cylinders: 40, buffers: 1, byte_time: 1042 }
+  var plain = Machine(hardware), told = Machine(Hardware { ..hardware, blank: 229 })
+  image = told.sparse_image((_, sector) => sector >= 3)
+  expect judged_session(edit plain, image).ends_with("DONE revolutions=R rewrites=0")
+  expect judged_session(edit told, image).ends_with("DONE revolutions=R rewrites=0")
+  expect told.deeds.count(deed => deed.verb == "WRITE") == 160 and told.deeds.size == 160 + 720
+  expect told.turns * 100 <= plain.turns * 60
+}
+
+test "whatever goes wrong with blank sectors, the caller gets just what the rules call for" (
+  blank: u8,
+  empty: Percent,
+  batch: Few,
+  mishaps: (Percent?, Percent?, Percent?),
+  seed: u32,
+) {
+  (flawed, faulty, missed) = mishaps
+  var machine = Machine(Hardware { ..zoned_hardware(seed), blank }), rng = random.new(seed)
+  image = machine.sparse_image((_, _) => rng.below(100) < empty)
+  if flawed is some(percent) { machine.scatter_flaws(percent, Int(seed) + 2) }
+  if faulty is some(percent) { machine.scatter_faults(percent / 2, seed) }
+  if missed is some(percent) { machine.scatter_misses(percent / 2, Int(seed) + 1) }
+  with_server(image, () => call_server("a", edit machine, batch))
+  referee.judge(machine, image)
+}
+
+test "callers that write one image at once may each have a blank byte of their own, or none" {
+  image = "....xxxxsix "
+  with_server(image, () => {
+    machines = simulate(only: [], () => tasks.map_index(3, i => {
+      var machine = gap_machine([some(u8('.')), some(u8('x')), none][i])
+      call_server("caller-{i}", edit machine)
+      machine
+    }))
+
+    for machine in machines { referee.judge(machine, image) }
+
+    expect machines.map(machine => machine.count_deeds("WRITE", 0, 1)) == [0, 1, 1]
+    expect machines.map(machine => machine.count_deeds("WRITE", 0, 2)) == [1, 0, 1]
+  })
 }
 
 test "one caller's faults don't show in the sessions beside it" {

@@ -23,6 +23,7 @@ pub data Hardware {
   skew: Int = 0,
   side_skew: Int = 0,
   further_zones: List<Zone> = [],
+  blank: u8? = none,  // the formatter's byte, if the server is to be told it
   buffers: Int = 2,
   rotation: Int = 200_000,
   drift: Int = 0,  // by how much each revolution is longer than the last
@@ -115,7 +116,8 @@ pub fn Machine.new(take hardware: Hardware) -> Machine {
     track_zones.push(zone)
   }
 
-  Machine { hardware, track_zones, track_starts, disk: List.filled(size, u8(0xe5)) }
+  disk = List.filled(size, hardware.blank else 0xe5)
+  Machine { hardware, track_zones, track_starts, disk }
 }
 
 pub fn Machine.zone(self, track: Int) -> read Zone { @track_zones[track] }
@@ -124,6 +126,30 @@ fn Machine.sector_count(self) -> Int { @track_zones.sum(zone => zone.layout.size
 
 pub fn Machine.random_image(edit self) -> List<u8> {
   List.filled_by(@disk.size, _ => u8(@rng.below(256)))
+}
+
+// A random image, in which the chosen sectors hold what they do on the disk now. `is_kept` is given
+// a track's number and a sector's.
+pub fn Machine.sparse_image(edit self, is_kept: fn(Int, Int) -> Bool) -> List<u8> {
+  var image = @random_image()
+  for track, zone in @track_zones {
+    for sector in zone.layout.filter(sector => is_kept(track, sector)) {
+      start = @start_of(track, sector)
+      for at in start..start + zone.sector_size { image[at] = @disk[at] }
+    }
+  }
+
+  image
+}
+
+// Leaves about `percent` of the sectors badly formatted.
+pub fn Machine.scatter_flaws(edit self, percent: Int, seed: Int) {
+  var rng = random.new(seed)
+  for track, zone in copy @track_zones {
+    for sector in zone.layout {
+      if rng.below(100) < percent { @damage(track, sector) }
+    }
+  }
 }
 
 // Makes about `percent` of the writes go wrong, and a quarter as many of the reads.
@@ -151,7 +177,8 @@ pub fn Machine.scatter_misses(edit self, percent: Int, seed: Int) {
 pub fn Machine.request(self, image: Str) -> Text {
   Hardware { cylinders, heads, buffers, further_zones, .. } = @hardware
   zones = if further_zones.is_empty() { "" } else { " zones={further_zones.size + 1}" }
-  var lines = "DISK cylinders={cylinders} heads={heads} {@zone(0).fields()}{zones} "
+  blank = if @hardware.blank is some(byte) { " blank={byte}" } else { "" }
+  var lines = "DISK cylinders={cylinders} heads={heads} {@zone(0).fields()}{zones}{blank} "
     + "buffers={buffers} image={image}\n"
   for zone in further_zones {
     lines.add("ZONE cylinder={zone.cylinder} head={zone.head} {zone.fields()}\n")

@@ -34,7 +34,7 @@ fn closing_line_due(machine: Machine, image: [u8]) -> Text fails Foul {
     }
 
     all_sectors = zone.layout.sorted()
-    var in_doubt = copy all_sectors
+    var in_doubt = all_sectors.filter(sector => not is_blank(machine, image, track, sector))
     for attempt in 1..=4 {
       if attempt > 1 { rewrites += in_doubt.size }
       writes = deeds.take_pass("WRITE", track, in_doubt)
@@ -68,6 +68,12 @@ fn closing_line_due(machine: Machine, image: [u8]) -> Text fails Foul {
 
   deeds.finish()
   "DONE revolutions={machine.turns} rewrites={rewrites}" + rereads_field(rereads)
+}
+
+fn is_blank(machine: Machine, image: [u8], track: Int, sector: Int) -> Bool {
+  blank = machine.hardware.blank else return false
+  (start, size) = (machine.start_of(track, sector), machine.zone(track).sector_size)
+  image[start..start + size] == List.filled(size, blank)
 }
 
 fn rereads_field(count: Int) -> Text {
