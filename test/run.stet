@@ -35,7 +35,8 @@ fn most_zones() -> Hardware {
 fn disks() -> List<Hardware> {
   largest_sectors = Hardware { cylinders: 4, sector_size: 8192, layout: sectors(64), buffers: 64 }
   high_density = Hardware { cylinders: 80, layout: sectors(18) }
-  [most_sectors(), most_zones(), largest_sectors] + List.filled(20, high_density)
+  largest: List<Hardware> = [most_sectors(), most_zones(), largest_sectors]
+  largest + largest.map(disk => Hardware { ..disk, blank: 0 }) + List.filled(20, high_density)
 }
 
 fn faulty_machine(hardware: Hardware) -> Machine {
@@ -61,7 +62,10 @@ fn worn_machine(hardware: Hardware) -> Machine {
 }
 
 fn write_disk(port: net.Port, name: Str, take machine: Machine) {
-  image = machine.random_image()
+  // Where there's a blank byte, every third track is all blank, and the others are half blank.
+  has_blanks = machine.hardware.blank is not none
+  image =
+    machine.sparse_image((track, sector) => has_blanks and (track % 3 == 0 or sector % 2 == 0))
   io.save("images/{name}", image, durable: false)
 
   socket = net.connect("127.0.0.1", port)
