@@ -46,26 +46,47 @@ pub fn Image.sector(self, address: Address) -> [u8] {
   @bytes[start..start + zone.sector_size]
 }
 
-// True if the formatter has already given the sector all of its bytes.
+// True if all of the sector's bytes in the image are the formatter's.
 pub spec fn Image.is_blank(self, address: Address) -> Bool {
   opaque
 
-  start = offset(@format, address)
-  @format.blank is some(blank)
-    and every at in start..start + @format.zone_of(address.track).sector_size {
-      @bytes[at] == blank
-    }
+  @format.blank is some(blank) and every at, byte in @bytes {
+    if owns(@format, address, at) { byte == blank }
+  }
+}
+
+pub spec fn Image.needs_writing(self, address: Address) -> Bool {
+  @format.has(address) and not @is_blank(address)
 }
 
 // The track's sectors that aren't blank, in the order of its layout.
+pub spec fn Image.not_blank(self, track: Track) -> [Sector] {
+  claim result.size <= @format.zone_of(track).layout.size
+
+  @format.zone_of(track).layout.filter(sector => not @is_blank(Address { track, sector }))
+}
+
 pub fn Image.sectors_to_write(self, track: Track) -> List<Sector> {
   require @format.has_track(track)
-  claim result
-    == @format.zone_of(track).layout.filter(sector => not @is_blank(Address { track, sector }))
+  claim result == @not_blank(track)
 
   layout = @format.zone(track).layout
-  blank = @format.blank else return layout
-  layout.filter(sector => @sector(Address { track, sector }).any(byte => byte != blank))
+  var sectors = List<Sector>()
+  for i, sector in layout {
+    invariant sectors == layout[..i].filter(done => not @is_blank(Address { track, sector: done }))
+
+    if @has_data(Address { track, sector }) { sectors.push(sector) }
+  }
+
+  sectors
+}
+
+fn Image.has_data(self, address: Address) -> Bool {
+  require @format.has(address)
+  claim result == not @is_blank(address)
+
+  blank = @format.blank else return true
+  @sector(address).any(byte => byte != blank)
 }
 
 // True if the image's byte at `at` is one of this sector's.

@@ -79,6 +79,11 @@ pub fn parse_request(line: [u8]) -> Request fails BadLine {
       and result.format.zones.size == 1
   }
 
+  // No sector is taken to be blank unless the caller names the byte.
+  claim if succeeds and result.format.blank is some(byte) {
+    line.utf8() is some(text) and gives(fields_of(text), "blank=", byte)
+  }
+
   text = line.utf8() else fail :expected("DISK")
 
   // The image's name takes the rest of the line, so that it may have spaces.

@@ -148,12 +148,12 @@ pub spec fn Session.jobs_left(self, kind: Kind, address: Address) -> Int {
   @passes_left(kind, address.track) + unsent
 }
 
-// True if the sector's first write is still to be sent.
+// True if the sector's first write is still to be sent. A blank one has had it from the formatter.
 pub spec fn Session.is_unwritten(self, address: Address) -> Bool {
   opaque
 
   format = @image.format
-  format.has(address)
+  @image.needs_writing(address)
     and if address.track == @pass.track {
       @attempts == 1 and @pass.kind is :write and @pass.order[@pass.sent..].has(address.sector)
     } else {
@@ -161,17 +161,28 @@ pub spec fn Session.is_unwritten(self, address: Address) -> Bool {
     }
 }
 
-// True if the pass is the first attempt at its track, which writes all of it.
+// True if the pass writes just the track's sectors that aren't blank, or reads the whole track if
+// there are none.
+spec fn is_first_pass(image: Image, pass: Pass) -> Bool {
+  not_blank = image.not_blank(pass.track)
+  if not_blank.is_empty() {
+    pass.kind is :verify and is_permutation(pass.order, image.format.zone_of(pass.track).layout)
+  } else {
+    pass.kind is :write and is_permutation(pass.order, not_blank)
+  }
+}
+
+// True if the pass begins the first attempt at its track.
 pub spec fn Session.is_starting_track(self) -> Bool {
-  @attempts == 1 and @pass.kind is :write and is_permutation(@pass.order, @layout())
+  @attempts == 1 and @rounds <= 1 and @failed_writes.is_empty() and is_first_pass(@image, @pass)
 }
 
 pub fn Session.new(take image: Image, buffers: Buffers, spin: Spin) -> Session {
   claim result.pass.track == first_track and result.is_starting_track()
   claim result.planner.zone() == image.format.zone_of(first_track)
   claim result.image == image and result.pass.buffers == buffers
-  claim every address: Address { result.is_unwritten(address) == image.format.has(address) }
-  claim result.reports_left() == 16 * image.format.sector_count()
+  claim every address: Address { result.is_unwritten(address) == image.needs_writing(address) }
+  claim result.reports_left() <= 16 * image.format.sector_count()
 
   planner = Planner(image.format.zone(first_track), buffers, spin)
   pass = first_pass(image, planner, first_track)
@@ -180,12 +191,24 @@ pub fn Session.new(take image: Image, buffers: Buffers, spin: Spin) -> Session {
 
 // A track with nothing to write is still read back, since the formatter's work may be bad too.
 fn first_pass(image: Image, planner: Planner, track: Track) -> Pass {
+  proved require image.format.has_track(track)
+
+  claim result.track == track and is_first_pass(image, result) and has_no_repeat(result.order)
+  claim result.sent == 0 and result.buffers == planner.buffers and result.started == planner.now()
+  claim planner.is_no_slower(result.kind, track, result.order)
+
+  layout = image.format.zone(track).layout
   sectors = image.sectors_to_write(track)
-  if sectors.is_empty() {
-    return planner.plan(:verify, track, image.format.zone(track).layout)
+  pass = if sectors.is_empty() {
+    planner.plan(:verify, track, layout)
+  } else {
+    planner.plan(:write, track, sectors)
   }
 
-  planner.plan(:write, track, sectors)
+  proof distinct.of_layout(layout)
+  proof distinct.filtered(layout, sector => not image.is_blank(Address { track, sector }))
+  proof distinct.reordered(if sectors.is_empty() { layout[..] } else { sectors[..] }, pass.order)
+  pass
 }
 
 // Returns none if the caller has to report a job before it gets another.
@@ -254,8 +277,10 @@ pub fn Session.accept(edit self, report: Report) -> Stop? fails UnexpectedReport
         job.address.sector == sector and job.outcome is :failed
       }
     }
-  } else {
+  } else if @pass.track == old @pass.track {
     @failed_writes == old @failed_writes
+  } else {
+    @failed_writes.is_empty()
   }
 
   // The last read of a pass always ends the round.
@@ -419,8 +444,13 @@ fn Session.end_round(edit self) -> Stop? {
   claim if result is some(:before_zone(track)) { @is_before_zone(track) }
   claim match result {
     some(_) => identical(self, old self)
-    none if @rounds == 0 => @is_attempt_after(old self)
+    none if @rounds <= 1 => @is_attempt_after(old self)
     none => @is_round_after(old self)
+  }
+
+  claim @reports_left() <= old @reports_left()
+  claim every kind: Kind, address: Address {
+    @jobs_left(kind, address) <= (old self).jobs_left(kind, address)
   }
 
   missed = sectors_where(@pass.reports, report => {
@@ -495,16 +525,14 @@ spec fn Session.has_shown_fault(self, sector: Sector) -> Bool {
   @failed_writes.has(sector) or is_misread or is_lost
 }
 
-// True if the pass is the writing that begins the attempt after `earlier`'s.
+// True if the pass begins the attempt after `earlier`'s.
 spec fn Session.is_attempt_after(self, earlier: Session) -> Bool {
-  @rounds == 0
-    and @failed_writes == earlier.failed_writes
-    and @pass.sent == 0
+  @pass.sent == 0
     and @pass.started == @planner.now()
     and identical(@planner, earlier.planner)
     and identical(@image, earlier.image)
     and if @pass.track == earlier.pass.track {
-      @attempts == earlier.attempts + 1
+      @attempts == earlier.attempts + 1 and @rounds == 0 and @failed_writes == earlier.failed_writes
     } else {
       @pass.track == @image.format.track_after(earlier.pass.track)
         and @is_starting_track()

@@ -135,6 +135,7 @@ fn read_zones(edit connection: listener.Connection, request: Request) -> Format 
   claim if succeeds {
     result.cylinders == request.format.cylinders
       and result.heads == request.format.heads
+      and result.blank == request.format.blank
       and result.zones.size == request.format.zones.size + request.zones - 1
       and request.format.zones.is_prefix_of(result.zones)
       and every zone in result.zones[request.format.zones.size..] {
@@ -152,9 +153,10 @@ fn read_zones(edit connection: listener.Connection, request: Request) -> Format 
   format
 }
 
+// True if every sector has been written, apart from the blank ones.
 spec fn is_disk_written(image: Image) -> Bool {
   every address: Address {
-    if image.format.has(address) { is_written(address) }
+    if image.needs_writing(address) { is_written(address) }
   }
 }
 
@@ -215,7 +217,7 @@ fn run_jobs(
   proved require session.pass.sent == 0 and session.pass.track == first_track
   proved require session.is_starting_track()
   proved require every address: Address {
-    session.is_unwritten(address) == session.image.format.has(address)
+    session.is_unwritten(address) == session.image.needs_writing(address)
   }
 
   proved require session.planner.zone() == session.image.format.zone_of(first_track)
@@ -285,7 +287,7 @@ fn run_jobs(
       or is_like_last_job(session.pass.kind, session.pass.track)
 
     invariant every address: Address {
-      if image.format.has(address) { session.is_unwritten(address) or is_written(address) }
+      if image.needs_writing(address) { session.is_unwritten(address) or is_written(address) }
     }
 
     // The earlier tracks are confirmed. This one's reads so far all came after its last write.
