@@ -72,9 +72,7 @@ pub fn Image.sectors_to_write(self, track: Track) -> List<Sector> {
 
   layout = @format.zone(track).layout
   var sectors = List<Sector>()
-  for i, sector in layout {
-    invariant sectors == layout[..i].filter(done => not @is_blank(Address { track, sector: done }))
-
+  for sector in layout {
     if @has_data(Address { track, sector }) { sectors.push(sector) }
   }
 

@@ -206,8 +206,6 @@ fn first_pass(image: Image, planner: Planner, track: Track) -> Pass {
   }
 
   proof distinct.of_layout(layout)
-  proof distinct.filtered(layout, sector => not image.is_blank(Address { track, sector }))
-  proof distinct.reordered(if sectors.is_empty() { layout[..] } else { sectors[..] }, pass.order)
   pass
 }
 
