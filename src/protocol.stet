@@ -95,6 +95,10 @@ pub fn parse_request(line: [u8]) -> Request fails BadLine {
   cylinders = Cylinders.of(number(fields, :cylinders)) else fail invalid(:cylinders)
   heads = Heads.of(number(fields, :heads)) else fail invalid(:heads)
   format = Format(cylinders, heads, zone_from(first_track, fields), blank_byte(fields))
+  prove if format.blank is some(byte) {
+    fields.get(:blank) is some(value) and parsed_int(value) == byte and gives(start, "blank=", byte)
+  }
+
   buffers = Buffers.of(number(fields, :buffers)) else fail invalid(:buffers)
   zones = ZoneCount.of(number_or(fields, :zones, 1)) else fail invalid(:zones)
   Request { image: image else fail :missing("image"), format, buffers, zones }
