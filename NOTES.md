@@ -21,7 +21,7 @@
    reads in a row, unless it gave a wrong checksum.
 8. No job is sent for a zone until it has been timed, and none is outstanding while it's being
    timed.
-9. If I don't give `blank`, no sector is taken to be blank, and the field changes none of my answers.
+9. If I don't give `blank`, I get exactly the answers that I would if there were no such field.
 
 They all hold however many zones a disk has.
 
@@ -67,6 +67,8 @@ They all hold however many zones a disk has.
 - `revolutions` runs from the start of the first timed revolution to the end of the last job, waits
   and rereading included. It's worked out from each zone's estimated speed, which counts until the
   next zone's timed revolution starts, and is rounded up once.
+- The drive's speed is measured where two passes meet the same sector. So over a run of all-blank
+  tracks the estimate stays as it was, and `revolutions` is a little off if the drive drifts.
 - A job that waited in a buffer for over 71 minutes, the range of the caller's clock, is taken to
   have arrived later than it did. That can slow the next passes, or end the session with `ERROR`.
   It only happens to a computer that takes over a minute for a job.

@@ -5,7 +5,8 @@ at once. From the caller's timing reports it estimates the disk's rotation, the 
 the link's delay, and sends each track's sectors so that they arrive just ahead of the head. It has
 each track read back, reads a missed sector up to twice more, rewrites what's still wrong, and
 reports the revolutions used. A disk may have zones that differ in their sectors and their speed, as
-a Commodore 1541's or a Macintosh's does.
+a Commodore 1541's or a Macintosh's does. Sectors that hold only the formatter's byte can be left
+unsent.
 
 On a simulated 300 rpm drive with one buffer and a fast link, that's four times as fast as numerical
 order. It hasn't been tried on real hardware.
@@ -57,8 +58,15 @@ A clock that ticks once a millisecond is good enough.
 | `sectors` | The first track's sector numbers as they pass the head, such as `1,4,2,5,3`. Up to 64 numbers from 0 to 255, with none skipped |
 | `skew`, `side_skew` | By how many places that list is rotated later on each further cylinder, and under head 1. 0 to 63, and 0 if left out |
 | `zones` | 1 to 16, and 1 if left out. `size`, `sectors` and the skews describe the first |
+| `blank` | The byte with which the formatter filled every sector of the disk, 0 to 255, as in `blank=229`. If it's left out, no sector is blank |
 | `buffers` | How many sectors the caller can hold, 1 to 65,535 |
 | `image` | The file's name, which takes the rest of the line. It has to be exactly the disk's size |
+
+A sector is blank if all of its bytes in the image are the `blank` byte. It's left out of its track's
+first writing, and read back with the others. If it turns out wrong, it's written like any other bad
+sector, which counts in `rewrites`. A track that's all blank has nothing to write, but it's still read
+back. The image has to hold the blank sectors too. On a simulated 360K disk with seven sectors in nine
+blank, one buffer and 9600 baud, `blank` cuts 2710 revolutions to 1001.
 
 **A `ZONE` line follows at once for each further zone,** with these fields in any order. A zone runs
 up to the next one's first track, and the last runs to the disk's end.
@@ -116,7 +124,8 @@ however its drive fails (src/talk.stet):
   `DISK` line.
 - Each `WRITE` names a sector and carries just that sector's bytes from the file that was read, at
   its own zone's size, whatever the order. Every byte of the image belongs to exactly one sector,
-  and every sector has been written before `DONE` is sent.
+  and every sector that isn't blank has been written before `DONE` is sent. None is taken to be blank
+  unless the `DISK` line gives `blank`, and all of the sector's bytes are that one.
 - Each job is for the zone that was last timed, and no job is outstanding while a zone is timed.
   Nothing is timed until the image has been read, and a further zone isn't until every sector of the
   tracks before it has read back correctly.
@@ -124,15 +133,16 @@ however its drive fails (src/talk.stet):
   have been faster, by the timing model as it stands when the job is sent, which has the layout of
   the job's own zone. That's for one pass at a time, and a real drive may not follow the model.
 - `DONE` is only sent once the caller has reported the right checksum for every sector of the disk,
-  after the last `WRITE` to that sector's track, and no job follows it. Reads and writes are never
-  in flight together.
+  blank or not, after the last `WRITE` to that sector's track, and no job follows it. Reads and
+  writes are never in flight together.
 - No sector is written more than four times, or read more than twelve. The server only waits for a
   report when one is owed.
 - Nothing is sent but `SPIN`, jobs and closing lines.
 
 **Proved of each step of a session** (src/session.stet):
-- Tracks are written in turn, with none skipped. A track's first writing, and the first reading of
-  each attempt, have every sector just once.
+- Tracks are written in turn, with none skipped. A track's first writing has just the sectors that
+  aren't blank, once each, and if there are none the track begins with its reading. The first reading
+  of each attempt has every sector just once.
 - A report that has been read is accepted if it's for the oldest job, is of that job's kind, and
   doesn't have it arrive before it could be sent. Any other is refused. Reading one also checks its
   times, and that true times get through is only tested. NOTES.md gives a case where they don't.
@@ -149,7 +159,7 @@ however its drive fails (src/talk.stet):
   word for what's on its disk, and a wrong sector with the right CRC-32 passes.
 - A request's `buffers`, `cylinders`, `heads` and `size`, a zone's `cylinder` and `size`, and a
   report's kind, address and checksum, are proved to be those on the line. Reading the other fields
-  is only tested, as is that every valid line is accepted.
+  is only tested, as is that every valid line is accepted, and that a `blank` isn't ignored.
 - At the estimates. The claim about speed holds for any, even bad ones, and would hold of a server
   that always used numerical order. The estimates err on the safe side, so a computer that can only
   just keep up with numerical order may really be slower in the chosen one.
@@ -159,10 +169,11 @@ however its drive fails (src/talk.stet):
 - The estimates, the model that's built from them, and that spinning order saves real time. That
   includes computers that pause their link, lag behind their reports, retry or have a coarse clock.
 - Where skew puts a sector, and that a zone takes about as few revolutions as a disk of its own.
+- The time that `blank` saves, and that a blank sector is written no more than three times.
 - The counts and sectors on the closing line, and the counts in the log. A referee
   (test/support/referee.stet) works out which jobs, which `SPIN` lines and which closing line were
   due, while the drive misses jobs, misreads sectors and damages their neighbors, with one job in
-  flight or many.
+  flight or many, and with blank sectors that were formatted badly.
 - That an image's name can't lead out of the folder, the time limits, and shutting down.
 - That callers don't disturb each other, and that no caller's input makes a session panic.
 
