@@ -118,62 +118,63 @@ of those reads, as in `DONE revolutions=98 rewrites=0 rereads=3`.
 
 ## What's proved, and what's only tested
 
-**Proved of what a connection is sent,** whatever the caller says, however many zones its disk has and
-however its drive fails (src/talk.stet):
-- The jobs that have been sent and not yet reported never outnumber the `buffers` on the caller's
-  `DISK` line.
-- Each `WRITE` names a sector and carries just that sector's bytes from the file that was read, at
-  its own zone's size, whatever the order. Every byte of the image belongs to exactly one sector,
-  and every sector that isn't blank has been written before `DONE` is sent. None is taken to be blank
-  unless the `DISK` line gives `blank`, and all of the sector's bytes are that one.
-- Each job is for the zone that was last timed, and no job is outstanding while a zone is timed.
-  Nothing is timed until the image has been read, and a further zone isn't until every sector of the
-  tracks before it has read back correctly.
-- Each pass goes out in its planned order, with no job dropped or repeated. Numerical order wouldn't
-  have been faster, by the timing model as it stands when the job is sent, which has the layout of
-  the job's own zone. That's for one pass at a time, and a real drive may not follow the model.
-- `DONE` is only sent once the caller has reported the right checksum for every sector of the disk,
-  blank or not, after the last `WRITE` to that sector's track, and no job follows it. Reads and
-  writes are never in flight together.
-- No sector is written more than four times, or read more than twelve. The server only waits for a
-  report when one is owed.
-- Nothing is sent but `SPIN`, jobs and closing lines.
+A *pass* is one run of writes, or of reads, on one track. An *attempt* at a track is a pass of writes,
+if there's anything to write, and then up to three passes of reads.
 
-**Proved of each step of a session** (src/session.stet):
-- Tracks are written in turn, with none skipped. A track's first writing has just the sectors that
-  aren't blank, once each, and if there are none the track begins with its reading. The first reading
-  of each attempt has every sector just once.
-- A report that has been read is accepted if it's for the oldest job, is of that job's kind, and
-  doesn't have it arrive before it could be sent. Any other is refused. Reading one also checks its
-  times, and that true times get through is only tested. NOTES.md gives a case where they don't.
-- After a round of reading, just the sectors that were missed are read again, apart from those whose
-  writes failed. An attempt ends only when there are none, or after its third round.
-- A sector is then in doubt if none of the attempt's reads gave the right checksum, or its write
-  failed in that attempt. A track with none is accepted. Otherwise just those sectors are rewritten,
-  and the disk is given up on only after the fourth attempt.
-- A sector is never rewritten, or given up on, unless in that attempt its write failed, it gave a
-  wrong checksum, or it was missed three times and never found.
+**Proved of what a caller is sent,** whatever it says, however many zones its disk has and however its
+drive fails (src/talk.stet):
+- It never has more jobs outstanding than the `buffers` on its `DISK` line.
+- Each `WRITE` carries just its own sector's bytes from the image, whatever the order. Every byte of
+  the image belongs to exactly one sector.
+- Every sector that isn't blank is written before `DONE`. A sector only counts as blank if the `DISK`
+  line gives `blank`, and all of the sector's bytes are that one.
+- `DONE` is only sent once every sector, blank or not, has read back with the right checksum since its
+  track was last written to. No job follows it. Reads and writes are never outstanding together.
+- Each pass goes out in its planned order, with no job dropped or repeated. By the server's timing
+  model, numerical order wouldn't have made that pass faster.
+- No sector is written more than four times, or read more than twelve.
+- Each job is for the zone that was last timed. A zone is only timed once the image has been read, no
+  job is outstanding, and all of the tracks before it have read back correctly.
+- The server only waits for a report when one is owed, and sends nothing but `SPIN`, jobs and closing
+  lines.
+
+**Proved of each step that decides what comes next** (src/session.stet):
+- Tracks are taken in turn, with none skipped. A track's first writing has just the sectors that
+  aren't blank, once each. Each attempt's first reading has every sector once.
+- A report is accepted only for the oldest job. It has to be of that job's kind, and can't have the
+  job arrive before it could have been sent. This step refuses no other report.
+- Just the sectors that a reading missed are read again, up to twice more, unless their writes failed.
+- A sector is then bad if none of that attempt's reads gave the right checksum, or its write failed.
+  Just the bad sectors are rewritten, and a track with none is accepted. A disk is only given up on
+  after a track's fourth attempt.
+- One or two missed reads are never enough to make a sector bad.
 
 **Where the proofs stop:**
-- At the lines that the listener reads and the bytes that it's given to send. They take the caller's
-  word for what's on its disk, and a wrong sector with the right CRC-32 passes.
-- A request's `buffers`, `cylinders`, `heads` and `size`, a zone's `cylinder` and `size`, and a
-  report's kind, address and checksum, are proved to be those on the line. Reading the other fields
-  is only tested, as is that every valid line is accepted, and that a `blank` isn't ignored.
-- At the estimates. The claim about speed holds for any, even bad ones, and would hold of a server
-  that always used numerical order. The estimates err on the safe side, so a computer that can only
-  just keep up with numerical order may really be slower in the chosen one.
+- The second list is proved a step at a time. That a whole session follows it, so that a sound disk
+  ends in `DONE` and not in `FAILED` or `ERROR`, is only tested.
+- Nothing is proved about real speed. The rule about order holds however wrong the timing model is,
+  and a server that always used numerical order would meet it. A real disk can take longer than in
+  numerical order, if the computer can only just keep up or the drive's speed has been misjudged.
+  REVIEWS.md has cases of both.
+- They take the caller's word for what's on its disk, and a wrong sector with the right CRC-32 passes.
+  They don't cover the network library.
+- Only some fields are proved to be read as the caller gave them: `buffers`, `cylinders`, `heads` and
+  `size` on `DISK`, `cylinder` and `size` on `ZONE`, and a report's kind, address and checksum.
+  Reading the others, such as `sectors`, `image` and the times, is only tested. So is that `blank` is
+  never ignored, and that valid lines are accepted. NOTES.md gives a case where true times aren't.
 - They don't rule out a panic, which would end only that caller's connection.
 
 **Only tested,** mostly against a simulated computer and drive (test/support/machine.stet):
-- The estimates, the model that's built from them, and that spinning order saves real time. That
-  includes computers that pause their link, lag behind their reports, retry or have a coarse clock.
+- The estimates, the timing model that's built from them, and that spinning order saves real time.
+  That includes computers that pause their link, lag behind their reports, retry or have a coarse
+  clock.
 - Where skew puts a sector, and that a zone takes about as few revolutions as a disk of its own.
 - The time that `blank` saves, and that a blank sector is written no more than three times.
-- The counts and sectors on the closing line, and the counts in the log. A referee
-  (test/support/referee.stet) works out which jobs, which `SPIN` lines and which closing line were
-  due, while the drive misses jobs, misreads sectors and damages their neighbors, with one job in
-  flight or many, and with blank sectors that were formatted badly.
+- The counts and sectors on the closing line, and the counts in the log. `revolutions` is an estimate,
+  and is far off if the drive's speed has been misjudged.
+- That whole sessions follow the rules. A referee (test/support/referee.stet) works out which jobs,
+  `SPIN` lines and closing line were due, while the drive misses jobs, misreads sectors and damages
+  their neighbors, with one job outstanding or many, and with blank sectors that were formatted badly.
 - That an image's name can't lead out of the folder, the time limits, and shutting down.
 - That callers don't disturb each other, and that no caller's input makes a session panic.
 
