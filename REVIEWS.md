@@ -58,3 +58,68 @@ README.md or NOTES.md names each of these, so none is counted as a bug.
 - Lines that were cut short or too long, an image overwritten during its session, 60 callers at once,
   a shutdown during a session, and a restart.
 - 4 MiB disks: 32,640 sectors took 13 s, including the caller's time.
+
+## 2027-01-09, second review, at 17ac274
+
+This looked where the first didn't: trouble partway through a disk, callers on a real clock, and the
+folder and the port while the server runs. One new bug was found, again in the timing, and a second way
+into the first review's. There were no wrong bytes, false `DONE`s or panics. The drive is timed as above,
+and "the 1.44 MB disk" is this one, which takes 349 revolutions if nothing goes wrong:
+
+    DISK cylinders=80 heads=2 size=512 sectors=1,2,3,4,5,6,7,8,9,10,11,12,13,14,15,16,17,18 buffers=2 image=1440k.img
+
+### Bug: a controller that lags only on writes can miss its sectors for the whole disk
+**Input.** The 1.44 MB disk, with no faults. The controller needs 12 ms more than it reports before a
+write, and nothing more before a read. That's machine.stet's `lag: 12_000`, applied to `WRITE` alone,
+and with that one change machine.stet gives the same 3062 as below.
+
+**Right answer.** At most about 1047 revolutions, which is what a strictly slower computer takes: one
+with the same lag on both writes and reads. NOTES.md says that after three narrow misses in one pass,
+later passes allow for the lag, and README.md lists computers that lag behind their reports as tested.
+
+**What it did.** `DONE revolutions=3062 rewrites=0`, which is 10 minutes instead of 3½, and hardly better
+than numerical order's 3201. It never learns: the last track takes 20 revolutions, against 6. There,
+write after write is still ready 11.2 ms before its sector, misses it by 0.8 ms and waits a revolution:
+
+    WROTE 79 1 4 608391364 608422184 608642572
+    WROTE 79 1 6 608429364 608643072 608863460
+    WROTE 79 1 8 608650252 608863960 609084348
+
+With 25 ms it takes 3744, against 1344 with the lag on both and 3201 in numerical order. A lag on reads
+alone does the same (3003 at 12 ms), and so does one buffer (3519 against 1199 at 16 ms). It wasn't seen
+at 10 ms or less, nor at every longer lag. The bytes and the count are right.
+
+### The first review's bug can also start after a true `SPUN`
+**Input.** The drive takes 166,667 µs a revolution, at `SPIN` too, but 183,333 µs for the 30 revolutions
+after its first 70, as if a belt slipped for five seconds. The link is 38,400 baud (260 µs a byte), and
+the disk has 40 cylinders, two heads and sectors 1 to 26 of 128 bytes, with `buffers=2`.
+
+**Right answer.** About 790 revolutions, used and reported. A steady drive takes 789, and the same dip
+after the first 40 takes 791.
+
+**What it did.** The disk made 1544, and the server said `DONE revolutions=1206`. The last track still
+takes 23, against 10. Dips of 5% and 8%, tried on other disks, left the count right.
+
+### For the owner to decide
+Neither is counted as a bug. Both are slower than numerical order on a worn disk, though the computer
+keeps up easily and its speed is judged rightly, so README.md's two reasons for that don't cover them.
+1. **Retries on two tracks can halve the speed of the next seventy.** NOTES.md names this ("the next try
+   is much further off"). If every read on the 1.44 MB disk's first and third tracks needs one retry, it
+   takes 528 revolutions, against 437 in numerical order, and 387 if they're its first and second. With
+   5 jobs in 100 retried at random, 20 disks averaged 910 against 686.
+2. **A drive that recalibrates after `MISSED` slows the jobs that follow.** With 1 job in 100 missed, and
+   300 ms before the next is ready, 20 such disks averaged 741 against 591 in numerical order. Without
+   the 300 ms it was 525 against 508. It does recover once the misses stop.
+
+### What else was tried
+- 2000 computers with one early upset each: stalls on the link, a slow job, misses, retries or a dip in
+  speed. Only retries and a dip made the disk's second half over 10% slower.
+- 2000 more with interleaved layouts, blank sectors, a wavering motor, paused links and slow checksums,
+  from 2400 baud up. `blank` never cost over 7%, and `revolutions` was within 2%.
+- Tracks that aren't lined up with each other, a 1024 Hz clock, and links down to 1200 baud.
+- Six callers on the real clock, with and without `TCP_NODELAY`, and beside callers that ran flat out.
+- The folder renamed, replaced, deleted and relinked while the server ran. No stale image was served.
+- A full server: 150 silent strangers pushed out no session and kept no caller out. With every slot in
+  real use, the next got `ERROR server full`. A silent session ended after five real minutes.
+- `ERROR` while `ZONE` lines were still coming, a whole session sent at once and half closed, and control
+  characters in a name, which the log escapes. After 8500 sessions the server held under 9 MB.
