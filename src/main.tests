@@ -2,7 +2,7 @@
 import random
 import tasks
 import server/scenarios { checkpoint, send_sigterm, wait, write_bytes, write_file }
-import /test/support/machine { Deed, Hardware, Machine, ReadFault, WriteFault, Zone }
+import /test/support/machine { Deed, Hardware, Machine, ReadFault, Upset, WriteFault, Zone }
 import /test/support/referee
 
 with scenarios
@@ -992,6 +992,54 @@ test "whatever goes wrong with blank sectors, the caller gets just what the rule
   if missed is some(percent) { machine.scatter_misses(percent / 2, Int(seed) + 1) }
   with_server(image, () => call_server("a", edit machine, batch))
   referee.judge(machine, image)
+}
+
+// Writes a disk that's blank apart from the sectors up to `last_used` on each track.
+fn write_sparse_disk(hardware: Hardware, last_used: Int) -> Machine {
+  var machine = Machine(Hardware { ..hardware, blank: 229 })
+  image = machine.sparse_image((_, sector) => sector > last_used)
+  with_server(image, () => call_server("a", edit machine))
+  expect machine.verdict is some(verdict) and verdict.starts_with("DONE ") and machine.disk == image
+  machine
+}
+
+// By how many revolutions the closing line was off, on a disk that needed no second tries.
+fn Machine.miscount(self) -> Int {
+  count = @verdict?.strip_prefix("DONE revolutions=")?.strip_suffix(" rewrites=0")?.to_int()
+  ((count else panic("the disk is done, with no second tries")) - @turns).abs()
+}
+
+fn expect_at_most(limit: Int, machine: Machine) {
+  expect machine.turns <= limit
+  expect machine.miscount() * 100 <= machine.turns
+}
+
+// A 360K disk at 9600 baud, whose motor is at the wrong speed for two revolutions.
+fn bad_start(percent: Int) -> Hardware {
+  Hardware { cylinders: 40, buffers: 1, byte_time: 1042, upset: Upset { turns: 2, percent } }
+}
+
+test "a motor that's at the wrong speed when it's timed doesn't spoil the disk" {
+  expect_at_most(2760, write_disk(bad_start(each(8, 20, -8))))
+}
+
+test "a motor that's slow when it's timed doesn't spoil a blank disk" {
+  machine = write_sparse_disk(bad_start(each(8, 5)), last_used: 0)
+  expect machine.deeds.size == 720 and machine.deeds.all(deed => deed.verb == "VERIFY")
+  expect_at_most(420, machine)
+}
+
+test "a dip in speed for five seconds doesn't spoil the rest of the disk" {
+  hardware = Hardware {
+    cylinders: 40,
+    sector_size: 128,
+    layout: numbered(1, 26),
+    rotation: 166_667,
+    upset: Upset { after_turns: 2 * each(20..=60), turns: 30, percent: 10 },
+    byte_time: 260,
+  }
+
+  expect_at_most(830, write_disk(hardware))
 }
 
 test "callers that write one image at once may each have a blank byte of their own, or none" {

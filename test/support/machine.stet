@@ -14,6 +14,9 @@ pub data Zone {
   rotation: Int = 200_000,
 }
 
+// A spell at the wrong speed, in which each revolution takes `percent` longer.
+pub data Upset { after_turns: Int = 0, turns: Int, percent: Int }
+
 // The size, layout, skews and rotation are those of the first zone.
 pub data Hardware {
   cylinders: Int = 20,
@@ -27,6 +30,7 @@ pub data Hardware {
   buffers: Int = 2,
   rotation: Int = 200_000,
   drift: Int = 0,  // by how much each revolution is longer than the last
+  upset: Upset? = none,
   step: Int = 25_000,
   side_change: Int = 1000,
   setup: Int = 500,
@@ -385,13 +389,20 @@ pub fn Machine.start_of(self, track: Int, sector: Int) -> Int {
 // ends. As on a real disk, there's a gap after each sector, and a longer one after the last.
 fn Machine.wait_for(edit self, place: Int, from: Int) -> (Int, Int) {
   loop {
-    length = @zone_here().rotation + @hardware.drift * (@turns - 1)
+    length = @turn_length()
     pitch = length * 94 / 100 / @zone_here().layout.size
     begins = @turn_start + place * pitch
     if begins >= from { return (begins, begins + pitch * 88 / 100) }
     @turn_start += length
     @turns += 1
   }
+}
+
+fn Machine.turn_length(self) -> Int {
+  usual = @zone_here().rotation + @hardware.drift * (@turns - 1)
+  upset = @hardware.upset else return usual
+  is_upset = upset.after_turns < @turns <= upset.after_turns + upset.turns
+  if is_upset { usual * (100 + upset.percent) / 100 } else { usual }
 }
 
 fn Machine.clock(self, times: [Int]) -> Text {
