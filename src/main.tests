@@ -1042,6 +1042,39 @@ test "a dip in speed for five seconds doesn't spoil the rest of the disk" {
   expect_at_most(830, write_disk(hardware))
 }
 
+type SpeedChange = Int where -20 <= it <= 20
+
+// The upset begins as one of the zone's first tracks does, or as the zone is timed. The byte times
+// go down to those of 9600 and 2400 baud.
+test "once any upset has passed, tracks are as fast as ever and the count is right" (
+  seed: u32,
+  percent: SpeedChange,
+  is_blank: Bool,
+  is_further_zone: Bool,
+) {
+  var rng = random.new(Int(seed) + 1)
+  drawn = drawn_hardware(seed)
+  zone = Zone { ..drawn_hardware(~seed).zones()[0], cylinder: 1 }
+  hardware = Hardware {
+    ..drawn,
+    cylinders: 20,
+    further_zones: if is_further_zone { [zone] } else { [] },
+    byte_time: [drawn.byte_time, 1042, 4167][rng.below(3)],
+  }
+
+  last_used = if is_blank { 0 } else { 26 }
+  steady = write_sparse_disk(hardware, last_used)
+  track = 2 * Int(is_further_zone) + [0, 1 + rng.below(4)][rng.below(2)]
+  after_turns = max(steady.track_turns[track] - 3, 0)
+  upset = Upset { after_turns, turns: 2 + rng.below(20), percent }
+  machine = write_sparse_disk(Hardware { ..hardware, upset }, last_used)
+  expect settled_turns(machine) <= settled_turns(steady) + leeway
+
+  // Only a pass in which the speed changes may be miscounted, so the error is within a track's
+  // share.
+  expect machine.miscount() <= 1 + machine.turns / 40
+}
+
 test "callers that write one image at once may each have a blank byte of their own, or none" {
   image = "....xxxxsix "
   with_server(image, () => {

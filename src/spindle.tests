@@ -1,3 +1,4 @@
+import random
 import ./format { Sector, Track }
 import ./pass { Outcome, Times }
 import ./protocol
@@ -50,6 +51,31 @@ test "jobs that are too close or too far apart to count revolutions leave the sp
   spindle.learn([ended(1, 250_000)])
   spindle.learn([ended(1, 250_000 + each(0, 9 * 204_000))])
   expect spindle.rotation == 200_000
+}
+
+type Speed = Int where 160_000 <= it <= 240_000
+
+// Twenty sectors begin at each 4.5% of a revolution, and take 4%. A pass takes them in any order,
+// and with up to twelve whole revolutions between one and the next. No sector is met twice.
+test "one pass at a steady speed shows that speed, whatever came before it" (
+  rotations: List<Speed>,
+  seed: u32,
+) {
+  zone = Zone { sector_size: 1, layout: List.filled_by(20, i => Sector(i)) }
+  var spindle = Spindle(zone, Spin { first_ended: 8000, last_ended: 179_000, rotation: 200_000 })
+  var rng = random.new(seed), order = copy zone.layout[..], turn_start = 200_000
+  for cylinder, rotation in rotations {
+    rng.shuffle(edit order)
+    var reports = List<Report>()
+    for sector in order {
+      finished = turn_start + rotation * (45 * sector + 40) / 1000
+      reports.push(Report { ..ended(sector, finished), address: at(sector, cylinder) })
+      turn_start += (1 + rng.below(12)) * rotation
+    }
+
+    spindle.learn(reports)
+    expect (spindle.rotation - rotation).abs() <= rotation / 2000
+  }
 }
 
 test "revolutions are counted from the timed one, and rounded up only at the end" {
