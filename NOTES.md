@@ -22,6 +22,8 @@
 8. No job is sent for a zone until it has been timed, and none is outstanding while it's being
    timed.
 9. If I don't give `blank`, I get exactly the answers that I would if there were no such field.
+10. A passing upset in my drive's speed doesn't slow the rest of my disk or spoil its count. README.md
+    says how large an upset can be followed.
 
 They all hold however many zones a disk has.
 
@@ -61,14 +63,16 @@ They all hold however many zones a disk has.
 - Three narrow misses in one pass are taken to show that the controller needs more time than it
   reports, and later passes allow for that. They may only have been retries, so a track is soon
   tried without the allowance. If a sector is missed then, the next try is much further off.
-  Second and third reads play no part in this.
+  Second and third reads play no part in this, and nor does a pass that changes the estimated speed
+  by over 1%.
 - A caller doesn't have to take in jobs while its drive is working. The server notices, and plans
   for that.
 - `revolutions` runs from the start of the first timed revolution to the end of the last job, waits
   and rereading included. It's worked out from each zone's estimated speed, which counts until the
   next zone's timed revolution starts, and is rounded up once.
-- The drive's speed is measured where two passes meet the same sector. So over a run of all-blank
-  tracks the estimate stays as it was, and `revolutions` is a little off if the drive drifts.
+- The drive's speed is checked after each pass, from the times between its jobs, on blank tracks too.
+  Passes of five jobs or fewer are taken together. A pass in which the speed changes is counted at
+  one speed, so `revolutions` may be off by a part of that pass.
 - A job that waited in a buffer for over 71 minutes, the range of the caller's clock, is taken to
   have arrived later than it did. That can slow the next passes, or end the session with `ERROR`.
   It only happens to a computer that takes over a minute for a job.

@@ -1042,6 +1042,18 @@ test "a dip in speed for five seconds doesn't spoil the rest of the disk" {
   expect_at_most(830, write_disk(hardware))
 }
 
+test "a slow start doesn't spoil the count for blank tracks of one sector" {
+  hardware = Hardware { ..bad_start(20), layout: [1] }
+  expect write_sparse_disk(hardware, last_used: 0).miscount() <= 1
+}
+
+test "an upset doesn't spoil what's being learned of a controller's lag" {
+  hardware = Hardware { ..high_density(), cylinders: 20, sector_size: 128, lag: 12_000 }
+  upset = Upset { after_turns: 5 * each(0..8), turns: 14, percent: each(-15, 15) }
+  expect settled_turns(write_disk(Hardware { ..hardware, upset }))
+    <= settled_turns(write_disk(hardware)) + 2
+}
+
 type SpeedChange = Int where -20 <= it <= 20
 
 // The upset begins as one of the zone's first tracks does, or as the zone is timed. The byte times

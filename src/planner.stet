@@ -73,11 +73,15 @@ pub fn Planner.learn(edit self, pass: Pass, is_reread: Bool = false) {
   claim @buffers == old @buffers and @zone() == old @zone()
   claim pass.reports.last() is some(latest) and @now() == latest.times.finished
 
+  planned = @spindle.rotation
   @spindle.learn(pass.reports)
   @delays.learn(pass)
 
+  // If the speed was changing, there's no telling which waits were for over a revolution.
+  is_steady = (@spindle.rotation - planned).abs() <= planned / 100
+
   // A lag's trials are timed in passes, two to a track, so rereads would cut them short.
-  if not is_reread {
+  if is_steady and not is_reread {
     @delays.learn_lag(pass.reports, @spindle.rotation, @spindle.sector_time())
   }
 }

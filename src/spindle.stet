@@ -3,12 +3,11 @@ import ./caller_clock { Spin }
 import ./format { Address, Zone }
 import ./pass { Report }
 import ./samples { Samples }
+import ./strides { Pace, Stride, Strides, parts_per_turn }
 import ./timing { Rotation, Target }
 
 // Over more revolutions than this, a drive's drift could make us miscount them.
 const max_counted_turns = 8
-
-const parts_per_turn = 1_000_000
 
 pub type Spindle {
   pub readonly zone: Zone,
@@ -16,6 +15,7 @@ pub type Spindle {
   pub readonly rotation: Rotation,
   pub readonly now: Int,  // when the last pass ended
   rotations: Samples = Samples(),
+  strides: Strides,
   track_start: Int,              // a recent time at which the start of a track passed the head
   sightings: List<Report> = [],  // the last pass's jobs that found their sectors
   turned: Int = parts_per_turn,  // so far on the whole disk, counting the timed revolutions
@@ -23,7 +23,8 @@ pub type Spindle {
 
 pub fn Spindle.new(take zone: Zone, spin: Spin) -> Spindle {
   now = spin.began + spin.rotation
-  Spindle { zone, spin, rotation: spin.rotation, now, track_start: now }
+  strides = Strides(spin.rotation, spin.tick())
+  Spindle { zone, spin, rotation: spin.rotation, now, strides, track_start: now }
 }
 
 // Only the revolutions carry over. The old speed counts until the new zone's timed one began.
@@ -50,12 +51,15 @@ pub fn Spindle.target(self, address: Address) -> Target {
   Target { sector: address.sector, comes_at }
 }
 
-// From the start of a track to the start of the sector. Sectors are evenly spaced, but there's
-// usually a longer gap after the last, so they can't be taken to share a revolution equally.
-fn Spindle.offset(self, address: Address) -> Size {
+// From the start of a track to the start of the sector.
+fn Spindle.offset(self, address: Address) -> Size { @at_current_speed(@timed_offset(address)) }
+
+// Sectors are evenly spaced, but there's usually a longer gap after the last, so they can't be
+// taken to share a revolution equally.
+fn Spindle.timed_offset(self, address: Address) -> Size {
   place = @zone.place(address)
   if place == 0 { return 0 }
-  @at_current_speed((@spin.last_ended - @spin.first_ended) * place / (@zone.layout.size - 1))
+  (@spin.last_ended - @spin.first_ended) * place / (@zone.layout.size - 1)
 }
 
 fn Spindle.at_current_speed(self, timed: Size) -> Size { timed * @rotation / @spin.rotation }
@@ -70,6 +74,8 @@ pub fn Spindle.learn(edit self, reports: [Report]) {
     if @measure_rotation(sighting) is some(rotation) { @rotations.add(rotation) }
   }
 
+  @strides.learn(@strides_to(sightings))
+  if @strides.pace(@rotation) is some(pace) { @follow(pace) }
   if @rotations.median() is some(median) { @rotation = median }
   if sightings.last() is some(latest) {
     @track_start = latest.times.finished - @sector_time() - @offset(latest.address)
@@ -88,4 +94,30 @@ fn Spindle.measure_rotation(self, sighting: Report) -> Rotation? {
   turns = (elapsed + @rotation / 2) / @rotation
   if not (1 <= turns <= max_counted_turns) { return none }
   Rotation.of(elapsed / turns)
+}
+
+// Two jobs on one sector are the finer measure, since they don't depend on the layout. But they may
+// be too far apart to count, or out of date, and a blank track has none. The pace is always fresh.
+fn Spindle.follow(edit self, pace: Pace) {
+  error = pace.error_of(@rotations.median() else @rotation) - 2 * @spin.tick()
+  if error > @rotation / 100 { @rotations = Samples() }
+  if error > 0 { @rotations.add(pace.rotation) }
+}
+
+fn Spindle.strides_to(self, sightings: [Report]) -> List<Stride> {
+  jobs = @sightings.last_items(1) + sightings
+  var strides = List<Stride>()
+  for i in 1..jobs.size {
+    (from, to) = (jobs[i - 1], jobs[i])
+
+    // Two tracks may not be lined up, but a blank track of one sector has no other stride.
+    is_lone_read = @zone.layout.size == 1 and to.outcome is :read_back(_)
+    if from.address.track != to.address.track and not is_lone_read { continue }
+
+    behind = (@timed_offset(from.address) - @timed_offset(to.address)).floor_mod(@spin.rotation)
+    angle = parts_per_turn - behind * parts_per_turn / @spin.rotation
+    strides.push(Stride { elapsed: to.times.finished - from.times.finished, angle })
+  }
+
+  strides
 }

@@ -78,6 +78,32 @@ test "one pass at a steady speed shows that speed, whatever came before it" (
   }
 }
 
+// That's 225 ms a revolution, with each track a third of one further round than the last.
+test "blank tracks show the speed, even if they aren't lined up with each other" {
+  var spindle = new_spindle()
+  for cylinder in 0..3 {
+    start = 500_000 + 525_000 * cylinder
+    passing = spindle.zone.layout.sorted_by(sector => spindle.zone.place(at(sector, cylinder)))
+    spindle.learn(List.filled_by(3, i => {
+      Report { ..ended(1, start + 67_500 * i), address: at(passing[i], cylinder) }
+    }))
+  }
+
+  expect spindle.rotation == 225_000
+}
+
+// Nearly the same times would suit one more revolution in each stride, at 196 ms.
+test "a motor that wavers isn't taken to have another speed" {
+  var spindle = new_spindle(), finished = 250_000, reports = List<Report>()
+  for i, wavering in [0, 5000, -4000, 6000, -7000, 0, 0] {
+    finished += 50 * 200_000 + wavering
+    reports.push(ended([1, 3, 2][i % 3], finished + 60_000 * (i % 3)))
+  }
+
+  spindle.learn(reports)
+  expect spindle.rotation == 200_000
+}
+
 test "revolutions are counted from the timed one, and rounded up only at the end" {
   var spindle = new_spindle()
   expect spindle.revolutions() == 1
