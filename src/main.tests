@@ -1087,6 +1087,17 @@ test "once any upset has passed, tracks are as fast as ever and the count is rig
   expect machine.miscount() <= 1 + machine.turns / 40
 }
 
+test "a controller that lags only on writes, or only on reads, is allowed for" {
+  (lag, limit) = each((12_000, 1047), (25_000, 1344))
+  (write_lag, read_lag) = each((lag, 0), (0, lag))
+  expect_at_most(limit, write_disk(Hardware { ..high_density(), write_lag, read_lag }))
+}
+
+test "a controller that lags on both writes and reads is allowed for" {
+  (lag, lag_jitter, limit) = each((12_000, 0, 1150), (25_000, 0, 1480), (0, 3000, 770))
+  expect_at_most(limit, write_disk(Hardware { ..high_density(), lag, lag_jitter }))
+}
+
 test "callers that write one image at once may each have a blank byte of their own, or none" {
   image = "....xxxxsix "
   with_server(image, () => {

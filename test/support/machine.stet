@@ -36,6 +36,9 @@ pub data Hardware {
   setup: Int = 500,
   checksum_time: Int = 0,
   lag: Int = 0,         // from when it reports being ready until the controller really is
+  write_lag: Int = 0,   // on top of that, before a write
+  read_lag: Int = 0,    // and before a read
+  lag_jitter: Int = 0,  // and up to this much, drawn afresh for each job
   byte_time: Int = 10,  // on the link, in each direction
   latency: Int = 1000,  // one way
   jitter: Int = 0,
@@ -310,6 +313,9 @@ fn Machine.transfer(edit self, job: Job) -> Text {
 
   @deeds.push(deed)
 
+  kind_lag = if job.verb == "WRITE" { @hardware.write_lag } else { @hardware.read_lag }
+  looking = ready + @hardware.lag + kind_lag + @rng.below(@hardware.lag_jitter + 1)
+
   zone = @zone(track)
   skew = (job.cylinder - zone.cylinder) * zone.skew + (job.head - zone.head) * zone.side_skew
   place = (zone.unskewed_place(job.sector) + skew).floor_mod(zone.layout.size)
@@ -318,9 +324,9 @@ fn Machine.transfer(edit self, job: Job) -> Text {
   @busy_until = if deed.is_missed {
     @wait_for(0, ready + zone.rotation).0 + 100
   } else if @retried_jobs.has(@deeds.size - 1) {
-    @wait_for(place, @wait_for(place, ready + @hardware.lag).1).1
+    @wait_for(place, @wait_for(place, looking).1).1
   } else {
-    @wait_for(place, ready + @hardware.lag).1
+    @wait_for(place, looking).1
   }
 
   details = "{job.cylinder} {job.head} {job.sector} {@clock([arrived, ready, @busy_until])}"
