@@ -1098,6 +1098,17 @@ test "a controller that lags on both writes and reads is allowed for" {
   expect_at_most(limit, write_disk(Hardware { ..high_density(), lag, lag_jitter }))
 }
 
+test "whatever its two lags, a controller ends up as fast as one that reports the longer" (
+  seed: u32,
+  write_lag: LagTime,
+  read_lag: LagTime,
+) {
+  hardware = drawn_hardware(seed)
+  honest = write_disk(Hardware { ..hardware, setup: hardware.setup + max(write_lag, read_lag) })
+  expect settled_turns(write_disk(Hardware { ..hardware, write_lag, read_lag }))
+    <= settled_turns(honest) + 3 * leeway
+}
+
 test "callers that write one image at once may each have a blank byte of their own, or none" {
   image = "....xxxxsix "
   with_server(image, () => {
