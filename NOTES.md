@@ -60,11 +60,12 @@ They all hold however many zones a disk has.
 - A job is planned to arrive 1% of a revolution early. A computer that can only just keep up may
   lose by such margins: one simulated disk took 640 revolutions, where numerical order took 401.
 - A delay that hasn't been measured yet counts as 0, so each zone's first tracks may be slower.
-- Three narrow misses in one pass are taken to show that the controller needs more time than it
-  reports, and later passes allow for that. They may only have been retries, so a track is soon
-  tried without the allowance. If a sector is missed then, the next try is much further off.
-  Second and third reads play no part in this, and nor does a pass that changes the estimated speed
-  by over 1%.
+- Three narrow misses in a track's worth of writes are taken to show that the controller needs more
+  time than it reports before a write, and later writes allow for that. They may only have been
+  retries, so after two tracks' worth without them, the allowance is left off. If a sector is missed
+  then, the next try is much further off. Reads are judged in the same way, and separately. Second
+  and third reads play no part in this, and nor does a pass that changes the estimated speed by over
+  1%.
 - A caller doesn't have to take in jobs while its drive is working. The server notices, and plans
   for that.
 - `revolutions` runs from the start of the first timed revolution to the end of the last job, waits

@@ -2,7 +2,7 @@
 // them. A delay that hasn't been measured yet is taken to be 0, which at worst slows one track.
 import ./format { Track, first_track }
 import ./lag { Lag }
-import ./pass { Buffers, Kind, Pass, Report }
+import ./pass { Buffers, Kind, Pass }
 import ./samples { Samples }
 import ./timing { Rotation, Timing }
 
@@ -17,6 +17,7 @@ type JobDelays {
   idle_trip: Samples = Samples(),  // the round trip of a pass's first job, which waits for no other
   turnaround: Samples = Samples(),  // from the end of one job until the next was ready
   holdups: Int = 0,  // jobs that the drive held up, less those that came as it worked
+  lag: Lag,
 }
 
 // Some callers can't take in a job while their drive is working. The time between their arrivals
@@ -24,16 +25,16 @@ type JobDelays {
 fn JobDelays.is_link_paused(self) -> Bool { @holdups >= telling_holdups }
 
 pub type Delays {
-  writes: JobDelays = JobDelays {},
-  verifications: JobDelays = JobDelays {},
+  writes: JobDelays,
+  verifications: JobDelays,
   steps: Samples = Samples(),         // to the next cylinder
   side_changes: Samples = Samples(),  // to the other head
-  lag: Lag,
   head_at: Track,
 }
 
-pub fn Delays.new(tick: Size = 0, head_at: Track = first_track) -> Delays {
-  Delays { lag: Lag(tick), head_at }
+pub fn Delays.new(tick: Size = 0, head_at: Track = first_track, track_size: Size = 1) -> Delays {
+  jobs = JobDelays { lag: Lag(tick, track_size) }
+  Delays { writes: jobs, verifications: jobs, head_at }
 }
 
 // The timing model for `kind` of pass over `track`, if it's the next pass.
@@ -60,7 +61,7 @@ pub fn Delays.timing(
   }
 
   // A buffer isn't freed any sooner for this, so what's taken off a sector goes on the round trip.
-  rounding = min(@lag.rounding(), sector_time)
+  rounding = min(jobs.lag.rounding(), sector_time)
 
   // Being early costs a moment and being late costs a revolution, so there's a margin for error.
   // The one on `setup` is small enough to fit in the gap between two sectors.
@@ -69,8 +70,8 @@ pub fn Delays.timing(
     sector_time: sector_time - rounding,
     round_trip: round_trip + rounding + rotation / 100,
     spacing,
-    travel: travel.cautious() + @lag.allowance(rotation),
-    setup: setup + @lag.allowance(rotation) + rotation / 1000,
+    travel: travel.cautious() + jobs.lag.allowance(rotation),
+    setup: setup + jobs.lag.allowance(rotation) + rotation / 1000,
     buffers,
   }
 }
@@ -107,8 +108,9 @@ pub fn Delays.learn(edit self, pass: Pass) {
   }
 }
 
-pub fn Delays.learn_lag(edit self, reports: [Report], rotation: Rotation, sector_time: Size) {
-  @lag.learn(reports, rotation, sector_time)
+pub fn Delays.learn_lag(edit self, pass: Pass, rotation: Rotation, sector_time: Size) {
+  edit jobs = if pass.kind is :write { @writes } else { @verifications }
+  jobs.lag.learn(pass.reports, rotation, sector_time)
 }
 
 // A job's arrival shows either the spacing or the round trip, depending on which one held it up.

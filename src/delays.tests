@@ -1,5 +1,5 @@
 import ./format { Sector }
-import ./pass { Times }
+import ./pass { Report, Times }
 
 fn track(cylinder: Int, head: Int) -> Track { Track { cylinder, head } }
 
@@ -66,9 +66,10 @@ test "three near misses in a pass show a lag, but two don't, and nor does a long
   (last_finished, lag) = each((1222, 5000), (1100, 0), (1300, 0))
   var delays = Delays()
   pass = writes(track(0, 0), 1, [(0, 0, 220), (500, 500, 721), (1000, 1000, last_finished)])
-  delays.learn_lag(pass.reports, 200_000, 18_000)
-  timing = delays.timing_for(:verify, track(1, 0))
+  delays.learn_lag(pass, 200_000, 18_000)
+  timing = delays.timing_for(:write, track(1, 0))
   expect timing.travel == lag and timing.setup == lag + 200
+  expect delays.timing_for(:verify, track(1, 0)) == Delays().timing_for(:verify, track(1, 0))
 }
 
 // Each job comes 10 ms after the one before it has finished, and is ready 1 ms later.

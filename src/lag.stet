@@ -1,28 +1,38 @@
-// Estimates by how much the caller's controller is less ready than it reports.
+// Estimates by how much the caller's controller is less ready than it reports, for one kind of job.
 //
 // A job's notice is the time from when it was reported ready until its sector began. A sector that
 // goes by after too short a notice costs a revolution, but so does one that the controller has to
 // retry, and the two look alike. Allowing for a lag stops the misses that show it, so now and then
-// a track is tried without the allowance, to see whether they come back.
+// it's left off, to see whether they come back.
+//
+// A pass may have just a few jobs, so misses are counted over a run: as many passes as it takes to
+// make up a track's worth of jobs.
 import ./pass { Report }
 import ./timing { Rotation }
 
-// Fewer than this in one pass may be just a controller's retries, unless a lag has shown before.
+// Fewer than this in one run may be just a controller's retries, unless a lag has shown before.
 const telling_misses = 3
 
-const passes_per_track = 2
+const trial_runs = 2
 
 pub type Lag {
-  tick: Size,                        // of the caller's clock
-  too_short: Int? = none,            // the longest notice that's taken not to be enough
-  enough: Int? = none,               // the shortest with which a sector was ever caught
-  calm_passes: Int = 0,              // since the last that showed a lag
-  patience: Int = passes_per_track,  // after how many of those the allowance is left off
+  tick: Size,              // of the caller's clock
+  track_size: Size,        // in sectors
+  too_short: Int? = none,  // the longest notice that's taken not to be enough
+  enough: Int? = none,     // the shortest with which a sector was ever caught
+  run: Run = Run {},
+  calm_runs: Int = 0,          // since the last that showed a lag
+  patience: Int = trial_runs,  // after how many of those the allowance is left off
 }
 
-pub fn Lag.new(tick: Size = 0) -> Lag { Lag { tick } }
+type Run {
+  jobs: Int = 0,
+  missed: List<Int> = [],  // the notices that may have been too short
+}
 
-fn Lag.is_on_trial(self) -> Bool { @calm_passes >= @patience }
+pub fn Lag.new(tick: Size = 0, track_size: Size = 1) -> Lag { Lag { tick, track_size } }
+
+fn Lag.is_on_trial(self) -> Bool { @calm_runs >= @patience }
 
 // The time to allow for it, which is a little more than the notice that was too short.
 pub fn Lag.allowance(self, rotation: Rotation) -> Size {
@@ -51,19 +61,26 @@ pub fn Lag.learn(edit self, reports: [Report], rotation: Rotation, sector_time: 
   // A job that waited for more than a revolution let its sector go by. That was a retry if it had
   // ample notice, which is a sector's time, and as much as has been enough for another.
   ample = max(sector_time, enough)
-  missed = waits.map(wait => wait - rotation).filter(notice => -@rounding() <= notice < ample)
-  is_shown = missed.size >= if @is_on_trial() { 1 } else { telling_misses }
+  notices = waits.map(wait => wait - rotation).filter(notice => -@rounding() <= notice < ample)
+  @run.missed.extend(notices)
+  @run.jobs += reports.size
+  is_shown = @run.missed.size >= if @is_on_trial() { 1 } else { telling_misses }
+  if not is_shown and @run.jobs < @track_size { return }
+
+  Run { missed, .. } = replace(edit @run, Run {})
   if not is_shown { return @learn_calm() }
   for notice in missed { @too_short = max(notice, @too_short else notice) }
 
   // The more revolutions a trial has lost, the further off the next one is.
   if @is_on_trial() { @patience *= 4 * missed.size }
-  @calm_passes = 0
+  @calm_runs = 0
 }
 
-// If a whole track has no miss without the allowance, the misses were retries, and are forgotten.
+// If a whole trial has no miss without the allowance, the misses were retries, and are forgotten.
 fn Lag.learn_calm(edit self) {
   if @too_short is none { return }
-  @calm_passes += 1
-  if @calm_passes == @patience + passes_per_track { self = Lag { tick: @tick, enough: @enough } }
+  @calm_runs += 1
+  if @calm_runs == @patience + trial_runs {
+    self = Lag { tick: @tick, track_size: @track_size, enough: @enough }
+  }
 }

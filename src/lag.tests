@@ -23,7 +23,7 @@ test "misses after a long notice show a lag, unless less has been enough" {
 const misses: List<Int> = [202, 202, 202]
 const catches: List<Int> = [12, 12, 12]
 
-test "the allowance is left off after a track, and for much longer if the misses come back" {
+test "the allowance is left off after two tracks, and for much longer if the misses come back" {
   var lag = Lag()
   expect lag.after(misses) == 3 and lag.after(catches) == 3 and lag.after(catches) == 0
   expect lag.after(misses) == 3
@@ -37,11 +37,18 @@ test "a single miss is enough to bring the allowance back" {
   expect lag.after([12, 202, 12]) == 3
 }
 
-test "misses that don't come back for a track are forgotten" {
+test "misses that don't come back for two tracks are forgotten" {
   var lag = Lag()
   expect lag.after([208, 208, 208]) == 9
   for _ in 0..4 { _ = lag.after(catches) }
   expect lag.after(misses) == 3 and lag.after(catches) == 3 and lag.after(catches) == 0
+}
+
+test "the misses of short passes add up, until they make a track's worth of jobs" {
+  (track_size, allowance) = each((6, 3), (4, 0))
+  var lag = Lag(track_size: track_size)
+  expect lag.after([12, 202]) == 0 and lag.after([12, 202]) == 0
+  expect lag.after([12, 202]) == allowance
 }
 
 test "a coarse clock loses the benefit of the doubt if sectors are missed within it" {

@@ -1098,6 +1098,14 @@ test "a controller that lags on both writes and reads is allowed for" {
   expect_at_most(limit, write_disk(Hardware { ..high_density(), lag, lag_jitter }))
 }
 
+// Each track has three sectors to write, so no pass has three misses. Allowing for the lag costs
+// one revolution on each of the 160 tracks, and ignoring it costs two.
+test "a lag on writes is allowed for even if most sectors are blank" {
+  hardware = Hardware { ..high_density(), sector_size: 128 }
+  lagging = write_sparse_disk(Hardware { ..hardware, write_lag: 4000 }, last_used: 3)
+  expect lagging.turns <= write_sparse_disk(hardware, last_used: 3).turns + 180
+}
+
 test "whatever its two lags, a controller ends up as fast as one that reports the longer" (
   seed: u32,
   write_lag: LagTime,

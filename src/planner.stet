@@ -10,7 +10,7 @@ import ./timing { Target, Timing, finish }
 pub type Planner { pub readonly buffers: Buffers, spindle: Spindle, delays: Delays }
 
 pub fn Planner.new(take zone: Zone, buffers: Buffers, spin: Spin) -> Planner {
-  delays = Delays(spin.tick(), zone.first)
+  delays = Delays(spin.tick(), zone.first, zone.layout.size)
   Planner { buffers, spindle: Spindle(zone, spin), delays }
 }
 
@@ -18,7 +18,7 @@ pub fn Planner.new(take zone: Zone, buffers: Buffers, spin: Spin) -> Planner {
 pub fn Planner.begin_zone(edit self, take zone: Zone, spin: Spin) {
   claim @zone() == zone and @now() == spin.began + spin.rotation and @buffers == old @buffers
 
-  @delays = Delays(spin.tick(), zone.first)
+  @delays = Delays(spin.tick(), zone.first, zone.layout.size)
   @spindle.begin_zone(zone, spin)
 }
 
@@ -80,8 +80,8 @@ pub fn Planner.learn(edit self, pass: Pass, is_reread: Bool = false) {
   // If the speed was changing, there's no telling which waits were for over a revolution.
   is_steady = (@spindle.rotation - planned).abs() <= planned / 100
 
-  // A lag's trials are timed in passes, two to a track, so rereads would cut them short.
+  // A sector that has to be read again is worn, so a miss on it is likelier to be a retry.
   if is_steady and not is_reread {
-    @delays.learn_lag(pass.reports, @spindle.rotation, @spindle.sector_time())
+    @delays.learn_lag(pass, @spindle.rotation, @spindle.sector_time())
   }
 }
