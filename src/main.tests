@@ -1117,6 +1117,16 @@ test "whatever its two lags, a controller ends up as fast as one that reports th
     <= settled_turns(honest) + 3 * leeway
 }
 
+test "a drive that recalibrates after a missed read doesn't slow the sound jobs" {
+  (recalibration, limit) = each((300_000, 760), (0, 542))
+  var machine = Machine(Hardware { ..high_density(), gives_up_after: 400_000, recalibration })
+  machine.sector_faults = Map.of_pairs([(4, missed_reads(1)), (14, missed_reads(1))])
+  machine.worn_every = 4
+  image = machine.random_image()
+  expect judged_session(edit machine, image).ends_with("DONE revolutions=R rewrites=0 rereads=80")
+  expect machine.turns <= limit
+}
+
 test "callers that write one image at once may each have a blank byte of their own, or none" {
   image = "....xxxxsix "
   with_server(image, () => {

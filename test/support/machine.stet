@@ -35,12 +35,14 @@ pub data Hardware {
   side_change: Int = 1000,
   setup: Int = 500,
   checksum_time: Int = 0,
-  lag: Int = 0,         // from when it reports being ready until the controller really is
-  write_lag: Int = 0,   // on top of that, before a write
-  read_lag: Int = 0,    // and before a read
-  lag_jitter: Int = 0,  // and up to this much, drawn afresh for each job
-  byte_time: Int = 10,  // on the link, in each direction
-  latency: Int = 1000,  // one way
+  lag: Int = 0,                 // from when it reports being ready until the controller really is
+  write_lag: Int = 0,           // on top of that, before a write
+  read_lag: Int = 0,            // and before a read
+  lag_jitter: Int = 0,          // and up to this much, drawn afresh for each job
+  gives_up_after: Int? = none,  // from when it was ready, if it goes by a timer
+  recalibration: Int = 0,       // after a missed job, before the next is ready
+  byte_time: Int = 10,          // on the link, in each direction
+  latency: Int = 1000,          // one way
   jitter: Int = 0,
   pauses_link: Bool = false,  // it can't take in a job while its drive is working
   clock_start: u32 = 0,
@@ -94,8 +96,9 @@ pub type Machine {
   pub readonly weak_sectors: Set<Int> = Set(),     // by where they start in `disk`
   pub write_faults: Map<Int, WriteFault> = Map(),  // by which write meets them, counting from 0
   pub read_faults: Map<Int, ReadFault> = Map(),
-  // of a sector's first reads, on every track
+  // of a sector's first reads, on each worn track
   pub sector_faults: Map<Int, List<ReadFault>> = Map(),
+  pub worn_every: Int = 1,             // so many tracks
   pub retried_jobs: Set<Int> = Set(),  // which only succeed a revolution later, counting from 0
   track_zones: List<Zone>,
   track_starts: List<Int>,  // in `disk`
@@ -302,7 +305,13 @@ fn Machine.transfer(edit self, job: Job) -> Text {
     job.arrived
   }
 
-  ready = max(arrived, @busy_until) + travel + @hardware.setup
+  pause = if @deeds.last() is some(before) and before.is_missed {
+    @hardware.recalibration
+  } else {
+    0
+  }
+
+  ready = max(arrived, @busy_until) + pause + travel + @hardware.setup
   track = job.cylinder * @hardware.heads + job.head
   if track == @track_turns.size { @track_turns.push(@turns) }
   deed = if job.verb == "VERIFY" {
@@ -320,8 +329,10 @@ fn Machine.transfer(edit self, job: Job) -> Text {
   skew = (job.cylinder - zone.cylinder) * zone.skew + (job.head - zone.head) * zone.side_skew
   place = (zone.unskewed_place(job.sector) + skew).floor_mod(zone.layout.size)
 
-  // As a real controller does, it gives up once the start of the track has gone by twice.
-  @busy_until = if deed.is_missed {
+  // Most real controllers give up once the start of the track has gone by twice.
+  @busy_until = if deed.is_missed and @hardware.gives_up_after is some(timeout) {
+    ready + timeout
+  } else if deed.is_missed {
     @wait_for(0, ready + zone.rotation).0 + 100
   } else if @retried_jobs.has(@deeds.size - 1) {
     @wait_for(place, @wait_for(place, looking).1).1
@@ -339,7 +350,8 @@ fn Machine.transfer(edit self, job: Job) -> Text {
 fn Machine.read(edit self, track: Int, sector: Int) -> Deed {
   start = @start_of(track, sector)
   earlier = @sector_reads.get(start) else 0
-  fault = copy (@read_faults.get(@reads) else @sector_faults.get(sector)?.get(earlier))
+  wear = if track % @worn_every == 0 { @sector_faults.get(sector)?.get(earlier) } else { none }
+  fault = copy (@read_faults.get(@reads) else wear)
   @reads += 1
   @sector_reads.increment(start)
 
