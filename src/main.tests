@@ -1127,6 +1127,39 @@ test "a drive that recalibrates after a missed read doesn't slow the sound jobs"
   expect machine.turns <= limit
 }
 
+// On every other track, the first reads of two sectors are missed, and so is a write now and then.
+fn write_worn_disk(hardware: Hardware, seed: u32) -> Machine {
+  var machine = Machine(hardware), rng = random.new(seed)
+  machine.worn_every = 2
+  for _ in 0..2 {
+    machine.sector_faults[1 + rng.below(hardware.layout.size)] = missed_reads(1 + rng.below(2))
+  }
+
+  for track in 0..4 {
+    machine.write_faults[(3 * track + 1) * hardware.layout.size - 1] = :not_found
+  }
+
+  image = machine.random_image()
+  _ = judged_session(edit machine, image)
+  machine
+}
+
+type Pause = Int where 0 <= it <= 1_000_000
+
+test "a pause after a missed job costs its own time and at most a revolution more" (
+  seed: u32,
+  recalibration: Pause,
+  recalibrates_first: Bool,
+  pauses_link: Bool,
+) {
+  hardware = Hardware { ..drawn_hardware(seed), pauses_link }
+  prompt = write_worn_disk(hardware, seed)
+  pausing = write_worn_disk(Hardware { ..hardware, recalibration, recalibrates_first }, seed)
+  pauses = pausing.deeds.count(deed => deed.is_missed)
+  allowed = (pauses * (recalibration + hardware.rotation)).ceil_div(hardware.rotation)
+  expect pausing.turns <= prompt.turns + allowed
+}
+
 test "callers that write one image at once may each have a blank byte of their own, or none" {
   image = "....xxxxsix "
   with_server(image, () => {

@@ -35,14 +35,15 @@ pub data Hardware {
   side_change: Int = 1000,
   setup: Int = 500,
   checksum_time: Int = 0,
-  lag: Int = 0,                 // from when it reports being ready until the controller really is
-  write_lag: Int = 0,           // on top of that, before a write
-  read_lag: Int = 0,            // and before a read
-  lag_jitter: Int = 0,          // and up to this much, drawn afresh for each job
+  lag: Int = 0,  // from when it reports being ready until the controller really is
+  write_lag: Int = 0,  // on top of that, before a write
+  read_lag: Int = 0,  // and before a read
+  lag_jitter: Int = 0,  // and up to this much, drawn afresh for each job
   gives_up_after: Int? = none,  // from when it was ready, if it goes by a timer
-  recalibration: Int = 0,       // after a missed job, before the next is ready
-  byte_time: Int = 10,          // on the link, in each direction
-  latency: Int = 1000,          // one way
+  recalibration: Int = 0,  // after a missed job, before the next is ready
+  recalibrates_first: Bool = false,  // and only then reports the miss
+  byte_time: Int = 10,  // on the link, in each direction
+  latency: Int = 1000,  // one way
   jitter: Int = 0,
   pauses_link: Bool = false,  // it can't take in a job while its drive is working
   clock_start: u32 = 0,
@@ -305,7 +306,8 @@ fn Machine.transfer(edit self, job: Job) -> Text {
     job.arrived
   }
 
-  pause = if @deeds.last() is some(before) and before.is_missed {
+  follows_miss = @deeds.last() is some(before) and before.is_missed
+  pause = if follows_miss and not @hardware.recalibrates_first {
     @hardware.recalibration
   } else {
     0
@@ -341,6 +343,7 @@ fn Machine.transfer(edit self, job: Job) -> Text {
   }
 
   details = "{job.cylinder} {job.head} {job.sector} {@clock([arrived, ready, @busy_until])}"
+  if deed.is_missed and @hardware.recalibrates_first { @busy_until += @hardware.recalibration }
   if deed.is_missed { return "MISSED {details}\n" }
   if job.verb == "WRITE" { return "WROTE {details}\n" }
   @busy_until += @hardware.checksum_time
