@@ -22,8 +22,8 @@
 8. No job is sent for a zone until it has been timed, and none is outstanding while it's being
    timed.
 9. If I don't give `blank`, I get exactly the answers that I would if there were no such field.
-10. A passing upset in my drive's speed doesn't slow the rest of my disk or spoil its count. README.md
-    says how large an upset can be followed.
+10. A passing upset in my drive's speed, or a pause after a missed job, doesn't slow the rest of my
+    disk or spoil its count. README.md says how large an upset can be followed.
 
 They all hold however many zones a disk has.
 
@@ -66,6 +66,8 @@ They all hold however many zones a disk has.
   then, the next try is much further off. Reads are judged in the same way, and separately. Second
   and third reads play no part in this, and nor does a pass that changes the estimated speed by over
   1%.
+- A drive may pause after a missed job, before or after it reports it. No plan allows for that. The
+  next job, and the one that gets the missed job's buffer, are left out when delays are measured.
 - A caller doesn't have to take in jobs while its drive is working. The server notices, and plans
   for that.
 - `revolutions` runs from the start of the first timed revolution to the end of the last job, waits

@@ -30,6 +30,7 @@ pub type Delays {
   steps: Samples = Samples(),         // to the next cylinder
   side_changes: Samples = Samples(),  // to the other head
   head_at: Track,
+  ended_in_miss: Bool = false,  // of the last pass
 }
 
 pub fn Delays.new(tick: Size = 0, head_at: Track = first_track, track_size: Size = 1) -> Delays {
@@ -92,9 +93,15 @@ fn Delays.move_to(self, track: Track) -> Move {
 pub fn Delays.learn(edit self, pass: Pass) {
   first_move = @move_to(pass.track)
   @head_at = pass.track
+  began_in_miss = replace(edit @ended_in_miss, is_miss(pass, pass.reports.size - 1))
 
   edit jobs = if pass.kind is :write { @writes } else { @verifications }
   for i, report in pass.reports {
+    // A drive may recalibrate after a miss, which holds up the next job. If it does that before it
+    // reports, it also holds up the job that gets the buffer. Neither shows the usual delays.
+    follows_miss = if i == 0 { began_in_miss } else { is_miss(pass, i - 1) }
+    if follows_miss or (i >= pass.buffers and is_miss(pass, i - pass.buffers)) { continue }
+
     jobs.learn_link(pass, i)
     jobs.learn_pause(pass, i)
 
@@ -107,6 +114,8 @@ pub fn Delays.learn(edit self, pass: Pass) {
     }
   }
 }
+
+fn is_miss(pass: Pass, i: Int) -> Bool { pass.reports[i].outcome is :failed }
 
 pub fn Delays.learn_lag(edit self, pass: Pass, rotation: Rotation, sector_time: Size) {
   edit jobs = if pass.kind is :write { @writes } else { @verifications }
