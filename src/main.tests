@@ -19,6 +19,11 @@ fn with_server(image: [u8] = [], scenario: fn()) {
       ("images/two.img", "one two six four five "),
       ("images/gap.img", "one ....six "),
       ("images/a.img", image),
+      ("images/.private", "eleven byte"),
+      ("images/.git/config", "eleven byte"),
+      ("images/sub/.x", "eleven byte"),
+      ("images/sub/a.img", "eleven byte"),
+      ("images/a.b.img", "eleven byte"),
       ("private.img", "twelve bytes"),
     ],
     scenario,
@@ -93,6 +98,26 @@ test "the server doesn't start without its folder of images" {
 test "only a file inside the folder of images is served" {
   name = each("other.img", "../private.img", "/private.img", "tiny.img/x", "")
   with_server(() => expect_refusal("a", request.replace("tiny.img", name), "no such image"))
+}
+
+fn one_sector_request(name: Str, size: Int = 11) -> Text {
+  "DISK cylinders=1 heads=1 size={size} sectors=1 buffers=1 image={name}\n"
+}
+
+test "a hidden file is no image, whatever its size, and whether or not it's there" {
+  name = each(".private", ".git/config", "sub/.x", ".git", ".absent")
+  size = each(11, 12, 10)
+  with_server(() => expect_refusal("a", one_sector_request(name, size), "no such image"))
+}
+
+test "a hidden name gets the same answer on a disk that's too large" {
+  huge = "DISK cylinders=255 heads=2 size=8192 sectors=1,2,3 buffers=1 image=.private\n"
+  with_server(() => expect_refusal("a", huge, "no such image"))
+}
+
+test "a full stop elsewhere in a name doesn't hide it" {
+  name = each("sub/a.img", "a.b.img")
+  with_server(() => expect send("a", one_sector_request(name)) == "SPIN\n")
 }
 
 test "an image may be in a subfolder, and lines may end in CR LF" {
