@@ -79,6 +79,10 @@ pub fn parse_request(line: [u8]) -> Request fails BadLine {
       and result.format.zones.size == 1
   }
 
+  claim if succeeds {
+    line.utf8() is some(text) and text.cut_text(" image=").1 == result.image
+  }
+
   // No sector is taken to be blank unless the caller names the byte.
   claim if succeeds and result.format.blank is some(byte) {
     line.utf8() is some(text) and gives(fields_of(text), "blank=", byte)

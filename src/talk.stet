@@ -44,6 +44,9 @@ pub fn handle_connection(edit connection: listener.Connection, images: Path) {
   claim never uses send_ending except [write_disk]
   claim write_disk.calls.size <= 1
 
+  // No file is reached but by load_image, which claims what it reads.
+  claim never uses files except [load_image]
+
   write_disk(edit connection, images) catch e {
     message = match e {
       BadLine(reason) => "{reason}"
@@ -387,6 +390,11 @@ fn read_report(edit connection: listener.Connection, edit clock: CallerClock) ->
   protocol.parse_report(next_line(edit connection), edit clock)
 }
 
+// True if a full stop begins the name, or follows a slash in it.
+spec fn has_hidden_part(name: [u8]) -> Bool {
+  any i in 0..name.size { name[i] == '.' and (i == 0 or name[i - 1] == '/') }
+}
+
 // Reads the whole file at once, so that replacing it later can't put parts of two images on a disk.
 fn load_image(images: Path, name: Str, take format: Format) -> Image fails BadImage {
   claim if succeeds {
@@ -394,6 +402,11 @@ fn load_image(images: Path, name: Str, take format: Format) -> Image fails BadIm
       file == images.inside(name) and bytes == result.bytes
     }
   }
+
+  // A name with a hidden part never reaches the folder, so it can't show what's there.
+  claim never uses files except [io.read]
+  claim before io.read(file, _) { file == images.inside(name) and not has_hidden_part(name) }
+  claim if has_hidden_part(name) { fails BadImage.missing }
 
   size = format.capacity()
   if size > max_image_size { fail :too_large }
