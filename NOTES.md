@@ -24,6 +24,7 @@
 9. If I don't give `blank`, I get exactly the answers that I would if there were no such field.
 10. A passing upset in my drive's speed, or a pause after a missed job, doesn't slow the rest of my
     disk or spoil its count. README.md says how large an upset can be followed.
+11. No caller gets a file by a name with a hidden part, which is one that begins with a full stop.
 
 They all hold however many zones a disk has.
 
@@ -87,4 +88,6 @@ They all hold however many zones a disk has.
   or at a shutdown that comes partway through a job, since it would take that for a sector's bytes.
 - An image may be in a subfolder, but not reached by `..` or by a link that leaves the folder. It's
   read once, when the session begins.
+- A name with a hidden part gets `no such image` even if the disk is too large. Only the name that the
+  caller gives counts, so a link with an ordinary name may lead to a hidden file in the folder.
 - The server exits with 2 if it can't list the folder of images when it starts.

@@ -19,7 +19,7 @@ order. It hasn't been tried on real hardware.
 
 An image is a plain dump of a disk's sectors, by cylinder, then head, then sector number, in which each
 track takes just the bytes of its own sectors. There's no sign-in, so anyone who can reach the port
-can read every file in the folder. Keep it on the museum's own network.
+can read every file in the folder, apart from hidden ones. Keep it on the museum's own network.
 
 One connection writes one disk, which the caller has already formatted. Here's one of three 4-byte
 sectors. To play the caller, send the lines marked `>`.
@@ -60,7 +60,7 @@ A clock that ticks once a millisecond is good enough.
 | `zones` | 1 to 16, and 1 if left out. `size`, `sectors` and the skews describe the first |
 | `blank` | The byte with which the formatter filled every sector of the disk, 0 to 255, as in `blank=229`. If it's left out, no sector is blank |
 | `buffers` | How many sectors the caller can hold, 1 to 65,535 |
-| `image` | The file's name, which takes the rest of the line. It has to be exactly the disk's size |
+| `image` | The file's name, which takes the rest of the line. It has to be exactly the disk's size. If any part of the name begins with a full stop, as in `.git/config`, there's `no such image` |
 
 A sector is blank if all of its bytes in the image are the `blank` byte. It's left out of its track's
 first writing, and read back with the others. If it turns out wrong, it's written like any other bad

@@ -408,6 +408,16 @@ fn load_image(images: Path, name: Str, take format: Format) -> Image fails BadIm
   claim before io.read(file, _) { file == images.inside(name) and not has_hidden_part(name) }
   claim if has_hidden_part(name) { fails BadImage.missing }
 
+  // No other name is refused for it.
+  claim if not has_hidden_part(name)
+      and format.capacity() <= max_image_size
+      and images.inside(name) is not none {
+    io.read called
+  }
+
+  if name.starts_with(".") or name.contains("/.") { fail :missing }
+  prove every i in 1..name.size { not appears_at(name, "/.", i - 1) }
+
   size = format.capacity()
   if size > max_image_size { fail :too_large }
   path = images.inside(name) else fail :missing
