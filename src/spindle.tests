@@ -104,6 +104,25 @@ test "a motor that wavers isn't taken to have another speed" {
   expect spindle.rotation == 200_000
 }
 
+test "whatever times a caller reports, revolutions are still counted" (
+  rotation: Rotation,
+  passes: List<List<u32>>,
+) {
+  zone = Zone { sector_size: 1, layout: [1, 3, 2] }
+  var spindle = Spindle(zone, Spin { first_ended: 1, last_ended: rotation, rotation })
+  for gaps in passes.filter(gaps => not gaps.is_empty()) {
+    var finished = spindle.now, reports = List<Report>()
+    for i, gap in gaps {
+      finished += gap
+      reports.push(ended(i % 3 + 1, finished))
+    }
+
+    before = spindle.revolutions()
+    spindle.learn(reports)
+    expect spindle.revolutions() >= before
+  }
+}
+
 test "revolutions are counted from the timed one, and rounded up only at the end" {
   var spindle = new_spindle()
   expect spindle.revolutions() == 1
