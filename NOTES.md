@@ -1,11 +1,9 @@
 # Notes
 
 ## Open questions
-- Should a track whose sectors are all blank go unread? The ticket for `blank` says to go straight on
-  to the next track, but rule 5 says that a disk is only done if every sector has read back
-  correctly. A flaw in the disk, or a wrong `blank`, would go unnoticed there. So rule 5 is kept: such
-  a track isn't written, but it's read back like any other. Leaving that out would save a revolution
-  or more for each such track, and rule 5 would have to be loosened first.
+- May the server time a zone a second time? If the speed changes within the timed revolution, a
+  sector's length is misjudged for the whole zone, and no later report shows that. README.md gives the
+  cost. A second `SPIN` would mend it, but callers don't expect one, so none is sent.
 
 ## Rules that must always hold
 1. My computer is never sent more sectors than it said it can hold.
@@ -25,6 +23,8 @@
 10. A passing upset in my drive's speed, or a pause after a missed job, doesn't slow the rest of my
     disk or spoil its count. README.md says how large an upset can be followed.
 11. No caller gets a file by a name with a hidden part, which is one that begins with a full stop.
+12. Allowing for faults doesn't slow an ordinary disk. On a steady drive, with an exact clock and no
+    faults or lag, it takes at most 2% more revolutions than it did before upsets were followed.
 
 They all hold however many zones a disk has.
 
@@ -32,7 +32,8 @@ They all hold however many zones a disk has.
 - A track is written and read back before the next is begun. No job of one pass is sent until the
   pass before it has been wholly reported, and each pass is planned from the estimates at its start.
 - A blank sector is left out of its track's first writing, and the order is planned for the others
-  alone. A track with no others begins with its reading, and is timed first if it begins a zone.
+  alone. A track with no others is still read back, since `DONE` vouches for every sector. It's timed
+  first if it begins a zone.
 - The formatter's writing counts as a blank sector's first, and as having succeeded. So the sector
   gets its three reads, and if it's bad it's rewritten up to three times, even on an all-blank track.
 - `blank` is read as the other numbers on `DISK` are, so it may have a sign or leading zeros.
@@ -58,8 +59,7 @@ They all hold however many zones a disk has.
   is used, since the delays depend on the sectors' size and the drive's speed.
 - There's no sign-in, since the server is for the museum's own network. A caller can change no file.
 - Numerical order is used unless another is strictly faster.
-- A job is planned to arrive 1% of a revolution early. A computer that can only just keep up may
-  lose by such margins: one simulated disk took 640 revolutions, where numerical order took 401.
+- A job is planned to arrive 1% of a revolution early.
 - A delay that hasn't been measured yet counts as 0, so each zone's first tracks may be slower.
 - Three narrow misses in a track's worth of writes are taken to show that the controller needs more
   time than it reports before a write, and later writes allow for that. They may only have been
@@ -75,8 +75,9 @@ They all hold however many zones a disk has.
   and rereading included. It's worked out from each zone's estimated speed, which counts until the
   next zone's timed revolution starts, and is rounded up once.
 - The drive's speed is checked after each pass, from the times between its jobs, on blank tracks too.
-  Passes of five jobs or fewer are taken together. A pass in which the speed changes is counted at
-  one speed, so `revolutions` may be off by a part of that pass.
+  Very short passes are taken together. A pass in which the speed changes is counted at one speed, so
+  `revolutions` may be off by a part of that pass. Blank tracks of just one sector are taken to be
+  lined up with each other, and are miscounted if they aren't.
 - A job that waited in a buffer for over 71 minutes, the range of the caller's clock, is taken to
   have arrived later than it did. That can slow the next passes, or end the session with `ERROR`.
   It only happens to a computer that takes over a minute for a job.

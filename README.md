@@ -47,7 +47,7 @@ sectors. To play the caller, send the lines marked `>`.
 
 Lines end in LF, and the caller's may end in CR LF. Numbers are decimal, apart from checksums. A time
 is a reading of the caller's own clock, in microseconds, as an unsigned 32-bit number that may wrap.
-A clock that ticks once a millisecond is good enough.
+A clock that ticks once a millisecond will do, though it can cost time, as Limits shows.
 
 **The caller describes its disk** with `DISK` and these fields, in any order but with `image` last.
 
@@ -116,6 +116,32 @@ the CRC-32 of the bytes that were read, as in zip, in hexadecimal.
 If any sectors had to be read a second or third time, a `DONE` or `FAILED` line ends with the number
 of those reads, as in `DONE revolutions=98 rewrites=0 rereads=3`.
 
+## Limits
+
+The figures are from a simulated 300 rpm drive, with a 25 ms step, 0.5 ms to get ready for a job, two
+buffers, and a link of 10 µs a byte and 1 ms each way. If nothing goes wrong, a 1.44 MB disk takes it
+349 revolutions.
+
+- **A change of speed is followed if a revolution is up to 20% longer or shorter than usual,** on a
+  link of 2400 baud or more, or up to 10% at 1200 baud. That goes for a slow start or a later spell,
+  in any zone, and on blank tracks too. The passes in which the speed changes may be slower, and may
+  put `revolutions` out by about a track's share. After a larger change, the rest of the zone may be
+  slow and miscounted. A controller that lags, or a millisecond clock, may be allowed for a little
+  differently afterwards, which made about 1 such computer in 100 over 10% slower.
+- **The timed revolution may be at the wrong speed, but it has to be even,** since it's all that shows
+  how long a sector is. A motor that went from 14% slow to full speed within it took 660 revolutions
+  for the 1.44 MB disk. From 12% slow, it took 349.
+- **The safety margins can cost 65%** on a computer that only just keeps up. With 1.1 ms to get ready
+  for a job, the 1.44 MB disk takes 660 revolutions, where numerical order takes 401.
+- **Retries that are taken for a lag can cost 55%.** If every read on that disk's first and fourth
+  tracks needs one retry, it takes 677 revolutions, where numerical order takes 437. If they're its
+  first and third, it takes 389.
+- **A millisecond clock can cost 50%.** A blank 1.44 MB disk, with one buffer, a 6 ms step and 3.4 ms
+  each way on the link, takes 480 revolutions by such a clock, and 321 by an exact one. Of 2000 varied
+  computers, 49 lost over 10% to it.
+
+Those costs are among the worst that were found, and aren't bounds.
+
 ## What's proved, and what's only tested
 
 A *pass* is one run of writes, or of reads, on one track. An *attempt* at a track is a pass of writes,
@@ -137,6 +163,8 @@ drive fails (src/talk.stet):
   job is outstanding, and all of the tracks before it have read back correctly.
 - The server only waits for a report when one is owed, and sends nothing but `SPIN`, jobs and closing
   lines.
+- The only file that's read for it is the one that its `DISK` line names, and only if no part of that
+  name is hidden.
 
 **Proved of each step that decides what comes next** (src/session.stet):
 - Tracks are taken in turn, with none skipped. A track's first writing has just the sectors that
@@ -154,28 +182,30 @@ drive fails (src/talk.stet):
   ends in `DONE` and not in `FAILED` or `ERROR`, is only tested.
 - Nothing is proved about real speed. The rule about order holds however wrong the timing model is,
   and a server that always used numerical order would meet it. A real disk can take longer than in
-  numerical order, if the computer can only just keep up or the drive's speed has been misjudged.
-  REVIEWS.md has cases of both.
+  numerical order, as Limits shows.
 - They take the caller's word for what's on its disk, and a wrong sector with the right CRC-32 passes.
   They don't cover the network library.
-- Only some fields are proved to be read as the caller gave them: `buffers`, `cylinders`, `heads` and
-  `size` on `DISK`, `cylinder` and `size` on `ZONE`, and a report's kind, address and checksum.
-  Reading the others, such as `sectors`, `image` and the times, is only tested. So is that `blank` is
+- Only some fields are proved to be read as the caller gave them: `buffers`, `cylinders`, `heads`,
+  `size` and `image` on `DISK`, `cylinder` and `size` on `ZONE`, and a report's kind, address and
+  checksum. Reading the others, such as `sectors` and the times, is only tested. So is that `blank` is
   never ignored, and that valid lines are accepted. NOTES.md gives a case where true times aren't.
 - They don't rule out a panic, which would end only that caller's connection.
 
 **Only tested,** mostly against a simulated computer and drive (test/support/machine.stet):
 - The estimates, the timing model that's built from them, and that spinning order saves real time.
-  That includes computers that pause their link, lag behind their reports, retry or have a coarse
-  clock.
+  That includes computers that pause their link, lag behind their reports on writes or reads or both,
+  retry, recalibrate after a miss, have a coarse clock or have a spell at the wrong speed. The figures
+  under Limits for 1200 baud, for an uneven timed revolution and for shares of computers were measured
+  once, and have no test.
 - Where skew puts a sector, and that a zone takes about as few revolutions as a disk of its own.
 - The time that `blank` saves, and that a blank sector is written no more than three times.
 - The counts and sectors on the closing line, and the counts in the log. `revolutions` is an estimate,
-  and is far off if the drive's speed has been misjudged.
+  and may be far off after a change of speed that's too large to follow.
 - That whole sessions follow the rules. A referee (test/support/referee.stet) works out which jobs,
   `SPIN` lines and closing line were due, while the drive misses jobs, misreads sectors and damages
   their neighbors, with one job outstanding or many, and with blank sectors that were formatted badly.
-- That an image's name can't lead out of the folder, the time limits, and shutting down.
+- That an image's name can't lead out of the folder, the wording of the `ERROR` for a hidden name, the
+  time limits, and shutting down.
 - That callers don't disturb each other, and that no caller's input makes a session panic.
 
 **Checked at run time:** each report has to be for the oldest job, with times that could be true.

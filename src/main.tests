@@ -1054,17 +1054,20 @@ test "a motor that's slow when it's timed doesn't spoil a blank disk" {
   expect_at_most(420, machine)
 }
 
-test "a dip in speed for five seconds doesn't spoil the rest of the disk" {
-  hardware = Hardware {
+// An 8-inch disk at 38,400 baud.
+fn eight_inch() -> Hardware {
+  Hardware {
     cylinders: 40,
     sector_size: 128,
     layout: numbered(1, 26),
     rotation: 166_667,
-    upset: Upset { after_turns: 2 * each(20..=60), turns: 30, percent: 10 },
     byte_time: 260,
   }
+}
 
-  expect_at_most(830, write_disk(hardware))
+test "a dip in speed for five seconds doesn't spoil the rest of the disk" {
+  upset = Upset { after_turns: 2 * each(20..=60), turns: 30, percent: 10 }
+  expect_at_most(830, write_disk(Hardware { ..eight_inch(), upset }))
 }
 
 test "a slow start doesn't spoil the count for blank tracks of one sector" {
@@ -1183,6 +1186,29 @@ test "a pause after a missed job costs its own time and at most a revolution mor
   pauses = pausing.deeds.count(deed => deed.is_missed)
   allowed = (pauses * (recalibration + hardware.rotation)).ceil_div(hardware.rotation)
   expect pausing.turns <= prompt.turns + allowed
+}
+
+test "an ordinary disk takes at most 2% more revolutions than it did before upsets were followed" {
+  (hardware, before) = each((high_density(), 349), (bad_start(0), 2710), (eight_inch(), 789))
+  expect_at_most(before * 102 / 100, write_disk(hardware))
+}
+
+// The next three tests have the figures under "Limits" in README.md.
+test "the margins can cost a computer that only just keeps up" {
+  hardware = Hardware { ..high_density(), setup: 1100 }
+  expect write_disk(hardware).turns == 660 and turns_in_numerical_order(hardware) == 401
+}
+
+test "retries that are taken for a lag can cost most of a disk" {
+  (later_track, turns) = each((3, 677), (2, 389))
+  reads = numbered(18, 18) + numbered(36 * later_track + 18, 18)
+  expect write_disk(high_density(), retried_jobs: reads).turns == turns
+}
+
+test "a millisecond clock can cost a revolution on each track" {
+  (clock_tick, turns) = each((1000, 480), (1, 321))
+  hardware = Hardware { ..high_density(), buffers: 1, step: 6000, latency: 3400, clock_tick }
+  expect write_sparse_disk(hardware, last_used: 0).turns == turns
 }
 
 test "callers that write one image at once may each have a blank byte of their own, or none" {
