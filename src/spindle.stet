@@ -62,6 +62,11 @@ fn Spindle.timed_offset(self, address: Address) -> Size {
   (@spin.last_ended - @spin.first_ended) * place / (@zone.layout.size - 1)
 }
 
+// The offset in parts of a revolution. It's rounded here, so that a pass's roundings cancel out.
+fn Spindle.bearing(self, address: Address) -> Int {
+  @timed_offset(address) * parts_per_turn / @spin.rotation
+}
+
 fn Spindle.at_current_speed(self, timed: Size) -> Size { timed * @rotation / @spin.rotation }
 
 // Takes in the reports of a whole pass.
@@ -114,8 +119,8 @@ fn Spindle.strides_to(self, sightings: [Report]) -> List<Stride> {
     is_lone_read = @zone.layout.size == 1 and to.outcome is :read_back(_)
     if from.address.track != to.address.track and not is_lone_read { continue }
 
-    behind = (@timed_offset(from.address) - @timed_offset(to.address)).floor_mod(@spin.rotation)
-    angle = parts_per_turn - behind * parts_per_turn / @spin.rotation
+    behind = (@bearing(from.address) - @bearing(to.address)).floor_mod(parts_per_turn)
+    angle = parts_per_turn - behind
     strides.push(Stride { elapsed: to.times.finished - from.times.finished, angle })
   }
 

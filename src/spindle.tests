@@ -92,6 +92,14 @@ test "blank tracks show the speed, even if they aren't lined up with each other"
   expect spindle.rotation == 225_000
 }
 
+// The sectors aren't a whole number of millionths of a revolution apart.
+test "a steady drive's speed stays exact, however many sectors a pass has" {
+  zone = Zone { sector_size: 1, layout: List.filled_by(64, i => Sector(i)) }
+  var spindle = Spindle(zone, Spin { first_ended: 2494, last_ended: 181_099, rotation: 193_000 })
+  spindle.learn(zone.layout.map(sector => ended(sector, 195_494 + 2835 * sector)))
+  expect spindle.rotation == 193_000
+}
+
 // Nearly the same times would suit one more revolution in each stride, at 196 ms.
 test "a motor that wavers isn't taken to have another speed" {
   var spindle = new_spindle(), finished = 250_000, reports = List<Report>()
