@@ -127,7 +127,7 @@ buffers, and a link of 10 µs a byte and 1 ms each way. If nothing goes wrong, a
   in any zone, and on blank tracks too. The passes in which the speed changes may be slower, and may
   put `revolutions` out by about a track's share. After a larger change, the rest of the zone may be
   slow and miscounted. A controller that lags, or a millisecond clock, may be allowed for a little
-  differently afterwards, which made about 1 such computer in 100 over 10% slower.
+  differently afterwards, which made 1 or 2 such computers in 100 over 10% slower.
 - **The timed revolution may be at the wrong speed, but it has to be even,** since it's all that shows
   how long a sector is. A motor that went from 14% slow to full speed within it took 660 revolutions
   for the 1.44 MB disk. From 12% slow, it took 349.
