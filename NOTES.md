@@ -1,66 +1,55 @@
 # Notes
 
-## Open questions
-- May the server time a zone a second time? If the speed changes within the timed revolution, a
-  sector's length is misjudged for the whole zone, and no later report shows that. README.md gives the
-  cost. A second `SPIN` would mend it, but callers don't expect one, so none is sent.
-
 ## Rules that must always hold
-1. My computer is never sent more sectors than it said it can hold.
-2. Each sector gets just its own bytes from the image, at its own zone's size, whatever order the
-   sectors are sent in. On a finished disk, every byte of the image has gone to exactly one sector.
-   A blank sector counts as having had its bytes from the formatter. Every other one is written.
-3. Reordering never leaves a sector out or sends one twice.
-4. The chosen order is never slower than numerical order, by the server's timing model at the time.
-5. I'm told that a disk is done only if every sector read back correctly after its track was last
-   written to.
-6. A bad disk is given up on: no sector is written more than four times, or read more than twelve.
-7. A sector whose write succeeded is never rewritten, or named as bad, for fewer than three missed
-   reads in a row, unless it gave a wrong checksum.
-8. No job is sent for a zone until it has been timed, and none is outstanding while it's being
-   timed.
-9. If I don't give `blank`, I get exactly the answers that I would if there were no such field.
-10. A passing upset in my drive's speed, or a pause after a missed job, doesn't slow the rest of my
-    disk or spoil its count. README.md says how large an upset can be followed.
-11. No caller gets a file by a name with a hidden part, which is one that begins with a full stop.
-12. Allowing for faults doesn't slow an ordinary disk. On a steady drive, with an exact clock and no
-    faults or lag, it takes at most 2% more revolutions than it did before upsets were followed.
+These hold however many zones a disk has.
 
-They all hold however many zones a disk has.
+1. My computer is never sent more sectors than it said it can hold.
+2. The order of sending changes nothing else. No sector is left out or sent twice for it, and each
+   gets just its own bytes from the image, at its own zone's size. On a finished disk, every byte of
+   the image has gone to exactly one sector, and only a blank one may have had it from the formatter.
+3. The chosen order is never slower than numerical order, by the server's timing model at the time.
+4. I'm told that a disk is done only if every sector read back correctly after its track was last
+   written to.
+5. A bad disk is given up on: no sector is written more than four times, or read more than twelve.
+6. A sector whose write succeeded is never rewritten, or named as bad, for fewer than three missed
+   reads in a row, unless it gave a wrong checksum.
+7. No job is sent for a zone until it has been timed, and none is outstanding while it's being timed.
+8. A passing upset in my drive's speed, or a pause after a missed job, doesn't slow the rest of my
+   disk or spoil its count. README.md says how large an upset can be followed.
+9. No caller gets a file by a name with a hidden part, which is one that begins with a full stop.
 
 ## Other rules
-- A track is written and read back before the next is begun. No job of one pass is sent until the
-  pass before it has been wholly reported, and each pass is planned from the estimates at its start.
-- A blank sector is left out of its track's first writing, and the order is planned for the others
-  alone. A track with no others is still read back, since `DONE` vouches for every sector. It's timed
-  first if it begins a zone.
-- The formatter's writing counts as a blank sector's first, and as having succeeded. So the sector
-  gets its three reads, and if it's bad it's rewritten up to three times, even on an all-blank track.
-- `blank` is read as the other numbers on `DISK` are, so it may have a sign or leading zeros.
-- Once the reading of a whole track has been reported, the sectors that were missed are read again,
-  and those that are missed again get a third and last read. Each round is a pass of its own. The
-  right checksum on any of these reads will do.
-- A sector is rewritten if it's missed all three times, if its checksum is wrong, or if its write
-  failed in this attempt, even though it then read back well. In the last two cases it isn't read
-  again first. After any rewrite the whole track is read back, and earlier reads count for nothing.
-- All of an attempt's rereading comes before any rewriting, and before giving up. It uses up no
-  attempt, and each attempt has its own three reads.
-- If a track is still bad after three rewrites, the session ends there, and later tracks are left
-  as they were. `rewrites` counts sectors.
-- `rereads` counts the second and third reads on the whole disk. It ends the closing line and the
-  server's own line about the disk, and is left off both if there were none.
+README.md says what a pass and an attempt are.
+
+### Requests and images
+- A number on a `DISK` or `ZONE` line may have a sign or leading zeros.
 - Each `ZONE` line is checked as it arrives, its fields first and then its place. A `cylinder` or
   `head` that isn't a 64-bit whole number is `invalid`. Any other that's off the disk, even a
-  negative one, is `zone out of place`. The image and the 4 MiB limit are checked after the last
-  `ZONE` line.
-- A zone is timed once the track before it has been accepted, so after a bad track no later zone is.
-  It's timed even if it's just like the zone before.
-- Each zone is planned as a disk of its own would be. Nothing that was measured in an earlier zone
-  is used, since the delays depend on the sectors' size and the drive's speed.
-- There's no sign-in, since the server is for the museum's own network. A caller can change no file.
-- Numerical order is used unless another is strictly faster.
-- A job is planned to arrive 1% of a revolution early.
-- A delay that hasn't been measured yet counts as 0, so each zone's first tracks may be slower.
+  negative one, is `zone out of place`. After the last line, a hidden name is refused first, then a
+  disk over 4 MiB, and only then is the image looked for.
+- An image may be in a subfolder, but not reached by `..` or by a link that leaves the folder. Only
+  the name that the caller gives counts as hidden, so a link with an ordinary name may lead to a
+  hidden file in the folder.
+- An image is read once, when the session begins. A caller can change no file.
+- The server exits with 2 if it can't list the folder of images when it starts.
+
+### Rereading and rewriting
+- No job of one pass is sent until the pass before it has been wholly reported.
+- All of an attempt's rereading comes before any rewriting, and before giving up. After a rewrite the
+  whole track is read back, with three reads again for each sector, and earlier reads count for nothing.
+- The formatter's writing counts as a blank sector's first, and as having succeeded. So the sector
+  gets its three reads and its three rewrites, even on an all-blank track.
+- Giving up on a track ends the session, so later tracks are left as they were, and no later zone is
+  timed.
+
+### Planning
+- Each pass is planned from the estimates at its start, for just the sectors that are in it. Numerical
+  order is used unless another is strictly faster. A job is planned to arrive 1% of a revolution early.
+- Each zone is timed just once, even if it's all blank or just like the zone before, and is planned as
+  a disk of its own would be. A delay that hasn't been measured in the zone counts as 0, so its first
+  tracks may be slower.
+- The drive's speed is checked after each pass, from the times between its jobs. Very short passes are
+  taken together.
 - Three narrow misses in a track's worth of writes are taken to show that the controller needs more
   time than it reports before a write, and later writes allow for that. They may only have been
   retries, so after two tracks' worth without them, the allowance is left off. If a sector is missed
@@ -71,24 +60,21 @@ They all hold however many zones a disk has.
   next job, and the one that gets the missed job's buffer, are left out when delays are measured.
 - A caller doesn't have to take in jobs while its drive is working. The server notices, and plans
   for that.
+
+### Counts
 - `revolutions` runs from the start of the first timed revolution to the end of the last job, waits
-  and rereading included. It's worked out from each zone's estimated speed, which counts until the
-  next zone's timed revolution starts, and is rounded up once.
-- The drive's speed is checked after each pass, from the times between its jobs, on blank tracks too.
-  Very short passes are taken together. A pass in which the speed changes is counted at one speed, so
-  `revolutions` may be off by a part of that pass. Blank tracks of just one sector are taken to be
-  lined up with each other, and are miscounted if they aren't.
+  and rereading included. Each pass is counted at one estimated speed, a zone's speed counts until the
+  next zone's timed revolution starts, and the total is rounded up once. Blank tracks of just one
+  sector are taken to be lined up with each other, and are miscounted if they aren't.
+- `rewrites` and `rereads` count sectors, over the whole disk. The server logs the closing line's
+  counts, and leaves out `rereads` there too if there were none.
+
+### Times and endings
+- A revolution has to take from 10 ms to 10 s, in every zone.
 - A job that waited in a buffer for over 71 minutes, the range of the caller's clock, is taken to
   have arrived later than it did. That can slow the next passes, or end the session with `ERROR`.
   It only happens to a computer that takes over a minute for a job.
-- A revolution has to take from 10 ms to 10 s, in every zone. A further zone's timed revolution can't
-  begin before the last job finished.
 - A line over 1024 bytes, a line that makes no sense or five minutes of silence ends the session with
   `ERROR`, as does a shutdown. A session can't be resumed, so the disk has to be written again.
 - A caller that takes none of what it's sent for five minutes is cut off. It gets no `ERROR` then,
   or at a shutdown that comes partway through a job, since it would take that for a sector's bytes.
-- An image may be in a subfolder, but not reached by `..` or by a link that leaves the folder. It's
-  read once, when the session begins.
-- A name with a hidden part gets `no such image` even if the disk is too large. Only the name that the
-  caller gives counts, so a link with an ordinary name may lead to a hidden file in the folder.
-- The server exits with 2 if it can't list the folder of images when it starts.
