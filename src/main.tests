@@ -1,7 +1,8 @@
 // These tests run the real main on a simulated network and clock.
+import file_details
 import random
 import tasks
-import server/scenarios { checkpoint, send_sigterm, wait, write_bytes, write_file }
+import server/scenarios { checkpoint, close, send_sigterm, wait, write_bytes, write_file }
 import /test/support/machine { Deed, Hardware, Machine, ReadFault, Upset, WriteFault, Zone }
 import /test/support/referee
 
@@ -23,6 +24,7 @@ fn with_server(image: [u8] = [], scenario: fn()) {
       ("images/.git/config", "eleven byte"),
       ("images/sub/.x", "eleven byte"),
       ("images/sub/a.img", "eleven byte"),
+      ("images/sub/tiny.img", "one two six "),
       ("images/a.b.img", "eleven byte"),
       ("private.img", "twelve bytes"),
     ],
@@ -42,6 +44,7 @@ fn expect_refusal(connection: Str, text: Str, reason: Str) {
 }
 
 const spun = "SPUN 0 60000 190000 200000\n"
+const first_writes = "WRITE 0 0 2\ntwo WRITE 0 0 3\nsix "
 
 // Sector 1 is passing as the first jobs arrive, so it's left until last.
 test "a disk is written and read back in spinning order, two sectors at a time" {
@@ -56,6 +59,27 @@ test "a disk is written and read back in spinning order, two sectors at a time" 
     expect send("a", "READ 0 0 3 462000 526000 590000 c340f3f7\n") == ""
     reply = write_bytes("a", "READ 0 0 1 526000 591000 660000 23ac6149\n", 1s)
     expect reply.bytes().utf8_lossy() == "DONE revolutions=4 rewrites=0\n" and reply.is_closed()
+  })
+}
+
+test "a revolution may take exactly 10 ms, or exactly 10 s" {
+  answer = each("SPUN 0 3000 9500 10000\n", "SPUN 0 3000000 9500000 10000000\n")
+  with_server(() => {
+    expect send("a", request) == "SPIN\n"
+    expect send("a", answer) == first_writes
+  })
+}
+
+test "a caller that hangs up gets no verdict in the log, and the next starts afresh" {
+  with_server(() => {
+    since = checkpoint()
+    expect send("a", request + spun) == "SPIN\n" + first_writes
+    expect send("a", "WROTE 0 0 2 201000 202000 325000\n") == "WRITE 0 0 1\none "
+    close("a")
+    wait(1s)
+    expect send("b", request) == "SPIN\n"
+    expect send("b", spun) == first_writes
+    expect not since.was_logged("wrote") and not since.was_logged("gave up on")
   })
 }
 
@@ -98,6 +122,19 @@ test "the server doesn't start without its folder of images" {
 test "only a file inside the folder of images is served" {
   name = each("other.img", "../private.img", "/private.img", "tiny.img/x", "")
   with_server(() => expect_refusal("a", request.replace("tiny.img", name), "no such image"))
+}
+
+test "a name has to be spelled plainly, even if it leads to an image" {
+  name = each("./tiny.img", "sub//tiny.img", "sub/../tiny.img")
+  with_server(() => expect_refusal("a", request.replace("tiny.img", name), "no such image"))
+}
+
+test "a link may lead to an image inside the folder" {
+  with_server(() => {
+    file_details.make_symlink("sub/tiny.img", "images/link.img")
+    expect send("a", request.replace("tiny.img", "link.img")) == "SPIN\n"
+    expect send("a", spun) == first_writes
+  })
 }
 
 fn one_sector_request(name: Str, size: Int = 11) -> Text {
@@ -159,7 +196,8 @@ test "an image has to fill the disk exactly" {
 
 test "a disk that's larger than any floppy is refused" {
   huge = request.replace("cylinders=1 heads=1 size=4", "cylinders=255 heads=2 size=8192")
-  with_server(() => expect_refusal("a", huge, "disk too large"))
+  name = each("tiny.img", "absent.img")
+  with_server(() => expect_refusal("a", huge.replace("tiny.img", name), "disk too large"))
 }
 
 test "a shutdown doesn't wait for a silent caller" {
@@ -238,6 +276,13 @@ test "a slip in describing the zones is refused before the first SPIN" {
     ("size=5", "size=6", "image is not the size of the disk"),
   )
   with_server(() => expect_refusal("a", (two_zones + zone_line).replace(good, other), reason))
+}
+
+test "a ZONE line that the request didn't announce is taken for the answer to SPIN" {
+  with_server(() => {
+    reply = write_bytes("a", request + "ZONE cylinder=1 size=4 sectors=1,2,3\n", 1s)
+    expect reply.bytes().utf8_lossy() == "SPIN\nERROR expected SPUN\n" and reply.is_closed()
+  })
 }
 
 test "the first bad line ends the session, before the other lines and the image are looked at" {
@@ -779,6 +824,22 @@ test "after a bad track, no later zone is timed" {
   expect machine.spins.size == 1
 }
 
+test "a bad track in a further zone names its own sectors, and no later track gets a job" {
+  second = Zone { cylinder: 0, head: 1, sector_size: 5, layout: [2, 1, 0] }
+  var machine =
+    Machine(Hardware { cylinders: 2, sector_size: 4, layout: [1, 2, 3], further_zones: [second] })
+  machine.first_worn = 1
+  machine.sector_faults[2] = List.filled(100, ReadFault.misread)
+  machine.sector_faults[0] = missed_reads(100)
+  image = machine.random_image()
+  _ = judged_session(edit machine, image)
+  expect image.size == 57 and machine.deeds.all(deed => deed.track <= 1)
+  expect numbered(0, 3).map(sector => machine.count_deeds("WRITE", 1, sector)) == [4, 1, 4]
+  expect numbered(0, 3).map(sector => machine.count_deeds("VERIFY", 1, sector)) == [12, 4, 4]
+  expect machine.closing_line()
+    == "FAILED revolutions=R rewrites=6 cylinder=0 head=1 sectors=0,2 rereads=8"
+}
+
 fn numbered(first: Int, count: Int) -> List<Int> { List.filled_by(count, i => first + i) }
 
 // Writes a disk on which nothing goes wrong, and has the referee judge it too.
@@ -990,6 +1051,19 @@ test "a blank sector is mended after its neighbor's first write damages it" {
   machine.write_faults[0] = :smears_next
   expect judged_session(edit machine, "one ........")
     == "w1 r1 r2 r3 w2 r1 r2 r3 DONE revolutions=R rewrites=1"
+}
+
+// Sector 2 is the first to be written.
+test "a write that failed on one track doesn't count against the blank track after it" {
+  var machine = Machine(Hardware { ..gap_machine(46).hardware, cylinders: 2 })
+  machine.write_faults[0] = :not_found
+  machine.first_worn = 1
+  machine.sector_faults[2] = missed_reads(1)
+  _ = judged_session(edit machine, "one two six ............")
+  expect machine.count_deeds("WRITE", 0, 2) == 2
+  expect numbered(1, 3).map(sector => machine.count_deeds("WRITE", 1, sector)) == [0, 0, 0]
+  expect numbered(1, 3).map(sector => machine.count_deeds("VERIFY", 1, sector)) == [1, 2, 1]
+  expect machine.closing_line() == "DONE revolutions=R rewrites=1 rereads=1"
 }
 
 test "a 360K disk that's mostly empty takes at most 60% of the revolutions at 9600 baud" {

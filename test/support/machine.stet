@@ -100,6 +100,7 @@ pub type Machine {
   // of a sector's first reads, on each worn track
   pub sector_faults: Map<Int, List<ReadFault>> = Map(),
   pub worn_every: Int = 1,             // so many tracks
+  pub first_worn: Int = 0,             // of those tracks
   pub retried_jobs: Set<Int> = Set(),  // which only succeed a revolution later, counting from 0
   track_zones: List<Zone>,
   track_starts: List<Int>,  // in `disk`
@@ -353,7 +354,8 @@ fn Machine.transfer(edit self, job: Job) -> Text {
 fn Machine.read(edit self, track: Int, sector: Int) -> Deed {
   start = @start_of(track, sector)
   earlier = @sector_reads.get(start) else 0
-  wear = if track % @worn_every == 0 { @sector_faults.get(sector)?.get(earlier) } else { none }
+  is_worn = track >= @first_worn and (track - @first_worn) % @worn_every == 0
+  wear = if is_worn { @sector_faults.get(sector)?.get(earlier) } else { none }
   fault = copy (@read_faults.get(@reads) else wear)
   @reads += 1
   @sector_reads.increment(start)
