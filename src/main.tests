@@ -3,7 +3,9 @@ import file_details
 import random
 import tasks
 import server/scenarios { checkpoint, close, send_sigterm, wait, write_bytes, write_file }
-import /test/support/machine { Deed, Hardware, Machine, ReadFault, Upset, WriteFault, Zone }
+import /test/support/machine {
+  Deed, Hardware, Machine, ReadFault, Upset, WriteFault, Zone, numbered,
+}
 import /test/support/referee
 
 with scenarios
@@ -297,7 +299,7 @@ test "the first bad line ends the session, before the other lines and the image 
 }
 
 test "the limit on a disk's size goes by the total of its zones" {
-  layout = List.filled_by(64, i => "{i}").join(",")
+  layout = numbered(0, 64).map(sector => "{sector}").join(",")
   disk = "DISK cylinders=9 heads=1 size=8192 sectors={layout} zones=2 buffers=1 image=a.img\n"
   with_server(List.filled(7 * 64 * 8192 + 2, u8(0)), () => {
     expect send("a", disk + "ZONE cylinder=7 size=1 sectors=1\n") == "SPIN\n"
@@ -365,7 +367,7 @@ fn write_disk(
   expect machine.verdict is some(verdict) and verdict.starts_with("DONE ")
   expect machine.disk == image and machine.weak_sectors.is_empty()
   expect machine.most_held
-    == min(hardware.buffers, hardware.zones().map(zone => zone.layout.size).max() else 0)
+    == min(hardware.buffers, hardware.zones.map(zone => zone.layout.size).max() else 0)
   machine
 }
 
@@ -375,8 +377,9 @@ fn turns_in_numerical_order(hardware: Hardware) -> Int {
   machine.receive("SPIN\n")
   _ = machine.work()
   for track in 0..hardware.cylinders * hardware.heads {
-    for (verb, size) in [("WRITE", hardware.sector_size), ("VERIFY", 0)] {
-      for i, sector in hardware.layout.sorted() {
+    zone = copy machine.zone(track)
+    for (verb, size) in [("WRITE", zone.sector_size), ("VERIFY", 0)] {
+      for i, sector in zone.layout.sorted() {
         if i >= hardware.buffers { _ = machine.work() }
         address = "{track / hardware.heads} {track % hardware.heads} {sector}"
         machine.receive("{verb} {address}\n{"x".repeat(size)}")
@@ -402,10 +405,11 @@ test "any disk is written correctly by any machine" (
   (byte_time, latency, jitter, checksum_time) = delays
   var rng = random.new(seed)
   first = rng.below(200)
-  var layout = List.filled_by(sectors, i => first + i)
+  var layout = numbered(first, sectors)
   rng.shuffle(edit layout)
   heads = if is_double_sided { 2 } else { 1 }
-  hardware = Hardware { cylinders, heads, sector_size: 16, layout, skew, side_skew, buffers }
+  zone = Zone { sector_size: 16, layout, skew, side_skew }
+  hardware = Hardware { cylinders, heads, zones: [zone], buffers }
   _ = write_disk(
     Hardware { ..hardware, byte_time, latency, jitter, checksum_time, clock_start },
     write_faults: [(rng.below(30), :spoiled), (rng.below(30), :spoiled)],
@@ -416,8 +420,8 @@ test "any disk is written correctly by any machine" (
 test "a fast link and two buffers need little more than two revolutions for a track" {
   hardware = each(
     Hardware {},
-    Hardware { layout: [1, 6, 2, 7, 3, 8, 4, 9, 5], skew: 4, side_skew: 7 },
-    Hardware { rotation: 166_667, drift: 20, clock_start: 4_290_000_000 },
+    Hardware { zones: [Zone { layout: [1, 6, 2, 7, 3, 8, 4, 9, 5], skew: 4, side_skew: 7 }] },
+    Hardware { zones: [Zone { rotation: 166_667 }], drift: 20, clock_start: 4_290_000_000 },
   )
   expect write_disk(hardware).turns <= 96
 }
@@ -445,13 +449,13 @@ test "spinning order beats numerical order on machines that the model doesn't qu
 
 // Otherwise, it would miss every sector that's sent straight after its neighbor.
 test "a controller that's slower than it reports is soon given more time" {
-  hardware = Hardware { buffers: 4, lag: each(2500, 4000, 9000, 15_000) }
+  hardware = Hardware { buffers: 4 }.lagging(each(2500, 4000, 9000, 15_000))
   expect write_disk(hardware).turns <= 40 * 5
 }
 
 test "spinning order beats numerical order on a computer that pauses its link to work the drive" {
   hardware = Hardware {
-    layout: [1, 6, 2, 7, 3, 8, 4, 9, 5],
+    zones: [Zone { layout: [1, 6, 2, 7, 3, 8, 4, 9, 5] }],
     buffers: each(2, 4),
     pauses_link: true,
   }
@@ -462,13 +466,12 @@ test "spinning order beats numerical order on a computer that pauses its link to
 // A drive and a link such as real computers have, with a disk of twelve tracks.
 fn drawn_hardware(seed: u32) -> Hardware {
   var rng = random.new(seed)
+  (sectors, skew, buffers) = (5 + rng.below(22), rng.below(3), 1 + rng.below(8))
+  rotation = [166_667, 200_000][rng.below(2)]
   Hardware {
     cylinders: 6,
-    sector_size: 128,
-    layout: List.filled_by(5 + rng.below(22), i => i + 1),
-    skew: rng.below(3),
-    buffers: 1 + rng.below(8),
-    rotation: [166_667, 200_000][rng.below(2)],
+    zones: [Zone { sector_size: 128, layout: numbered(1, sectors), skew, rotation }],
+    buffers,
     setup: rng.below(3000),
     byte_time: [1, 10, 87, 260][rng.below(4)],
     latency: rng.below(5000),
@@ -494,7 +497,7 @@ test "however a computer takes in its jobs, more buffers don't slow it" (
 
 test "a controller that lags by more than a sector takes to pass is given more time too" {
   layout = List.filled_by(18, i => i % 3 * 6 + i / 3 + 1)
-  hardware = Hardware { layout, buffers: 4, lag: 15_000 }
+  hardware = Hardware { zones: [Zone { layout }], buffers: 4 }.lagging(15_000)
   expect write_disk(hardware).turns < turns_in_numerical_order(hardware)
 }
 
@@ -507,8 +510,7 @@ test "a controller that hides its lag ends up as fast as one that reports it" (
 ) {
   hardware = drawn_hardware(seed)
   honest = write_disk(Hardware { ..hardware, setup: hardware.setup + lag })
-  expect settled_turns(write_disk(Hardware { ..hardware, lag }))
-    <= settled_turns(honest) + 3 * leeway
+  expect settled_turns(write_disk(hardware.lagging(lag))) <= settled_turns(honest) + 3 * leeway
 }
 
 test "three reads that are retried on one track cost only a few revolutions" {
@@ -522,25 +524,16 @@ test "whichever jobs are retried on an early track, the last tracks are as fast 
   retries: [Bool; 52],
 ) {
   hardware = drawn_hardware(seed)
-  jobs = 2 * hardware.layout.size
-  retried_jobs =
-    List.filled_by(jobs, i => i).filter(i => retries[i]).map(i => (track - 1) * jobs + i)
+  jobs = 2 * hardware.zones[0].layout.size
+  retried_jobs = numbered(0, jobs).filter(i => retries[i]).map(i => (track - 1) * jobs + i)
   expect settled_turns(write_disk(hardware, retried_jobs: retried_jobs))
     <= settled_turns(write_disk(hardware)) + 2
 }
 
 test "a millisecond clock is good enough to beat numerical order on a track of 26 sectors" {
-  layout = List.filled_by(26, i => i + 1)
+  zone = Zone { sector_size: 128, layout: numbered(1, 26) }
   latency = each(600, 900)  // This decides which way the clock rounds the timed sector.
-  hardware = Hardware {
-    sector_size: 128,
-    layout,
-    buffers: 4,
-    setup: 200,
-    latency,
-    clock_tick: 1000,
-  }
-
+  hardware = Hardware { zones: [zone], buffers: 4, setup: 200, latency, clock_tick: 1000 }
   expect write_disk(hardware).turns < turns_in_numerical_order(hardware)
 }
 
@@ -558,7 +551,7 @@ test "the server reports the revolutions that the disk really made, and its rewr
 }
 
 test "a sector that never takes is named, and ends the session" {
-  var machine = Machine(Hardware { cylinders: 2, layout: [5] })
+  var machine = Machine(Hardware { cylinders: 2, zones: [Zone { layout: [5] }] })
   for write in 2..=5 { machine.write_faults[write] = :spoiled }
 
   with_server(machine.random_image(), () => call_server("a", edit machine))
@@ -568,7 +561,12 @@ test "a sector that never takes is named, and ends the session" {
 
 // One track, which goes out whole with four buffers.
 fn one_track(buffers: Int) -> Hardware {
-  Hardware { cylinders: 1, heads: 1, sector_size: 16, layout: [1, 3, 2, 4], buffers }
+  Hardware {
+    cylinders: 1,
+    heads: 1,
+    zones: [Zone { sector_size: 16, layout: [1, 3, 2, 4] }],
+    buffers,
+  }
 }
 
 // The jobs that followed the track's first writing and reading, with "w" and a number for a write,
@@ -607,7 +605,7 @@ test "the server's own line about a disk counts its rereads, if there were any" 
     (2, "wrote", "0 rewrites, 2 rereads"),
     (12, "gave up on", "3 rewrites, 8 rereads"),
   )
-  var machine = Machine(Hardware { cylinders: 1, heads: 1, layout: [5] })
+  var machine = Machine(Hardware { cylinders: 1, heads: 1, zones: [Zone { layout: [5] }] })
   for job in 0..misses { machine.read_faults[job] = :not_found }
 
   with_server(machine.random_image(), () => {
@@ -622,8 +620,8 @@ test "a neighbor that had read back well is mended after a rewrite damages it" {
   hardware = one_track(each(1, 2, 4))
   machine = write_disk(hardware, [(write, :spoiled), (4, smear)])
   spoiled = machine.deeds[write].sector
-  place = hardware.layout.find(spoiled) else panic("it's on the track")
-  neighbor = hardware.layout[(place + if smear is :smears_next { 1 } else { 3 }) % 4]
+  place = hardware.zones[0].layout.find(spoiled) else panic("it's on the track")
+  neighbor = hardware.zones[0].layout[(place + if smear is :smears_next { 1 } else { 3 }) % 4]
   expect later_jobs(machine) == "w{spoiled} r r r r w{neighbor} r r r r"
   expect machine.verdict == "DONE revolutions={machine.turns} rewrites=2"
 }
@@ -648,13 +646,16 @@ test "the revolutions that are lost to a MISSED job on every track are counted" 
   expect machine.verdict == "DONE revolutions={machine.turns} rewrites=40"
 }
 
+// That of README.md's disk.
+const tiny_zone = Zone { sector_size: 4, layout: [1, 2, 3] }
+
 // Writes README.md's disk, and returns the jobs that followed its first writing and reading, with
 // their sectors, and then the closing line.
 fn write_tiny_disk(
   sector_faults: [(Int, List<ReadFault>)],
   write_faults: [(Int, WriteFault)] = [],
 ) -> (Text, Text) {
-  var machine = Machine(Hardware { cylinders: 1, heads: 1, sector_size: 4, layout: [1, 2, 3] })
+  var machine = Machine(Hardware { cylinders: 1, heads: 1, zones: [tiny_zone] })
   machine.sector_faults = Map.of_pairs(sector_faults)
   machine.write_faults = Map.of_pairs(write_faults)
   with_server("one two six ", () => call_server("a", edit machine))
@@ -725,8 +726,9 @@ test "a sector that's always missed is written four times and read twelve" {
     )
 }
 
-fn high_density() -> Hardware {
-  Hardware { cylinders: 80, layout: List.filled_by(18, i => i + 1) }
+// A 1.44 MB disk, or one like it with less to send.
+fn high_density(cylinders: Int = 80, sector_size: Int = 512) -> Hardware {
+  Hardware { cylinders, zones: [Zone { sector_size, layout: numbered(1, 18) }] }
 }
 
 test "a 1.44 MB disk with missed reads on every track has no sector written twice" {
@@ -757,10 +759,10 @@ fn rereading_turns(hardware: Hardware) -> Int {
 }
 
 test "rereading costs no more on a controller that hides its lag than on one that reports it" {
-  hardware = Hardware { ..high_density(), cylinders: 20, sector_size: 128 }
+  hardware = high_density(cylinders: 20, sector_size: 128)
   lag = each(4000, 15_000)
   honest = rereading_turns(Hardware { ..hardware, setup: hardware.setup + lag })
-  expect rereading_turns(Hardware { ..hardware, lag }) <= honest + leeway
+  expect rereading_turns(hardware.lagging(lag)) <= honest + leeway
 }
 
 type Percent = Int where 0 <= it <= 100
@@ -774,10 +776,11 @@ test "whatever goes wrong, the caller gets just the jobs and the verdict that th
   seed: u32,
 ) {
   (cylinders, is_double_sided, sectors, skew) = shape
-  var rng = random.new(seed), layout = List.filled_by(sectors + rng.below(5), i => i + 1)
+  var rng = random.new(seed), layout = numbered(1, sectors + rng.below(5))
   rng.shuffle(edit layout)
   heads = if is_double_sided { 2 } else { 1 }
-  var machine = Machine(Hardware { cylinders, heads, sector_size: 16, layout, skew, buffers })
+  zone = Zone { sector_size: 16, layout, skew }
+  var machine = Machine(Hardware { cylinders, heads, zones: [zone], buffers })
   machine.scatter_faults(faulty, seed)
   if missed is some(percent) { machine.scatter_misses(percent, Int(seed) + 1) }
   image = machine.random_image()
@@ -794,13 +797,7 @@ fn write_two_zones(edit machine: Machine) -> Text {
 
 fn two_zone_machine() -> Machine {
   second = Zone { cylinder: 1, sector_size: 5, layout: [0, 1], rotation: 100_000 }
-  Machine(Hardware {
-    cylinders: 2,
-    heads: 1,
-    sector_size: 4,
-    layout: [1, 2, 3],
-    further_zones: [second],
-  })
+  Machine(Hardware { cylinders: 2, heads: 1, zones: [tiny_zone, second] })
 }
 
 fn Machine.count_deeds(self, verb: Str, track: Int, sector: Int) -> Int {
@@ -826,8 +823,7 @@ test "after a bad track, no later zone is timed" {
 
 test "a bad track in a further zone names its own sectors, and no later track gets a job" {
   second = Zone { cylinder: 0, head: 1, sector_size: 5, layout: [2, 1, 0] }
-  var machine =
-    Machine(Hardware { cylinders: 2, sector_size: 4, layout: [1, 2, 3], further_zones: [second] })
+  var machine = Machine(Hardware { cylinders: 2, zones: [tiny_zone, second] })
   machine.first_worn = 1
   machine.sector_faults[2] = List.filled(100, ReadFault.misread)
   machine.sector_faults[0] = missed_reads(100)
@@ -839,8 +835,6 @@ test "a bad track in a further zone names its own sectors, and no later track ge
   expect machine.closing_line()
     == "FAILED revolutions=R rewrites=6 cylinder=0 head=1 sectors=0,2 rereads=8"
 }
-
-fn numbered(first: Int, count: Int) -> List<Int> { List.filled_by(count, i => first + i) }
 
 // Writes a disk on which nothing goes wrong, and has the referee judge it too.
 fn write_zoned_disk(hardware: Hardware) -> Machine {
@@ -856,9 +850,8 @@ test "a Commodore 1541 disk is written in one session" {
   machine = write_zoned_disk(Hardware {
     cylinders: 35,
     heads: 1,
-    sector_size: 256,
-    layout: numbered(0, 21),
-    further_zones: [
+    zones: [
+      Zone { sector_size: 256, layout: numbered(0, 21) },
       Zone { cylinder: 17, sector_size: 256, layout: numbered(0, 19) },
       Zone { cylinder: 24, sector_size: 256, layout: numbered(0, 18) },
       Zone { cylinder: 30, sector_size: 256, layout: numbered(0, 17) },
@@ -874,9 +867,8 @@ test "a Commodore 1541 disk is written in one session" {
 test "an 8-inch disk has sectors of three sizes" {
   machine = write_zoned_disk(Hardware {
     cylinders: 77,
-    sector_size: 128,
-    layout: numbered(1, 26),
-    further_zones: [
+    zones: [
+      Zone { sector_size: 128, layout: numbered(1, 26) },
       Zone { cylinder: 0, head: 1, sector_size: 256, layout: numbered(1, 26) },
       Zone { cylinder: 1, sector_size: 1024, layout: numbered(1, 8) },
     ],
@@ -896,15 +888,17 @@ test "a Macintosh 800K disk takes at most 5% longer than its five zones would as
   })
 
   computer = Hardware { buffers: 1, byte_time: 87 }
-  machine = write_zoned_disk(Hardware {
-    ..as_own_disk(computer, zones[0], 80),
-    further_zones: copy zones[1..],
-  })
-
+  machine = write_zoned_disk(Hardware { ..computer, cylinders: 80, zones })
   expect machine.disk.size == 819_200 and machine.start_of(32, 0) == 196_608
 
   var apart = 0
-  for zone in zones { apart += write_disk(as_own_disk(computer, zone, 16)).turns }
+  for zone in zones {
+    apart += write_disk(Hardware {
+      ..computer,
+      cylinders: 16,
+      zones: [Zone { ..zone, cylinder: 0 }],
+    }).turns
+  }
 
   expect machine.turns * 100 <= apart * 105
 }
@@ -918,17 +912,16 @@ test "a zone takes as few revolutions as a disk of its own, whatever zone came b
   // Every reading has ten digits, or a later zone's reports would take longer to cross the link.
   clock_start: u32 = 1_000_000_000
   computer = Hardware {
-    ..drawn_hardware(seeds.0),
+    ..drawn_hardware(seeds.0).lagging(lag else 0),
     cylinders: 3,
     pauses_link,
-    lag: lag else 0,
     clock_start,
   }
 
-  second = Zone { ..drawn_hardware(seeds.1).zones()[0], cylinder: 3, sector_size: each(16, 1024) }
-  apart = write_disk(computer).turns + write_disk(as_own_disk(computer, second, 3)).turns
-  expect write_disk(Hardware { ..computer, cylinders: 6, further_zones: [second] }).turns
-    <= apart + 1
+  second = Zone { ..drawn_hardware(seeds.1).zones[0], sector_size: each(16, 1024) }
+  apart = write_disk(computer).turns + write_disk(Hardware { ..computer, zones: [second] }).turns
+  zones = computer.zones + [Zone { ..second, cylinder: 3 }]
+  expect write_disk(Hardware { ..computer, cylinders: 6, zones }).turns <= apart + 1
 }
 
 // Up to eight tracks in zones of every kind, some of them one track long or begun under head 1.
@@ -938,7 +931,7 @@ fn zoned_hardware(seed: u32) -> Hardware {
   for track in 0..cylinders * heads {
     if track > 0 and rng.below(2) == 0 { continue }
     lowest = rng.below(3)
-    var layout = List.filled_by(1 + rng.below(6), i => lowest + i)
+    var layout = numbered(lowest, 1 + rng.below(6))
     rng.shuffle(edit layout)
     zones.push(Zone {
       cylinder: track / heads,
@@ -952,25 +945,11 @@ fn zoned_hardware(seed: u32) -> Hardware {
   }
 
   Hardware {
-    ..as_own_disk(Hardware { heads }, zones[0], cylinders),
-    further_zones: copy zones[1..],
+    cylinders,
+    heads,
+    zones,
     buffers: 1 + rng.below(5),
     clock_start: u32.wrap(-rng.below(5_000_000)),
-  }
-}
-
-// The same computer, with a disk of just this zone's kind of track.
-fn as_own_disk(hardware: Hardware, zone: Zone, cylinders: Int) -> Hardware {
-  Zone { sector_size, layout, skew, side_skew, rotation, .. } = zone
-  Hardware {
-    ..hardware,
-    cylinders,
-    sector_size,
-    layout,
-    skew,
-    side_skew,
-    rotation,
-    further_zones: [],
   }
 }
 
@@ -996,7 +975,7 @@ fn judged_session(edit machine: Machine, image: [u8]) -> Text {
 }
 
 fn gap_machine(blank: u8?) -> Machine {
-  Machine(Hardware { cylinders: 1, heads: 1, sector_size: 4, layout: [1, 2, 3], blank })
+  Machine(Hardware { cylinders: 1, heads: 1, zones: [tiny_zone], blank })
 }
 
 test "a sector is written unless all of its bytes are the one that the caller named" {
@@ -1130,13 +1109,8 @@ test "a motor that's slow when it's timed doesn't spoil a blank disk" {
 
 // An 8-inch disk at 38,400 baud.
 fn eight_inch() -> Hardware {
-  Hardware {
-    cylinders: 40,
-    sector_size: 128,
-    layout: numbered(1, 26),
-    rotation: 166_667,
-    byte_time: 260,
-  }
+  zone = Zone { sector_size: 128, layout: numbered(1, 26), rotation: 166_667 }
+  Hardware { cylinders: 40, zones: [zone], byte_time: 260 }
 }
 
 test "a dip in speed for five seconds doesn't spoil the rest of the disk" {
@@ -1145,12 +1119,12 @@ test "a dip in speed for five seconds doesn't spoil the rest of the disk" {
 }
 
 test "a slow start doesn't spoil the count for blank tracks of one sector" {
-  hardware = Hardware { ..bad_start(20), layout: [1] }
+  hardware = Hardware { ..bad_start(20), zones: [Zone { layout: [1] }] }
   expect write_sparse_disk(hardware, last_used: 0).miscount() <= 1
 }
 
 test "an upset doesn't spoil what's being learned of a controller's lag" {
-  hardware = Hardware { ..high_density(), cylinders: 20, sector_size: 128, lag: 12_000 }
+  hardware = high_density(cylinders: 20, sector_size: 128).lagging(12_000)
   upset = Upset { after_turns: 5 * each(0..8), turns: 14, percent: each(-15, 15) }
   expect settled_turns(write_disk(Hardware { ..hardware, upset }))
     <= settled_turns(write_disk(hardware)) + 2
@@ -1168,11 +1142,11 @@ test "once any upset has passed, tracks are as fast as ever and the count is rig
 ) {
   var rng = random.new(Int(seed) + 1)
   drawn = drawn_hardware(seed)
-  zone = Zone { ..drawn_hardware(~seed).zones()[0], cylinder: 1 }
+  zone = Zone { ..drawn_hardware(~seed).zones[0], cylinder: 1 }
   hardware = Hardware {
     ..drawn,
     cylinders: 20,
-    further_zones: if is_further_zone { [zone] } else { [] },
+    zones: if is_further_zone { drawn.zones + [zone] } else { drawn.zones },
     byte_time: [drawn.byte_time, 1042, 4167][rng.below(3)],
   }
 
@@ -1197,13 +1171,13 @@ test "a controller that lags only on writes, or only on reads, is allowed for" {
 
 test "a controller that lags on both writes and reads is allowed for" {
   (lag, lag_jitter, limit) = each((12_000, 0, 1150), (25_000, 0, 1480), (0, 3000, 770))
-  expect_at_most(limit, write_disk(Hardware { ..high_density(), lag, lag_jitter }))
+  expect_at_most(limit, write_disk(Hardware { ..high_density().lagging(lag), lag_jitter }))
 }
 
 // Each track has three sectors to write, so no pass has three misses. Allowing for the lag costs
 // one revolution on each of the 160 tracks, and ignoring it costs two.
 test "a lag on writes is allowed for even if most sectors are blank" {
-  hardware = Hardware { ..high_density(), sector_size: 128 }
+  hardware = high_density(sector_size: 128)
   lagging = write_sparse_disk(Hardware { ..hardware, write_lag: 4000 }, last_used: 3)
   expect lagging.turns <= write_sparse_disk(hardware, last_used: 3).turns + 180
 }
@@ -1234,11 +1208,12 @@ fn write_worn_disk(hardware: Hardware, seed: u32) -> Machine {
   var machine = Machine(hardware), rng = random.new(seed)
   machine.worn_every = 2
   for _ in 0..2 {
-    machine.sector_faults[1 + rng.below(hardware.layout.size)] = missed_reads(1 + rng.below(2))
+    machine.sector_faults[1 + rng.below(hardware.zones[0].layout.size)] =
+      missed_reads(1 + rng.below(2))
   }
 
   for track in 0..4 {
-    machine.write_faults[(3 * track + 1) * hardware.layout.size - 1] = :not_found
+    machine.write_faults[(3 * track + 1) * hardware.zones[0].layout.size - 1] = :not_found
   }
 
   image = machine.random_image()
@@ -1258,7 +1233,8 @@ test "a pause after a missed job costs its own time and at most a revolution mor
   prompt = write_worn_disk(hardware, seed)
   pausing = write_worn_disk(Hardware { ..hardware, recalibration, recalibrates_first }, seed)
   pauses = pausing.deeds.count(deed => deed.is_missed)
-  allowed = (pauses * (recalibration + hardware.rotation)).ceil_div(hardware.rotation)
+  rotation = hardware.zones[0].rotation
+  allowed = (pauses * (recalibration + rotation)).ceil_div(rotation)
   expect pausing.turns <= prompt.turns + allowed
 }
 
@@ -1302,7 +1278,7 @@ test "callers that write one image at once may each have a blank byte of their o
 }
 
 test "one caller's faults don't show in the sessions beside it" {
-  hardware = Hardware { cylinders: 1, sector_size: 16, layout: [1, 3, 2] }
+  hardware = Hardware { cylinders: 1, zones: [Zone { sector_size: 16, layout: [1, 3, 2] }] }
   var blank = Machine(hardware)
   image = blank.random_image()
   with_server(image, () => {
@@ -1322,7 +1298,7 @@ test "one caller's faults don't show in the sessions beside it" {
 }
 
 test "callers that write at once don't disturb each other" {
-  hardware = Hardware { cylinders: 1, sector_size: 16, layout: [1, 3, 2] }
+  hardware = Hardware { cylinders: 1, zones: [Zone { sector_size: 16, layout: [1, 3, 2] }] }
   var blank = Machine(hardware)
   image = blank.random_image()
   with_server(image, () => {
@@ -1337,13 +1313,13 @@ test "callers that write at once don't disturb each other" {
 }
 
 test "callers that write one image at once may each divide it into zones in their own way" {
-  plain = Hardware { cylinders: 2, heads: 1, sector_size: 16, layout: [1, 3, 2] }
+  plain = Hardware { cylinders: 2, heads: 1, zones: [Zone { sector_size: 16, layout: [1, 3, 2] }] }
   var blank = Machine(plain)
   image = blank.random_image()
   with_server(image, () => {
     machines = simulate(only: [], () => tasks.map_index(3, i => {
       second = Zone { cylinder: 1, sector_size: 48 / (i + 1), layout: numbered(0, i + 1) }
-      var machine = Machine(Hardware { ..plain, further_zones: [second] })
+      var machine = Machine(Hardware { ..plain, zones: plain.zones + [second] })
       call_server("caller-{i}", edit machine)
       machine
     }))
@@ -1358,8 +1334,8 @@ test "callers that write one image at once may each divide it into zones in thei
 // The clock wraps every 71 minutes. Each job takes two, so the last waits for 34 minutes or
 // for 126.
 test "a caller with many buffers may take minutes over each job" {
-  layout = List.filled_by(each(18, 64), i => i + 1)
-  hardware = Hardware { cylinders: 1, sector_size: 16, layout, buffers: 64, setup: 120_000_000 }
+  zone = Zone { sector_size: 16, layout: numbered(1, each(18, 64)) }
+  hardware = Hardware { cylinders: 1, zones: [zone], buffers: 64, setup: 120_000_000 }
   _ = write_disk(hardware)
 }
 
@@ -1371,8 +1347,8 @@ fn stall_in_large_pass(edit machine: Machine) {
 }
 
 fn large_track() -> Hardware {
-  layout = List.filled_by(64, i => i + 1)
-  Hardware { cylinders: 1, heads: 1, sector_size: 8192, layout, buffers: 64 }
+  zone = Zone { sector_size: 8192, layout: numbered(1, 64) }
+  Hardware { cylinders: 1, heads: 1, zones: [zone], buffers: 64 }
 }
 
 test "a caller may be as slow to take its jobs as to report them" {

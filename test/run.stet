@@ -8,13 +8,13 @@ import net
 import settings
 import tasks
 import unix
-import ./support/machine { Hardware, Machine, ReadFault, WriteFault, Zone }
+import ./support/machine { Hardware, Machine, ReadFault, WriteFault, Zone, numbered }
 import ./support/referee
 
-fn sectors(count: Int) -> List<Int> { List.filled_by(count, i => i + 1) }
+fn full_zone(sector_size: Int) -> Zone { Zone { sector_size, layout: numbered(1, 64) } }
 
 fn most_sectors() -> Hardware {
-  Hardware { cylinders: 255, sector_size: 128, layout: sectors(64), buffers: 1 }
+  Hardware { cylinders: 255, zones: [full_zone(128)], buffers: 1 }
 }
 
 // Sixteen zones fill 4 MiB exactly. All but the first begin under head 1, and their speeds differ.
@@ -23,18 +23,18 @@ fn most_zones() -> Hardware {
     cylinder: 17 * i,
     head: 1,
     sector_size: if i == 14 { 128 } else { [64, 192][i % 2] },
-    layout: sectors(64),
+    layout: numbered(1, 64),
     skew: i,
     side_skew: 63 - i,
     rotation: 100_000 + 7000 * i,
   })
 
-  Hardware { ..most_sectors(), sector_size: 384, further_zones }
+  Hardware { ..most_sectors(), zones: [full_zone(384)] + further_zones }
 }
 
 fn disks() -> List<Hardware> {
-  largest_sectors = Hardware { cylinders: 4, sector_size: 8192, layout: sectors(64), buffers: 64 }
-  high_density = Hardware { cylinders: 80, layout: sectors(18) }
+  largest_sectors = Hardware { cylinders: 4, zones: [full_zone(8192)], buffers: 64 }
+  high_density = Hardware { cylinders: 80, zones: [Zone { layout: numbered(1, 18) }] }
   largest: List<Hardware> = [most_sectors(), most_zones(), largest_sectors]
   largest + largest.map(disk => Hardware { ..disk, blank: 0 }) + List.filled(20, high_density)
 }
@@ -54,7 +54,7 @@ fn faulty_machine(hardware: Hardware) -> Machine {
 // Each sector is only found by its last read in the last attempt, so no session has more jobs.
 fn worn_machine(hardware: Hardware) -> Machine {
   var machine = Machine(Hardware { ..hardware, buffers: 64 })
-  for sector in sectors(64) {
+  for sector in numbered(1, 64) {
     machine.sector_faults[sector] = List.filled(11, ReadFault.not_found)
   }
 

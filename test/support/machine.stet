@@ -5,54 +5,50 @@ import random
 
 // A run of like tracks, from the one that it names up to the next zone's.
 pub data Zone {
-  cylinder: Int,
+  cylinder: Int = 0,
   head: Int = 0,
-  sector_size: Int,
-  layout: List<Int>,
+  sector_size: Int = 512,
+  layout: List<Int> = [1, 2, 3, 4, 5, 6, 7, 8, 9],
   skew: Int = 0,
   side_skew: Int = 0,
   rotation: Int = 200_000,
 }
 
+pub fn numbered(first: Int, count: Int) -> List<Int> { List.filled_by(count, i => first + i) }
+
 // A spell at the wrong speed, in which each revolution takes `percent` longer.
 pub data Upset { after_turns: Int = 0, turns: Int, percent: Int }
 
-// The size, layout, skews and rotation are those of the first zone.
+// A computer, and the disk that's in its drive.
 pub data Hardware {
   cylinders: Int = 20,
   heads: Int = 2,
-  sector_size: Int = 512,
-  layout: List<Int> = [1, 2, 3, 4, 5, 6, 7, 8, 9],
-  skew: Int = 0,
-  side_skew: Int = 0,
-  further_zones: List<Zone> = [],
-  blank: u8? = none,  // the formatter's byte, if the server is to be told it
+  zones: List<Zone> = [Zone {}],  // of which the first begins the disk
+  blank: u8? = none,              // the formatter's byte, if the server is to be told it
   buffers: Int = 2,
-  rotation: Int = 200_000,
   drift: Int = 0,  // by how much each revolution is longer than the last
   upset: Upset? = none,
   step: Int = 25_000,
   side_change: Int = 1000,
   setup: Int = 500,
   checksum_time: Int = 0,
-  lag: Int = 0,  // from when it reports being ready until the controller really is
-  write_lag: Int = 0,  // on top of that, before a write
-  read_lag: Int = 0,  // and before a read
-  lag_jitter: Int = 0,  // and up to this much, drawn afresh for each job
-  gives_up_after: Int? = none,  // from when it was ready, if it goes by a timer
-  recalibration: Int = 0,  // after a missed job, before the next is ready
+  write_lag: Int = 0,  // from when it reports being ready to write until the controller really is
+  read_lag: Int = 0,
+  lag_jitter: Int = 0,               // up to this much more, drawn afresh for each job
+  gives_up_after: Int? = none,       // from when it was ready, if it goes by a timer
+  recalibration: Int = 0,            // after a missed job, before the next is ready
   recalibrates_first: Bool = false,  // and only then reports the miss
-  byte_time: Int = 10,  // on the link, in each direction
-  latency: Int = 1000,  // one way
+  byte_time: Int = 10,               // on the link, in each direction
+  latency: Int = 1000,               // one way
   jitter: Int = 0,
   pauses_link: Bool = false,  // it can't take in a job while its drive is working
   clock_start: u32 = 0,
   clock_tick: Int = 1,
 }
 
-pub fn Hardware.zones(self) -> List<Zone> {
-  Hardware { sector_size, layout, skew, side_skew, rotation, .. } = self
-  [Zone { cylinder: 0, sector_size, layout, skew, side_skew, rotation }] + @further_zones
+// The same computer, with this lag on both writes and reads.
+pub fn Hardware.lagging(self, lag: Int) -> Hardware {
+  Hardware { ..self, write_lag: lag, read_lag: lag }
 }
 
 // What can go wrong with a write. The computer only notices the first three, and reports MISSED.
@@ -121,7 +117,7 @@ pub type Machine {
 pub fn Machine.new(take hardware: Hardware) -> Machine {
   var track_zones = List<Zone>(), track_starts = List<Int>(), size = 0
   for track in 0..hardware.cylinders * hardware.heads {
-    begun = hardware.zones().filter(zone => zone.cylinder * hardware.heads + zone.head <= track)
+    begun = hardware.zones.filter(zone => zone.cylinder * hardware.heads + zone.head <= track)
     zone = begun[begun.size - 1]
     track_starts.push(size)
     size += zone.layout.size * zone.sector_size
@@ -187,12 +183,12 @@ pub fn Machine.scatter_misses(edit self, percent: Int, seed: Int) {
 }
 
 pub fn Machine.request(self, image: Str) -> Text {
-  Hardware { cylinders, heads, buffers, further_zones, .. } = @hardware
-  zones = if further_zones.is_empty() { "" } else { " zones={further_zones.size + 1}" }
+  Hardware { cylinders, heads, buffers, zones, .. } = @hardware
+  count = if zones.size == 1 { "" } else { " zones={zones.size}" }
   blank = if @hardware.blank is some(byte) { " blank={byte}" } else { "" }
-  var lines = "DISK cylinders={cylinders} heads={heads} {@zone(0).fields()}{zones}{blank} "
+  var lines = "DISK cylinders={cylinders} heads={heads} {zones[0].fields()}{count}{blank} "
     + "buffers={buffers} image={image}\n"
-  for zone in further_zones {
+  for zone in zones[1..] {
     lines.add("ZONE cylinder={zone.cylinder} head={zone.head} {zone.fields()}\n")
   }
 
@@ -325,8 +321,8 @@ fn Machine.transfer(edit self, job: Job) -> Text {
 
   @deeds.push(deed)
 
-  kind_lag = if job.verb == "WRITE" { @hardware.write_lag } else { @hardware.read_lag }
-  looking = ready + @hardware.lag + kind_lag + @rng.below(@hardware.lag_jitter + 1)
+  lag = if job.verb == "WRITE" { @hardware.write_lag } else { @hardware.read_lag }
+  looking = ready + lag + @rng.below(@hardware.lag_jitter + 1)
 
   zone = @zone(track)
   skew = (job.cylinder - zone.cylinder) * zone.skew + (job.head - zone.head) * zone.side_skew
