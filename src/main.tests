@@ -359,9 +359,9 @@ fn write_disk(
   retried_jobs: [Int] = [],
 ) -> Machine {
   var machine = Machine(hardware)
-  machine.write_faults = Map.of_pairs(write_faults)
-  machine.read_faults = Map.of_pairs(read_faults)
-  machine.retried_jobs = Set.of(retried_jobs)
+  machine.faults.writes = Map.of_pairs(write_faults)
+  machine.faults.reads = Map.of_pairs(read_faults)
+  machine.faults.retried_jobs = Set.of(retried_jobs)
   image = machine.random_image()
   with_server(image, () => call_server("a", edit machine))
   expect machine.verdict is some(verdict) and verdict.starts_with("DONE ")
@@ -552,7 +552,7 @@ test "the server reports the revolutions that the disk really made, and its rewr
 
 test "a sector that never takes is named, and ends the session" {
   var machine = Machine(Hardware { cylinders: 2, zones: [Zone { layout: [5] }] })
-  for write in 2..=5 { machine.write_faults[write] = :spoiled }
+  for write in 2..=5 { machine.faults.writes[write] = :spoiled }
 
   with_server(machine.random_image(), () => call_server("a", edit machine))
   expect machine.verdict
@@ -606,7 +606,7 @@ test "the server's own line about a disk counts its rereads, if there were any" 
     (12, "gave up on", "3 rewrites, 8 rereads"),
   )
   var machine = Machine(Hardware { cylinders: 1, heads: 1, zones: [Zone { layout: [5] }] })
-  for job in 0..misses { machine.read_faults[job] = :not_found }
+  for job in 0..misses { machine.faults.reads[job] = :not_found }
 
   with_server(machine.random_image(), () => {
     since = checkpoint()
@@ -629,8 +629,8 @@ test "a neighbor that had read back well is mended after a rewrite damages it" {
 test "a drive that can't find any sector is given up on after four attempts" {
   var machine = Machine(Hardware { ..one_track(each(1, 2, 4)), cylinders: 2 })
   for job in 0..100 {
-    machine.write_faults[job] = :not_found
-    machine.read_faults[job] = :not_found
+    machine.faults.writes[job] = :not_found
+    machine.faults.reads[job] = :not_found
   }
 
   with_server(machine.random_image(), () => call_server("a", edit machine))
@@ -656,8 +656,8 @@ fn write_tiny_disk(
   write_faults: [(Int, WriteFault)] = [],
 ) -> (Text, Text) {
   var machine = Machine(Hardware { cylinders: 1, heads: 1, zones: [tiny_zone] })
-  machine.sector_faults = Map.of_pairs(sector_faults)
-  machine.write_faults = Map.of_pairs(write_faults)
+  machine.faults.wear = Map.of_pairs(sector_faults)
+  machine.faults.writes = Map.of_pairs(write_faults)
   with_server("one two six ", () => call_server("a", edit machine))
   referee.judge(machine, "one two six ")
   (sorted_jobs(machine.deeds[6..]), machine.closing_line())
@@ -733,7 +733,7 @@ fn high_density(cylinders: Int = 80, sector_size: Int = 512) -> Hardware {
 
 test "a 1.44 MB disk with missed reads on every track has no sector written twice" {
   var machine = Machine(high_density())
-  machine.sector_faults = Map.of_pairs([(5, missed_reads(1)), (12, missed_reads(2))])
+  machine.faults.wear = Map.of_pairs([(5, missed_reads(1)), (12, missed_reads(2))])
   image = machine.random_image()
   with_server(image, () => call_server("a", edit machine))
   referee.judge(machine, image)
@@ -753,7 +753,7 @@ test "a sound 1.44 MB disk is done, though 2 reads in 100 are missed" {
 // The revolutions that it costs to miss one sector twice on every track.
 fn rereading_turns(hardware: Hardware) -> Int {
   var machine = Machine(hardware)
-  machine.sector_faults[5] = missed_reads(2)
+  machine.faults.wear[5] = missed_reads(2)
   with_server(machine.random_image(), () => call_server("a", edit machine))
   machine.turns - write_disk(hardware).turns
 }
@@ -806,27 +806,27 @@ fn Machine.count_deeds(self, verb: Str, track: Int, sector: Int) -> Int {
 
 test "rereads come before the next zone is timed, and the counts are for the whole disk" {
   var machine = two_zone_machine()
-  machine.sector_faults = Map.of_pairs([(3, missed_reads(1)), (0, [ReadFault.misread])])
+  machine.faults.wear = Map.of_pairs([(3, missed_reads(1)), (0, [ReadFault.misread])])
   expect write_two_zones(edit machine) == "DONE revolutions=R rewrites=1 rereads=1"
-  expect machine.spins[1].after_deeds == 7 and machine.deeds[6].sector == 3
+  expect machine.spin_requests[1].after_deeds == 7 and machine.deeds[6].sector == 3
   expect machine.count_deeds("WRITE", 1, 0) == 2 and machine.count_deeds("WRITE", 1, 1) == 1
   expect machine.count_deeds("VERIFY", 1, 0) == 2 and machine.count_deeds("VERIFY", 1, 1) == 2
 }
 
 test "after a bad track, no later zone is timed" {
   var machine = two_zone_machine()
-  machine.sector_faults[2] = missed_reads(100)
+  machine.faults.wear[2] = missed_reads(100)
   expect write_two_zones(edit machine)
     == "FAILED revolutions=R rewrites=3 cylinder=0 head=0 sectors=2 rereads=8"
-  expect machine.spins.size == 1
+  expect machine.spin_requests.size == 1
 }
 
 test "a bad track in a further zone names its own sectors, and no later track gets a job" {
   second = Zone { cylinder: 0, head: 1, sector_size: 5, layout: [2, 1, 0] }
   var machine = Machine(Hardware { cylinders: 2, zones: [tiny_zone, second] })
-  machine.first_worn = 1
-  machine.sector_faults[2] = List.filled(100, ReadFault.misread)
-  machine.sector_faults[0] = missed_reads(100)
+  machine.faults.first_worn = 1
+  machine.faults.wear[2] = List.filled(100, ReadFault.misread)
+  machine.faults.wear[0] = missed_reads(100)
   image = machine.random_image()
   _ = judged_session(edit machine, image)
   expect image.size == 57 and machine.deeds.all(deed => deed.track <= 1)
@@ -843,7 +843,7 @@ fn write_zoned_disk(hardware: Hardware) -> Machine {
   machine
 }
 
-fn Machine.spin_lines(self) -> Text { @spins.map(spin => spin.line).join(", ") }
+fn Machine.spin_lines(self) -> Text { @spin_requests.map(spin => spin.line).join(", ") }
 
 // The disk is known to equal the image, so `start_of` is where a sector's bytes came from.
 test "a Commodore 1541 disk is written in one session" {
@@ -1007,7 +1007,7 @@ test "a blank sector that reads badly is read again or rewritten, like any other
     ),
   )
   var machine = gap_machine(46)
-  machine.sector_faults[2] = faults
+  machine.faults.wear[2] = faults
   expect judged_session(edit machine, "one ....six ") == "w1 w3 {expected}"
 }
 
@@ -1027,7 +1027,7 @@ test "an empty disk isn't done just on the formatter's word" {
 
 test "a blank sector is mended after its neighbor's first write damages it" {
   var machine = gap_machine(46)
-  machine.write_faults[0] = :smears_next
+  machine.faults.writes[0] = :smears_next
   expect judged_session(edit machine, "one ........")
     == "w1 r1 r2 r3 w2 r1 r2 r3 DONE revolutions=R rewrites=1"
 }
@@ -1035,9 +1035,9 @@ test "a blank sector is mended after its neighbor's first write damages it" {
 // Sector 2 is the first to be written.
 test "a write that failed on one track doesn't count against the blank track after it" {
   var machine = Machine(Hardware { ..gap_machine(46).hardware, cylinders: 2 })
-  machine.write_faults[0] = :not_found
-  machine.first_worn = 1
-  machine.sector_faults[2] = missed_reads(1)
+  machine.faults.writes[0] = :not_found
+  machine.faults.first_worn = 1
+  machine.faults.wear[2] = missed_reads(1)
   _ = judged_session(edit machine, "one two six ............")
   expect machine.count_deeds("WRITE", 0, 2) == 2
   expect numbered(1, 3).map(sector => machine.count_deeds("WRITE", 1, sector)) == [0, 0, 0]
@@ -1196,8 +1196,8 @@ test "whatever its two lags, a controller ends up as fast as one that reports th
 test "a drive that recalibrates after a missed read doesn't slow the sound jobs" {
   (recalibration, limit) = each((300_000, 760), (0, 542))
   var machine = Machine(Hardware { ..high_density(), gives_up_after: 400_000, recalibration })
-  machine.sector_faults = Map.of_pairs([(4, missed_reads(1)), (14, missed_reads(1))])
-  machine.worn_every = 4
+  machine.faults.wear = Map.of_pairs([(4, missed_reads(1)), (14, missed_reads(1))])
+  machine.faults.worn_every = 4
   image = machine.random_image()
   expect judged_session(edit machine, image).ends_with("DONE revolutions=R rewrites=0 rereads=80")
   expect machine.turns <= limit
@@ -1206,14 +1206,14 @@ test "a drive that recalibrates after a missed read doesn't slow the sound jobs"
 // On every other track, the first reads of two sectors are missed, and so is a write now and then.
 fn write_worn_disk(hardware: Hardware, seed: u32) -> Machine {
   var machine = Machine(hardware), rng = random.new(seed)
-  machine.worn_every = 2
+  machine.faults.worn_every = 2
   for _ in 0..2 {
-    machine.sector_faults[1 + rng.below(hardware.zones[0].layout.size)] =
+    machine.faults.wear[1 + rng.below(hardware.zones[0].layout.size)] =
       missed_reads(1 + rng.below(2))
   }
 
   for track in 0..4 {
-    machine.write_faults[(3 * track + 1) * hardware.zones[0].layout.size - 1] = :not_found
+    machine.faults.writes[(3 * track + 1) * hardware.zones[0].layout.size - 1] = :not_found
   }
 
   image = machine.random_image()

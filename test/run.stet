@@ -44,8 +44,8 @@ fn faulty_machine(hardware: Hardware) -> Machine {
 
   // The faults are far enough apart that no track runs out of attempts.
   for i in 0..300 {
-    machine.write_faults[i * 101] = WriteFault.all[i % WriteFault.all.size]
-    machine.read_faults[i * 1009] = ReadFault.all[i % ReadFault.all.size]
+    machine.faults.writes[i * 101] = WriteFault.all[i % WriteFault.all.size]
+    machine.faults.reads[i * 1009] = ReadFault.all[i % ReadFault.all.size]
   }
 
   machine
@@ -55,7 +55,7 @@ fn faulty_machine(hardware: Hardware) -> Machine {
 fn worn_machine(hardware: Hardware) -> Machine {
   var machine = Machine(Hardware { ..hardware, buffers: 64 })
   for sector in numbered(1, 64) {
-    machine.sector_faults[sector] = List.filled(11, ReadFault.not_found)
+    machine.faults.wear[sector] = List.filled(11, ReadFault.not_found)
   }
 
   machine

@@ -63,11 +63,26 @@ pub type WriteFault =
 // The computer notices `not_found`. A misread sector gets a wrong checksum, though it may be right.
 pub type ReadFault = not_found | misread
 
+// What goes wrong with a machine's jobs, which are counted from 0.
+pub data Faults {
+  writes: Map<Int, WriteFault> = Map(),     // by which write meets them
+  reads: Map<Int, ReadFault> = Map(),       // by which read does
+  wear: Map<Int, List<ReadFault>> = Map(),  // by sector, for its first reads on each worn track
+  first_worn: Int = 0,                      // track
+  worn_every: Int = 1,                      // so many tracks from there on
+  retried_jobs: Set<Int> = Set(),           // which only succeed a revolution later
+}
+
+fn Faults.wear_on(self, track: Int, sector: Int, earlier_reads: Int) -> ReadFault? {
+  if track < @first_worn or (track - @first_worn) % @worn_every != 0 { return none }
+  @wear.get(sector)?.get(earlier_reads)
+}
+
 // A job that's been done, with its track's number in the image, and what the computer made of it.
 pub data Deed { verb: Text, track: Int, sector: Int, is_missed: Bool, bytes_read: List<u8> }
 
-// A revolution that's been timed, and how many jobs had been done by then.
-pub data Spin { line: Text, after_deeds: Int }
+// A SPIN line that's been answered, and how many jobs had been done by then.
+pub data SpinRequest { line: Text, after_deeds: Int }
 
 type Job {
   line: Text,
@@ -87,17 +102,11 @@ pub type Machine {
   pub readonly most_held: Int = 0,  // the most jobs that were ever waiting at once
   pub readonly verdict: Text? = none,
   pub readonly deeds: List<Deed> = [],
-  pub readonly spins: List<Spin> = [],
-  pub readonly was_spin_crowded: Bool = false,     // a SPIN and another job were waiting at once
-  pub readonly track_turns: List<Int> = [],        // the turn in which each track was begun
-  pub readonly weak_sectors: Set<Int> = Set(),     // by where they start in `disk`
-  pub write_faults: Map<Int, WriteFault> = Map(),  // by which write meets them, counting from 0
-  pub read_faults: Map<Int, ReadFault> = Map(),
-  // of a sector's first reads, on each worn track
-  pub sector_faults: Map<Int, List<ReadFault>> = Map(),
-  pub worn_every: Int = 1,             // so many tracks
-  pub first_worn: Int = 0,             // of those tracks
-  pub retried_jobs: Set<Int> = Set(),  // which only succeed a revolution later, counting from 0
+  pub readonly spin_requests: List<SpinRequest> = [],
+  pub readonly was_spin_crowded: Bool = false,  // a SPIN and another job were waiting at once
+  pub readonly track_turns: List<Int> = [],     // the turn in which each track was begun
+  pub readonly weak_sectors: Set<Int> = Set(),  // by where they start in `disk`
+  pub faults: Faults,
   track_zones: List<Zone>,
   track_starts: List<Int>,  // in `disk`
   writes: Int = 0,
@@ -108,13 +117,14 @@ pub type Machine {
   head_at: (Int, Int) = (0, 0),
   turn_start: Int = 0,
   busy_until: Int = 0,
+  pause: Int = 0,  // which is put off until the next job has arrived
   last_arrival: Int = 0,
   downlink_free: Int = 0,
   uplink_free: Int = 0,
   rng: random.Rng = random.new(1),
 }
 
-pub fn Machine.new(take hardware: Hardware) -> Machine {
+pub fn Machine.new(take hardware: Hardware, take faults: Faults = Faults {}) -> Machine {
   var track_zones = List<Zone>(), track_starts = List<Int>(), size = 0
   for track in 0..hardware.cylinders * hardware.heads {
     begun = hardware.zones.filter(zone => zone.cylinder * hardware.heads + zone.head <= track)
@@ -125,7 +135,7 @@ pub fn Machine.new(take hardware: Hardware) -> Machine {
   }
 
   disk = List.filled(size, hardware.blank else 0xe5)
-  Machine { hardware, track_zones, track_starts, disk }
+  Machine { hardware, faults, track_zones, track_starts, disk }
 }
 
 pub fn Machine.zone(self, track: Int) -> read Zone { @track_zones[track] }
@@ -165,11 +175,11 @@ pub fn Machine.scatter_faults(edit self, percent: Int, seed: Int) {
   var rng = random.new(seed)
   for job in 0..4 * @sector_count() {
     if rng.below(100) < percent {
-      @write_faults[job] = WriteFault.all[rng.below(WriteFault.all.size)]
+      @faults.writes[job] = WriteFault.all[rng.below(WriteFault.all.size)]
     }
 
     if rng.below(400) < percent {
-      @read_faults[job] = ReadFault.all[rng.below(ReadFault.all.size)]
+      @faults.reads[job] = ReadFault.all[rng.below(ReadFault.all.size)]
     }
   }
 }
@@ -178,7 +188,7 @@ pub fn Machine.scatter_faults(edit self, percent: Int, seed: Int) {
 pub fn Machine.scatter_misses(edit self, percent: Int, seed: Int) {
   var rng = random.new(seed)
   for job in 0..12 * @sector_count() {
-    if rng.below(100) < percent { @read_faults[job] = :not_found }
+    if rng.below(100) < percent { @faults.reads[job] = :not_found }
   }
 }
 
@@ -271,10 +281,10 @@ pub fn Machine.work(edit self) -> Text? {
 
 // The drive keeps the last zone's speed until the track next begins, so turns are counted whole.
 fn Machine.time_revolution(edit self, job: Job) -> Text {
-  if @spins.is_empty() { @turn_start = job.arrived }
+  if @spin_requests.is_empty() { @turn_start = job.arrived }
   began = @wait_for(0, max(job.arrived, @busy_until) + @travel_for(job)).0
   @head_at = (job.cylinder, job.head)
-  @spins.push(Spin { line: job.line, after_deeds: @deeds.size })
+  @spin_requests.push(SpinRequest { line: job.line, after_deeds: @deeds.size })
 
   first_ended = @wait_for(0, began).1
   last_ended = @wait_for(@zone_here().layout.size - 1, began).1
@@ -282,7 +292,9 @@ fn Machine.time_revolution(edit self, job: Job) -> Text {
   "SPUN {@clock([began, first_ended, last_ended, @busy_until])}\n"
 }
 
-fn Machine.zone_here(self) -> read Zone { @zone(@head_at.0 * @hardware.heads + @head_at.1) }
+fn Machine.track_here(self) -> Int { @head_at.0 * @hardware.heads + @head_at.1 }
+
+fn Machine.zone_here(self) -> read Zone { @zone(@track_here()) }
 
 fn Machine.travel_for(self, job: Job) -> Int {
   if job.cylinder != @head_at.0 {
@@ -294,65 +306,74 @@ fn Machine.travel_for(self, job: Job) -> Int {
   }
 }
 
+// Writes or reads a sector, and returns the report.
 fn Machine.transfer(edit self, job: Job) -> Text {
-  travel = @travel_for(job)
-  @head_at = (job.cylinder, job.head)
-  arrived = if @hardware.pauses_link {
-    max(job.arrived, @busy_until + job.size * @hardware.byte_time)
-  } else {
-    job.arrived
-  }
-
-  follows_miss = @deeds.last() is some(before) and before.is_missed
-  pause = if follows_miss and not @hardware.recalibrates_first {
-    @hardware.recalibration
-  } else {
-    0
-  }
-
-  ready = max(arrived, @busy_until) + pause + travel + @hardware.setup
-  track = job.cylinder * @hardware.heads + job.head
-  if track == @track_turns.size { @track_turns.push(@turns) }
-  deed = if job.verb == "VERIFY" {
-    @read(track, job.sector)
-  } else {
-    @write(track, job.sector, job.bytes)
-  }
-
+  arrived = @arrival_of(job)
+  ready = @get_ready(job, arrived)
+  deed = if job.verb == "WRITE" { @write(job.sector, job.bytes) } else { @read(job.sector) }
+  finished = @finish(deed, ready)
+  @wind_up(deed, finished)
   @deeds.push(deed)
+  report_line(job, deed, @clock([arrived, ready, finished]))
+}
 
-  lag = if job.verb == "WRITE" { @hardware.write_lag } else { @hardware.read_lag }
+// On a link that pauses, a job only starts to come once the drive is done with the one before.
+fn Machine.arrival_of(self, job: Job) -> Int {
+  if not @hardware.pauses_link { return job.arrived }
+  max(job.arrived, @busy_until + job.size * @hardware.byte_time)
+}
+
+// Moves the head, and returns the time at which the computer says that it's ready.
+fn Machine.get_ready(edit self, job: Job, arrived: Int) -> Int {
+  ready = max(arrived, @busy_until) + @pause + @travel_for(job) + @hardware.setup
+  @head_at = (job.cylinder, job.head)
+  if @track_here() == @track_turns.size { @track_turns.push(@turns) }
+  ready
+}
+
+// Turns the disk until the sector has passed or the drive has given up, and returns that time.
+fn Machine.finish(edit self, deed: Deed, ready: Int) -> Int {
+  lag = if deed.verb == "WRITE" { @hardware.write_lag } else { @hardware.read_lag }
   looking = ready + lag + @rng.below(@hardware.lag_jitter + 1)
+  if deed.is_missed { return @give_up(ready) }
 
-  zone = @zone(track)
-  skew = (job.cylinder - zone.cylinder) * zone.skew + (job.head - zone.head) * zone.side_skew
-  place = (zone.unskewed_place(job.sector) + skew).floor_mod(zone.layout.size)
+  place = @place_of(deed.sector)
+  passed = @wait_for(place, looking).1
+  if @faults.retried_jobs.has(@deeds.size) { @wait_for(place, passed).1 } else { passed }
+}
 
-  // Most real controllers give up once the start of the track has gone by twice.
-  @busy_until = if deed.is_missed and @hardware.gives_up_after is some(timeout) {
-    ready + timeout
-  } else if deed.is_missed {
-    @wait_for(0, ready + zone.rotation).0 + 100
-  } else if @retried_jobs.has(@deeds.size - 1) {
-    @wait_for(place, @wait_for(place, looking).1).1
+// Most real controllers give up once the start of the track has gone by twice.
+fn Machine.give_up(edit self, ready: Int) -> Int {
+  if @hardware.gives_up_after is some(timeout) { return ready + timeout }
+  @wait_for(0, ready + @zone_here().rotation).0 + 100
+}
+
+// A read is followed by its checksum, and a miss by a recalibration, before or after the report.
+fn Machine.wind_up(edit self, deed: Deed, finished: Int) {
+  (before_report, after_report) = if not deed.is_missed {
+    (if deed.verb == "VERIFY" { @hardware.checksum_time } else { 0 }, 0)
+  } else if @hardware.recalibrates_first {
+    (@hardware.recalibration, 0)
   } else {
-    @wait_for(place, looking).1
+    (0, @hardware.recalibration)
   }
 
-  details = "{job.cylinder} {job.head} {job.sector} {@clock([arrived, ready, @busy_until])}"
-  if deed.is_missed and @hardware.recalibrates_first { @busy_until += @hardware.recalibration }
+  @busy_until = finished + before_report
+  @pause = after_report
+}
+
+fn report_line(job: Job, deed: Deed, times: Str) -> Text {
+  details = "{job.cylinder} {job.head} {job.sector} {times}"
   if deed.is_missed { return "MISSED {details}\n" }
-  if job.verb == "WRITE" { return "WROTE {details}\n" }
-  @busy_until += @hardware.checksum_time
+  if deed.verb == "WRITE" { return "WROTE {details}\n" }
   "READ {details} {Int(crc.crc32(0, deed.bytes_read)).hex(8)}\n"
 }
 
-fn Machine.read(edit self, track: Int, sector: Int) -> Deed {
+fn Machine.read(edit self, sector: Int) -> Deed {
+  track = @track_here()
   start = @start_of(track, sector)
   earlier = @sector_reads.get(start) else 0
-  is_worn = track >= @first_worn and (track - @first_worn) % @worn_every == 0
-  wear = if is_worn { @sector_faults.get(sector)?.get(earlier) } else { none }
-  fault = copy (@read_faults.get(@reads) else wear)
+  fault = copy (@faults.reads.get(@reads) else @faults.wear_on(track, sector, earlier))
   @reads += 1
   @sector_reads.increment(start)
 
@@ -361,8 +382,9 @@ fn Machine.read(edit self, track: Int, sector: Int) -> Deed {
   Deed { verb: "VERIFY", track, sector, is_missed: fault is some(:not_found), bytes_read }
 }
 
-fn Machine.write(edit self, track: Int, sector: Int, bytes: [u8]) -> Deed {
-  fault = copy @write_faults.get(@writes)
+fn Machine.write(edit self, sector: Int, bytes: [u8]) -> Deed {
+  track = @track_here()
+  fault = copy @faults.writes.get(@writes)
   @writes += 1
 
   start = @start_of(track, sector)
@@ -392,6 +414,14 @@ fn Machine.damage(edit self, track: Int, sector: Int) {
 
 fn Zone.neighbor(self, sector: Int, places_later: Int) -> Int {
   @layout[(@unskewed_place(sector) + places_later).floor_mod(@layout.size)]
+}
+
+// How many sectors pass before this one, on the track that the head is on.
+fn Machine.place_of(self, sector: Int) -> Int {
+  zone = @zone_here()
+  (cylinder, head) = @head_at
+  skew = (cylinder - zone.cylinder) * zone.skew + (head - zone.head) * zone.side_skew
+  (zone.unskewed_place(sector) + skew).floor_mod(zone.layout.size)
 }
 
 fn Zone.unskewed_place(self, sector: Int) -> Int {

@@ -1,6 +1,6 @@
-// Judges a finished session from the caller's side, by the rules in NOTES.md. It shares no code
-// with the server, and leaves it free to choose each pass's order.
-import ./machine { Deed, Machine, Spin }
+// Judges a finished session from the caller's side, by the rules in README.md and NOTES.md. It
+// shares no code with the server, and leaves it free to choose each pass's order.
+import ./machine { Deed, Machine, SpinRequest }
 
 pub type Foul { pub readonly reason: Text }
 
@@ -26,7 +26,7 @@ pub fn judge(machine: Machine, image: [u8]) fails Foul {
 
 fn closing_line_due(machine: Machine, image: [u8]) -> Text fails Foul {
   hardware = machine.hardware
-  var deeds = Deeds { left: machine.deeds, spins: machine.spins }, rewrites = 0, rereads = 0
+  var deeds = Deeds { left: machine.deeds, spins: machine.spin_requests }, rewrites = 0, rereads = 0
   for track in 0..hardware.cylinders * hardware.heads {
     zone = machine.zone(track)
     if track == zone.cylinder * hardware.heads + zone.head {
@@ -84,10 +84,10 @@ fn missed_sectors(pass: [Deed]) -> List<Int> {
   pass.filter(deed => deed.is_missed).map(deed => deed.sector).sorted()
 }
 
-type Deeds { left: [Deed], spins: [Spin], taken: Int = 0 }
+type Deeds { left: [Deed], spins: [SpinRequest], taken: Int = 0 }
 
 fn Deeds.take_spin(edit self, line: Str) fails Foul {
-  if @spins.first() != Spin { line, after_deeds: @taken } {
+  if @spins.first() != SpinRequest { line, after_deeds: @taken } {
     fail Foul { reason: "{line} was due after {@taken} jobs" }
   }
 
