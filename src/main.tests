@@ -4,7 +4,7 @@ import random
 import tasks
 import server/scenarios { checkpoint, close, send_sigterm, wait, write_bytes, write_file }
 import /test/support/machine {
-  Deed, Hardware, Machine, ReadFault, Upset, WriteFault, Zone, numbered,
+  Faults, Hardware, Machine, ReadFault, Upset, WriteFault, Zone, numbered,
 }
 import /test/support/referee
 
@@ -17,16 +17,16 @@ fn with_server(image: [u8] = [], scenario: fn()) {
     main,
     settings: ["--listen", "127.0.0.1:8090", "--images", "images"],
     files: [
-      ("images/tiny.img", "one two six "),
+      ("images/tiny.img", tiny_image),
       ("images/old disks/tiny.img", "red tan sky "),
-      ("images/two.img", "one two six four five "),
+      ("images/two.img", two_zone_image),
       ("images/gap.img", "one ....six "),
       ("images/a.img", image),
       ("images/.private", "eleven byte"),
       ("images/.git/config", "eleven byte"),
       ("images/sub/.x", "eleven byte"),
       ("images/sub/a.img", "eleven byte"),
-      ("images/sub/tiny.img", "one two six "),
+      ("images/sub/tiny.img", tiny_image),
       ("images/a.b.img", "eleven byte"),
       ("private.img", "twelve bytes"),
     ],
@@ -39,10 +39,14 @@ fn send(connection: Str, text: Str) -> Text {
   write_bytes(connection, text, 1s).bytes().utf8_lossy()
 }
 
-fn expect_refusal(connection: Str, text: Str, reason: Str) {
+fn expect_last_reply(connection: Str, text: Str, expected: Str) {
   reply = write_bytes(connection, text, 1s)
-  expect reply.bytes().utf8_lossy() == "ERROR {reason}\n"
+  expect reply.bytes().utf8_lossy() == expected
   expect reply.is_closed()
+}
+
+fn expect_refusal(connection: Str, text: Str, reason: Str) {
+  expect_last_reply(connection, text, "ERROR {reason}\n")
 }
 
 const spun = "SPUN 0 60000 190000 200000\n"
@@ -53,14 +57,17 @@ test "a disk is written and read back in spinning order, two sectors at a time" 
   line = each(request, request.replace("buffers", "blank=46 buffers"))
   with_server(() => {
     expect send("a", line) == "SPIN\n"
-    expect send("a", spun) == "WRITE 0 0 2\ntwo WRITE 0 0 3\nsix "
+    expect send("a", spun) == first_writes
     expect send("a", "WROTE 0 0 2 201000 202000 325000\n") == "WRITE 0 0 1\none "
     expect send("a", "WROTE 0 0 3 202000 326000 390000\n") == ""
     expect send("a", "WROTE 0 0 1 326000 391000 460000\n") == "VERIFY 0 0 2\nVERIFY 0 0 3\n"
     expect send("a", "READ 0 0 2 461000 462000 525000 4dacc1a2\n") == "VERIFY 0 0 1\n"
     expect send("a", "READ 0 0 3 462000 526000 590000 c340f3f7\n") == ""
-    reply = write_bytes("a", "READ 0 0 1 526000 591000 660000 23ac6149\n", 1s)
-    expect reply.bytes().utf8_lossy() == "DONE revolutions=4 rewrites=0\n" and reply.is_closed()
+    expect_last_reply(
+      "a",
+      "READ 0 0 1 526000 591000 660000 23ac6149\n",
+      "DONE revolutions=4 rewrites=0\n",
+    )
   })
 }
 
@@ -176,7 +183,7 @@ test "replacing an image doesn't change a disk that's under way, and the next ge
   with_server(() => {
     _ = send("a", request)
     write_file("images/tiny.img", "ONE TWO SIX ")
-    expect send("a", spun) == "WRITE 0 0 2\ntwo WRITE 0 0 3\nsix "
+    expect send("a", spun) == first_writes
     expect send("b", request + spun) == "SPIN\nWRITE 0 0 2\nTWO WRITE 0 0 3\nSIX "
   })
 }
@@ -213,14 +220,16 @@ test "a shutdown doesn't wait for a silent caller" {
   })
 }
 
-const two_zones = "DISK cylinders=2 heads=1 size=4 sectors=1,2,3 zones=2 buffers=2 image=two.img\n"
+const two_zone_request =
+  "DISK cylinders=2 heads=1 size=4 sectors=1,2,3 zones=2 buffers=2 image=two.img\n"
+
 const zone_line = "ZONE cylinder=1 size=5 sectors=0,1\n"
 
 // Cylinder 0 goes as in README.md's example.
 fn write_first_zone() {
-  expect send("a", two_zones) == ""
+  expect send("a", two_zone_request) == ""
   expect send("a", zone_line) == "SPIN\n"
-  expect send("a", spun) == "WRITE 0 0 2\ntwo WRITE 0 0 3\nsix "
+  expect send("a", spun) == first_writes
   expect send("a", "WROTE 0 0 2 201000 202000 325000\n") == "WRITE 0 0 1\none "
   expect send("a", "WROTE 0 0 3 202000 326000 390000\n") == ""
   expect send("a", "WROTE 0 0 1 326000 391000 460000\n") == "VERIFY 0 0 2\nVERIFY 0 0 3\n"
@@ -239,8 +248,11 @@ test "a second zone is timed, and written at its own speed and sector size" {
     expect send("a", "WROTE 1 0 1 801000 802000 890000\n") == ""
     expect send("a", "WROTE 1 0 0 802000 891000 940000\n") == "VERIFY 1 0 1\nVERIFY 1 0 0\n"
     expect send("a", "READ 1 0 1 941000 942000 990000 e5e666b1\n") == ""
-    reply = write_bytes("a", "READ 1 0 0 942000 991000 1040000 c74803a2\n", 1s)
-    expect reply.bytes().utf8_lossy() == "DONE revolutions=7 rewrites=0\n" and reply.is_closed()
+    expect_last_reply(
+      "a",
+      "READ 1 0 0 942000 991000 1040000 c74803a2\n",
+      "DONE revolutions=7 rewrites=0\n",
+    )
   })
 }
 
@@ -277,18 +289,23 @@ test "a slip in describing the zones is refused before the first SPIN" {
     ("ZONE cylinder=1 size=5 sectors=0,1", "SPUN 0 60000 190000 200000", "expected ZONE"),
     ("size=5", "size=6", "image is not the size of the disk"),
   )
-  with_server(() => expect_refusal("a", (two_zones + zone_line).replace(good, other), reason))
+  with_server(
+    () => expect_refusal("a", (two_zone_request + zone_line).replace(good, other), reason)
+  )
 }
 
 test "a ZONE line that the request didn't announce is taken for the answer to SPIN" {
   with_server(() => {
-    reply = write_bytes("a", request + "ZONE cylinder=1 size=4 sectors=1,2,3\n", 1s)
-    expect reply.bytes().utf8_lossy() == "SPIN\nERROR expected SPUN\n" and reply.is_closed()
+    expect_last_reply(
+      "a",
+      request + "ZONE cylinder=1 size=4 sectors=1,2,3\n",
+      "SPIN\nERROR expected SPUN\n",
+    )
   })
 }
 
 test "the first bad line ends the session, before the other lines and the image are looked at" {
-  three_zones = two_zones.replace("zones=2", "zones=3").replace("two.img", "other.img")
+  three_zones = two_zone_request.replace("zones=2", "zones=3").replace("two.img", "other.img")
   with_server(() => {
     expect_refusal(
       "a",
@@ -318,8 +335,11 @@ test "a blank sector isn't sent, but it's read back with the others" {
     expect send("a", "WROTE 0 0 1 202000 391000 460000\n") == "VERIFY 0 0 2\nVERIFY 0 0 3\n"
     expect send("a", "READ 0 0 2 461000 462000 525000 84ab6818\n") == "VERIFY 0 0 1\n"
     expect send("a", "READ 0 0 3 462000 526000 590000 c340f3f7\n") == ""
-    reply = write_bytes("a", "READ 0 0 1 526000 591000 660000 23ac6149\n", 1s)
-    expect reply.bytes().utf8_lossy() == "DONE revolutions=4 rewrites=0\n" and reply.is_closed()
+    expect_last_reply(
+      "a",
+      "READ 0 0 1 526000 591000 660000 23ac6149\n",
+      "DONE revolutions=4 rewrites=0\n",
+    )
   })
 }
 
@@ -336,7 +356,8 @@ test "a slip in a request with a blank byte is refused before the first SPIN" {
 }
 
 test "a zone can't have a blank byte of its own" {
-  lines = two_zones.replace("buffers", "blank=46 buffers") + zone_line.replace("\n", " blank=46\n")
+  lines =
+    two_zone_request.replace("buffers", "blank=46 buffers") + zone_line.replace("\n", " blank=46\n")
   with_server(() => expect_refusal("a", lines, "unknown field"))
 }
 
@@ -351,25 +372,46 @@ fn call_server(connection: Str, edit machine: Machine, batch: Int = 1) {
   }
 }
 
-// Writes a random image through the server, checks what came of it, and returns the machine.
-fn write_disk(
-  hardware: Hardware,
-  write_faults: [(Int, WriteFault)] = [],
-  read_faults: [(Int, ReadFault)] = [],
-  retried_jobs: [Int] = [],
-) -> Machine {
-  var machine = Machine(hardware)
-  machine.faults.writes = Map.of_pairs(write_faults)
-  machine.faults.reads = Map.of_pairs(read_faults)
-  machine.faults.retried_jobs = Set.of(retried_jobs)
-  image = machine.random_image()
+// Has the machine write the image, or a random one, and the referee judge the whole session, down
+// to its count of revolutions. The disk may end up DONE or FAILED.
+fn run_session(take machine: Machine, image: [u8]? = none, batch: Int = 1) -> Machine {
+  bytes = if image is some(given) { copy given } else { machine.random_image() }
+  with_server(bytes, () => call_server("a", edit machine, batch))
+  referee.judge(machine, bytes)
+  machine
+}
+
+// The same for several machines, whose calls are tried in many orders.
+fn run_sessions_at_once(machines: [Machine], image: [u8]) -> List<Machine> {
+  var finished = List<Machine>()
+  with_server(image, () => {
+    finished = simulate(only: [], () => tasks.map_index(machines.size, i => {
+      var machine = copy machines[i]
+      call_server("caller-{i}", edit machine)
+      machine
+    }))
+  })
+
+  for machine in finished { referee.judge(machine, image) }
+
+  finished
+}
+
+// For tests of speed, in which the disk has to be done, with the buffers put to full use, but the
+// count of revolutions is only an estimate. Each track's sectors after `last_used` are blank.
+fn write_disk(hardware: Hardware, faults: Faults = Faults {}, last_used: Int? = none) -> Machine {
+  blank = if last_used is none { hardware.blank } else { some(u8(229)) }
+  var machine = Machine(Hardware { ..hardware, blank }, faults)
+  image = machine.sparse_image((_, sector) => last_used is some(last) and sector > last)
   with_server(image, () => call_server("a", edit machine))
-  expect machine.verdict is some(verdict) and verdict.starts_with("DONE ")
-  expect machine.disk == image and machine.weak_sectors.is_empty()
+  referee.judge(machine, image, is_count_exact: false)
+  expect machine.is_done()
   expect machine.most_held
     == min(hardware.buffers, hardware.zones.map(zone => zone.layout.size).max() else 0)
   machine
 }
+
+fn Machine.is_done(self) -> Bool { @verdict is some(verdict) and verdict.starts_with("DONE ") }
 
 // The revolutions that the same jobs take in numerical order, with no server.
 fn turns_in_numerical_order(hardware: Hardware) -> Int {
@@ -392,6 +434,10 @@ fn turns_in_numerical_order(hardware: Hardware) -> Int {
   machine.turns
 }
 
+fn failed_writes(writes: [Int], fault: WriteFault) -> Faults {
+  Faults { writes: Map.of(writes, write => (write, fault)) }
+}
+
 type Few = Int where 1 <= it <= 5
 
 test "any disk is written correctly by any machine" (
@@ -412,7 +458,7 @@ test "any disk is written correctly by any machine" (
   hardware = Hardware { cylinders, heads, zones: [zone], buffers }
   _ = write_disk(
     Hardware { ..hardware, byte_time, latency, jitter, checksum_time, clock_start },
-    write_faults: [(rng.below(30), :spoiled), (rng.below(30), :spoiled)],
+    failed_writes([rng.below(30), rng.below(30)], :spoiled),
   )
 }
 
@@ -515,7 +561,8 @@ test "a controller that hides its lag ends up as fast as one that reports it" (
 
 test "three reads that are retried on one track cost only a few revolutions" {
   hardware = Hardware { buffers: 4 }
-  expect write_disk(hardware, retried_jobs: [29, 31, 33]).turns <= write_disk(hardware).turns + 8
+  faults = Faults { retried_jobs: Set.of([29, 31, 33]) }
+  expect write_disk(hardware, faults).turns <= write_disk(hardware).turns + 8
 }
 
 test "whichever jobs are retried on an early track, the last tracks are as fast as ever" (
@@ -525,8 +572,8 @@ test "whichever jobs are retried on an early track, the last tracks are as fast 
 ) {
   hardware = drawn_hardware(seed)
   jobs = 2 * hardware.zones[0].layout.size
-  retried_jobs = numbered(0, jobs).filter(i => retries[i]).map(i => (track - 1) * jobs + i)
-  expect settled_turns(write_disk(hardware, retried_jobs: retried_jobs))
+  retried_jobs = Set.of(numbered(0, jobs).filter(i => retries[i]).map(i => (track - 1) * jobs + i))
+  expect settled_turns(write_disk(hardware, Faults { retried_jobs }))
     <= settled_turns(write_disk(hardware)) + 2
 }
 
@@ -546,17 +593,14 @@ test "a computer that can keep up with each sector is as fast by a millisecond c
 
 test "the server reports the revolutions that the disk really made, and its rewrites" {
   hardware = Hardware { buffers: each(1, 2), drift: each(0, -5) }
-  machine = write_disk(hardware, [(3, :spoiled), (9, :spoiled), (100, :spoiled)])
-  expect machine.verdict == "DONE revolutions={machine.turns} rewrites=3"
+  machine = write_disk(hardware, failed_writes([3, 9, 100], :spoiled))
+  expect machine.closing_line() == "DONE revolutions=R rewrites=3"
 }
 
 test "a sector that never takes is named, and ends the session" {
-  var machine = Machine(Hardware { cylinders: 2, zones: [Zone { layout: [5] }] })
-  for write in 2..=5 { machine.faults.writes[write] = :spoiled }
-
-  with_server(machine.random_image(), () => call_server("a", edit machine))
-  expect machine.verdict
-    == "FAILED revolutions={machine.turns} rewrites=3 cylinder=1 head=0 sectors=5"
+  hardware = Hardware { cylinders: 2, zones: [Zone { layout: [5] }] }
+  machine = run_session(Machine(hardware, failed_writes([2, 3, 4, 5], :spoiled)))
+  expect machine.closing_line() == "FAILED revolutions=R rewrites=3 cylinder=1 head=0 sectors=5"
 }
 
 // One track, which goes out whole with four buffers.
@@ -569,34 +613,32 @@ fn one_track(buffers: Int) -> Hardware {
   }
 }
 
-// The jobs that followed the track's first writing and reading, with "w" and a number for a write,
-// and "r" for a read.
-fn later_jobs(machine: Machine) -> Text {
-  machine.deeds[8..]
-    .map(deed => if deed.verb == "WRITE" { "w{deed.sector}" } else { "r" })
-    .join(" ")
-}
-
 test "a write that's MISSED is done again, whatever it left and whatever else is in flight" {
   (write, fault) = (each(0..4), each(WriteFault.not_found, :torn, :weak))
-  machine = write_disk(one_track(each(1, 2, 4)), [(write, fault)])
+  machine = write_disk(one_track(each(1, 2, 4)), failed_writes([write], fault))
   expect machine.deeds[write].is_missed
-  expect later_jobs(machine) == "w{machine.deeds[write].sector} r r r r"
-  expect machine.verdict == "DONE revolutions={machine.turns} rewrites=1"
+  expect machine.summary(skipping: 8)
+    == "w{machine.deeds[write].sector} r1 r2 r3 r4 DONE revolutions=R rewrites=1"
 }
 
 test "a sector whose read is wrong is written again" {
   read = each(0..4)
-  machine = write_disk(one_track(each(1, 2, 4)), read_faults: [(read, :misread)])
-  expect later_jobs(machine) == "w{machine.deeds[4 + read].sector} r r r r"
-  expect machine.verdict == "DONE revolutions={machine.turns} rewrites=1"
+  machine = write_disk(one_track(each(1, 2, 4)), Faults {
+    reads: Map.of_pairs([(read, ReadFault.misread)]),
+  })
+
+  expect machine.summary(skipping: 8)
+    == "w{machine.deeds[4 + read].sector} r1 r2 r3 r4 DONE revolutions=R rewrites=1"
 }
 
 test "a sector whose read is MISSED is read again" {
   read = each(0..4)
-  machine = write_disk(one_track(each(1, 2, 4)), read_faults: [(read, :not_found)])
-  expect later_jobs(machine) == "r" and machine.deeds[8].sector == machine.deeds[4 + read].sector
-  expect machine.verdict == "DONE revolutions={machine.turns} rewrites=0 rereads=1"
+  machine = write_disk(one_track(each(1, 2, 4)), Faults {
+    reads: Map.of_pairs([(read, ReadFault.not_found)]),
+  })
+
+  expect machine.summary(skipping: 8)
+    == "r{machine.deeds[4 + read].sector} DONE revolutions=R rewrites=0 rereads=1"
 }
 
 test "the server's own line about a disk counts its rereads, if there were any" {
@@ -618,12 +660,13 @@ test "the server's own line about a disk counts its rereads, if there were any" 
 test "a neighbor that had read back well is mended after a rewrite damages it" {
   (write, smear) = (each(0..4), each(WriteFault.smears_next, :smears_previous))
   hardware = one_track(each(1, 2, 4))
-  machine = write_disk(hardware, [(write, :spoiled), (4, smear)])
+  machine =
+    write_disk(hardware, Faults { writes: Map.of_pairs([(write, WriteFault.spoiled), (4, smear)]) })
   spoiled = machine.deeds[write].sector
   place = hardware.zones[0].layout.find(spoiled) else panic("it's on the track")
   neighbor = hardware.zones[0].layout[(place + if smear is :smears_next { 1 } else { 3 }) % 4]
-  expect later_jobs(machine) == "w{spoiled} r r r r w{neighbor} r r r r"
-  expect machine.verdict == "DONE revolutions={machine.turns} rewrites=2"
+  expect machine.summary(skipping: 8)
+    == "w{spoiled} r1 r2 r3 r4 w{neighbor} r1 r2 r3 r4 DONE revolutions=R rewrites=2"
 }
 
 test "a drive that can't find any sector is given up on after four attempts" {
@@ -633,45 +676,35 @@ test "a drive that can't find any sector is given up on after four attempts" {
     machine.faults.reads[job] = :not_found
   }
 
-  with_server(machine.random_image(), () => call_server("a", edit machine))
+  machine = run_session(machine)
   expect machine.deeds.size == 4 * 8
-  expect machine.verdict
-    == "FAILED revolutions={machine.turns} rewrites=12 cylinder=0 head=0 sectors=1,2,3,4"
+  expect machine.closing_line()
+    == "FAILED revolutions=R rewrites=12 cylinder=0 head=0 sectors=1,2,3,4"
 }
 
 test "the revolutions that are lost to a MISSED job on every track are counted" {
   hardware = Hardware { buffers: each(1, 2) }
-  misses = List.filled_by(40, track => (track * 10 + 8, WriteFault.not_found))
+  misses = failed_writes(List.filled_by(40, track => track * 10 + 8), :not_found)
   machine = write_disk(hardware, misses)
-  expect machine.verdict == "DONE revolutions={machine.turns} rewrites=40"
+  expect machine.closing_line() == "DONE revolutions=R rewrites=40"
 }
 
-// That of README.md's disk.
+// README.md's disk, whose first writing and reading are six jobs.
 const tiny_zone = Zone { sector_size: 4, layout: [1, 2, 3] }
+const tiny_disk = Hardware { cylinders: 1, heads: 1, zones: [tiny_zone] }
+const tiny_image = "one two six "
 
-// Writes README.md's disk, and returns the jobs that followed its first writing and reading, with
-// their sectors, and then the closing line.
-fn write_tiny_disk(
-  sector_faults: [(Int, List<ReadFault>)],
-  write_faults: [(Int, WriteFault)] = [],
-) -> (Text, Text) {
-  var machine = Machine(Hardware { cylinders: 1, heads: 1, zones: [tiny_zone] })
-  machine.faults.wear = Map.of_pairs(sector_faults)
-  machine.faults.writes = Map.of_pairs(write_faults)
-  with_server("one two six ", () => call_server("a", edit machine))
-  referee.judge(machine, "one two six ")
-  (sorted_jobs(machine.deeds[6..]), machine.closing_line())
-}
-
-// A pass may go in any order, so each run of writes or reads is sorted.
-fn sorted_jobs(deeds: [Deed]) -> Text {
-  deeds
+// The jobs and the closing line, as in "w1 w2 r1 r2 DONE revolutions=R rewrites=0". A pass may go
+// in any order, so each run of writes or reads is sorted.
+fn Machine.summary(self, skipping: Int = 0) -> Text {
+  jobs = @deeds[skipping..]
     .map(deed => "{if deed.verb == "WRITE" { "w" } else { "r" }}{deed.sector}")
     .chunks_by(job => job[0])
-    .map(jobs => jobs.sorted().join(" "))
-    .join(" ")
+    .map(run => run.sorted().join(" "))
+  "{jobs.join(" ")} {@closing_line()}"
 }
 
+// It has an R in place of the count of revolutions, if that's right.
 fn Machine.closing_line(self) -> Text {
   (@verdict else "nothing").replace("revolutions={@turns}", "revolutions=R")
 }
@@ -679,8 +712,10 @@ fn Machine.closing_line(self) -> Text {
 fn missed_reads(count: Int) -> List<ReadFault> { List.filled(count, ReadFault.not_found) }
 
 test "a sector that's missed once is the only one to be read again" {
-  expect write_tiny_disk([(3, missed_reads(1))])
-    == ("r3", "DONE revolutions=R rewrites=0 rereads=1")
+  var machine = Machine(tiny_disk)
+  machine.faults.wear[3] = missed_reads(1)
+  expect run_session(machine, tiny_image).summary(skipping: 6)
+    == "r3 DONE revolutions=R rewrites=0 rereads=1"
 }
 
 test "a third read waits until all of the second reads have been reported" {
@@ -698,32 +733,42 @@ test "a third read waits until all of the second reads have been reported" {
 }
 
 test "a sector that's missed three times is rewritten" {
-  expect write_tiny_disk([(2, missed_reads(3))])
-    == ("r2 r2 w2 r1 r2 r3", "DONE revolutions=R rewrites=1 rereads=2")
+  var machine = Machine(tiny_disk)
+  machine.faults.wear[2] = missed_reads(3)
+  expect run_session(machine, tiny_image).summary(skipping: 6)
+    == "r2 r2 w2 r1 r2 r3 DONE revolutions=R rewrites=1 rereads=2"
 }
 
 test "rereading comes first, even if another sector has to be rewritten anyway" {
-  expect write_tiny_disk([(1, [:misread]), (3, missed_reads(1))])
-    == ("r3 w1 r1 r2 r3", "DONE revolutions=R rewrites=1 rereads=1")
+  var machine = Machine(tiny_disk)
+  machine.faults.wear[1] = [:misread]
+  machine.faults.wear[3] = missed_reads(1)
+  expect run_session(machine, tiny_image).summary(skipping: 6)
+    == "r3 w1 r1 r2 r3 DONE revolutions=R rewrites=1 rereads=1"
 }
 
 test "a sector whose second read is wrong gets no third" {
-  expect write_tiny_disk([(2, [:not_found, :misread])])
-    == ("r2 w2 r1 r2 r3", "DONE revolutions=R rewrites=1 rereads=1")
+  var machine = Machine(tiny_disk)
+  machine.faults.wear[2] = [:not_found, :misread]
+  expect run_session(machine, tiny_image).summary(skipping: 6)
+    == "r2 w2 r1 r2 r3 DONE revolutions=R rewrites=1 rereads=1"
 }
 
 // Sector 2 is the first to be written.
 test "a sector whose write failed isn't read again before it's rewritten" {
-  expect write_tiny_disk([(2, missed_reads(1))], write_faults: [(0, :not_found)])
-    == ("w2 r1 r2 r3", "DONE revolutions=R rewrites=1")
+  var machine = Machine(tiny_disk)
+  machine.faults.wear[2] = missed_reads(1)
+  machine.faults.writes[0] = :not_found
+  expect run_session(machine, tiny_image).summary(skipping: 6)
+    == "w2 r1 r2 r3 DONE revolutions=R rewrites=1"
 }
 
 test "a sector that's always missed is written four times and read twelve" {
-  expect write_tiny_disk([(2, missed_reads(100))])
-    == (
-      "r2 r2" + " w2 r1 r2 r2 r2 r3".repeat(3),
-      "FAILED revolutions=R rewrites=3 cylinder=0 head=0 sectors=2 rereads=8",
-    )
+  var machine = Machine(tiny_disk)
+  machine.faults.wear[2] = missed_reads(100)
+  expect run_session(machine, tiny_image).summary(skipping: 6)
+    == "r2 r2{" w2 r1 r2 r2 r2 r3".repeat(3)} "
+      + "FAILED revolutions=R rewrites=3 cylinder=0 head=0 sectors=2 rereads=8"
 }
 
 // A 1.44 MB disk, or one like it with less to send.
@@ -734,28 +779,21 @@ fn high_density(cylinders: Int = 80, sector_size: Int = 512) -> Hardware {
 test "a 1.44 MB disk with missed reads on every track has no sector written twice" {
   var machine = Machine(high_density())
   machine.faults.wear = Map.of_pairs([(5, missed_reads(1)), (12, missed_reads(2))])
-  image = machine.random_image()
-  with_server(image, () => call_server("a", edit machine))
-  referee.judge(machine, image)
+  machine = run_session(machine)
   expect machine.deeds.count(deed => deed.verb == "WRITE") == 80 * 2 * 18
-  expect machine.verdict == "DONE revolutions={machine.turns} rewrites=0 rereads=480"
+  expect machine.closing_line() == "DONE revolutions=R rewrites=0 rereads=480"
 }
 
 test "a sound 1.44 MB disk is done, though 2 reads in 100 are missed" {
   var machine = Machine(high_density())
   machine.scatter_misses(2, seed: each(0..4))
-  image = machine.random_image()
-  with_server(image, () => call_server("a", edit machine))
-  referee.judge(machine, image)
-  expect machine.verdict is some(verdict) and verdict.starts_with("DONE ")
+  expect run_session(machine).is_done()
 }
 
 // The revolutions that it costs to miss one sector twice on every track.
 fn rereading_turns(hardware: Hardware) -> Int {
-  var machine = Machine(hardware)
-  machine.faults.wear[5] = missed_reads(2)
-  with_server(machine.random_image(), () => call_server("a", edit machine))
-  machine.turns - write_disk(hardware).turns
+  faults = Faults { wear: Map.of_pairs([(5, missed_reads(2))]) }
+  write_disk(hardware, faults).turns - write_disk(hardware).turns
 }
 
 test "rereading costs no more on a controller that hides its lag than on one that reports it" {
@@ -783,40 +821,37 @@ test "whatever goes wrong, the caller gets just the jobs and the verdict that th
   var machine = Machine(Hardware { cylinders, heads, zones: [zone], buffers })
   machine.scatter_faults(faulty, seed)
   if missed is some(percent) { machine.scatter_misses(percent, Int(seed) + 1) }
-  image = machine.random_image()
-  with_server(image, () => call_server("a", edit machine, batch))
-  referee.judge(machine, image)
+  _ = run_session(machine, batch: batch)
 }
 
-// Has the machine write the two zones of two.img, and returns the closing line.
-fn write_two_zones(edit machine: Machine) -> Text {
-  with_server("one two six four five ", () => call_server("a", edit machine))
-  referee.judge(machine, "one two six four five ")
-  machine.closing_line()
+// The disk of two.img.
+const two_zone_disk = Hardware {
+  cylinders: 2,
+  heads: 1,
+  zones: [tiny_zone, Zone { cylinder: 1, sector_size: 5, layout: [0, 1], rotation: 100_000 }],
 }
 
-fn two_zone_machine() -> Machine {
-  second = Zone { cylinder: 1, sector_size: 5, layout: [0, 1], rotation: 100_000 }
-  Machine(Hardware { cylinders: 2, heads: 1, zones: [tiny_zone, second] })
-}
+const two_zone_image = "one two six four five "
 
 fn Machine.count_deeds(self, verb: Str, track: Int, sector: Int) -> Int {
   @deeds.count(deed => deed.verb == verb and deed.track == track and deed.sector == sector)
 }
 
 test "rereads come before the next zone is timed, and the counts are for the whole disk" {
-  var machine = two_zone_machine()
+  var machine = Machine(two_zone_disk)
   machine.faults.wear = Map.of_pairs([(3, missed_reads(1)), (0, [ReadFault.misread])])
-  expect write_two_zones(edit machine) == "DONE revolutions=R rewrites=1 rereads=1"
+  machine = run_session(machine, two_zone_image)
+  expect machine.closing_line() == "DONE revolutions=R rewrites=1 rereads=1"
   expect machine.spin_requests[1].after_deeds == 7 and machine.deeds[6].sector == 3
   expect machine.count_deeds("WRITE", 1, 0) == 2 and machine.count_deeds("WRITE", 1, 1) == 1
   expect machine.count_deeds("VERIFY", 1, 0) == 2 and machine.count_deeds("VERIFY", 1, 1) == 2
 }
 
 test "after a bad track, no later zone is timed" {
-  var machine = two_zone_machine()
+  var machine = Machine(two_zone_disk)
   machine.faults.wear[2] = missed_reads(100)
-  expect write_two_zones(edit machine)
+  machine = run_session(machine, two_zone_image)
+  expect machine.closing_line()
     == "FAILED revolutions=R rewrites=3 cylinder=0 head=0 sectors=2 rereads=8"
   expect machine.spin_requests.size == 1
 }
@@ -827,27 +862,19 @@ test "a bad track in a further zone names its own sectors, and no later track ge
   machine.faults.first_worn = 1
   machine.faults.wear[2] = List.filled(100, ReadFault.misread)
   machine.faults.wear[0] = missed_reads(100)
-  image = machine.random_image()
-  _ = judged_session(edit machine, image)
-  expect image.size == 57 and machine.deeds.all(deed => deed.track <= 1)
+  machine = run_session(machine)
+  expect machine.disk.size == 57 and machine.deeds.all(deed => deed.track <= 1)
   expect numbered(0, 3).map(sector => machine.count_deeds("WRITE", 1, sector)) == [4, 1, 4]
   expect numbered(0, 3).map(sector => machine.count_deeds("VERIFY", 1, sector)) == [12, 4, 4]
   expect machine.closing_line()
     == "FAILED revolutions=R rewrites=6 cylinder=0 head=1 sectors=0,2 rereads=8"
 }
 
-// Writes a disk on which nothing goes wrong, and has the referee judge it too.
-fn write_zoned_disk(hardware: Hardware) -> Machine {
-  machine = write_disk(hardware)
-  referee.judge(machine, machine.disk)
-  machine
-}
-
 fn Machine.spin_lines(self) -> Text { @spin_requests.map(spin => spin.line).join(", ") }
 
 // The disk is known to equal the image, so `start_of` is where a sector's bytes came from.
 test "a Commodore 1541 disk is written in one session" {
-  machine = write_zoned_disk(Hardware {
+  machine = write_disk(Hardware {
     cylinders: 35,
     heads: 1,
     zones: [
@@ -858,14 +885,14 @@ test "a Commodore 1541 disk is written in one session" {
     ],
   })
 
-  expect machine.disk.size == 174_848
+  expect machine.disk.size == 174_848 and machine.miscount() == 0
   expect machine.spin_lines() == "SPIN, SPIN 17 0, SPIN 24 0, SPIN 30 0"
   expect machine.deeds.count(deed => deed.verb == "WRITE") == 683 and machine.deeds.size == 2 * 683
   expect machine.start_of(17, 0) == 91_392 and machine.start_of(34, 16) == 174_848 - 256
 }
 
 test "an 8-inch disk has sectors of three sizes" {
-  machine = write_zoned_disk(Hardware {
+  machine = write_disk(Hardware {
     cylinders: 77,
     zones: [
       Zone { sector_size: 128, layout: numbered(1, 26) },
@@ -874,7 +901,7 @@ test "an 8-inch disk has sectors of three sizes" {
     ],
   })
 
-  expect machine.disk.size == 1_255_168
+  expect machine.disk.size == 1_255_168 and machine.miscount() == 0
   expect machine.spin_lines() == "SPIN, SPIN 0 1, SPIN 1 0"
   expect machine.start_of(1, 1) == 3328 and machine.start_of(2, 1) == 9984
 }
@@ -888,7 +915,8 @@ test "a Macintosh 800K disk takes at most 5% longer than its five zones would as
   })
 
   computer = Hardware { buffers: 1, byte_time: 87 }
-  machine = write_zoned_disk(Hardware { ..computer, cylinders: 80, zones })
+  machine = write_disk(Hardware { ..computer, cylinders: 80, zones })
+  expect machine.miscount() == 0
   expect machine.disk.size == 819_200 and machine.start_of(32, 0) == 196_608
 
   var apart = 0
@@ -962,21 +990,10 @@ test "whatever goes wrong on a disk with zones, the caller gets just what the ru
   var machine = Machine(zoned_hardware(seed))
   if faulty is some(percent) { machine.scatter_faults(percent / 2, seed) }
   if missed is some(percent) { machine.scatter_misses(percent / 2, Int(seed) + 1) }
-  image = machine.random_image()
-  with_server(image, () => call_server("a", edit machine, batch))
-  referee.judge(machine, image)
+  _ = run_session(machine, batch: batch)
 }
 
-// Has the referee judge the session. Returns the jobs and the closing line, as in "w1 r1 DONE …".
-fn judged_session(edit machine: Machine, image: [u8]) -> Text {
-  with_server(image, () => call_server("a", edit machine))
-  referee.judge(machine, image)
-  "{sorted_jobs(machine.deeds)} {machine.closing_line()}"
-}
-
-fn gap_machine(blank: u8?) -> Machine {
-  Machine(Hardware { cylinders: 1, heads: 1, zones: [tiny_zone], blank })
-}
+fn tiny_machine(blank: u8?) -> Machine { Machine(Hardware { ..tiny_disk, blank }) }
 
 test "a sector is written unless all of its bytes are the one that the caller named" {
   (blank, image) = each<(u8?, Str)>(
@@ -986,13 +1003,13 @@ test "a sector is written unless all of its bytes are the one that the caller na
     (46, "one ...xsix "),
     (46, "one x...six "),
   )
-  var machine = gap_machine(blank)
-  expect judged_session(edit machine, image) == "w1 w2 w3 r1 r2 r3 DONE revolutions=R rewrites=0"
+  var machine = tiny_machine(blank)
+  expect run_session(machine, image).summary() == "w1 w2 w3 r1 r2 r3 DONE revolutions=R rewrites=0"
 }
 
 test "without the field, no byte is blank" {
-  var machine = gap_machine(none)
-  expect judged_session(edit machine, List.filled(12, each<u8>(0, 229, 255)))
+  var machine = tiny_machine(none)
+  expect run_session(machine, List.filled(12, each<u8>(0, 229, 255))).summary()
     == "w1 w2 w3 r1 r2 r3 DONE revolutions=R rewrites=0"
 }
 
@@ -1006,39 +1023,39 @@ test "a blank sector that reads badly is read again or rewritten, like any other
         + "FAILED revolutions=R rewrites=3 cylinder=0 head=0 sectors=2",
     ),
   )
-  var machine = gap_machine(46)
+  var machine = tiny_machine(46)
   machine.faults.wear[2] = faults
-  expect judged_session(edit machine, "one ....six ") == "w1 w3 {expected}"
+  expect run_session(machine, "one ....six ").summary() == "w1 w3 {expected}"
 }
 
 test "the blank byte is for every zone" {
   (image, writes) = each(("one ....six .....five ", "w1"), ("one ....six ....xfive ", "w0 w1"))
-  var machine = Machine(Hardware { ..two_zone_machine().hardware, blank: 46 })
-  expect judged_session(edit machine, image)
+  var machine = Machine(Hardware { ..two_zone_disk, blank: 46 })
+  expect run_session(machine, image).summary()
     == "w1 w3 r1 r2 r3 {writes} r0 r1 DONE revolutions=R rewrites=0"
 }
 
 test "an empty disk isn't done just on the formatter's word" {
-  var machine = gap_machine(46)
+  var machine = tiny_machine(46)
   machine.scatter_flaws(100, seed: 1)
-  expect judged_session(edit machine, "............")
+  expect run_session(machine, "............").summary()
     == "r1 r2 r3 w1 w2 w3 r1 r2 r3 DONE revolutions=R rewrites=3"
 }
 
 test "a blank sector is mended after its neighbor's first write damages it" {
-  var machine = gap_machine(46)
+  var machine = tiny_machine(46)
   machine.faults.writes[0] = :smears_next
-  expect judged_session(edit machine, "one ........")
+  expect run_session(machine, "one ........").summary()
     == "w1 r1 r2 r3 w2 r1 r2 r3 DONE revolutions=R rewrites=1"
 }
 
 // Sector 2 is the first to be written.
 test "a write that failed on one track doesn't count against the blank track after it" {
-  var machine = Machine(Hardware { ..gap_machine(46).hardware, cylinders: 2 })
+  var machine = Machine(Hardware { ..tiny_disk, cylinders: 2, blank: 46 })
   machine.faults.writes[0] = :not_found
   machine.faults.first_worn = 1
   machine.faults.wear[2] = missed_reads(1)
-  _ = judged_session(edit machine, "one two six ............")
+  machine = run_session(machine, "one two six ............")
   expect machine.count_deeds("WRITE", 0, 2) == 2
   expect numbered(1, 3).map(sector => machine.count_deeds("WRITE", 1, sector)) == [0, 0, 0]
   expect numbered(1, 3).map(sector => machine.count_deeds("VERIFY", 1, sector)) == [1, 2, 1]
@@ -1046,11 +1063,11 @@ test "a write that failed on one track doesn't count against the blank track aft
 }
 
 test "a 360K disk that's mostly empty takes at most 60% of the revolutions at 9600 baud" {
-  hardware = Hardware { cylinders: 40, buffers: 1, byte_time: 1042 }
-  var plain = Machine(hardware), told = Machine(Hardware { ..hardware, blank: 229 })
-  image = told.sparse_image((_, sector) => sector >= 3)
-  expect judged_session(edit plain, image).ends_with("DONE revolutions=R rewrites=0")
-  expect judged_session(edit told, image).ends_with("DONE revolutions=R rewrites=0")
+  var formatted = Machine(Hardware { ..slow_link, blank: 229 })
+  image = formatted.sparse_image((_, sector) => sector >= 3)
+  (plain, told) = (run_session(Machine(slow_link), image), run_session(formatted, image))
+  expect plain.closing_line() == "DONE revolutions=R rewrites=0"
+  expect told.closing_line() == "DONE revolutions=R rewrites=0"
   expect told.deeds.count(deed => deed.verb == "WRITE") == 160 and told.deeds.size == 160 + 720
   expect told.turns * 100 <= plain.turns * 60
 }
@@ -1068,23 +1085,14 @@ test "whatever goes wrong with blank sectors, the caller gets just what the rule
   if flawed is some(percent) { machine.scatter_flaws(percent, Int(seed) + 2) }
   if faulty is some(percent) { machine.scatter_faults(percent / 2, seed) }
   if missed is some(percent) { machine.scatter_misses(percent / 2, Int(seed) + 1) }
-  with_server(image, () => call_server("a", edit machine, batch))
-  referee.judge(machine, image)
-}
-
-// Writes a disk that's blank apart from the sectors up to `last_used` on each track.
-fn write_sparse_disk(hardware: Hardware, last_used: Int) -> Machine {
-  var machine = Machine(Hardware { ..hardware, blank: 229 })
-  image = machine.sparse_image((_, sector) => sector > last_used)
-  with_server(image, () => call_server("a", edit machine))
-  expect machine.verdict is some(verdict) and verdict.starts_with("DONE ") and machine.disk == image
-  machine
+  _ = run_session(machine, image, batch)
 }
 
 // By how many revolutions the closing line was off, on a disk that needed no second tries.
 fn Machine.miscount(self) -> Int {
-  count = @verdict?.strip_prefix("DONE revolutions=")?.strip_suffix(" rewrites=0")?.to_int()
-  ((count else panic("the disk is done, with no second tries")) - @turns).abs()
+  count = @reported_turns() else panic("there's a closing line")
+  expect @verdict == "DONE revolutions={count} rewrites=0"
+  (count - @turns).abs()
 }
 
 fn expect_at_most(limit: Int, machine: Machine) {
@@ -1092,9 +1100,12 @@ fn expect_at_most(limit: Int, machine: Machine) {
   expect machine.miscount() * 100 <= machine.turns
 }
 
-// A 360K disk at 9600 baud, whose motor is at the wrong speed for two revolutions.
+// A 360K disk, with one buffer and 9600 baud.
+const slow_link = Hardware { cylinders: 40, buffers: 1, byte_time: 1042 }
+
+// The same, with a motor that's at the wrong speed for two revolutions.
 fn bad_start(percent: Int) -> Hardware {
-  Hardware { cylinders: 40, buffers: 1, byte_time: 1042, upset: Upset { turns: 2, percent } }
+  Hardware { ..slow_link, upset: Upset { turns: 2, percent } }
 }
 
 test "a motor that's at the wrong speed when it's timed doesn't spoil the disk" {
@@ -1102,7 +1113,7 @@ test "a motor that's at the wrong speed when it's timed doesn't spoil the disk" 
 }
 
 test "a motor that's slow when it's timed doesn't spoil a blank disk" {
-  machine = write_sparse_disk(bad_start(each(8, 5)), last_used: 0)
+  machine = write_disk(bad_start(each(8, 5)), last_used: 0)
   expect machine.deeds.size == 720 and machine.deeds.all(deed => deed.verb == "VERIFY")
   expect_at_most(420, machine)
 }
@@ -1120,7 +1131,7 @@ test "a dip in speed for five seconds doesn't spoil the rest of the disk" {
 
 test "a slow start doesn't spoil the count for blank tracks of one sector" {
   hardware = Hardware { ..bad_start(20), zones: [Zone { layout: [1] }] }
-  expect write_sparse_disk(hardware, last_used: 0).miscount() <= 1
+  expect write_disk(hardware, last_used: 0).miscount() <= 1
 }
 
 test "an upset doesn't spoil what's being learned of a controller's lag" {
@@ -1151,11 +1162,11 @@ test "once any upset has passed, tracks are as fast as ever and the count is rig
   }
 
   last_used = if is_blank { 0 } else { 26 }
-  steady = write_sparse_disk(hardware, last_used)
+  steady = write_disk(hardware, last_used: last_used)
   track = 2 * Int(is_further_zone) + [0, 1 + rng.below(4)][rng.below(2)]
   after_turns = max(steady.track_turns[track] - 3, 0)
   upset = Upset { after_turns, turns: 2 + rng.below(20), percent }
-  machine = write_sparse_disk(Hardware { ..hardware, upset }, last_used)
+  machine = write_disk(Hardware { ..hardware, upset }, last_used: last_used)
   expect settled_turns(machine) <= settled_turns(steady) + leeway
 
   // Only a pass in which the speed changes may be miscounted, so the error is within a track's
@@ -1178,8 +1189,8 @@ test "a controller that lags on both writes and reads is allowed for" {
 // one revolution on each of the 160 tracks, and ignoring it costs two.
 test "a lag on writes is allowed for even if most sectors are blank" {
   hardware = high_density(sector_size: 128)
-  lagging = write_sparse_disk(Hardware { ..hardware, write_lag: 4000 }, last_used: 3)
-  expect lagging.turns <= write_sparse_disk(hardware, last_used: 3).turns + 180
+  lagging = write_disk(Hardware { ..hardware, write_lag: 4000 }, last_used: 3)
+  expect lagging.turns <= write_disk(hardware, last_used: 3).turns + 180
 }
 
 test "whatever its two lags, a controller ends up as fast as one that reports the longer" (
@@ -1198,27 +1209,22 @@ test "a drive that recalibrates after a missed read doesn't slow the sound jobs"
   var machine = Machine(Hardware { ..high_density(), gives_up_after: 400_000, recalibration })
   machine.faults.wear = Map.of_pairs([(4, missed_reads(1)), (14, missed_reads(1))])
   machine.faults.worn_every = 4
-  image = machine.random_image()
-  expect judged_session(edit machine, image).ends_with("DONE revolutions=R rewrites=0 rereads=80")
+  machine = run_session(machine)
+  expect machine.closing_line() == "DONE revolutions=R rewrites=0 rereads=80"
   expect machine.turns <= limit
 }
 
 // On every other track, the first reads of two sectors are missed, and so is a write now and then.
-fn write_worn_disk(hardware: Hardware, seed: u32) -> Machine {
-  var machine = Machine(hardware), rng = random.new(seed)
-  machine.faults.worn_every = 2
+fn worn_machine(hardware: Hardware, seed: u32) -> Machine {
+  var faults = Faults { worn_every: 2 }, rng = random.new(seed)
+  sectors = hardware.zones[0].layout.size
   for _ in 0..2 {
-    machine.faults.wear[1 + rng.below(hardware.zones[0].layout.size)] =
-      missed_reads(1 + rng.below(2))
+    faults.wear[1 + rng.below(sectors)] = missed_reads(1 + rng.below(2))
   }
 
-  for track in 0..4 {
-    machine.faults.writes[(3 * track + 1) * hardware.zones[0].layout.size - 1] = :not_found
-  }
+  for track in 0..4 { faults.writes[(3 * track + 1) * sectors - 1] = :not_found }
 
-  image = machine.random_image()
-  _ = judged_session(edit machine, image)
-  machine
+  Machine(hardware, faults)
 }
 
 type Pause = Int where 0 <= it <= 1_000_000
@@ -1230,17 +1236,18 @@ test "a pause after a missed job costs its own time and at most a revolution mor
   pauses_link: Bool,
 ) {
   hardware = Hardware { ..drawn_hardware(seed), pauses_link }
-  prompt = write_worn_disk(hardware, seed)
-  pausing = write_worn_disk(Hardware { ..hardware, recalibration, recalibrates_first }, seed)
+  prompt = run_session(worn_machine(hardware, seed))
+  pausing =
+    run_session(worn_machine(Hardware { ..hardware, recalibration, recalibrates_first }, seed))
   pauses = pausing.deeds.count(deed => deed.is_missed)
   rotation = hardware.zones[0].rotation
   allowed = (pauses * (recalibration + rotation)).ceil_div(rotation)
   expect pausing.turns <= prompt.turns + allowed
 }
 
-test "an ordinary disk takes at most 2% more revolutions than it did before upsets were followed" {
-  (hardware, before) = each((high_density(), 349), (bad_start(0), 2710), (eight_inch(), 789))
-  expect_at_most(before * 102 / 100, write_disk(hardware))
+test "a steady drive with no faults takes at most 2% more than its usual revolutions" {
+  (hardware, usual) = each((high_density(), 349), (slow_link, 2710), (eight_inch(), 789))
+  expect_at_most(usual * 102 / 100, write_disk(hardware))
 }
 
 // The next three tests have the figures under "Limits" in README.md.
@@ -1252,83 +1259,55 @@ test "the margins can cost a computer that only just keeps up" {
 test "retries that are taken for a lag can cost most of a disk" {
   (later_track, turns) = each((3, 677), (2, 389))
   reads = numbered(18, 18) + numbered(36 * later_track + 18, 18)
-  expect write_disk(high_density(), retried_jobs: reads).turns == turns
+  expect write_disk(high_density(), Faults { retried_jobs: Set.of(reads) }).turns == turns
 }
 
 test "a millisecond clock can cost a revolution on each track" {
   (clock_tick, turns) = each((1000, 480), (1, 321))
   hardware = Hardware { ..high_density(), buffers: 1, step: 6000, latency: 3400, clock_tick }
-  expect write_sparse_disk(hardware, last_used: 0).turns == turns
+  expect write_disk(hardware, last_used: 0).turns == turns
 }
 
 test "callers that write one image at once may each have a blank byte of their own, or none" {
-  image = "....xxxxsix "
-  with_server(image, () => {
-    machines = simulate(only: [], () => tasks.map_index(3, i => {
-      var machine = gap_machine([some(u8('.')), some(u8('x')), none][i])
-      call_server("caller-{i}", edit machine)
-      machine
-    }))
+  callers = [tiny_machine('.'), tiny_machine('x'), tiny_machine(none)]
+  machines = run_sessions_at_once(callers, "....xxxxsix ")
+  expect machines.map(machine => machine.count_deeds("WRITE", 0, 1)) == [0, 1, 1]
+  expect machines.map(machine => machine.count_deeds("WRITE", 0, 2)) == [1, 0, 1]
+}
 
-    for machine in machines { referee.judge(machine, image) }
+const small_disk = Hardware { cylinders: 1, zones: [Zone { sector_size: 16, layout: [1, 3, 2] }] }
 
-    expect machines.map(machine => machine.count_deeds("WRITE", 0, 1)) == [0, 1, 1]
-    expect machines.map(machine => machine.count_deeds("WRITE", 0, 2)) == [1, 0, 1]
-  })
+fn small_image() -> List<u8> {
+  var machine = Machine(small_disk)
+  machine.random_image()
 }
 
 test "one caller's faults don't show in the sessions beside it" {
-  hardware = Hardware { cylinders: 1, zones: [Zone { sector_size: 16, layout: [1, 3, 2] }] }
-  var blank = Machine(hardware)
-  image = blank.random_image()
-  with_server(image, () => {
-    machines = simulate(only: [], () => tasks.map_index(3, i => {
-      var machine = Machine(Hardware { ..hardware, buffers: 3 })
-      machine.scatter_faults([0, 30, 100][i], seed: 1)
-      call_server("caller-{i}", edit machine)
-      machine
-    }))
-
-    for machine in machines { referee.judge(machine, image) }
-
-    expect machines.map(machine => machine.verdict?.starts_with("DONE") else false)
-      == [true, true, false]
-    expect machines[0].deeds.size == 12 and machines[1].deeds.size > 12
+  callers = [0, 30, 100].map(percent => {
+    var machine = Machine(Hardware { ..small_disk, buffers: 3 })
+    machine.scatter_faults(percent, seed: 1)
+    machine
   })
+
+  machines = run_sessions_at_once(callers, small_image())
+  expect machines.map(machine => machine.is_done()) == [true, true, false]
+  expect machines[0].deeds.size == 12 and machines[1].deeds.size > 12
 }
 
 test "callers that write at once don't disturb each other" {
-  hardware = Hardware { cylinders: 1, zones: [Zone { sector_size: 16, layout: [1, 3, 2] }] }
-  var blank = Machine(hardware)
-  image = blank.random_image()
-  with_server(image, () => {
-    disks = simulate(only: [], () => tasks.map_index(3, i => {
-      var machine = Machine(Hardware { ..hardware, buffers: i + 1 })
-      call_server("caller-{i}", edit machine)
-      machine.disk
-    }))
-
-    expect disks == [image, image, image]
-  })
+  callers = [1, 2, 3].map(buffers => Machine(Hardware { ..small_disk, buffers }))
+  image = small_image()
+  expect run_sessions_at_once(callers, image).all(machine => machine.disk == image)
 }
 
 test "callers that write one image at once may each divide it into zones in their own way" {
-  plain = Hardware { cylinders: 2, heads: 1, zones: [Zone { sector_size: 16, layout: [1, 3, 2] }] }
-  var blank = Machine(plain)
-  image = blank.random_image()
-  with_server(image, () => {
-    machines = simulate(only: [], () => tasks.map_index(3, i => {
-      second = Zone { cylinder: 1, sector_size: 48 / (i + 1), layout: numbered(0, i + 1) }
-      var machine = Machine(Hardware { ..plain, zones: plain.zones + [second] })
-      call_server("caller-{i}", edit machine)
-      machine
-    }))
-
-    for machine in machines {
-      referee.judge(machine, image)
-      expect machine.disk == image
-    }
+  callers = [1, 2, 3].map(sectors => {
+    second = Zone { cylinder: 1, sector_size: 48 / sectors, layout: numbered(0, sectors) }
+    Machine(Hardware { cylinders: 2, heads: 1, zones: small_disk.zones + [second] })
   })
+
+  image = small_image()
+  expect run_sessions_at_once(callers, image).all(machine => machine.disk == image)
 }
 
 // The clock wraps every 71 minutes. Each job takes two, so the last waits for 34 minutes or

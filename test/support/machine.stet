@@ -142,6 +142,11 @@ pub fn Machine.zone(self, track: Int) -> read Zone { @track_zones[track] }
 
 fn Machine.sector_count(self) -> Int { @track_zones.sum(zone => zone.layout.size) }
 
+// The revolutions that the closing line gave.
+pub fn Machine.reported_turns(self) -> Int? {
+  @verdict?.split(' ').get(1)?.strip_prefix("revolutions=")?.to_int()
+}
+
 pub fn Machine.random_image(edit self) -> List<u8> {
   List.filled_by(@disk.size, _ => u8(@rng.below(256)))
 }

@@ -9,8 +9,10 @@ Foul is Shown {
 }
 
 // Fails unless the machine was sent just the jobs and the closing line that its reports called for.
-pub fn judge(machine: Machine, image: [u8]) fails Foul {
-  due = closing_line_due(machine, image)
+// On a drive that the server can't follow exactly, its count of revolutions may be let stand.
+pub fn judge(machine: Machine, image: [u8], is_count_exact: Bool = true) fails Foul {
+  reported = if is_count_exact { none } else { machine.reported_turns() }
+  due = closing_line_due(machine, image, reported else machine.turns)
   verdict = machine.verdict else "nothing"
   if verdict != due {
     fail Foul { reason: "it ended with {verdict}, and not {due}" }
@@ -24,7 +26,7 @@ pub fn judge(machine: Machine, image: [u8]) fails Foul {
   }
 }
 
-fn closing_line_due(machine: Machine, image: [u8]) -> Text fails Foul {
+fn closing_line_due(machine: Machine, image: [u8], revolutions: Int) -> Text fails Foul {
   hardware = machine.hardware
   var deeds = Deeds { left: machine.deeds, spins: machine.spin_requests }, rewrites = 0, rereads = 0
   for track in 0..hardware.cylinders * hardware.heads {
@@ -60,14 +62,14 @@ fn closing_line_due(machine: Machine, image: [u8]) -> Text fails Foul {
     if not in_doubt.is_empty() {
       deeds.finish()
       sectors = in_doubt.map(sector => "{sector}").join(",")
-      return "FAILED revolutions={machine.turns} rewrites={rewrites} "
+      return "FAILED revolutions={revolutions} rewrites={rewrites} "
         + "cylinder={track / hardware.heads} head={track % hardware.heads} sectors={sectors}"
         + rereads_field(rereads)
     }
   }
 
   deeds.finish()
-  "DONE revolutions={machine.turns} rewrites={rewrites}" + rereads_field(rereads)
+  "DONE revolutions={revolutions} rewrites={rewrites}" + rereads_field(rereads)
 }
 
 fn is_blank(machine: Machine, image: [u8], track: Int, sector: Int) -> Bool {
