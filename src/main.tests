@@ -1,56 +1,22 @@
-// These tests run the real main on a simulated network and clock.
+// These tests run the real main on a simulated network and clock. So do those in scenes/, which has
+// a file for each subject.
 import file_details
 import random
-import tasks
 import server/scenarios { checkpoint, close, send_sigterm, wait, write_bytes, write_file }
 import /test/support/machine {
   Faults, Hardware, Machine, ReadFault, Upset, WriteFault, Zone, numbered,
 }
-import /test/support/referee
+import ./scenes/disks {
+  Few, LagTime, Percent, drawn_hardware, eight_inch, high_density, slow_link, tiny_disk, tiny_image,
+  tiny_zone, two_zone_disk, two_zone_image, zoned_hardware,
+}
+import ./scenes/helpers {
+  call_server, expect_at_most, expect_last_reply, expect_refusal, failed_writes, first_writes,
+  leeway, missed_reads, request, run_session, run_sessions_at_once, send, settled_turns, spun,
+  turns_in_numerical_order, with_server, write_disk,
+}
 
 with scenarios
-
-const request = "DISK cylinders=1 heads=1 size=4 sectors=1,2,3 buffers=2 image=tiny.img\n"
-
-fn with_server(image: [u8] = [], scenario: fn()) {
-  scenarios.run(
-    main,
-    settings: ["--listen", "127.0.0.1:8090", "--images", "images"],
-    files: [
-      ("images/tiny.img", tiny_image),
-      ("images/old disks/tiny.img", "red tan sky "),
-      ("images/two.img", two_zone_image),
-      ("images/gap.img", "one ....six "),
-      ("images/a.img", image),
-      ("images/.private", "eleven byte"),
-      ("images/.git/config", "eleven byte"),
-      ("images/sub/.x", "eleven byte"),
-      ("images/sub/a.img", "eleven byte"),
-      ("images/sub/tiny.img", tiny_image),
-      ("images/a.b.img", "eleven byte"),
-      ("private.img", "twelve bytes"),
-    ],
-    scenario,
-  )
-}
-
-// Sends text on the named connection, and returns what arrives within a second.
-fn send(connection: Str, text: Str) -> Text {
-  write_bytes(connection, text, 1s).bytes().utf8_lossy()
-}
-
-fn expect_last_reply(connection: Str, text: Str, expected: Str) {
-  reply = write_bytes(connection, text, 1s)
-  expect reply.bytes().utf8_lossy() == expected
-  expect reply.is_closed()
-}
-
-fn expect_refusal(connection: Str, text: Str, reason: Str) {
-  expect_last_reply(connection, text, "ERROR {reason}\n")
-}
-
-const spun = "SPUN 0 60000 190000 200000\n"
-const first_writes = "WRITE 0 0 2\ntwo WRITE 0 0 3\nsix "
 
 // Sector 1 is passing as the first jobs arrive, so it's left until last.
 test "a disk is written and read back in spinning order, two sectors at a time" {
@@ -361,85 +327,6 @@ test "a zone can't have a blank byte of its own" {
   with_server(() => expect_refusal("a", lines, "unknown field"))
 }
 
-// Has the machine write a.img, sending up to `batch` reports at a time.
-fn call_server(connection: Str, edit machine: Machine, batch: Int = 1) {
-  var lines = machine.request("a.img")
-  loop {
-    machine.receive(write_bytes(connection, lines, 100ms).bytes())
-    if machine.verdict is not none { return }
-    lines = machine.work() else return
-    for _ in 1..batch { lines.add(machine.work() else break) }
-  }
-}
-
-// Has the machine write the image, or a random one, and the referee judge the whole session, down
-// to its count of revolutions. The disk may end up DONE or FAILED.
-fn run_session(take machine: Machine, image: [u8]? = none, batch: Int = 1) -> Machine {
-  bytes = if image is some(given) { copy given } else { machine.random_image() }
-  with_server(bytes, () => call_server("a", edit machine, batch))
-  referee.judge(machine, bytes)
-  machine
-}
-
-// The same for several machines, whose calls are tried in many orders.
-fn run_sessions_at_once(machines: [Machine], image: [u8]) -> List<Machine> {
-  var finished = List<Machine>()
-  with_server(image, () => {
-    finished = simulate(only: [], () => tasks.map_index(machines.size, i => {
-      var machine = copy machines[i]
-      call_server("caller-{i}", edit machine)
-      machine
-    }))
-  })
-
-  for machine in finished { referee.judge(machine, image) }
-
-  finished
-}
-
-// For tests of speed, in which the disk has to be done, with the buffers put to full use, but the
-// count of revolutions is only an estimate. Each track's sectors after `last_used` are blank.
-fn write_disk(hardware: Hardware, faults: Faults = Faults {}, last_used: Int? = none) -> Machine {
-  blank = if last_used is none { hardware.blank } else { some(u8(229)) }
-  var machine = Machine(Hardware { ..hardware, blank }, faults)
-  image = machine.sparse_image((_, sector) => last_used is some(last) and sector > last)
-  with_server(image, () => call_server("a", edit machine))
-  referee.judge(machine, image, is_count_exact: false)
-  expect machine.is_done()
-  expect machine.most_held
-    == min(hardware.buffers, hardware.zones.map(zone => zone.layout.size).max() else 0)
-  machine
-}
-
-fn Machine.is_done(self) -> Bool { @verdict is some(verdict) and verdict.starts_with("DONE ") }
-
-// The revolutions that the same jobs take in numerical order, with no server.
-fn turns_in_numerical_order(hardware: Hardware) -> Int {
-  var machine = Machine(hardware)
-  machine.receive("SPIN\n")
-  _ = machine.work()
-  for track in 0..hardware.cylinders * hardware.heads {
-    zone = copy machine.zone(track)
-    for (verb, size) in [("WRITE", zone.sector_size), ("VERIFY", 0)] {
-      for i, sector in zone.layout.sorted() {
-        if i >= hardware.buffers { _ = machine.work() }
-        address = "{track / hardware.heads} {track % hardware.heads} {sector}"
-        machine.receive("{verb} {address}\n{"x".repeat(size)}")
-      }
-
-      while machine.work() is not none {}
-    }
-  }
-
-  machine.turns
-}
-
-fn failed_writes(writes: [Int], fault: WriteFault) -> Faults {
-  Faults { writes: Map.of(writes, write => (write, fault)) }
-}
-
-type Few = Int where 1 <= it <= 5
-
 test "any disk is written correctly by any machine" (
   shape: (Few, Bool, Few, Few, Few),
   buffers: Few,
@@ -509,29 +396,6 @@ test "spinning order beats numerical order on a computer that pauses its link to
   expect write_disk(hardware).turns < turns_in_numerical_order(hardware)
 }
 
-// A drive and a link such as real computers have, with a disk of twelve tracks.
-fn drawn_hardware(seed: u32) -> Hardware {
-  var rng = random.new(seed)
-  (sectors, skew, buffers) = (5 + rng.below(22), rng.below(3), 1 + rng.below(8))
-  rotation = [166_667, 200_000][rng.below(2)]
-  Hardware {
-    cylinders: 6,
-    zones: [Zone { sector_size: 128, layout: numbered(1, sectors), skew, rotation }],
-    buffers,
-    setup: rng.below(3000),
-    byte_time: [1, 10, 87, 260][rng.below(4)],
-    latency: rng.below(5000),
-  }
-}
-
-// The revolutions for the disk's last two tracks, by when the server should know the computer.
-fn settled_turns(machine: Machine) -> Int {
-  machine.turns - machine.track_turns[machine.track_turns.size - 2]
-}
-
-// Four passes that are planned a little differently may each take a revolution more.
-const leeway = 4
-
 test "however a computer takes in its jobs, more buffers don't slow it" (
   seed: u32,
   pauses_link: Bool,
@@ -546,8 +410,6 @@ test "a controller that lags by more than a sector takes to pass is given more t
   hardware = Hardware { zones: [Zone { layout }], buffers: 4 }.lagging(15_000)
   expect write_disk(hardware).turns < turns_in_numerical_order(hardware)
 }
-
-type LagTime = Int where 0 <= it <= 40_000
 
 // A pass may also keep up to two misses, which are too few to tell from retries.
 test "a controller that hides its lag ends up as fast as one that reports it" (
@@ -689,28 +551,6 @@ test "the revolutions that are lost to a MISSED job on every track are counted" 
   expect machine.closing_line() == "DONE revolutions=R rewrites=40"
 }
 
-// README.md's disk, whose first writing and reading are six jobs.
-const tiny_zone = Zone { sector_size: 4, layout: [1, 2, 3] }
-const tiny_disk = Hardware { cylinders: 1, heads: 1, zones: [tiny_zone] }
-const tiny_image = "one two six "
-
-// The jobs and the closing line, as in "w1 w2 r1 r2 DONE revolutions=R rewrites=0". A pass may go
-// in any order, so each run of writes or reads is sorted.
-fn Machine.summary(self, skipping: Int = 0) -> Text {
-  jobs = @deeds[skipping..]
-    .map(deed => "{if deed.verb == "WRITE" { "w" } else { "r" }}{deed.sector}")
-    .chunks_by(job => job[0])
-    .map(run => run.sorted().join(" "))
-  "{jobs.join(" ")} {@closing_line()}"
-}
-
-// It has an R in place of the count of revolutions, if that's right.
-fn Machine.closing_line(self) -> Text {
-  (@verdict else "nothing").replace("revolutions={@turns}", "revolutions=R")
-}
-
-fn missed_reads(count: Int) -> List<ReadFault> { List.filled(count, ReadFault.not_found) }
-
 test "a sector that's missed once is the only one to be read again" {
   var machine = Machine(tiny_disk)
   machine.faults.wear[3] = missed_reads(1)
@@ -771,11 +611,6 @@ test "a sector that's always missed is written four times and read twelve" {
       + "FAILED revolutions=R rewrites=3 cylinder=0 head=0 sectors=2 rereads=8"
 }
 
-// A 1.44 MB disk, or one like it with less to send.
-fn high_density(cylinders: Int = 80, sector_size: Int = 512) -> Hardware {
-  Hardware { cylinders, zones: [Zone { sector_size, layout: numbered(1, 18) }] }
-}
-
 test "a 1.44 MB disk with missed reads on every track has no sector written twice" {
   var machine = Machine(high_density())
   machine.faults.wear = Map.of_pairs([(5, missed_reads(1)), (12, missed_reads(2))])
@@ -803,8 +638,6 @@ test "rereading costs no more on a controller that hides its lag than on one tha
   expect rereading_turns(hardware.lagging(lag)) <= honest + leeway
 }
 
-type Percent = Int where 0 <= it <= 100
-
 test "whatever goes wrong, the caller gets just the jobs and the verdict that the rules call for" (
   shape: (Few, Bool, Few, Few),
   buffers: Few,
@@ -822,19 +655,6 @@ test "whatever goes wrong, the caller gets just the jobs and the verdict that th
   machine.scatter_faults(faulty, seed)
   if missed is some(percent) { machine.scatter_misses(percent, Int(seed) + 1) }
   _ = run_session(machine, batch: batch)
-}
-
-// The disk of two.img.
-const two_zone_disk = Hardware {
-  cylinders: 2,
-  heads: 1,
-  zones: [tiny_zone, Zone { cylinder: 1, sector_size: 5, layout: [0, 1], rotation: 100_000 }],
-}
-
-const two_zone_image = "one two six four five "
-
-fn Machine.count_deeds(self, verb: Str, track: Int, sector: Int) -> Int {
-  @deeds.count(deed => deed.verb == verb and deed.track == track and deed.sector == sector)
 }
 
 test "rereads come before the next zone is timed, and the counts are for the whole disk" {
@@ -952,35 +772,6 @@ test "a zone takes as few revolutions as a disk of its own, whatever zone came b
   expect write_disk(Hardware { ..computer, cylinders: 6, zones }).turns <= apart + 1
 }
 
-// Up to eight tracks in zones of every kind, some of them one track long or begun under head 1.
-fn zoned_hardware(seed: u32) -> Hardware {
-  var rng = random.new(seed), zones = List<Zone>()
-  (cylinders, heads) = (2 + rng.below(3), 1 + rng.below(2))
-  for track in 0..cylinders * heads {
-    if track > 0 and rng.below(2) == 0 { continue }
-    lowest = rng.below(3)
-    var layout = numbered(lowest, 1 + rng.below(6))
-    rng.shuffle(edit layout)
-    zones.push(Zone {
-      cylinder: track / heads,
-      head: track % heads,
-      sector_size: 8 + rng.below(20),
-      layout,
-      skew: rng.below(64),
-      side_skew: rng.below(64),
-      rotation: 100_000 + rng.below(100_000),
-    })
-  }
-
-  Hardware {
-    cylinders,
-    heads,
-    zones,
-    buffers: 1 + rng.below(5),
-    clock_start: u32.wrap(-rng.below(5_000_000)),
-  }
-}
-
 test "whatever goes wrong on a disk with zones, the caller gets just what the rules call for" (
   batch: Few,
   faulty: Percent?,
@@ -1088,21 +879,6 @@ test "whatever goes wrong with blank sectors, the caller gets just what the rule
   _ = run_session(machine, image, batch)
 }
 
-// By how many revolutions the closing line was off, on a disk that needed no second tries.
-fn Machine.miscount(self) -> Int {
-  count = @reported_turns() else panic("there's a closing line")
-  expect @verdict == "DONE revolutions={count} rewrites=0"
-  (count - @turns).abs()
-}
-
-fn expect_at_most(limit: Int, machine: Machine) {
-  expect machine.turns <= limit
-  expect machine.miscount() * 100 <= machine.turns
-}
-
-// A 360K disk, with one buffer and 9600 baud.
-const slow_link = Hardware { cylinders: 40, buffers: 1, byte_time: 1042 }
-
 // The same, with a motor that's at the wrong speed for two revolutions.
 fn bad_start(percent: Int) -> Hardware {
   Hardware { ..slow_link, upset: Upset { turns: 2, percent } }
@@ -1116,12 +892,6 @@ test "a motor that's slow when it's timed doesn't spoil a blank disk" {
   machine = write_disk(bad_start(each(8, 5)), last_used: 0)
   expect machine.deeds.size == 720 and machine.deeds.all(deed => deed.verb == "VERIFY")
   expect_at_most(420, machine)
-}
-
-// An 8-inch disk at 38,400 baud.
-fn eight_inch() -> Hardware {
-  zone = Zone { sector_size: 128, layout: numbered(1, 26), rotation: 166_667 }
-  Hardware { cylinders: 40, zones: [zone], byte_time: 260 }
 }
 
 test "a dip in speed for five seconds doesn't spoil the rest of the disk" {
@@ -1250,7 +1020,6 @@ test "a steady drive with no faults takes at most 2% more than its usual revolut
   expect_at_most(usual * 102 / 100, write_disk(hardware))
 }
 
-// The next three tests have the figures under "Limits" in README.md.
 test "the margins can cost a computer that only just keeps up" {
   hardware = Hardware { ..high_density(), setup: 1100 }
   expect write_disk(hardware).turns == 660 and turns_in_numerical_order(hardware) == 401

@@ -142,11 +142,6 @@ pub fn Machine.zone(self, track: Int) -> read Zone { @track_zones[track] }
 
 fn Machine.sector_count(self) -> Int { @track_zones.sum(zone => zone.layout.size) }
 
-// The revolutions that the closing line gave.
-pub fn Machine.reported_turns(self) -> Int? {
-  @verdict?.split(' ').get(1)?.strip_prefix("revolutions=")?.to_int()
-}
-
 pub fn Machine.random_image(edit self) -> List<u8> {
   List.filled_by(@disk.size, _ => u8(@rng.below(256)))
 }
@@ -463,4 +458,38 @@ fn Machine.clock(self, times: [Int]) -> Text {
   times
     .map(time => "{@hardware.clock_start +% u32.wrap(time - time % @hardware.clock_tick)}")
     .join(" ")
+}
+
+// The rest is what tests ask of a session that has ended.
+
+pub fn Machine.is_done(self) -> Bool { @verdict is some(verdict) and verdict.starts_with("DONE ") }
+
+pub fn Machine.count_deeds(self, verb: Str, track: Int, sector: Int) -> Int {
+  @deeds.count(deed => deed.verb == verb and deed.track == track and deed.sector == sector)
+}
+
+// The jobs and the closing line, as in "w1 w2 r1 r2 DONE revolutions=R rewrites=0". A pass may go
+// in any order, so each run of writes or reads is sorted.
+pub fn Machine.summary(self, skipping: Int = 0) -> Text {
+  jobs = @deeds[skipping..]
+    .map(deed => "{if deed.verb == "WRITE" { "w" } else { "r" }}{deed.sector}")
+    .chunks_by(job => job[0])
+    .map(run => run.sorted().join(" "))
+  "{jobs.join(" ")} {@closing_line()}"
+}
+
+// The verdict, with an R in place of the count of revolutions, if that's right.
+pub fn Machine.closing_line(self) -> Text {
+  (@verdict else "nothing").replace("revolutions={@turns}", "revolutions=R")
+}
+
+// The revolutions that the closing line gave.
+pub fn Machine.reported_turns(self) -> Int? {
+  @verdict?.split(' ').get(1)?.strip_prefix("revolutions=")?.to_int()
+}
+
+// By how many revolutions the closing line was off, on a disk that needed no second tries.
+pub fn Machine.miscount(self) -> Int {
+  count = @verdict?.strip_prefix("DONE revolutions=")?.strip_suffix(" rewrites=0")?.to_int()
+  ((count else panic("the disk is done, with no second tries")) - @turns).abs()
 }
