@@ -1,8 +1,7 @@
 // These tests run the real main on a simulated network and clock. So do those in scenes/, which has
 // a file for each subject.
-import file_details
 import random
-import server/scenarios { checkpoint, close, send_sigterm, wait, write_bytes, write_file }
+import server/scenarios { checkpoint, send_sigterm }
 import /test/support/machine {
   Faults, Hardware, Machine, ReadFault, Upset, WriteFault, Zone, numbered,
 }
@@ -12,8 +11,8 @@ import ./scenes/disks {
 }
 import ./scenes/helpers {
   call_server, expect_at_most, expect_last_reply, expect_refusal, failed_writes, first_writes,
-  leeway, missed_reads, request, run_session, run_sessions_at_once, send, settled_turns, spun,
-  turns_in_numerical_order, with_server, write_disk,
+  leeway, missed_reads, request, run_session, send, settled_turns, spun, turns_in_numerical_order,
+  with_server, write_disk,
 }
 
 with scenarios
@@ -37,142 +36,10 @@ test "a disk is written and read back in spinning order, two sectors at a time" 
   })
 }
 
-test "a revolution may take exactly 10 ms, or exactly 10 s" {
-  answer = each("SPUN 0 3000 9500 10000\n", "SPUN 0 3000000 9500000 10000000\n")
-  with_server(() => {
-    expect send("a", request) == "SPIN\n"
-    expect send("a", answer) == first_writes
-  })
-}
-
-test "a caller that hangs up gets no verdict in the log, and the next starts afresh" {
-  with_server(() => {
-    since = checkpoint()
-    expect send("a", request + spun) == "SPIN\n" + first_writes
-    expect send("a", "WROTE 0 0 2 201000 202000 325000\n") == "WRITE 0 0 1\none "
-    close("a")
-    wait(1s)
-    expect send("b", request) == "SPIN\n"
-    expect send("b", spun) == first_writes
-    expect not since.was_logged("wrote") and not since.was_logged("gave up on")
-  })
-}
-
-test "a report that can't be true ends the session" {
-  (report, reason) = each(
-    ("WROTE 0 0 3 201000 202000 460000\n", "unexpected report"),
-    ("WROTE 0 0 2 201000 202000 100\n", "impossible times"),
-    (spun, "expected a report"),
-  )
-  with_server(() => {
-    _ = send("a", request + spun)
-    expect_refusal("a", report, reason)
-  })
-}
-
-test "a caller may be slow, but not silent for five minutes" {
-  with_server(() => {
-    _ = send("a", request + spun)
-    wait(290s)
-    expect send("a", "") == ""
-    wait(10s)
-    expect_refusal("a", "", "timed out")
-  })
-}
-
-test "a bad request is refused, and the connection is closed" {
-  with_server(() => {
-    expect_refusal("a", "hello\n", "expected DISK")
-    expect_refusal("b", request.replace("buffers=2", "buffers=0"), "invalid buffers")
-    expect_refusal("c", "DISK {"x".repeat(2000)}\n", "line too long")
-  })
-}
-
 test "the server doesn't start without its folder of images" {
   scenarios.run(main, autostart: false, () => {
     expect scenarios.run_command("--listen 127.0.0.1:8090 --images typo").exit_code == 2
   })
-}
-
-test "only a file inside the folder of images is served" {
-  name = each("other.img", "../private.img", "/private.img", "tiny.img/x", "")
-  with_server(() => expect_refusal("a", request.replace("tiny.img", name), "no such image"))
-}
-
-test "a name has to be spelled plainly, even if it leads to an image" {
-  name = each("./tiny.img", "sub//tiny.img", "sub/../tiny.img")
-  with_server(() => expect_refusal("a", request.replace("tiny.img", name), "no such image"))
-}
-
-test "a link may lead to an image inside the folder" {
-  with_server(() => {
-    file_details.make_symlink("sub/tiny.img", "images/link.img")
-    expect send("a", request.replace("tiny.img", "link.img")) == "SPIN\n"
-    expect send("a", spun) == first_writes
-  })
-}
-
-fn one_sector_request(name: Str, size: Int = 11) -> Text {
-  "DISK cylinders=1 heads=1 size={size} sectors=1 buffers=1 image={name}\n"
-}
-
-test "a hidden file is no image, whatever its size, and whether or not it's there" {
-  name = each(".private", ".git/config", "sub/.x", ".git", ".absent")
-  size = each(11, 12, 10)
-  with_server(() => expect_refusal("a", one_sector_request(name, size), "no such image"))
-}
-
-test "a hidden name gets the same answer on a disk that's too large" {
-  huge = "DISK cylinders=255 heads=2 size=8192 sectors=1,2,3 buffers=1 image=.private\n"
-  with_server(() => expect_refusal("a", huge, "no such image"))
-}
-
-test "a full stop elsewhere in a name doesn't hide it" {
-  name = each("sub/a.img", "a.b.img")
-  with_server(() => expect send("a", one_sector_request(name)) == "SPIN\n")
-}
-
-test "an image may be in a subfolder, and lines may end in CR LF" {
-  with_server(() => {
-    lines = request.replace("tiny.img", "old disks/tiny.img") + spun
-    expect send("a", lines.replace("\n", "\r\n")) == "SPIN\nWRITE 0 0 2\ntan WRITE 0 0 3\nsky "
-  })
-}
-
-test "a folder isn't an image" {
-  with_server(
-    () => expect_refusal("a", request.replace("tiny.img", "old disks"), "image unreadable")
-  )
-}
-
-test "replacing an image doesn't change a disk that's under way, and the next gets the new one" {
-  with_server(() => {
-    _ = send("a", request)
-    write_file("images/tiny.img", "ONE TWO SIX ")
-    expect send("a", spun) == first_writes
-    expect send("b", request + spun) == "SPIN\nWRITE 0 0 2\nTWO WRITE 0 0 3\nSIX "
-  })
-}
-
-test "a line may have 1024 bytes, and no more" {
-  padded = request.replace("DISK", "DISK{" ".repeat(1025 - request.size)}")
-  with_server(() => {
-    expect send("a", padded) == "SPIN\n"
-    expect_refusal("b", " " + padded, "line too long")
-  })
-}
-
-test "an image has to fill the disk exactly" {
-  size = each("size=3", "size=5")
-  with_server(() => {
-    expect_refusal("a", request.replace("size=4", size), "image is not the size of the disk")
-  })
-}
-
-test "a disk that's larger than any floppy is refused" {
-  huge = request.replace("cylinders=1 heads=1 size=4", "cylinders=255 heads=2 size=8192")
-  name = each("tiny.img", "absent.img")
-  with_server(() => expect_refusal("a", huge.replace("tiny.img", name), "disk too large"))
 }
 
 test "a shutdown doesn't wait for a silent caller" {
@@ -1035,88 +902,6 @@ test "a millisecond clock can cost a revolution on each track" {
   (clock_tick, turns) = each((1000, 480), (1, 321))
   hardware = Hardware { ..high_density(), buffers: 1, step: 6000, latency: 3400, clock_tick }
   expect write_disk(hardware, last_used: 0).turns == turns
-}
-
-test "callers that write one image at once may each have a blank byte of their own, or none" {
-  callers = [tiny_machine('.'), tiny_machine('x'), tiny_machine(none)]
-  machines = run_sessions_at_once(callers, "....xxxxsix ")
-  expect machines.map(machine => machine.count_deeds("WRITE", 0, 1)) == [0, 1, 1]
-  expect machines.map(machine => machine.count_deeds("WRITE", 0, 2)) == [1, 0, 1]
-}
-
-const small_disk = Hardware { cylinders: 1, zones: [Zone { sector_size: 16, layout: [1, 3, 2] }] }
-
-fn small_image() -> List<u8> {
-  var machine = Machine(small_disk)
-  machine.random_image()
-}
-
-test "one caller's faults don't show in the sessions beside it" {
-  callers = [0, 30, 100].map(percent => {
-    var machine = Machine(Hardware { ..small_disk, buffers: 3 })
-    machine.scatter_faults(percent, seed: 1)
-    machine
-  })
-
-  machines = run_sessions_at_once(callers, small_image())
-  expect machines.map(machine => machine.is_done()) == [true, true, false]
-  expect machines[0].deeds.size == 12 and machines[1].deeds.size > 12
-}
-
-test "callers that write at once don't disturb each other" {
-  callers = [1, 2, 3].map(buffers => Machine(Hardware { ..small_disk, buffers }))
-  image = small_image()
-  expect run_sessions_at_once(callers, image).all(machine => machine.disk == image)
-}
-
-test "callers that write one image at once may each divide it into zones in their own way" {
-  callers = [1, 2, 3].map(sectors => {
-    second = Zone { cylinder: 1, sector_size: 48 / sectors, layout: numbered(0, sectors) }
-    Machine(Hardware { cylinders: 2, heads: 1, zones: small_disk.zones + [second] })
-  })
-
-  image = small_image()
-  expect run_sessions_at_once(callers, image).all(machine => machine.disk == image)
-}
-
-// The clock wraps every 71 minutes. Each job takes two, so the last waits for 34 minutes or
-// for 126.
-test "a caller with many buffers may take minutes over each job" {
-  zone = Zone { sector_size: 16, layout: numbered(1, each(18, 64)) }
-  hardware = Hardware { cylinders: 1, zones: [zone], buffers: 64, setup: 120_000_000 }
-  _ = write_disk(hardware)
-}
-
-// Has the server send a pass of 512 KiB, which is more than the network holds, and reads none of
-// it.
-fn stall_in_large_pass(edit machine: Machine) {
-  machine.receive(write_bytes("a", machine.request("a.img"), 1s).bytes())
-  _ = write_bytes("a", machine.work() else panic("it was told to spin"), 0s)
-}
-
-fn large_track() -> Hardware {
-  zone = Zone { sector_size: 8192, layout: numbered(1, 64) }
-  Hardware { cylinders: 1, heads: 1, zones: [zone], buffers: 64 }
-}
-
-test "a caller may be as slow to take its jobs as to report them" {
-  var machine = Machine(large_track())
-  with_server(machine.random_image(), () => {
-    stall_in_large_pass(edit machine)
-    wait(290s)
-    reply = write_bytes("a", "", 1s)
-    machine.receive(reply.bytes())
-    expect machine.most_held == 64 and not reply.is_closed()
-  })
-}
-
-test "a caller that takes nothing for five minutes is cut off" {
-  var machine = Machine(large_track())
-  with_server(machine.random_image(), () => {
-    stall_in_large_pass(edit machine)
-    wait(310s)
-    expect write_bytes("a", "", 1s).is_closed()
-  })
 }
 
 test "the simulated computer stops at a job that was garbled on the way" {
