@@ -85,14 +85,19 @@ pub fn Format.add_zone(edit self, take zone: Zone) fails ZoneOutOfPlace {
 }
 
 // The zone that a track is in, which is the last to begin on it or before it.
-pub spec fn Format.zone_of(self, track: Track) -> Zone {
+pub spec fn Format.spec_zone(self, track: Track) -> Zone {
   opaque
 
   @zones[@zones.find_last_where(zone => zone.first <= track) else 0]
 }
 
+// The same as spec_zone, for the track that has this track_number.
+pub spec fn Format.spec_zone_by_number(self, number: Int) -> Zone {
+  @spec_zone(Track { cylinder: number / @heads, head: number % @heads })
+}
+
 pub fn Format.zone(self, track: Track) -> read Zone {
-  claim result == @zone_of(track)
+  claim result == @spec_zone(track)
 
   @zones[@zones.find_last_where(zone => zone.first <= track) else panic("the track is on the disk")]
 }
@@ -102,7 +107,8 @@ pub fn Format.has_track(self, track: Track) -> Bool {
 }
 
 pub fn Format.has(self, address: Address) -> Bool {
-  claim result == (@has_track(address.track) and @zone_of(address.track).layout.has(address.sector))
+  claim result
+    == (@has_track(address.track) and @spec_zone(address.track).layout.has(address.sector))
 
   @has_track(address.track) and @zone(address.track).layout.has(address.sector)
 }
@@ -144,14 +150,10 @@ pub fn Format.capacity(self) -> Int {
   @track_starts()[@cylinders * @heads]
 }
 
-pub spec fn Format.zone_at(self, number: Int) -> Zone {
-  @zone_of(Track { cylinder: number / @heads, head: number % @heads })
-}
-
 // How many sectors there are on the first `tracks` tracks.
 pub spec fn Format.sectors_on(self, tracks: Int) -> Int {
   if tracks <= 0 { return 0 }
-  @sectors_on(tracks - 1) + @zone_at(tracks - 1).layout.size
+  @sectors_on(tracks - 1) + @spec_zone_by_number(tracks - 1).layout.size
 }
 
 pub spec fn Format.sector_count(self) -> Int { @sectors_on(@cylinders * @heads) }
@@ -159,7 +161,7 @@ pub spec fn Format.sector_count(self) -> Int { @sectors_on(@cylinders * @heads) 
 // How many bytes there are on the first `tracks` tracks.
 pub spec fn Format.bytes_on(self, tracks: Int) -> Int {
   if tracks <= 0 { return 0 }
-  zone = @zone_at(tracks - 1)
+  zone = @spec_zone_by_number(tracks - 1)
   @bytes_on(tracks - 1) + zone.layout.size * zone.sector_size
 }
 
@@ -167,7 +169,7 @@ pub spec fn Format.bytes_on(self, tracks: Int) -> Int {
 pub proof fn Format.zone_runs_to_next(self, i: Int, track: Track) {
   require 0 <= i < @zones.size, @zones[i].first <= track
   require i + 1 == @zones.size or track < @zones[i + 1].first
-  claim @zone_of(track) == @zones[i]
+  claim @spec_zone(track) == @zones[i]
 }
 
 pub proof fn Format.totals_grow(self, fewer: Int, more: Int) {
@@ -177,8 +179,8 @@ pub proof fn Format.totals_grow(self, fewer: Int, more: Int) {
 
 // A track is in the zone of the track before it, unless it begins one.
 pub proof fn Format.zone_goes_on(self, track: Track, next: Track) {
-  require @has_track(track), @track_after(track) == next, @zone_of(next).first != next
-  claim @zone_of(next) == @zone_of(track)
+  require @has_track(track), @track_after(track) == next, @spec_zone(next).first != next
+  claim @spec_zone(next) == @spec_zone(track)
 }
 
-pub proof fn Format.starts_in_first_zone(self) { claim @zone_of(first_track) == @zones[0] }
+pub proof fn Format.starts_in_first_zone(self) { claim @spec_zone(first_track) == @zones[0] }

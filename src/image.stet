@@ -23,7 +23,7 @@ pub fn Image.of(take format: Format, take bytes: List<u8>) -> Image? {
 // the earlier heads, and those of sectors with lower numbers. Where they lie on the track plays no
 // part.
 pub spec fn offset(format: Format, address: Address) -> Int {
-  zone = format.zone_of(address.track)
+  zone = format.spec_zone(address.track)
   format.bytes_on(format.track_number(address.track))
     + (address.sector - (zone.layout.min() else 0)) * zone.sector_size
 }
@@ -31,7 +31,7 @@ pub spec fn offset(format: Format, address: Address) -> Int {
 // True if `bytes` are just those that the image has for the sector at `address`.
 pub spec fn Image.holds(self, address: Address, bytes: [u8]) -> Bool {
   @format.has(address)
-    and bytes.size == @format.zone_of(address.track).sector_size
+    and bytes.size == @format.spec_zone(address.track).sector_size
     and appears_at(@bytes, bytes, offset(@format, address))
 }
 
@@ -46,51 +46,49 @@ pub fn Image.sector(self, address: Address) -> [u8] {
   @bytes[start..start + zone.sector_size]
 }
 
-// True if all of the sector's bytes in the image are the formatter's.
-pub spec fn Image.is_blank(self, address: Address) -> Bool {
+// True if the sector is on the disk and isn't blank. It's blank if the formatter's byte is known,
+// and the image has no other byte for it.
+pub spec fn Image.spec_needs_writing(self, address: Address) -> Bool {
   opaque
 
-  @format.blank is some(blank) and every at, byte in @bytes {
-    if owns(@format, address, at) { byte == blank }
-  }
+  claim if result { @format.has(address) }
+
+  blank = @format.blank else return @format.has(address)
+  any at, byte in @bytes { owns(@format, address, at) and byte != blank }
 }
 
-pub spec fn Image.needs_writing(self, address: Address) -> Bool {
-  @format.has(address) and not @is_blank(address)
-}
-
-// The track's sectors that aren't blank, in the order of its layout.
-pub spec fn Image.not_blank(self, track: Track) -> [Sector] {
-  claim result.size <= @format.zone_of(track).layout.size
-
-  @format.zone_of(track).layout.filter(sector => not @is_blank(Address { track, sector }))
-}
-
-pub fn Image.sectors_to_write(self, track: Track) -> List<Sector> {
-  require @format.has_track(track)
-  claim result == @not_blank(track)
-
-  layout = @format.zone(track).layout
-  var sectors = List<Sector>()
-  for sector in layout {
-    if @has_data(Address { track, sector }) { sectors.push(sector) }
-  }
-
-  sectors
-}
-
-fn Image.has_data(self, address: Address) -> Bool {
+fn Image.needs_writing(self, address: Address) -> Bool {
   require @format.has(address)
-  claim result == not @is_blank(address)
+  claim result == @spec_needs_writing(address)
 
   blank = @format.blank else return true
   @sector(address).any(byte => byte != blank)
 }
 
+// The track's sectors that need writing, in the order of its layout.
+pub spec fn Image.spec_sectors_to_write(self, track: Track) -> [Sector] {
+  claim result.size <= @format.spec_zone(track).layout.size
+
+  @format.spec_zone(track).layout.filter(sector => @spec_needs_writing(Address { track, sector }))
+}
+
+pub fn Image.sectors_to_write(self, track: Track) -> List<Sector> {
+  require @format.has_track(track)
+  claim result == @spec_sectors_to_write(track)
+
+  layout = @format.zone(track).layout
+  var sectors = List<Sector>()
+  for sector in layout {
+    if @needs_writing(Address { track, sector }) { sectors.push(sector) }
+  }
+
+  sectors
+}
+
 // True if the image's byte at `at` is one of this sector's.
 pub spec fn owns(format: Format, address: Address, at: Int) -> Bool {
   format.has(address)
-    and 0 <= at - offset(format, address) < format.zone_of(address.track).sector_size
+    and 0 <= at - offset(format, address) < format.spec_zone(address.track).sector_size
 }
 
 // Two sectors of a disk never get the same part of its image.
@@ -124,7 +122,7 @@ proof fn owned_on(format: Format, tracks: Int, at: Int) {
     owned_on(format, number, at)
   } else {
     track = Track { cylinder: number / format.heads, head: number % format.heads }
-    zone = format.zone_of(track)
+    zone = format.spec_zone(track)
     rank = (at - format.bytes_on(number)) / zone.sector_size
     has_no_gap(zone.layout, rank)
     prove owns(format, Address { track, sector: (zone.layout.min() else 0) + rank }, at)
@@ -145,6 +143,6 @@ proof fn within_track(format: Format, address: Address, at: Int) {
     <= at
     < format.bytes_on(format.track_number(address.track) + 1)
 
-  layout = format.zone_of(address.track).layout
+  layout = format.spec_zone(address.track).layout
   prove 0 <= address.sector - (layout.min() else 0) < layout.size
 }

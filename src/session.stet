@@ -55,9 +55,9 @@ pub type Session {
   claim 0 <= @rounds <= max_rounds and (@rounds == 0) == (@pass.kind is :write)
   claim @pass.buffers == @planner.buffers
   claim @image.format.has_track(@pass.track)
-  claim 1 <= @pass.order.size <= @image.format.zone_of(@pass.track).layout.size
+  claim 1 <= @pass.order.size <= @image.format.spec_zone(@pass.track).layout.size
   claim if @rounds <= 1 { @earlier_reads.is_empty() }
-  claim every sector in @pass.order { @image.format.zone_of(@pass.track).layout.has(sector) }
+  claim every sector in @pass.order { @image.format.spec_zone(@pass.track).layout.has(sector) }
   claim has_no_repeat(@pass.order)
   claim every seen in @earlier_reads {
     seen.address.track == @pass.track and @image.format.has(seen.address)
@@ -65,15 +65,15 @@ pub type Session {
 
   // An attempt's first round reads the whole track.
   claim if @rounds == 1 {
-    is_permutation(@pass.order, @image.format.zone_of(@pass.track).layout)
+    is_permutation(@pass.order, @image.format.spec_zone(@pass.track).layout)
   }
   claim if @rounds > 1 {
-    begins_with_each(@earlier_reads, @image.format.zone_of(@pass.track).layout)
+    begins_with_each(@earlier_reads, @image.format.spec_zone(@pass.track).layout)
   }
 
   // A sector that's been missed in every round so far is in this one too, unless its write failed.
   claim if @rounds >= 1 {
-    every sector in @image.format.zone_of(@pass.track).layout {
+    every sector in @image.format.spec_zone(@pass.track).layout {
       @failed_writes.has(sector)
         or was_found(@earlier_reads, sector)
         or (@pass.order.has(sector) and misses(@earlier_reads, sector) >= @rounds - 1)
@@ -99,7 +99,7 @@ spec fn misses(reports: [Report], sector: Sector) -> Int {
 }
 
 // The sectors of the track that's under way.
-pub spec fn Session.layout(self) -> Layout { @image.format.zone_of(@pass.track).layout }
+pub spec fn Session.layout(self) -> Layout { @image.format.spec_zone(@pass.track).layout }
 
 // The reads that have been reported in this attempt.
 pub spec fn Session.reads(self) -> [Report] {
@@ -153,7 +153,7 @@ pub spec fn Session.is_unwritten(self, address: Address) -> Bool {
   opaque
 
   format = @image.format
-  @image.needs_writing(address)
+  @image.spec_needs_writing(address)
     and if address.track == @pass.track {
       @attempts == 1 and @pass.kind is :write and @pass.order[@pass.sent..].has(address.sector)
     } else {
@@ -164,11 +164,11 @@ pub spec fn Session.is_unwritten(self, address: Address) -> Bool {
 // True if the pass writes just the track's sectors that aren't blank, or reads the whole track if
 // there are none.
 spec fn is_first_pass(image: Image, pass: Pass) -> Bool {
-  not_blank = image.not_blank(pass.track)
-  if not_blank.is_empty() {
-    pass.kind is :verify and is_permutation(pass.order, image.format.zone_of(pass.track).layout)
+  to_write = image.spec_sectors_to_write(pass.track)
+  if to_write.is_empty() {
+    pass.kind is :verify and is_permutation(pass.order, image.format.spec_zone(pass.track).layout)
   } else {
-    pass.kind is :write and is_permutation(pass.order, not_blank)
+    pass.kind is :write and is_permutation(pass.order, to_write)
   }
 }
 
@@ -179,9 +179,12 @@ pub spec fn Session.is_starting_track(self) -> Bool {
 
 pub fn Session.new(take image: Image, buffers: Buffers, spin: Spin) -> Session {
   claim result.pass.track == first_track and result.is_starting_track()
-  claim result.planner.zone() == image.format.zone_of(first_track)
+  claim result.planner.zone() == image.format.spec_zone(first_track)
   claim result.image == image and result.pass.buffers == buffers
-  claim every address: Address { result.is_unwritten(address) == image.needs_writing(address) }
+  claim every address: Address {
+    result.is_unwritten(address) == image.spec_needs_writing(address)
+  }
+
   claim result.reports_left() <= 16 * image.format.sector_count()
 
   planner = Planner(image.format.zone(first_track), buffers, spin)
@@ -315,7 +318,7 @@ pub fn Session.accept(edit self, report: Report) -> Stop? fails UnexpectedReport
 
   // No zone is entered here. It has to be timed first, with no job outstanding.
   claim @planner.zone() == old @planner.zone()
-  claim @image.format.zone_of(@pass.track) == @image.format.zone_of(old @pass.track)
+  claim @image.format.spec_zone(@pass.track) == @image.format.spec_zone(old @pass.track)
   claim if succeeds and result is some(:before_zone(track)) {
     @is_before_zone(track) and @pass.track == old @pass.track and old @pass.outstanding() == 1
   }
@@ -381,7 +384,7 @@ pub fn Session.accept(edit self, report: Report) -> Stop? fails UnexpectedReport
 // True if the next track is `track` and begins a zone, and nothing is left to do on this one.
 pub spec fn Session.is_before_zone(self, track: Track) -> Bool {
   @image.format.track_after(@pass.track) == track
-    and @image.format.zone_of(track).first == track
+    and @image.format.spec_zone(track).first == track
     and @pass.is_complete()
 }
 
@@ -390,7 +393,7 @@ pub fn Session.begin_zone(edit self, track: Track, spin: Spin) {
   proved require @is_before_zone(track)
 
   claim @pass.track == track and @pass.sent == 0 and @is_starting_track()
-  claim @planner.zone() == @image.format.zone_of(track)
+  claim @planner.zone() == @image.format.spec_zone(track)
   claim @pass.started == spin.began + spin.rotation
   claim @reports_left() <= old @reports_left()
   claim every address: Address {
@@ -534,7 +537,7 @@ spec fn Session.is_attempt_after(self, earlier: Session) -> Bool {
     } else {
       @pass.track == @image.format.track_after(earlier.pass.track)
         and @is_starting_track()
-        and @image.format.zone_of(@pass.track) == @image.format.zone_of(earlier.pass.track)
+        and @image.format.spec_zone(@pass.track) == @image.format.spec_zone(earlier.pass.track)
     }
 }
 

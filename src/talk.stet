@@ -91,7 +91,7 @@ fn write_disk(edit connection: listener.Connection, images: Path) {
   claim before send_job(_, job) {
     last load_image returned image
       and last time_zone(_, timed) returned _
-      and timed == image.format.zone_of(job.address().track).first
+      and timed == image.format.spec_zone(job.address().track).first
   }
 
   claim before time_zone(_, _) { send_job.calls.size == read_report.calls.size }
@@ -159,7 +159,7 @@ fn read_zones(edit connection: listener.Connection, request: Request) -> Format 
 // True if every sector has been written, apart from the blank ones.
 spec fn is_disk_written(image: Image) -> Bool {
   every address: Address {
-    if image.needs_writing(address) { is_written(address) }
+    if image.spec_needs_writing(address) { is_written(address) }
   }
 }
 
@@ -188,7 +188,7 @@ spec fn is_confirmed_up_to(image: Image, next: Track) -> Bool {
 }
 
 spec fn is_track_confirmed(image: Image, track: Track) -> Bool {
-  every sector in image.format.zone_of(track).layout {
+  every sector in image.format.spec_zone(track).layout {
     any read_report(_, _) returned report {
       report.address == Address { track, sector } and confirms(image, report)
     }
@@ -220,10 +220,10 @@ fn run_jobs(
   proved require session.pass.sent == 0 and session.pass.track == first_track
   proved require session.is_starting_track()
   proved require every address: Address {
-    session.is_unwritten(address) == session.image.needs_writing(address)
+    session.is_unwritten(address) == session.image.spec_needs_writing(address)
   }
 
-  proved require session.planner.zone() == session.image.format.zone_of(first_track)
+  proved require session.planner.zone() == session.image.format.spec_zone(first_track)
 
   // The server only waits when the caller owes it a report.
   claim before read_report(_, _) { send_job.calls.size > read_report.calls.size }
@@ -249,7 +249,7 @@ fn run_jobs(
       and job.kind() == now.pass.kind
       and job.address().track == now.pass.track
       and now.pass.order.get(now.pass.sent - 1) == job.address().sector
-      and now.planner.zone() == now.image.format.zone_of(now.pass.track)
+      and now.planner.zone() == now.image.format.spec_zone(now.pass.track)
       and now.planner.is_no_slower(now.pass.kind, now.pass.track, now.pass.order)
   }
 
@@ -262,7 +262,7 @@ fn run_jobs(
 
   // A further zone is timed with no job outstanding, once the tracks before it have been confirmed.
   claim before send_job(_, job) {
-    is_last_timed((old session).image.format.zone_of(job.address().track))
+    is_last_timed((old session).image.format.spec_zone(job.address().track))
   }
 
   claim before time_zone(_, _) { send_job.calls.size == read_report.calls.size }
@@ -278,8 +278,8 @@ fn run_jobs(
     invariant session.pass.buffers == (old session).pass.buffers
     invariant identical(session.image, image)
     invariant not session.pass.is_complete()
-    invariant session.planner.zone() == image.format.zone_of(session.pass.track)
-    invariant is_last_timed(image.format.zone_of(session.pass.track))
+    invariant session.planner.zone() == image.format.spec_zone(session.pass.track)
+    invariant is_last_timed(image.format.spec_zone(session.pass.track))
     invariant read_report.calls.size + session.reports_left() <= (old session).reports_left()
     invariant every job: Job {
       send_job(job: job).calls.size + session.jobs_left(job.kind(), job.address())
@@ -290,7 +290,7 @@ fn run_jobs(
       or is_like_last_job(session.pass.kind, session.pass.track)
 
     invariant every address: Address {
-      if image.needs_writing(address) { session.is_unwritten(address) or is_written(address) }
+      if image.spec_needs_writing(address) { session.is_unwritten(address) or is_written(address) }
     }
 
     // The earlier tracks are confirmed. This one's reads so far all came after its last write.
