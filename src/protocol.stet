@@ -1,7 +1,7 @@
 // The lines that a caller and the server exchange. README.md describes them.
 import ./caller_clock { CallerClock, ImpossibleTimes }
 import ./format {
-  Address, Cylinders, Format, Heads, Layout, Sector, SectorSize, Skew, Track, Zone, first_track,
+  Address, Cylinders, Heads, Layout, Sector, SectorSize, Skew, Track, Zone, first_track,
 }
 import ./pass { Buffers, Outcome, Report }
 import ./session { Ending, Job }
@@ -10,8 +10,16 @@ pub const max_line_size = 1024
 
 pub type ZoneCount = Int where 1 <= it <= 16
 
-// The format has just the first zone, since each of the others has a line of its own.
-pub data Request { image: Text, format: Format, buffers: Buffers, zones: ZoneCount = 1 }
+// What a DISK line says. Each zone but the first has a line of its own.
+pub data Request {
+  image: Text,
+  cylinders: Cylinders,
+  heads: Heads,
+  first_zone: Zone,
+  zone_count: ZoneCount = 1,
+  blank: u8? = none,
+  buffers: Buffers,
+}
 
 pub type BadLine = expected(Text) | unknown_field | repeated_field | missing(Text) | invalid(Text)
 
@@ -73,10 +81,10 @@ pub fn parse_request(line: [u8]) -> Request fails BadLine {
   claim if succeeds {
     line.utf8() is some(text)
       and gives(fields_of(text), "buffers=", result.buffers)
-      and gives(fields_of(text), "cylinders=", result.format.cylinders)
-      and gives(fields_of(text), "heads=", result.format.heads)
-      and gives(fields_of(text), "size=", result.format.zones[0].sector_size)
-      and result.format.zones.size == 1
+      and gives(fields_of(text), "cylinders=", result.cylinders)
+      and gives(fields_of(text), "heads=", result.heads)
+      and gives(fields_of(text), "size=", result.first_zone.sector_size)
+      and result.first_zone.first == first_track
   }
 
   claim if succeeds {
@@ -84,28 +92,30 @@ pub fn parse_request(line: [u8]) -> Request fails BadLine {
   }
 
   // No sector is taken to be blank unless the caller names the byte.
-  claim if succeeds and result.format.blank is some(byte) {
+  claim if succeeds and result.blank is some(byte) {
     line.utf8() is some(text) and gives(fields_of(text), "blank=", byte)
   }
 
   text = line.utf8() else fail :expected("DISK")
 
   // The image's name takes the rest of the line, so that it may have spaces.
-  (start, image) = text.cut_text(" image=")
+  (start, name) = text.cut_text(" image=")
   words = start.words().list()
   if words.first() != "DISK" { fail :expected("DISK") }
 
   fields = parse_fields(words[1..], disk_fields)
   cylinders = Cylinders.of(number(fields, :cylinders)) else fail invalid(:cylinders)
   heads = Heads.of(number(fields, :heads)) else fail invalid(:heads)
-  format = Format(cylinders, heads, zone_from(first_track, fields), blank_byte(fields))
-  prove if format.blank is some(byte) {
+  first_zone = zone_from(first_track, fields)
+  blank = blank_byte(fields)
+  prove if blank is some(byte) {
     fields.get(:blank) is some(value) and parsed_int(value) == byte and gives(start, "blank=", byte)
   }
 
   buffers = Buffers.of(number(fields, :buffers)) else fail invalid(:buffers)
-  zones = ZoneCount.of(number_or(fields, :zones, 1)) else fail invalid(:zones)
-  Request { image: image else fail :missing("image"), format, buffers, zones }
+  zone_count = ZoneCount.of(number_or(fields, :zones, 1)) else fail invalid(:zones)
+  image = name else fail :missing("image")
+  Request { image, cylinders, heads, first_zone, zone_count, blank, buffers }
 }
 
 // Whether the first track is on the disk is left to Format.add_zone.

@@ -10,8 +10,9 @@ fn parse_with(good: Str, other: Str) -> Request {
 
 test "a request gives its fields in any order, and then the image's name" {
   line = "DISK buffers=3 skew=2 sectors=2,0,1 size=256 side_skew=1 heads=2 cylinders=35 image=a b=c"
-  format = Format(35, 2, Zone { sector_size: 256, layout: [2, 0, 1], skew: 2, side_skew: 1 })
-  expect parse_request(line) == Request { image: "a b=c", format, buffers: 3 }
+  first_zone = Zone { sector_size: 256, layout: [2, 0, 1], skew: 2, side_skew: 1 }
+  expect parse_request(line)
+    == Request { image: "a b=c", cylinders: 35, heads: 2, first_zone, buffers: 3 }
 }
 
 type SectorCount = Int where 1 <= it <= 64
@@ -42,8 +43,9 @@ test "every request that README.md allows is read as it was written" (
 
   if blank is some(byte) { words.push("blank={byte}") }
   rng.shuffle(edit words)
-  format = Format(cylinders, heads, Zone { sector_size, layout, skew, side_skew }, blank)
-  expect parse_request("DISK {words.join(" ")} image={image}") == Request { image, format, buffers }
+  first_zone = Zone { sector_size, layout, skew, side_skew }
+  expect parse_request("DISK {words.join(" ")} image={image}")
+    == Request { image, cylinders, heads, first_zone, blank, buffers }
 }
 
 test "an image's name can't change the request" {
@@ -52,7 +54,7 @@ test "an image's name can't change the request" {
 }
 
 test "a disk has no skew unless the request gives one" {
-  zone = parse_request("DISK {fields} image=a.img").format.zones[0]
+  zone = parse_request("DISK {fields} image=a.img").first_zone
   expect zone.skew == 0 and zone.side_skew == 0
 }
 
@@ -63,7 +65,7 @@ test "a track's sector numbers have no gap and no repeat" {
 
 test "a track has at most 64 sectors" {
   numbers = List.filled_by(65, i => "{i}")
-  expect parse_with("1,3,2", numbers[..64].join(",")).format.zones[0].layout.size == 64
+  expect parse_with("1,3,2", numbers[..64].join(",")).first_zone.layout.size == 64
   expect parse_with("1,3,2", numbers.join(",")) fails :invalid("sectors")
 }
 
@@ -84,15 +86,15 @@ test "no line makes the request's parser panic" (line: List<u8>) {
   _ = parse_request(concat(["DISK {fields} ", line])) catch _ {}
 }
 
-expect parse_with("heads=2", "heads=2 zones=16").zones == 16
+expect parse_with("heads=2", "heads=2 zones=16").zone_count == 16
 expect parse_with("heads=2", "heads=2 zones=") fails :invalid("zones")
 expect parse_with("heads=2", "heads=2 head=0") fails :unknown_field
 expect parse_with("heads=2", "heads=2 cylinder=0") fails :unknown_field
 
-expect parse_with("a.img", "a blank=229").format.blank is none
-expect parse_with("heads=2", "heads=2 blank=0").format.blank == 0
-expect parse_with("heads=2", "heads=2 blank=255").format.blank == 255
-expect parse_with("heads=2", "heads=2 blank=+046").format.blank == 46
+expect parse_with("a.img", "a blank=229").blank is none
+expect parse_with("heads=2", "heads=2 blank=0").blank == 0
+expect parse_with("heads=2", "heads=2 blank=255").blank == 255
+expect parse_with("heads=2", "heads=2 blank=+046").blank == 46
 expect parse_with("heads=2", "heads=2 blank") fails :invalid("blank")
 
 fn parse_zone_with(good: Str, other: Str) -> Zone {

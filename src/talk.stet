@@ -134,21 +134,21 @@ fn write_disk(edit connection: listener.Connection, images: Path) {
 
 // Reads the ZONE lines that follow a request, and stops at the first that's bad.
 fn read_zones(edit connection: listener.Connection, request: Request) -> Format {
+  proved require request.first_zone.first == first_track
+
   claim before protocol.parse_zone(line) { last next_line returned line }
   claim if succeeds {
-    result.cylinders == request.format.cylinders
-      and result.heads == request.format.heads
-      and result.blank == request.format.blank
-      and result.zones.size == request.format.zones.size + request.zones - 1
-      and request.format.zones.is_prefix_of(result.zones)
-      and every zone in result.zones[request.format.zones.size..] {
-        protocol.parse_zone returned zone
-      }
+    result.cylinders == request.cylinders
+      and result.heads == request.heads
+      and result.blank == request.blank
+      and result.zones.size == request.zone_count
+      and result.zones[0] == request.first_zone
+      and every zone in result.zones[1..] { protocol.parse_zone returned zone }
   }
 
-  var format = copy request.format
-  for count in 1..request.zones {
-    invariant format.zones.size == request.format.zones.size + count - 1
+  var format = Format(request.cylinders, request.heads, request.first_zone, request.blank)
+  for count in 1..request.zone_count {
+    invariant format.zones.size == count
 
     format.add_zone(protocol.parse_zone(next_line(edit connection)))
   }
