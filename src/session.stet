@@ -40,43 +40,50 @@ pub spec fn confirms(image: Image, report: Report) -> Bool {
     and report.outcome == :read_back(crc.crc32(0, image.sector(report.address)))
 }
 
+// One try at a track: a pass of writes, if there's anything to write, and then rounds of reading.
+// Each begins afresh. A write can damage any sector on its track, so older reads count for nothing.
+type Attempt {
+  number: Int = 1,
+  failed_writes: List<Sector> = [],
+  earlier_rounds: Int = 0,           // that came before the pass that's under way
+  earlier_reads: List<Report> = [],  // in those rounds
+}
+
+spec fn Attempt.is_fresh(self) -> Bool { @failed_writes.is_empty() and @earlier_rounds == 0 }
+
 pub type Session {
   pub readonly image: Image,
   pub readonly pass: Pass,
   pub readonly planner: Planner,
-  pub readonly rewrites: Int = 0,    // of sectors, on the whole disk
-  pub readonly rereads: Int = 0,     // second and third reads, on the whole disk
-  attempts: Int = 1,                 // to write this track, counting the one under way
-  failed_writes: List<Sector> = [],  // in this attempt
-  rounds: Int = 0,                   // of reading in this attempt, counting any that's under way
-  earlier_reads: List<Report> = [],  // in the rounds before that
+  pub readonly rewrites: Int = 0,  // of sectors, on the whole disk
+  pub readonly rereads: Int = 0,   // second and third reads, on the whole disk
+  attempt: Attempt = Attempt {},
 }
-  claim 1 <= @attempts <= max_attempts
-  claim 0 <= @rounds <= max_rounds and (@rounds == 0) == (@pass.kind is :write)
+  claim 1 <= @attempt.number <= max_attempts and 0 <= @attempt.earlier_rounds < max_rounds
+  claim if @pass.kind is :write { @attempt.is_fresh() }
+  claim if @attempt.earlier_rounds == 0 { @attempt.earlier_reads.is_empty() }
   claim @pass.buffers == @planner.buffers
   claim @image.format.has_track(@pass.track)
-  claim 1 <= @pass.order.size <= @image.format.spec_zone(@pass.track).layout.size
-  claim if @rounds <= 1 { @earlier_reads.is_empty() }
-  claim every sector in @pass.order { @image.format.spec_zone(@pass.track).layout.has(sector) }
+  claim 1 <= @pass.order.size <= @spec_layout().size
+  claim every sector in @pass.order { @spec_layout().has(sector) }
   claim has_no_repeat(@pass.order)
-  claim every seen in @earlier_reads {
+  claim every seen in @attempt.earlier_reads {
     seen.address.track == @pass.track and @image.format.has(seen.address)
   }
 
   // An attempt's first round reads the whole track.
-  claim if @rounds == 1 {
-    is_permutation(@pass.order, @image.format.spec_zone(@pass.track).layout)
+  claim if @pass.kind is :verify and @attempt.earlier_rounds == 0 {
+    is_permutation(@pass.order, @spec_layout())
   }
-  claim if @rounds > 1 {
-    begins_with_each(@earlier_reads, @image.format.spec_zone(@pass.track).layout)
-  }
+  claim if @attempt.earlier_rounds > 0 { begins_with_each(@attempt.earlier_reads, @spec_layout()) }
 
   // A sector that's been missed in every round so far is in this one too, unless its write failed.
-  claim if @rounds >= 1 {
-    every sector in @image.format.spec_zone(@pass.track).layout {
-      @failed_writes.has(sector)
-        or was_found(@earlier_reads, sector)
-        or (@pass.order.has(sector) and misses(@earlier_reads, sector) >= @rounds - 1)
+  claim if @pass.kind is :verify {
+    every sector in @spec_layout() {
+      @attempt.failed_writes.has(sector)
+        or was_found(@attempt.earlier_reads, sector)
+        or (@pass.order.has(sector)
+          and misses(@attempt.earlier_reads, sector) >= @attempt.earlier_rounds)
     }
   }
 
@@ -99,7 +106,13 @@ spec fn misses(reports: [Report], sector: Sector) -> Int {
 }
 
 // The sectors of the track that's under way.
-pub spec fn Session.layout(self) -> Layout { @image.format.spec_zone(@pass.track).layout }
+spec fn Session.spec_layout(self) -> Layout { @image.format.spec_zone(@pass.track).layout }
+
+fn Session.layout(self) -> read Layout {
+  claim result == @spec_layout()
+
+  @image.format.zone(@pass.track).layout
+}
 
 // The reads that have been reported in this attempt.
 pub spec fn Session.reads(self) -> [Report] {
@@ -107,7 +120,12 @@ pub spec fn Session.reads(self) -> [Report] {
 
   claim if @pass.kind is :write { result.is_empty() }
 
-  if @pass.kind is :write { [] } else { @earlier_reads + @pass.reports }
+  if @pass.kind is :write { [] } else { @attempt.earlier_reads + @pass.reports }
+}
+
+// The most rounds of reading that can still follow this pass, in this attempt.
+spec fn Session.rounds_left(self) -> Int {
+  if @pass.kind is :write { max_rounds } else { max_rounds - 1 - @attempt.earlier_rounds }
 }
 
 // The most reports that can still come. Each attempt at a track is up to four passes.
@@ -118,9 +136,9 @@ pub spec fn Session.reports_left(self) -> Int {
 
   format = @image.format
   later_sectors = format.sector_count() - format.sectors_on(format.track_number(@pass.track) + 1)
-  later_passes = (1 + max_rounds) * (max_attempts - @attempts) + max_rounds - @rounds
+  later_passes = (1 + max_rounds) * (max_attempts - @attempt.number) + @rounds_left()
   (1 + max_rounds) * max_attempts * later_sectors
-    + later_passes * @layout().size
+    + later_passes * @spec_layout().size
     + @pass.order.size
     - @pass.reports.size
 }
@@ -134,7 +152,7 @@ spec fn Session.passes_left(self, kind: Kind, track: Track) -> Int {
     return if is_later { max_attempts * per_attempt } else { 0 }
   }
 
-  (max_attempts - @attempts) * per_attempt + if kind is :write { 0 } else { max_rounds - @rounds }
+  (max_attempts - @attempt.number) * per_attempt + if kind is :write { 0 } else { @rounds_left() }
 }
 
 // The most jobs of a kind that one sector can still be sent.
@@ -148,6 +166,12 @@ pub spec fn Session.jobs_left(self, kind: Kind, address: Address) -> Int {
   @passes_left(kind, address.track) + unsent
 }
 
+pub spec fn Session.has_no_more_jobs_than(self, earlier: Session) -> Bool {
+  every kind: Kind, address: Address {
+    @jobs_left(kind, address) <= earlier.jobs_left(kind, address)
+  }
+}
+
 // True if the sector's first write is still to be sent. A blank one has had it from the formatter.
 pub spec fn Session.is_unwritten(self, address: Address) -> Bool {
   opaque
@@ -155,7 +179,9 @@ pub spec fn Session.is_unwritten(self, address: Address) -> Bool {
   format = @image.format
   @image.spec_needs_writing(address)
     and if address.track == @pass.track {
-      @attempts == 1 and @pass.kind is :write and @pass.order[@pass.sent..].has(address.sector)
+      @attempt.number == 1
+        and @pass.kind is :write
+        and @pass.order[@pass.sent..].has(address.sector)
     } else {
       format.track_number(address.track) > format.track_number(@pass.track)
     }
@@ -174,7 +200,7 @@ spec fn is_first_pass(image: Image, pass: Pass) -> Bool {
 
 // True if the pass begins the first attempt at its track.
 pub spec fn Session.is_starting_track(self) -> Bool {
-  @attempts == 1 and @rounds <= 1 and @failed_writes.is_empty() and is_first_pass(@image, @pass)
+  @attempt.number == 1 and @attempt.is_fresh() and is_first_pass(@image, @pass)
 }
 
 pub fn Session.new(take image: Image, buffers: Buffers, spin: Spin) -> Session {
@@ -189,7 +215,7 @@ pub fn Session.new(take image: Image, buffers: Buffers, spin: Spin) -> Session {
 
   planner = Planner(image.format.zone(first_track), buffers, spin)
   pass = first_pass(image, planner, first_track)
-  Session { image, pass, planner, rounds: Int(pass.kind is :verify) }
+  Session { image, pass, planner }
 }
 
 // A track with nothing to write is still read back, since the formatter's work may be bad too.
@@ -217,8 +243,8 @@ pub fn Session.next_job(edit self) -> Job? {
   claim if result is some(:write(address, bytes)) { @image.holds(address, bytes) }
 
   // Only a report moves the session on.
-  claim @attempts == old @attempts and @pass.reports == old @pass.reports
-  claim @reads() == old @reads() and @failed_writes == old @failed_writes
+  claim @attempt == old @attempt and @pass.reports == old @pass.reports
+  claim @reads() == old @reads()
   claim @pass.kind == old @pass.kind and @pass.track == old @pass.track
   claim @pass.order == old @pass.order and @reports_left() == old @reports_left()
 
@@ -273,15 +299,15 @@ pub fn Session.accept(edit self, report: Report) -> Stop? fails UnexpectedReport
 
   // The writes that are remembered as failed are just those that failed in this attempt.
   claim if succeeds and old @pass.kind is :write and @pass.kind is :verify {
-    every sector in @layout() {
-      @failed_writes.has(sector) == any job in old @pass.reports + [report] {
+    every sector in @spec_layout() {
+      @attempt.failed_writes.has(sector) == any job in old @pass.reports + [report] {
         job.address.sector == sector and job.outcome is :failed
       }
     }
-  } else if @pass.track == old @pass.track {
-    @failed_writes == old @failed_writes
+  } else if @pass.track == old @pass.track and @attempt.number == old @attempt.number {
+    @attempt.failed_writes == old @attempt.failed_writes
   } else {
-    @failed_writes.is_empty()
+    @attempt.failed_writes.is_empty()
   }
 
   // The last read of a pass always ends the round.
@@ -294,7 +320,7 @@ pub fn Session.accept(edit self, report: Report) -> Stop? fails UnexpectedReport
   // A track is only left behind once its last attempt has read every sector back correctly.
   claim if @pass.track != old @pass.track
       or (succeeds and result is some(:before_zone(_) | :ended(:done))) {
-    old @pass.kind is :verify and every sector in old @layout() {
+    old @pass.kind is :verify and every sector in old @spec_layout() {
       any seen in old @reads() + [report] {
         seen.address == Address { track: old @pass.track, sector } and confirms(@image, seen)
       }
@@ -327,26 +353,17 @@ pub fn Session.accept(edit self, report: Report) -> Stop? fails UnexpectedReport
   claim if succeeds and result is some(:ended(:gave_up(track, bad_sectors))) {
     track == old @pass.track
       and old @pass.kind is :verify
-      and old @attempts == 4
+      and old @attempt.number == 4
       and not bad_sectors.is_empty()
   }
 
-  // Every report brings the end nearer, and until then there's a job to be done.
-  claim if succeeds and result is none {
-    @reports_left() < old @reports_left() and not @pass.is_complete()
+  // Every report brings the end nearer, and gives no sector more jobs.
+  claim if succeeds and result is not some(:ended(_)) {
+    @reports_left() < old @reports_left() and @has_no_more_jobs_than(old self)
   }
 
-  claim if succeeds and result is none {
-    every kind: Kind, address: Address {
-      @jobs_left(kind, address) <= (old self).jobs_left(kind, address)
-    }
-  }
-
-  claim if succeeds and result is some(:before_zone(_)) {
-    @reports_left() < old @reports_left() and every kind: Kind, address: Address {
-      @jobs_left(kind, address) <= (old self).jobs_left(kind, address)
-    }
-  }
+  // Unless the jobs stop, there's one to be done.
+  claim if succeeds and result is none { not @pass.is_complete() }
 
   // The next pass is planned from the end of this one.
   claim if succeeds and result is none and @pass.reports.is_empty() {
@@ -355,26 +372,18 @@ pub fn Session.accept(edit self, report: Report) -> Stop? fails UnexpectedReport
 
   // Going back to write a track again always uses up one of its attempts.
   claim if @pass.track == old @pass.track {
-    @attempts
-      == old @attempts + if old @pass.kind is :verify and @pass.kind is :write { 1 } else { 0 }
+    @attempt.number
+      == old @attempt.number
+        + if old @pass.kind is :verify and @pass.kind is :write { 1 } else { 0 }
   }
 
   @pass.accept(report)
   if not @pass.is_complete() { return none }
-  @planner.learn(@pass, is_reread: @rounds > 1)
+  @planner.learn(@pass, is_reread: @attempt.earlier_rounds > 0)
   prove if @pass.kind is :verify { @reads() == old @reads() + [report] }
   match @pass.kind {
     :write => {
-      @failed_writes = sectors_where(@pass.reports, job => job.outcome is :failed)
-      prove every job in @pass.reports {
-        if job.outcome is :failed { @failed_writes.has(job.address.sector) }
-      }
-
-      layout = @image.format.zone(@pass.track).layout
-      @rounds = 1
-      @pass = @planner.plan(:verify, @pass.track, layout)
-      proof distinct.of_layout(layout)
-      proof distinct.reordered(layout, @pass.order)
+      @begin_reading()
       none
     }
     :verify => @end_round()
@@ -400,9 +409,7 @@ pub fn Session.begin_zone(edit self, track: Track, spin: Spin) {
     if (old self).is_unwritten(address) { @is_unwritten(address) }
   }
 
-  claim every kind: Kind, address: Address {
-    @jobs_left(kind, address) <= (old self).jobs_left(kind, address)
-  }
+  claim @has_no_more_jobs_than(old self)
 
   @planner.begin_zone(@image.format.zone(track), spin)
   @begin_track(track)
@@ -411,16 +418,16 @@ pub fn Session.begin_zone(edit self, track: Track, spin: Spin) {
 // The sectors that were just missed, apart from those whose writes failed.
 spec fn Session.just_missed(self) -> [Sector] {
   @pass.reports
-    .filter(seen => seen.outcome is :failed and not @failed_writes.has(seen.address.sector))
+    .filter(seen => seen.outcome is :failed and not @attempt.failed_writes.has(seen.address.sector))
     .map(seen => seen.address.sector)
 }
 
 // True if the pass is the round of reading that follows `earlier`'s, in the same attempt.
 spec fn Session.is_round_after(self, earlier: Session) -> Bool {
-  @rounds == earlier.rounds + 1
-    and @attempts == earlier.attempts
-    and @earlier_reads == earlier.earlier_reads + earlier.pass.reports
-    and @failed_writes == earlier.failed_writes
+  @attempt.earlier_rounds == earlier.attempt.earlier_rounds + 1
+    and @attempt.number == earlier.attempt.number
+    and @attempt.earlier_reads == earlier.attempt.earlier_reads + earlier.pass.reports
+    and @attempt.failed_writes == earlier.attempt.failed_writes
     and @pass.track == earlier.pass.track
     and @pass.sent == 0
     and @pass.started == @planner.now()
@@ -432,38 +439,36 @@ fn Session.end_round(edit self) -> Stop? {
   proved require @pass.kind is :verify and @pass.is_complete()
 
   // Just those sectors are read again, until there are none or they've had three reads.
-  claim if old @just_missed().is_empty() or old @rounds == 3 {
+  claim if old @just_missed().is_empty() or old @attempt.earlier_rounds == 2 {
     Session.end_attempt returned result
   } else {
     result is none and @is_round_after(old self) and is_permutation(@pass.order, old @just_missed())
   }
 
   claim if @pass.track != old @pass.track or result is some(:before_zone(_) | :ended(:done)) {
-    every sector in old @layout() { not (old self).doubts(sector) }
+    every sector in old @spec_layout() { not (old self).doubts(sector) }
   }
 
   claim if result is some(:before_zone(track)) { @is_before_zone(track) }
   claim match result {
     some(_) => identical(self, old self)
-    none if @rounds <= 1 => @is_attempt_after(old self)
+    none if @attempt.earlier_rounds == 0 => @is_attempt_after(old self)
     none => @is_round_after(old self)
   }
 
   claim @reports_left() <= old @reports_left()
-  claim every kind: Kind, address: Address {
-    @jobs_left(kind, address) <= (old self).jobs_left(kind, address)
-  }
+  claim @has_no_more_jobs_than(old self)
 
   missed = sectors_where(@pass.reports, report => {
-    report.outcome is :failed and not @failed_writes.has(report.address.sector)
+    report.outcome is :failed and not @attempt.failed_writes.has(report.address.sector)
   })
 
   prove @pass.reports.map(report => report.address.sector) == @pass.order
   proof distinct.chosen(@pass.reports, report => {
-    report.outcome is :failed and not @failed_writes.has(report.address.sector)
+    report.outcome is :failed and not @attempt.failed_writes.has(report.address.sector)
   })
 
-  prove begins_with_each(@earlier_reads + @pass.reports, @layout())
+  prove begins_with_each(@attempt.earlier_reads + @pass.reports, @spec_layout())
 
   // Each sector in this round was either found, or missed once more.
   prove every seen in @pass.reports {
@@ -476,31 +481,31 @@ fn Session.end_round(edit self) -> Stop? {
 
   prove every seen in @pass.reports {
     if seen.outcome is :failed {
-      @failed_writes.has(seen.address.sector) or missed.has(seen.address.sector)
+      @attempt.failed_writes.has(seen.address.sector) or missed.has(seen.address.sector)
     }
   }
 
   prove every sector in @pass.order {
-    @failed_writes.has(sector)
+    @attempt.failed_writes.has(sector)
       or was_found(@pass.reports, sector)
       or (missed.has(sector) and misses(@pass.reports, sector) >= 1)
   }
 
-  spec reads = @earlier_reads + @pass.reports
-  prove every sector in @layout() {
-    misses(reads, sector) == misses(@earlier_reads, sector) + misses(@pass.reports, sector)
+  spec reads = @attempt.earlier_reads + @pass.reports
+  prove every sector in @spec_layout() {
+    misses(reads, sector) == misses(@attempt.earlier_reads, sector) + misses(@pass.reports, sector)
   }
 
-  prove every sector in @layout() {
-    @failed_writes.has(sector)
+  prove every sector in @spec_layout() {
+    @attempt.failed_writes.has(sector)
       or was_found(reads, sector)
-      or (missed.has(sector) and misses(reads, sector) >= @rounds)
+      or (missed.has(sector) and misses(reads, sector) > @attempt.earlier_rounds)
   }
 
-  if missed.is_empty() or @rounds == max_rounds { return @end_attempt() }
-  @rounds += 1
+  if missed.is_empty() or @attempt.earlier_rounds + 1 == max_rounds { return @end_attempt() }
   @rereads += missed.size
-  @earlier_reads.extend(@pass.reports)
+  @attempt.earlier_rounds += 1
+  @attempt.earlier_reads.extend(@pass.reports)
   @pass = @planner.plan(:verify, @pass.track, missed)
   proof distinct.reordered(missed, @pass.order)
   none
@@ -509,11 +514,11 @@ fn Session.end_round(edit self) -> Stop? {
 // True if the sector's latest write failed, or no read in this attempt has confirmed it.
 spec fn Session.doubts(self, sector: Sector) -> Bool {
   address = Address { track: @pass.track, sector }
-  @failed_writes.has(sector)
+  @attempt.failed_writes.has(sector)
     or not @reads().any(seen => seen.address == address and confirms(@image, seen))
 }
 
-spec fn Session.in_doubt(self) -> [Sector] { @layout().filter(sector => @doubts(sector)) }
+spec fn Session.in_doubt(self) -> [Sector] { @spec_layout().filter(sector => @doubts(sector)) }
 
 // True if, in this attempt, the sector's write failed, it gave a wrong checksum, or it was missed
 // three times and never found.
@@ -523,7 +528,7 @@ spec fn Session.has_shown_fault(self, sector: Sector) -> Bool {
   }
 
   is_lost = misses(@reads(), sector) >= 3 and not was_found(@reads(), sector)
-  @failed_writes.has(sector) or is_misread or is_lost
+  @attempt.failed_writes.has(sector) or is_misread or is_lost
 }
 
 // True if the pass begins the attempt after `earlier`'s.
@@ -533,7 +538,7 @@ spec fn Session.is_attempt_after(self, earlier: Session) -> Bool {
     and identical(@planner, earlier.planner)
     and identical(@image, earlier.image)
     and if @pass.track == earlier.pass.track {
-      @attempts == earlier.attempts + 1 and @rounds == 0 and @failed_writes == earlier.failed_writes
+      @attempt.number == earlier.attempt.number + 1 and @attempt.is_fresh() and @pass.kind is :write
     } else {
       @pass.track == @image.format.track_after(earlier.pass.track)
         and @is_starting_track()
@@ -543,9 +548,11 @@ spec fn Session.is_attempt_after(self, earlier: Session) -> Bool {
 
 fn Session.end_attempt(edit self) -> Stop? {
   proved require @pass.kind is :verify and @pass.is_complete()
-  proved require begins_with_each(@earlier_reads + @pass.reports, @layout())
-  proved require every sector in @layout() {
-    @failed_writes.has(sector) or was_found(@reads(), sector) or misses(@reads(), sector) >= 3
+  proved require begins_with_each(@attempt.earlier_reads + @pass.reports, @spec_layout())
+  proved require every sector in @spec_layout() {
+    @attempt.failed_writes.has(sector)
+      or was_found(@reads(), sector)
+      or misses(@reads(), sector) >= 3
   }
 
   // No sector is rewritten, or named as bad, just because the drive missed it once or twice.
@@ -567,7 +574,7 @@ fn Session.end_attempt(edit self) -> Stop? {
   }
 
   claim if @pass.track != old @pass.track or result is some(:before_zone(_) | :ended(:done)) {
-    every sector in old @layout() { not (old self).doubts(sector) }
+    every sector in old @spec_layout() { not (old self).doubts(sector) }
   }
 
   claim if result is some(:before_zone(track)) { @is_before_zone(track) }
@@ -575,9 +582,8 @@ fn Session.end_attempt(edit self) -> Stop? {
   // Nothing else changes unless an attempt begins, on the next track or as one more at this one.
   claim if result is none { @is_attempt_after(old self) } else { identical(self, old self) }
 
-  reads = @earlier_reads + @pass.reports
-  first_round =
-    reads[..@image.format.zone(@pass.track).layout.size].map(report => report.address.sector)
+  reads = @attempt.earlier_reads + @pass.reports
+  first_round = reads[..@layout().size].map(report => report.address.sector)
   sound = sectors_where(reads, report => @is_sound(report))
   bad_sectors = first_round.filter(sector => not sound.has(sector))
 
@@ -593,13 +599,13 @@ fn Session.end_attempt(edit self) -> Stop? {
 
   prove every sector in first_round { sound.has(sector) == not @doubts(sector) }
   proof filter_same(first_round, sector => not sound.has(sector), sector => @doubts(sector))
-  proof permutation_filter(first_round, @layout(), sector => @doubts(sector))
+  proof permutation_filter(first_round, @spec_layout(), sector => @doubts(sector))
   prove is_permutation(bad_sectors, @in_doubt())
-  prove every sector in bad_sectors { @layout().has(sector) and @doubts(sector) }
+  prove every sector in bad_sectors { @spec_layout().has(sector) and @doubts(sector) }
   prove every sector in bad_sectors { @has_shown_fault(sector) }
 
-  proof distinct.of_layout(@layout())
-  proof distinct.reordered(@layout(), first_round)
+  proof distinct.of_layout(@spec_layout())
+  proof distinct.reordered(@spec_layout(), first_round)
   proof distinct.filtered(first_round, sector => not sound.has(sector))
   if bad_sectors.is_empty() {
     track = @image.format.track_after(@pass.track) else return :ended(:done)
@@ -609,7 +615,7 @@ fn Session.end_attempt(edit self) -> Stop? {
     return none
   }
 
-  if @attempts == max_attempts { return :ended(:gave_up(@pass.track, bad_sectors.sorted())) }
+  if @attempt.number == max_attempts { return :ended(:gave_up(@pass.track, bad_sectors.sorted())) }
   @rewrites += bad_sectors.size
   @begin_rewrite(bad_sectors)
   none
@@ -618,24 +624,32 @@ fn Session.end_attempt(edit self) -> Stop? {
 fn Session.begin_track(edit self, track: Track) {
   proved require @image.format.has_track(track)
 
-  pass = first_pass(@image, @planner, track)
-  @attempts = 1
-  @failed_writes = []
-  @rounds = Int(pass.kind is :verify)
-  @earlier_reads = []
-  @pass = pass
+  @attempt = Attempt {}
+  @pass = first_pass(@image, @planner, track)
 }
 
-// A write can damage any sector on its track, so the reads from before it count for nothing.
+// Follows a pass of writes with the attempt's first round.
+fn Session.begin_reading(edit self) {
+  proved require @pass.kind is :write and @pass.is_complete()
+
+  layout = copy @layout()
+  @attempt.failed_writes = sectors_where(@pass.reports, job => job.outcome is :failed)
+  prove every job in @pass.reports {
+    if job.outcome is :failed { @attempt.failed_writes.has(job.address.sector) }
+  }
+
+  @pass = @planner.plan(:verify, @pass.track, layout)
+  proof distinct.of_layout(layout)
+  proof distinct.reordered(layout, @pass.order)
+}
+
 fn Session.begin_rewrite(edit self, sectors: [Sector]) {
-  proved require @attempts < max_attempts
-  proved require 1 <= sectors.size <= @layout().size
-  proved require every sector in sectors { @layout().has(sector) }
+  proved require @attempt.number < max_attempts
+  proved require 1 <= sectors.size <= @spec_layout().size
+  proved require every sector in sectors { @spec_layout().has(sector) }
   proved require has_no_repeat(sectors)
 
-  @attempts += 1
-  @rounds = 0
-  @earlier_reads = []
+  @attempt = Attempt { number: @attempt.number + 1 }
   @pass = @planner.plan(:write, @pass.track, sectors)
   proof distinct.reordered(sectors, @pass.order)
 }
@@ -643,7 +657,7 @@ fn Session.begin_rewrite(edit self, sectors: [Sector]) {
 // A write that failed may have left a weak signal, so it's done again even if it reads back well.
 fn Session.is_sound(self, report: Report) -> Bool {
   report.outcome == :read_back(crc.crc32(0, @image.sector(report.address)))
-    and not @failed_writes.has(report.address.sector)
+    and not @attempt.failed_writes.has(report.address.sector)
 }
 
 fn sectors_where(reports: [Report], test: fn(Report) -> Bool) -> List<Sector> {
