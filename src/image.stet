@@ -68,6 +68,9 @@ fn Image.needs_writing(self, address: Address) -> Bool {
 // The track's sectors that need writing, in the order of its layout.
 pub spec fn Image.spec_sectors_to_write(self, track: Track) -> [Sector] {
   claim result.size <= @format.spec_zone(track).layout.size
+  claim every sector: Sector {
+    if @spec_needs_writing(Address { track, sector }) { result.has(sector) }
+  }
 
   @format.spec_zone(track).layout.filter(sector => @spec_needs_writing(Address { track, sector }))
 }

@@ -6,6 +6,11 @@
 // further zone, until it has been timed.
 //
 // The formatter has already written the blank sectors, so a track's first writing leaves them out.
+//
+// The proofs go a step at a time. `accept` relies on end_round's claims, and that on end_attempt's,
+// which is why some claims come more than once. The longer proofs are in session_proofs.stet.
+part session_proofs
+
 import crc
 import ./caller_clock { Spin }
 import ./distinct { has_no_repeat }
@@ -416,13 +421,25 @@ pub fn Session.begin_zone(edit self, track: Track, spin: Spin) {
 }
 
 // The sectors that were just missed, apart from those whose writes failed.
-spec fn Session.just_missed(self) -> [Sector] {
+spec fn Session.spec_sectors_to_reread(self) -> [Sector] {
   @pass.reports
     .filter(seen => seen.outcome is :failed and not @attempt.failed_writes.has(seen.address.sector))
     .map(seen => seen.address.sector)
 }
 
-// True if the pass is the round of reading that follows `earlier`'s, in the same attempt.
+fn Session.sectors_to_reread(self) -> List<Sector> {
+  proved require @pass.is_complete()
+
+  claim result == @spec_sectors_to_reread() and has_no_repeat(result)
+
+  proof @rereads_have_no_repeat()
+  sectors_where(@pass.reports, report => {
+    report.outcome is :failed and not @attempt.failed_writes.has(report.address.sector)
+  })
+}
+
+// True if the pass is the round of reading that follows `earlier`'s, in the same attempt. This
+// and is_attempt_after list what's unchanged too, since the proof of `accept` needs to be told.
 spec fn Session.is_round_after(self, earlier: Session) -> Bool {
   @attempt.earlier_rounds == earlier.attempt.earlier_rounds + 1
     and @attempt.number == earlier.attempt.number
@@ -438,11 +455,13 @@ spec fn Session.is_round_after(self, earlier: Session) -> Bool {
 fn Session.end_round(edit self) -> Stop? {
   proved require @pass.kind is :verify and @pass.is_complete()
 
-  // Just those sectors are read again, until there are none or they've had three reads.
-  claim if old @just_missed().is_empty() or old @attempt.earlier_rounds == 2 {
+  // Just the missed sectors are read again, until there are none or they've had three reads.
+  claim if old @spec_sectors_to_reread().is_empty() or old @attempt.earlier_rounds == 2 {
     Session.end_attempt returned result
   } else {
-    result is none and @is_round_after(old self) and is_permutation(@pass.order, old @just_missed())
+    result is none
+      and @is_round_after(old self)
+      and is_permutation(@pass.order, old @spec_sectors_to_reread())
   }
 
   claim if @pass.track != old @pass.track or result is some(:before_zone(_) | :ended(:done)) {
@@ -459,49 +478,8 @@ fn Session.end_round(edit self) -> Stop? {
   claim @reports_left() <= old @reports_left()
   claim @has_no_more_jobs_than(old self)
 
-  missed = sectors_where(@pass.reports, report => {
-    report.outcome is :failed and not @attempt.failed_writes.has(report.address.sector)
-  })
-
-  prove @pass.reports.map(report => report.address.sector) == @pass.order
-  proof distinct.chosen(@pass.reports, report => {
-    report.outcome is :failed and not @attempt.failed_writes.has(report.address.sector)
-  })
-
-  prove begins_with_each(@attempt.earlier_reads + @pass.reports, @spec_layout())
-
-  // Each sector in this round was either found, or missed once more.
-  prove every seen in @pass.reports {
-    if seen.outcome is :failed {
-      misses(@pass.reports, seen.address.sector) >= 1
-    } else {
-      was_found(@pass.reports, seen.address.sector)
-    }
-  }
-
-  prove every seen in @pass.reports {
-    if seen.outcome is :failed {
-      @attempt.failed_writes.has(seen.address.sector) or missed.has(seen.address.sector)
-    }
-  }
-
-  prove every sector in @pass.order {
-    @attempt.failed_writes.has(sector)
-      or was_found(@pass.reports, sector)
-      or (missed.has(sector) and misses(@pass.reports, sector) >= 1)
-  }
-
-  spec reads = @attempt.earlier_reads + @pass.reports
-  prove every sector in @spec_layout() {
-    misses(reads, sector) == misses(@attempt.earlier_reads, sector) + misses(@pass.reports, sector)
-  }
-
-  prove every sector in @spec_layout() {
-    @attempt.failed_writes.has(sector)
-      or was_found(reads, sector)
-      or (missed.has(sector) and misses(reads, sector) > @attempt.earlier_rounds)
-  }
-
+  missed = @sectors_to_reread()
+  proof @round_accounts_for_each_sector()
   if missed.is_empty() or @attempt.earlier_rounds + 1 == max_rounds { return @end_attempt() }
   @rereads += missed.size
   @attempt.earlier_rounds += 1
@@ -518,7 +496,30 @@ spec fn Session.doubts(self, sector: Sector) -> Bool {
     or not @reads().any(seen => seen.address == address and confirms(@image, seen))
 }
 
-spec fn Session.in_doubt(self) -> [Sector] { @spec_layout().filter(sector => @doubts(sector)) }
+spec fn Session.spec_bad_sectors(self) -> [Sector] {
+  @spec_layout().filter(sector => @doubts(sector))
+}
+
+// They come in the first round's order, which settles ties when their rewriting is planned.
+fn Session.bad_sectors(self) -> List<Sector> {
+  proved require @pass.kind is :verify and @pass.is_complete()
+
+  claim is_permutation(result, @spec_bad_sectors()) and has_no_repeat(result)
+
+  proof @reads_begin_with_each_sector()
+  reads = @attempt.earlier_reads + @pass.reports
+  first_round = reads[..@layout().size].map(report => report.address.sector)
+  sound = sectors_where(reads, report => @is_sound(report))
+
+  // The prover has to be shown each way round that these are just the sectors not in doubt.
+  prove every sector in sound { not @doubts(sector) }
+  prove every seen in reads {
+    if @is_sound(seen) { sound.has(seen.address.sector) }
+  }
+
+  proof @unsound_are_bad(first_round, sound)
+  first_round.filter(sector => not sound.has(sector))
+}
 
 // True if, in this attempt, the sector's write failed, it gave a wrong checksum, or it was missed
 // three times and never found.
@@ -548,7 +549,6 @@ spec fn Session.is_attempt_after(self, earlier: Session) -> Bool {
 
 fn Session.end_attempt(edit self) -> Stop? {
   proved require @pass.kind is :verify and @pass.is_complete()
-  proved require begins_with_each(@attempt.earlier_reads + @pass.reports, @spec_layout())
   proved require every sector in @spec_layout() {
     @attempt.failed_writes.has(sector)
       or was_found(@reads(), sector)
@@ -567,10 +567,10 @@ fn Session.end_attempt(edit self) -> Stop? {
 
   // A sound track is accepted. Otherwise just the sectors in doubt are rewritten, or else named.
   claim match result {
-    some(:before_zone(_) | :ended(:done)) => old @in_doubt().is_empty()
-    some(:ended(:gave_up(_, bad_sectors))) => is_permutation(bad_sectors, old @in_doubt())
-    none if old @in_doubt().is_empty() => @pass.track != old @pass.track
-    none => @pass.kind is :write and is_permutation(@pass.order, old @in_doubt())
+    some(:before_zone(_) | :ended(:done)) => old @spec_bad_sectors().is_empty()
+    some(:ended(:gave_up(_, bad_sectors))) => is_permutation(bad_sectors, old @spec_bad_sectors())
+    none if old @spec_bad_sectors().is_empty() => @pass.track != old @pass.track
+    none => @pass.kind is :write and is_permutation(@pass.order, old @spec_bad_sectors())
   }
 
   claim if @pass.track != old @pass.track or result is some(:before_zone(_) | :ended(:done)) {
@@ -582,31 +582,8 @@ fn Session.end_attempt(edit self) -> Stop? {
   // Nothing else changes unless an attempt begins, on the next track or as one more at this one.
   claim if result is none { @is_attempt_after(old self) } else { identical(self, old self) }
 
-  reads = @attempt.earlier_reads + @pass.reports
-  first_round = reads[..@layout().size].map(report => report.address.sector)
-  sound = sectors_where(reads, report => @is_sound(report))
-  bad_sectors = first_round.filter(sector => not sound.has(sector))
-
-  // The first round has each sector once, so choosing from it is choosing from the whole track.
-  prove every seen in reads {
-    seen.address.track == @pass.track and @image.format.has(seen.address)
-  }
-
-  prove every sector in sound { not @doubts(sector) }
-  prove every seen in reads {
-    if @is_sound(seen) { sound.has(seen.address.sector) }
-  }
-
-  prove every sector in first_round { sound.has(sector) == not @doubts(sector) }
-  proof filter_same(first_round, sector => not sound.has(sector), sector => @doubts(sector))
-  proof permutation_filter(first_round, @spec_layout(), sector => @doubts(sector))
-  prove is_permutation(bad_sectors, @in_doubt())
-  prove every sector in bad_sectors { @spec_layout().has(sector) and @doubts(sector) }
-  prove every sector in bad_sectors { @has_shown_fault(sector) }
-
-  proof distinct.of_layout(@spec_layout())
-  proof distinct.reordered(@spec_layout(), first_round)
-  proof distinct.filtered(first_round, sector => not sound.has(sector))
+  bad_sectors = @bad_sectors()
+  proof @bad_sectors_have_shown_faults(bad_sectors)
   if bad_sectors.is_empty() {
     track = @image.format.track_after(@pass.track) else return :ended(:done)
     if @image.format.zone(track).first == track { return :before_zone(track) }
@@ -632,15 +609,18 @@ fn Session.begin_track(edit self, track: Track) {
 fn Session.begin_reading(edit self) {
   proved require @pass.kind is :write and @pass.is_complete()
 
-  layout = copy @layout()
-  @attempt.failed_writes = sectors_where(@pass.reports, job => job.outcome is :failed)
+  failed_writes = sectors_where(@pass.reports, job => job.outcome is :failed)
   prove every job in @pass.reports {
-    if job.outcome is :failed { @attempt.failed_writes.has(job.address.sector) }
+    if job.outcome is :failed { failed_writes.has(job.address.sector) }
   }
 
-  @pass = @planner.plan(:verify, @pass.track, layout)
-  proof distinct.of_layout(layout)
-  proof distinct.reordered(layout, @pass.order)
+  pass = @planner.plan(:verify, @pass.track, @layout())
+  proof distinct.of_layout(@spec_layout())
+  proof distinct.reordered(@spec_layout(), pass.order)
+
+  // These change together and last, since Session's claims have to hold when a method is called.
+  @attempt.failed_writes = failed_writes
+  @pass = pass
 }
 
 fn Session.begin_rewrite(edit self, sectors: [Sector]) {
