@@ -41,7 +41,7 @@ spec fn Planner.targets(self, track: Track, sectors: [Sector]) -> [Target] {
 }
 
 fn Planner.timing(self, kind: Kind, track: Track) -> Timing {
-  @delays.timing(kind, track, @buffers, @spindle.rotation, @spindle.sector_time())
+  @delays.timing(kind, track, @buffers, @spindle.rotation(), @spindle.sector_time())
 }
 
 pub fn Planner.plan(self, kind: Kind, track: Track, sectors: [Sector]) -> Pass {
@@ -73,15 +73,15 @@ pub fn Planner.learn(edit self, pass: Pass, is_reread: Bool = false) {
   claim @buffers == old @buffers and @zone() == old @zone()
   claim pass.reports.last() is some(latest) and @now() == latest.times.finished
 
-  planned = @spindle.rotation
+  planned = @spindle.rotation()
   @spindle.learn(pass.reports)
   @delays.learn(pass)
 
   // If the speed was changing, there's no telling which waits were for over a revolution.
-  is_steady = (@spindle.rotation - planned).abs() <= planned / 100
+  is_steady = (@spindle.rotation() - planned).abs() <= planned / 100
 
   // A sector that has to be read again is worn, so a miss on it is likelier to be a retry.
   if is_steady and not is_reread {
-    @delays.learn_lag(pass, @spindle.rotation, @spindle.sector_time())
+    @delays.learn_lag(pass, @spindle.rotation(), @spindle.sector_time())
   }
 }

@@ -42,7 +42,7 @@ test "a change of speed is measured from two jobs on one sector" {
   var spindle = new_spindle()
   spindle.learn([ended(1, 250_000)])
   spindle.learn([ended(1, 250_000 + 3 * 204_000)])
-  expect spindle.rotation == 204_000 and spindle.sector_time() == 51_000
+  expect spindle.rotation() == 204_000 and spindle.sector_time() == 51_000
   expect spindle.waits() == [153_000, 71_400, 10_200]
 }
 
@@ -50,15 +50,15 @@ test "jobs that are too close or too far apart to count revolutions leave the sp
   var spindle = new_spindle()
   spindle.learn([ended(1, 250_000)])
   spindle.learn([ended(1, 250_000 + each(0, 9 * 204_000))])
-  expect spindle.rotation == 200_000
+  expect spindle.rotation() == 200_000
 }
 
-type Speed = Int where 160_000 <= it <= 240_000
+type LikelyRotation = Int where 160_000 <= it <= 240_000
 
 // Twenty sectors begin at each 4.5% of a revolution, and take 4%. A pass takes them in any order,
 // and with up to twelve whole revolutions between one and the next. No sector is met twice.
 test "one pass at a steady speed shows that speed, whatever came before it" (
-  rotations: List<Speed>,
+  rotations: List<LikelyRotation>,
   seed: u32,
 ) {
   zone = Zone { sector_size: 1, layout: List.filled_by(20, i => Sector(i)) }
@@ -74,7 +74,7 @@ test "one pass at a steady speed shows that speed, whatever came before it" (
     }
 
     spindle.learn(reports)
-    expect (spindle.rotation - rotation).abs() <= rotation / 2000
+    expect (spindle.rotation() - rotation).abs() <= rotation / 2000
   }
 }
 
@@ -89,7 +89,7 @@ test "blank tracks show the speed, even if they aren't lined up with each other"
     }))
   }
 
-  expect spindle.rotation == 225_000
+  expect spindle.rotation() == 225_000
 }
 
 // The sectors aren't a whole number of millionths of a revolution apart.
@@ -97,7 +97,7 @@ test "a steady drive's speed stays exact, however many sectors a pass has" {
   zone = Zone { sector_size: 1, layout: List.filled_by(64, i => Sector(i)) }
   var spindle = Spindle(zone, Spin { first_ended: 2494, last_ended: 181_099, rotation: 193_000 })
   spindle.learn(zone.layout.map(sector => ended(sector, 195_494 + 2835 * sector)))
-  expect spindle.rotation == 193_000
+  expect spindle.rotation() == 193_000
 }
 
 // Nearly the same times would suit one more revolution in each stride, at 196 ms.
@@ -109,7 +109,7 @@ test "a motor that wavers isn't taken to have another speed" {
   }
 
   spindle.learn(reports)
-  expect spindle.rotation == 200_000
+  expect spindle.rotation() == 200_000
 }
 
 test "whatever times a caller reports, revolutions are still counted" (
@@ -156,7 +156,7 @@ test "a further zone's sectors are placed by its own timed revolution" {
   expect spindle.target(at(1, cylinder: 1)).comes_at == 50_000
   expect spindle.target(at(1, cylinder: 2)).comes_at == 0
   spindle.learn([Report { ..ended(2, 752_345), address: at(2, cylinder: 1) }])
-  expect spindle.rotation == 100_000
+  expect spindle.rotation() == 100_000
 }
 
 // That's 2.5 revolutions at the first speed, and 1.5 or a little more at the second.

@@ -65,13 +65,20 @@ pub fn Strides.pace(self, expected: Rotation) -> Pace? {
   others.min_by(pace => (pace.rotation - expected).abs()) else usual
 }
 
-// This leaves room for a motor that wavers, which shows the more the longer a stride is.
+// The expected speed only has to suit roughly, so that a motor that wavers keeps it.
 fn Strides.roughly_suits(self, pace: Pace) -> Bool {
-  @recent.all(stride => stride.error(pace.rotation) <= @timed / 100 + stride.elapsed / 1000 + @tick)
+  misplacement = @timed / 100  // A sector may be 1% of a revolution from where the layout puts it.
+  @recent.all(stride => {
+    // The speed may be 0.1% out, which adds up over a long stride.
+    wavering = stride.elapsed / 1000
+    stride.error(pace.rotation) <= misplacement + wavering + @tick
+  })
 }
 
+// Any other has to suit closely, since so many are tried that one might suit roughly by chance.
 fn Strides.closely_suits(self, pace: Pace) -> Bool {
-  @recent.all(stride => stride.error(pace.rotation) <= @timed / 400 + 2 * @tick)
+  misplacement = @timed / 400  // That's a quarter as much, with nothing for wavering.
+  @recent.all(stride => stride.error(pace.rotation) <= misplacement + 2 * @tick)
 }
 
 // A speed for each count of the longest stride, from half the timed speed to twice it.
