@@ -1,10 +1,12 @@
 // Estimates how long jobs take to cross the link, and how long the caller takes to get ready for
 // them. A delay that hasn't been measured yet is taken to be 0, which at worst slows one track.
-import ./format { Track, first_track }
+import ./format { Track, Zone }
 import ./lag { Lag }
+import ./margins
 import ./pass { Buffers, Kind, Pass }
 import ./samples { Samples }
-import ./timing { Rotation, Timing }
+import ./spindle { Turning }
+import ./timing { Timing }
 
 // Fewer than this may be just stalls on the link.
 const telling_holdups = 3
@@ -33,26 +35,30 @@ pub type Delays {
   ended_in_miss: Bool = false,  // of the last pass
 }
 
-pub fn Delays.new(tick: Size = 0, head_at: Track = first_track, track_size: Size = 1) -> Delays {
-  jobs = JobDelays { lag: Lag(tick, track_size) }
-  Delays { writes: jobs, verifications: jobs, head_at }
+// The head is on the zone's first track, which has just been timed by a clock with this `tick`.
+pub fn Delays.new(zone: Zone, tick: Size) -> Delays {
+  jobs = JobDelays { lag: Lag(tick, zone.layout.size) }
+  Delays { writes: jobs, verifications: jobs, head_at: zone.first }
 }
 
-// The timing model for `kind` of pass over `track`, if it's the next pass.
-pub fn Delays.timing(
-  self,
-  kind: Kind,
-  track: Track,
-  buffers: Buffers,
-  rotation: Rotation,
-  sector_time: Size,
-) -> Timing {
-  jobs = if kind is :write { @writes } else { @verifications }
-  travel = match @move_to(track) {
-    :stay => jobs.setup
+fn Delays.jobs(self, kind: Kind) -> edit JobDelays {
+  if kind is :write { @writes } else { @verifications }
+}
+
+// The times that it has taken to get ready for such a job.
+fn Delays.getting_ready(self, kind: Kind, move: Move) -> edit Samples {
+  match move {
+    :stay => @jobs(kind).setup
     :change_side => @side_changes
     :step => @steps
   }
+}
+
+// The timing model for `kind` of pass over `track`, if it's the next pass.
+pub fn Delays.timing(self, kind: Kind, track: Track, buffers: Buffers, turning: Turning) -> Timing {
+  Turning { rotation, sector_time, .. } = turning
+  jobs = @jobs(kind)
+  travel = @getting_ready(kind, @move_to(track)).cautious()
 
   // Where the link pauses, taking in a job is part of getting ready for it.
   (round_trip, spacing, setup) = if jobs.is_link_paused() {
@@ -63,16 +69,14 @@ pub fn Delays.timing(
 
   // A buffer isn't freed any sooner for this, so what's taken off a sector goes on the round trip.
   rounding = min(jobs.lag.rounding(), sector_time)
-
-  // Being early costs a moment and being late costs a revolution, so there's a margin for error.
-  // The one on `setup` is small enough to fit in the gap between two sectors.
+  allowance = jobs.lag.allowance(rotation)
   Timing {
     rotation,
     sector_time: sector_time - rounding,
-    round_trip: round_trip + rounding + rotation / 100,
+    round_trip: round_trip + rounding + margins.on_round_trip(rotation),
     spacing,
-    travel: travel.cautious() + jobs.lag.allowance(rotation),
-    setup: setup + jobs.lag.allowance(rotation) + rotation / 1000,
+    travel: travel + allowance,
+    setup: setup + allowance + margins.on_setup(rotation),
     buffers,
   }
 }
@@ -90,37 +94,28 @@ fn Delays.move_to(self, track: Track) -> Move {
 }
 
 // Takes in a pass that's complete.
-pub fn Delays.learn(edit self, pass: Pass) {
+pub fn Delays.learn(edit self, pass: Pass, turning: Turning, is_reread: Bool) {
   first_move = @move_to(pass.track)
   @head_at = pass.track
   began_in_miss = replace(edit @ended_in_miss, is_miss(pass, pass.reports.size - 1))
+  @jobs(pass.kind).lag.learn(pass.reports, turning, is_reread)
 
-  edit jobs = if pass.kind is :write { @writes } else { @verifications }
   for i, report in pass.reports {
     // A drive may recalibrate after a miss, which holds up the next job. If it does that before it
     // reports, it also holds up the job that gets the buffer. Neither shows the usual delays.
     follows_miss = if i == 0 { began_in_miss } else { is_miss(pass, i - 1) }
     if follows_miss or (i >= pass.buffers and is_miss(pass, i - pass.buffers)) { continue }
 
-    jobs.learn_link(pass, i)
-    jobs.learn_pause(pass, i)
+    @jobs(pass.kind).learn_link(pass, i)
+    @jobs(pass.kind).learn_pause(pass, i)
 
     free_at = if i == 0 { pass.started } else { pass.reports[i - 1].times.finished }
-    getting_ready = report.times.ready - max(report.times.arrived, free_at)
-    match if i == 0 { first_move } else { Move.stay } {
-      :stay => jobs.setup.add(getting_ready)
-      :change_side => @side_changes.add(getting_ready)
-      :step => @steps.add(getting_ready)
-    }
+    move = if i == 0 { first_move } else { Move.stay }
+    @getting_ready(pass.kind, move).add(report.times.ready - max(report.times.arrived, free_at))
   }
 }
 
 fn is_miss(pass: Pass, i: Int) -> Bool { pass.reports[i].outcome is :failed }
-
-pub fn Delays.learn_lag(edit self, pass: Pass, rotation: Rotation, sector_time: Size) {
-  edit jobs = if pass.kind is :write { @writes } else { @verifications }
-  jobs.lag.learn(pass.reports, rotation, sector_time)
-}
 
 // A job's arrival shows either the spacing or the round trip, depending on which one held it up.
 fn JobDelays.learn_link(edit self, pass: Pass, i: Int) {
@@ -132,7 +127,8 @@ fn JobDelays.learn_link(edit self, pass: Pass, i: Int) {
   if i < pass.buffers { return @spacing.add(arrived - previous) }
 
   // A job that came right behind another was probably queued on the link, and shows nothing new.
-  was_queued = released < previous and arrived - previous <= @spacing.cautious() * 3 / 2
+  right_behind = @spacing.cautious() * 3 / 2
+  was_queued = released < previous and arrived - previous <= right_behind
   if not was_queued { @round_trip.add(arrived - released) }
 }
 

@@ -1,4 +1,7 @@
-// Estimates by how much the caller's controller is less ready than it reports, for one kind of job.
+// Estimates how far the caller's reports of being ready are from the truth, for one kind of job. A
+// controller that lags is less ready than it reports, and gets an `allowance`. A coarse clock can
+// make it seem less ready than it is, so it gets a `rounding` in its favor, unless it misses
+// sectors.
 //
 // A job's notice is the time from when it was reported ready until its sector began. A sector that
 // goes by after too short a notice costs a revolution, but so does one that the controller has to
@@ -7,7 +10,9 @@
 //
 // A pass may have just a few jobs, so misses are counted over a run: as many passes as it takes to
 // make up a track's worth of jobs.
+import ./margins
 import ./pass { Report }
+import ./spindle { Turning }
 import ./timing { Rotation }
 
 // Fewer than this in one run may be just a controller's retries, unless a lag has shown before.
@@ -30,7 +35,7 @@ type Run {
   missed: List<Int> = [],  // the notices that may have been too short
 }
 
-pub fn Lag.new(tick: Size = 0, track_size: Size = 1) -> Lag { Lag { tick, track_size } }
+pub fn Lag.new(tick: Size, track_size: Size) -> Lag { Lag { tick, track_size } }
 
 fn Lag.is_on_trial(self) -> Bool { @calm_runs >= @patience }
 
@@ -38,7 +43,7 @@ fn Lag.is_on_trial(self) -> Bool { @calm_runs >= @patience }
 pub fn Lag.allowance(self, rotation: Rotation) -> Size {
   if @is_on_trial() { return 0 }
   notice = @too_short else return 0
-  max(notice + rotation / 200, 0)
+  max(notice + margins.on_lag(rotation), 0)
 }
 
 // By how much the caller may be more ready than it reports. A sector's time and a setup may each
@@ -49,7 +54,14 @@ pub fn Lag.rounding(self) -> Size {
 }
 
 // Takes in the reports of a whole pass.
-pub fn Lag.learn(edit self, reports: [Report], rotation: Rotation, sector_time: Size) {
+pub fn Lag.learn(edit self, reports: [Report], turning: Turning, is_reread: Bool) {
+  // If the speed was changing, there's no telling which waits were for over a revolution.
+  if not turning.is_steady { return }
+
+  // A sector that has to be read again is worn, so a miss on it is likelier to be a retry.
+  if is_reread { return }
+
+  Turning { rotation, sector_time, .. } = turning
   waits = reports
     .filter(report => report.outcome is not :failed)
     .map(report => report.times.finished - sector_time - report.times.ready)

@@ -10,16 +10,16 @@ import ./timing { Target, Timing, finish }
 pub type Planner { pub readonly buffers: Buffers, spindle: Spindle, delays: Delays }
 
 pub fn Planner.new(take zone: Zone, buffers: Buffers, spin: Spin) -> Planner {
-  delays = Delays(spin.tick(), zone.first, zone.layout.size)
+  delays = Delays(zone, spin.tick())
   Planner { buffers, spindle: Spindle(zone, spin), delays }
 }
 
-// The delays depend on the sectors' size and the drive's speed, so each zone measures its own.
+// Only the revolutions carry over, since the delays depend on the sectors' size and the speed.
 pub fn Planner.begin_zone(edit self, take zone: Zone, spin: Spin) {
   claim @zone() == zone and @now() == spin.began + spin.rotation and @buffers == old @buffers
 
-  @delays = Delays(spin.tick(), zone.first, zone.layout.size)
-  @spindle.begin_zone(zone, spin)
+  earlier = replace(edit self, Planner(zone, @buffers, spin))
+  @spindle.count_on_from(earlier.spindle)
 }
 
 // The zone that was last timed.
@@ -41,7 +41,7 @@ spec fn Planner.targets(self, track: Track, sectors: [Sector]) -> [Target] {
 }
 
 fn Planner.timing(self, kind: Kind, track: Track) -> Timing {
-  @delays.timing(kind, track, @buffers, @spindle.rotation(), @spindle.sector_time())
+  @delays.timing(kind, track, @buffers, @spindle.turning())
 }
 
 pub fn Planner.plan(self, kind: Kind, track: Track, sectors: [Sector]) -> Pass {
@@ -69,19 +69,10 @@ pub fn Planner.plan(self, kind: Kind, track: Track, sectors: [Sector]) -> Pass {
 }
 
 // Takes in a pass that's complete.
-pub fn Planner.learn(edit self, pass: Pass, is_reread: Bool = false) {
+pub fn Planner.learn(edit self, pass: Pass, is_reread: Bool) {
   claim @buffers == old @buffers and @zone() == old @zone()
   claim pass.reports.last() is some(latest) and @now() == latest.times.finished
 
-  planned = @spindle.rotation()
   @spindle.learn(pass.reports)
-  @delays.learn(pass)
-
-  // If the speed was changing, there's no telling which waits were for over a revolution.
-  is_steady = (@spindle.rotation() - planned).abs() <= planned / 100
-
-  // A sector that has to be read again is worn, so a miss on it is likelier to be a retry.
-  if is_steady and not is_reread {
-    @delays.learn_lag(pass, @spindle.rotation(), @spindle.sector_time())
-  }
+  @delays.learn(pass, @spindle.turning(), is_reread)
 }

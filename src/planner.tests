@@ -24,7 +24,7 @@ fn Planner.learn_travel(edit self, track: Track, travel: Int, finished: Int) {
   arrived = pass.started
   times = Times { arrived, ready: arrived + travel, finished }
   pass.accept(Report { address, outcome: :written, times })
-  @learn(pass)
+  @learn(pass, is_reread: false)
 }
 
 test "a pass allows for just the head movement that its track needs" {

@@ -14,9 +14,13 @@ import ./timing { Rotation }
 // Over more revolutions than this, a drive's drift could make us miscount them.
 const max_lap_turns = 8
 
+// A change of up to one part in this many, in one pass, still counts as steady.
+const steady_to_one_in = 100
+
 pub type Speed {
   pub readonly rotation: Rotation,
-  tick: Size,  // of the caller's clock
+  pub readonly is_steady: Bool = true,  // in the last pass
+  tick: Size,                           // of the caller's clock
   samples: Samples = Samples(),
   strides: Strides,
 }
@@ -29,12 +33,14 @@ pub fn Speed.new(timed: Rotation, tick: Size) -> Speed {
 // Takes in the laps and the strides of a whole pass. Both are counted at the speed from before it.
 pub fn Speed.learn(edit self, laps: [Int], strides: [Stride]) {
   for lap in laps {
-    if @rotation_in(lap) is some(rotation) { @samples.add(rotation) }
+    if @rotation_in(lap) is some(sample) { @samples.add(sample) }
   }
 
   @strides.learn(strides)
   if @strides.pace(@rotation) is some(pace) { @check_samples(pace) }
-  @rotation = @estimate()
+  rotation = @estimate()
+  @is_steady = (rotation - @rotation).abs() <= @rotation / steady_to_one_in
+  @rotation = rotation
 }
 
 fn Speed.estimate(self) -> Rotation { @samples.median() else @rotation }
@@ -64,7 +70,7 @@ type Judgment = right | drifting | wrong
 fn Speed.judge_estimate(self, pace: Pace) -> Judgment {
   error = pace.error_of(@estimate())
   clock_error = 2 * @tick      // The stretch's start and end may each have been read a tick out.
-  max_drift = @rotation / 100  // Jobs are only planned to arrive this early.
+  max_drift = @rotation / 100  // That's as much as a job is planned to arrive early by.
   if error <= clock_error {
     :right
   } else if error <= clock_error + max_drift {

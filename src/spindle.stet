@@ -7,6 +7,13 @@ import ./speed { Speed }
 import ./strides { Stride, parts_per_turn }
 import ./timing { Rotation, Target }
 
+// How the disk was turning in the last pass.
+pub data Turning {
+  rotation: Rotation,
+  sector_time: Size,  // for one sector to pass under the head
+  is_steady: Bool = true,
+}
+
 pub type Spindle {
   pub readonly zone: Zone,
   spin: Spin,
@@ -22,11 +29,9 @@ pub fn Spindle.new(take zone: Zone, spin: Spin) -> Spindle {
   Spindle { zone, spin, speed: Speed(spin.rotation, spin.tick()), now, track_start: now }
 }
 
-// Only the revolutions carry over. The old speed counts until the new zone's timed one began.
-pub fn Spindle.begin_zone(edit self, take zone: Zone, spin: Spin) {
-  earlier = @turned_by(spin.began)
-  self = Spindle(zone, spin)
-  @turned += earlier
+// Adds the revolutions of the zones before. Their last speed counts until this one was timed.
+pub fn Spindle.count_on_from(edit self, earlier: Spindle) {
+  @turned += earlier.turned_by(@spin.began)
 }
 
 fn Spindle.turned_by(self, time: Int) -> Int {
@@ -36,9 +41,13 @@ fn Spindle.turned_by(self, time: Int) -> Int {
 // The revolutions used so far, with a part of one counted as whole.
 pub fn Spindle.revolutions(self) -> Int { @turned.ceil_div(parts_per_turn) }
 
-pub fn Spindle.rotation(self) -> Rotation { @speed.rotation }
+pub fn Spindle.turning(self) -> Turning {
+  Turning { rotation: @rotation(), sector_time: @sector_time(), is_steady: @speed.is_steady }
+}
 
-pub fn Spindle.sector_time(self) -> Size { @at_current_speed(@spin.first_ended) }
+fn Spindle.rotation(self) -> Rotation { @speed.rotation }
+
+fn Spindle.sector_time(self) -> Size { @at_current_speed(@spin.first_ended) }
 
 // When the sector will next reach the head, counting from the end of the last pass.
 pub fn Spindle.target(self, address: Address) -> Target {

@@ -141,6 +141,11 @@ test "revolutions are counted from the timed one, and rounded up only at the end
   expect spindle.revolutions() == 3
 }
 
+fn Spindle.begin_zone(edit self, zone: Zone, spin: Spin) {
+  earlier = replace(edit self, Spindle(zone, spin))
+  @count_on_from(earlier)
+}
+
 // Its sectors begin 0 and 50 ms into a revolution of 100 ms, and take 40 ms each.
 fn Spindle.begin_faster_zone(edit self, began: Int) {
   zone = Zone { first: Track { cylinder: 1, head: 0 }, sector_size: 1, layout: [2, 1], skew: 1 }
