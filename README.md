@@ -1,49 +1,83 @@
 # Sectors in Spinning Order
 
-A TCP server that feeds a floppy disk's contents to an old computer that can hold only a few sectors
-at once. From the caller's timing reports it estimates the disk's rotation, the head's movement and
-the link's delay, and sends each track's sectors so that they arrive just ahead of the head. It has
-each track read back, reads a missed sector up to twice more, rewrites what's still wrong, and
-reports the revolutions used. A disk may have zones that differ in their sectors and their speed, as
-a Commodore 1541's or a Macintosh's does. Sectors that hold only the formatter's byte can be left
-unsent.
+This server helps museum volunteers to write replacement floppy disks on old computers. Such a
+computer can hold only a few sectors at once, so it fetches them over a network link as it goes. If a
+sector arrives just after its place on the disk has spun past, the computer has to wait for a whole
+revolution.
 
-On a simulated 300 rpm drive with one buffer and a fast link, that's four times as fast as numerical
-order. It hasn't been tried on real hardware.
+The server learns the timing of the drive and the link from the computer's reports, and sends each
+track's sectors in an order that has them arrive just ahead of the head. It then has the track read
+back, writes any bad sectors again, and ends by saying how many revolutions the disk took.
+
+On a simulated 300 rpm drive with room for one sector and a fast link, that's four times as fast as
+sending the sectors in numerical order. It hasn't been tried on real hardware.
 
 ## Running it
 
-    stet build
-    mkdir -p images && printf 'one two six ' > images/tiny.img
-    tmp/main --listen 127.0.0.1:9000 --images images
+The server hands out *images* from a folder. An image is a file that holds a disk's contents. These
+commands, run in the project's folder, build the server, make an image of 12 bytes, and start it.
 
-An image is a plain dump of a disk's sectors, by cylinder, then head, then sector number, in which each
-track takes just the bytes of its own sectors. There's no sign-in, so anyone who can reach the port
-can read every file in the folder, apart from hidden ones. Keep it on the museum's own network.
+```sh
+stet build
+mkdir -p tmp/images
+printf 'one two six ' > tmp/images/tiny.img
+tmp/main --listen 127.0.0.1:9000 --images tmp/images
+```
 
-One connection writes one disk, which the caller has already formatted. Here's one of three 4-byte
-sectors. To play the caller, send the lines marked `>`.
+It prints `listening on 127.0.0.1:9000`, and runs until you press Ctrl-C.
 
-    > DISK cylinders=1 heads=1 size=4 sectors=1,2,3 buffers=2 image=tiny.img
-      SPIN
-    > SPUN 0 60000 190000 200000
-      WRITE 0 0 2
-      two WRITE 0 0 3
-      six
-    > WROTE 0 0 2 201000 202000 325000
-      WRITE 0 0 1
-      one
-    > WROTE 0 0 3 202000 326000 390000
-    > WROTE 0 0 1 326000 391000 460000
-      VERIFY 0 0 2
-      VERIFY 0 0 3
-    > READ 0 0 2 461000 462000 525000 4dacc1a2
-      VERIFY 0 0 1
-    > READ 0 0 3 462000 526000 590000 c340f3f7
-    > READ 0 0 1 526000 591000 660000 23ac6149
-      DONE revolutions=4 rewrites=0
+The old computer is called the *caller*. It opens a TCP connection to that address, and one connection
+writes one disk, which has to be formatted already. You can play the caller yourself. Paste this into
+a second terminal. It connects, sends all that a caller would say while writing a disk of three 4-byte
+sectors, and prints the server's answers.
+
+```sh
+bash -c 'exec 3<>/dev/tcp/127.0.0.1/9000; cat >&3; cat <&3' <<END
+DISK cylinders=1 heads=1 size=4 sectors=1,2,3 buffers=2 image=tiny.img
+SPUN 0 60000 190000 200000
+WROTE 0 0 2 201000 202000 325000
+WROTE 0 0 3 202000 326000 390000
+WROTE 0 0 1 326000 391000 460000
+READ 0 0 2 461000 462000 525000 4dacc1a2
+READ 0 0 3 462000 526000 590000 c340f3f7
+READ 0 0 1 526000 591000 660000 23ac6149
+END
+```
+
+You'll see this:
+
+```text
+SPIN
+WRITE 0 0 2
+two WRITE 0 0 3
+six WRITE 0 0 1
+one VERIFY 0 0 2
+VERIFY 0 0 3
+VERIFY 0 0 1
+DONE revolutions=4 rewrites=0
+```
+
+A real caller takes turns with the server:
+
+1. It describes its disk with `DISK`. The server says `SPIN`, so the caller times one revolution and
+   answers `SPUN`.
+2. The server sends sectors 2 and 3, since sector 1 is already going past and the caller only has room
+   for two. Each `WRITE` line is followed by the sector's bytes and nothing else, not even a line
+   ending. That's why `two ` and the next `WRITE` are on one line.
+3. The caller's first `WROTE` makes room for sector 1.
+4. Once all three are written, the server asks for each to be read back with `VERIFY`. Every `READ`
+   has the right checksum, so the disk is `DONE`.
+
+To write real disks, put their images in the folder, and give `--listen` an address that the old
+computers can reach. Each of them needs a program that speaks the protocol below, which this project
+doesn't include. There's no sign-in, so anyone who can reach the port can read every file in the
+folder, apart from hidden ones. Keep it on the museum's own network.
 
 ## The protocol
+
+An image is a plain dump of a disk's sectors, by cylinder, then head, then sector number, in which each
+track takes just the bytes of its own sectors. A disk may have *zones*, which are runs of tracks that
+differ in their sectors and their speed, as a Commodore 1541's or a Macintosh's do.
 
 Lines end in LF, and the caller's may end in CR LF. Numbers are decimal, apart from checksums. A time
 is a reading of the caller's own clock, in microseconds, as an unsigned 32-bit number that may wrap.
@@ -107,6 +141,15 @@ each. A job holds one buffer until it's reported.
 for the sector, and `finished` is when the sector's end passed, or the drive gave up. The checksum is
 the CRC-32 of the bytes that were read, as in zip, in hexadecimal.
 
+**The tracks are taken in turn,** and each is finished before the next is begun. A *pass* is one run of
+writes, or of reads, on one track. An *attempt* at a track is a pass of writes, if there's anything to
+write, and then up to three passes of reads. The first of those reads every sector. The others read
+just the sectors that were missed in the pass before, unless their writes failed.
+
+A sector is then *bad* if its write failed in that attempt, or if none of its reads gave the right
+checksum. The next attempt writes just the bad sectors. If there are still some after four attempts,
+the server gives up on the disk.
+
 **The server ends** with one of these lines, and closes the connection.
 
     DONE revolutions=93 rewrites=0
@@ -144,69 +187,87 @@ Those costs are among the worst that were found, and aren't bounds.
 
 ## What's proved, and what's only tested
 
-A *pass* is one run of writes, or of reads, on one track. An *attempt* at a track is a pass of writes,
-if there's anything to write, and then up to three passes of reads.
+A rule that's *proved* has been checked by the compiler for every possible case. One that's only
+*tested* has been tried on many examples, mostly with a simulated computer and drive.
 
-**Proved of what a caller is sent,** whatever it says, however many zones its disk has and however its
-drive fails (src/talk.stet):
-- It never has more jobs outstanding than the `buffers` on its `DISK` line.
-- Each `WRITE` carries just its own sector's bytes from the image, whatever the order. Every byte of
-  the image belongs to exactly one sector.
-- Every sector that isn't blank is written before `DONE`. A sector only counts as blank if the `DISK`
-  line gives `blank`, and all of the sector's bytes are that one.
-- `DONE` is only sent once every sector, blank or not, has read back with the right checksum since its
-  track was last written to. No job follows it. Reads and writes are never outstanding together.
-- Each pass goes out in its planned order, with no job dropped or repeated. By the server's timing
-  model, numerical order wouldn't have made that pass faster.
-- No sector is written more than four times, or read more than twelve.
-- Each job is for the zone that was last timed. A zone is only timed once the image has been read, no
-  job is outstanding, and all of the tracks before it have read back correctly.
-- The server only waits for a report when one is owed, and sends nothing but `SPIN`, jobs and closing
-  lines.
-- The only file that's read for it is the one that its `DISK` line names, and only if no part of that
-  name is hidden.
+### Proved
 
-**Proved of each step that decides what comes next** (src/session.stet):
-- Tracks are taken in turn, with none skipped. A track's first writing has just the sectors that
-  aren't blank, once each. Each attempt's first reading has every sector once.
-- A report is accepted only for the oldest job. It has to be of that job's kind, and can't have the
-  job arrive before it could have been sent. This step refuses no other report.
-- Just the sectors that a reading missed are read again, up to twice more, unless their writes failed.
-- A sector is then bad if none of that attempt's reads gave the right checksum, or its write failed.
-  Just the bad sectors are rewritten, and a track with none is accepted. A disk is only given up on
-  after a track's fourth attempt.
+These hold whatever a caller says, however many zones its disk has and however its drive fails.
+
+- **The caller is never overfilled.** It never has more jobs waiting than the `buffers` that it gave.
+- **Each sector gets its own bytes,** whatever the order. Every byte of the image belongs to exactly
+  one sector.
+- **`DONE` means that the disk was written and checked.** Every sector that isn't blank has been sent
+  to be written, and every sector has read back with the right checksum since its track was last
+  written to. Reads and writes are never waiting together, and no job follows `DONE`.
+- **No data is mistaken for blank.** A sector only counts as blank if the caller gave `blank`, and all
+  of the sector's bytes are that one.
+- **The chosen order is never slower than numerical order,** by the server's own estimate of the
+  timing. Each pass goes out in that order, with no job dropped or repeated.
+- **A bad disk can't go on forever.** No sector is written more than four times, or read more than
+  twelve.
+- **A zone is timed before it gets a job.** The timing waits until the image has been read, no job is
+  waiting, and all of the earlier tracks have read back correctly.
+- **A caller only gets the file that it names,** and only if no part of that name is hidden.
+- **The server keeps to the protocol.** It sends nothing but `SPIN`, jobs and closing lines, and only
+  waits for a report when one is owed.
+
+The next rules are proved of each decision that the server makes. That the decisions add up, so that a
+sound disk really ends in `DONE` and not in `FAILED` or `ERROR`, is only tested.
+
+- The tracks, passes and attempts follow each other as "The protocol" says. No track is skipped, just
+  the bad sectors are rewritten, and a disk is only given up on after a track's fourth attempt.
 - One or two missed reads are never enough to make a sector bad.
+- A report that has been read and understood is accepted if it fits the oldest job, and doesn't have
+  that job arrive before it could have been sent. Any other is refused.
 
-**Where the proofs stop:**
-- The second list is proved a step at a time. That a whole session follows it, so that a sound disk
-  ends in `DONE` and not in `FAILED` or `ERROR`, is only tested.
-- Nothing is proved about real speed. The rule about order holds however wrong the timing model is,
-  and a server that always used numerical order would meet it. A real disk can take longer than in
-  numerical order, as Limits shows.
-- They take the caller's word for what's on its disk, and a wrong sector with the right CRC-32 passes.
-  They don't cover the network library.
-- Only some fields are proved to be read as the caller gave them: `buffers`, `cylinders`, `heads`,
+### What the proofs don't cover
+
+- They say nothing about real speed. The server's estimates may be wrong, so a real disk can take
+  longer than it would in numerical order, as Limits shows. A server that always used numerical order
+  would meet the rule too.
+- They take the caller's word for what's on its disk, and a wrong sector that happens to have the right
+  checksum passes.
+- They only show that some fields are read as the caller gave them: `buffers`, `cylinders`, `heads`,
   `size` and `image` on `DISK`, `cylinder` and `size` on `ZONE`, and a report's kind, address and
-  checksum. Reading the others, such as `sectors` and the times, is only tested. So is that `blank` is
-  never ignored, and that valid lines are accepted. NOTES.md gives a case where true times aren't.
-- They don't rule out a panic, which would end only that caller's connection.
+  checksum.
+- They don't cover the network library, or rule out a crash in a session, which would end only that
+  caller's connection.
 
-**Only tested,** mostly against a simulated computer and drive (test/support/machine.stet):
-- The estimates, the timing model that's built from them, and that spinning order saves real time.
-  That includes computers that pause their link, lag behind their reports on writes or reads or both,
-  retry, recalibrate after a miss, have a coarse clock or have a spell at the wrong speed. The figures
-  under Limits for 1200 baud, for an uneven timed revolution and for shares of computers were measured
-  once, and have no test.
-- Where skew puts a sector, and that a zone takes about as few revolutions as a disk of its own.
-- The time that `blank` saves, and that a blank sector is written no more than three times.
-- The counts and sectors on the closing line, and the counts in the log. `revolutions` is an estimate,
+### Only tested
+
+- **Spinning order saves real time,** and so does `blank`. The tests include computers that pause their
+  link, lag behind their reports, retry, recalibrate after a miss, have a coarse clock or have a spell
+  at the wrong speed. They also check where skew puts a sector, and that a zone takes about as few
+  revolutions as a disk of its own.
+- **Whole sessions follow the rules.** A referee works out which jobs, `SPIN` lines and closing line
+  were due, while the drive misses jobs, misreads sectors and damages their neighbors, and while blank
+  sectors turn out to be badly formatted. That covers the rules that a zone is timed just once, and
+  that a blank sector is written no more than three times.
+- **The closing line and the log have the right counts and sectors.** `revolutions` is an estimate,
   and may be far off after a change of speed that's too large to follow.
-- That whole sessions follow the rules. A referee (test/support/referee.stet) works out which jobs,
-  `SPIN` lines and closing line were due, while the drive misses jobs, misreads sectors and damages
-  their neighbors, with one job outstanding or many, and with blank sectors that were formatted badly.
-- That an image's name can't lead out of the folder, the wording of the `ERROR` for a hidden name, the
-  time limits, and shutting down.
-- That callers don't disturb each other, and that no caller's input makes a session panic.
+- **Valid lines are accepted, and their other fields are read correctly,** such as `sectors` and the
+  times. `blank` is never ignored. NOTES.md gives one case in which true times are refused.
+- **An image's name can't lead out of the folder,** and a hidden name gets `ERROR no such image`.
+- **Callers don't disturb each other,** and nothing that one sends crashes its session. The time limits
+  and shutting down are tested too.
 
-**Checked at run time:** each report has to be for the oldest job, with times that could be true.
-A zone's timed revolution can't have begun before the last job finished.
+Some figures under Limits were measured once, and have no test. They're those for 1200 baud, for an
+uneven timed revolution and for shares of computers.
+
+As it runs, the server checks that each report is for the oldest job and has times that could be true,
+and that a zone's timed revolution didn't begin before the last job finished.
+
+## Working on it
+
+`stet prove --thorough` checks the proofs, and `stet test --thorough --scripts` runs the tests. NOTES.md
+has the rules that must always hold, and the smaller ones that aren't given here.
+
+| Where | What's there |
+|-|-|
+| src/talk.stet | One connection, and the claims about what a caller is sent |
+| src/session.stet | The decisions about which job comes next, and their claims |
+| src/planner.stet | The order of each pass, from the estimates in spindle.stet, speed.stet and delays.stet |
+| src/scenes/ | Tests of the whole server, with a file for each subject |
+| test/support/ | The simulated computer and the referee, which share no code with the server |
+| test/run.stet | The largest disks, through the built server |
