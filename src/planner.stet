@@ -18,8 +18,12 @@ pub fn Planner.new(take zone: Zone, buffers: Buffers, spin: Spin) -> Planner {
 pub fn Planner.begin_zone(edit self, take zone: Zone, spin: Spin) {
   claim @zone() == zone and @now() == spin.began + spin.rotation and @buffers == old @buffers
 
-  earlier = replace(edit self, Planner(zone, @buffers, spin))
-  @spindle.count_on_from(earlier.spindle)
+  var fresh = Planner(zone, @buffers, spin)
+  fresh.spindle.count_on_from(@spindle)
+
+  // This goes a field at a time, since the proofs in talk.stet need to see `buffers` left alone.
+  @spindle = take fresh.spindle
+  @delays = take fresh.delays
 }
 
 // The zone that was last timed.
