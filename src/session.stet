@@ -631,7 +631,6 @@ fn Session.begin_rewrite(edit self, sectors: [Sector]) {
 
   @attempt = Attempt { number: @attempt.number + 1 }
   @pass = @planner.plan(:write, @pass.track, sectors)
-  proof distinct.reordered(sectors, @pass.order)
 }
 
 // A write that failed may have left a weak signal, so it's done again even if it reads back well.

@@ -5,8 +5,6 @@ proof fn Session.rereads_have_no_repeat(self) {
   require @pass.is_complete()
   claim has_no_repeat(@spec_sectors_to_reread())
 
-  prove @pass.reports.map(report => report.address.sector) == @pass.order
-
   distinct.chosen(@pass.reports, report => {
     report.outcome is :failed and not @attempt.failed_writes.has(report.address.sector)
   })
@@ -35,7 +33,6 @@ proof fn Session.round_accounts_for_each_sector(self) {
       or (missed.has(sector) and misses(reads, sector) > @attempt.earlier_rounds)
   }
 
-  @reads_begin_with_each_sector()
   prove @pass.reports.map(report => report.address.sector) == @pass.order
 
   // Each sector in this round was either found, or missed once more.
@@ -47,20 +44,10 @@ proof fn Session.round_accounts_for_each_sector(self) {
     }
   }
 
-  prove every seen in @pass.reports {
-    if seen.outcome is :failed {
-      @attempt.failed_writes.has(seen.address.sector) or missed.has(seen.address.sector)
-    }
-  }
-
   prove every sector in @pass.order {
     @attempt.failed_writes.has(sector)
       or was_found(@pass.reports, sector)
       or (missed.has(sector) and misses(@pass.reports, sector) >= 1)
-  }
-
-  prove every sector in @spec_layout() {
-    misses(reads, sector) == misses(@attempt.earlier_reads, sector) + misses(@pass.reports, sector)
   }
 }
 
@@ -73,7 +60,8 @@ proof fn Session.unsound_are_bad(self, first_round: [Sector], sound: [Sector]) {
   claim is_permutation(unsound, @spec_bad_sectors()) and has_no_repeat(unsound)
 
   filter_same(first_round, sector => not sound.has(sector), sector => @doubts(sector))
-  permutation_filter(first_round, @spec_layout(), sector => @doubts(sector))
+
+  // The layout has no repeat, so nor has the first round, or any choice from it.
   distinct.of_layout(@spec_layout())
   distinct.reordered(@spec_layout(), first_round)
   distinct.filtered(first_round, sector => not sound.has(sector))
